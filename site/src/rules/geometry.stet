@@ -1,0 +1,97 @@
+// Places on the chart. They're in whole meters, so that the rules about distance are exact.
+
+// x is east of the chart's left edge, and y is south of its top edge.
+pub data Point { x: Int, y: Int }
+
+pub fn Point.minus(self, other: Point) -> Point { Point { x: @x - other.x, y: @y - other.y } }
+
+// This is rounded down.
+pub fn Point.distance_to(self, other: Point) -> Int {
+  gap = @minus(other)
+  (gap.x * gap.x + gap.y * gap.y).isqrt()
+}
+
+// Whether the point that's part / whole of the way from (x, y) to (to_x, to_y) is at least
+// `distance` from the origin.
+pub spec fn is_beyond(
+  x: Int,
+  y: Int,
+  to_x: Int,
+  to_y: Int,
+  part: Int,
+  whole: Int,
+  distance: Int,
+) -> Bool {
+  across = x * whole + (to_x - x) * part
+  down = y * whole + (to_y - y) * part
+  across * across + down * down >= distance * distance * whole * whole
+}
+
+// How near the line between two points comes to the origin, rounded down. Two fast ships can pass
+// each other between one plotted position and the next, so the ends alone won't do.
+pub fn miss_distance(from: Point, to: Point) -> Int {
+  claim result >= 0
+  claim every whole: Int {
+    every part in 0..=whole { is_beyond(from.x, from.y, to.x, to.y, part, whole, result) }
+  }
+
+  miss = least_square(from, to).isqrt()
+  prove every whole: Int {
+    every part in 0..=whole { is_beyond(from.x, from.y, to.x, to.y, part, whole, miss) }
+  } by {
+    stays_beyond(from.x, from.y, to.x - from.x, to.y - from.y, part, whole, miss)
+  }
+
+  miss
+}
+
+fn least_square(from: Point, to: Point) -> Int {
+  run = to.minus(from)
+  if from.x * run.x + from.y * run.y >= 0 { return from.x * from.x + from.y * from.y }
+  if to.x * run.x + to.y * run.y <= 0 { return to.x * to.x + to.y * to.y }
+  cross = from.x * run.y - from.y * run.x
+  cross * cross / (run.x * run.x + run.y * run.y)
+}
+
+// The line runs from (x, y) by (dx, dy). It's nearest at its start, at its end or in between.
+proof fn stays_beyond(x: Int, y: Int, dx: Int, dy: Int, part: Int, whole: Int, miss: Int) {
+  require 0 <= part <= whole
+  require if x * dx + y * dy >= 0 {
+    miss * miss <= x * x + y * y
+  } else if (x + dx) * dx + (y + dy) * dy <= 0 {
+    miss * miss <= (x + dx) * (x + dx) + (y + dy) * (y + dy)
+  } else {
+    miss * miss * (dx * dx + dy * dy) <= (x * dy - y * dx) * (x * dy - y * dx)
+  }
+
+  claim is_beyond(x, y, x + dx, y + dy, part, whole, miss)
+
+  if x * dx + y * dy >= 0 {
+    only_opens(x, y, dx, dy, part, whole, miss)
+  } else if (x + dx) * dx + (y + dy) * dy <= 0 {
+    only_opens(x + dx, y + dy, -dx, -dy, whole - part, whole, miss)
+  } else {
+    passes_abeam(x * whole + dx * part, y * whole + dy * part, dx, dy, x * dy - y * dx, whole, miss)
+  }
+}
+
+proof fn only_opens(x: Int, y: Int, dx: Int, dy: Int, part: Int, whole: Int, miss: Int) {
+  require 0 <= part <= whole and x * dx + y * dy >= 0 and miss * miss <= x * x + y * y
+  claim is_beyond(x, y, x + dx, y + dy, part, whole, miss)
+
+  prove part * whole >= 0
+  prove part * whole * (x * dx + y * dy) >= 0
+  prove (dx * part) * (dx * part) >= 0 and (dy * part) * (dy * part) >= 0
+  prove (whole * whole) * (x * x + y * y - miss * miss) >= 0
+}
+
+proof fn passes_abeam(x: Int, y: Int, dx: Int, dy: Int, cross: Int, whole: Int, miss: Int) {
+  require dx * dx + dy * dy > 0 and x * dy - y * dx == cross * whole
+  require miss * miss * (dx * dx + dy * dy) <= cross * cross
+  claim x * x + y * y >= miss * miss * whole * whole
+
+  prove (x * dx + y * dy) * (x * dx + y * dy) >= 0
+  prove (x * dy - y * dx) * (x * dy - y * dx) == (cross * whole) * (cross * whole)
+  prove (whole * whole) * (cross * cross - miss * miss * (dx * dx + dy * dy)) >= 0
+  prove (dx * dx + dy * dy) * (x * x + y * y - miss * miss * whole * whole) >= 0
+}
