@@ -1,0 +1,48 @@
+// How deep the water is, and whether a ship fits in it.
+import ./geometry { Point }
+
+pub const cell_meters = 100
+pub const columns = 180
+pub const rows = 110
+pub const width = columns * cell_meters
+pub const height = rows * cell_meters
+
+// The depth of each square cell in decimeters, row by row. Land is at or below zero.
+pub data Seabed { depths: List<Int> } where depths.size == columns * rows
+
+// Beyond the chart, the water is taken to be as deep as at its edge.
+fn column_of(x: Int) -> Int { min(max(x, 0), width - 1) / cell_meters }
+fn row_of(y: Int) -> Int { min(max(y, 0), height - 1) / cell_meters }
+
+pub fn Seabed.cell(self, column: Int, row: Int) -> Int { @depths[row * columns + column] }
+
+pub fn Seabed.depth_at(self, x: Int, y: Int) -> Int { @cell(column_of(x), row_of(y)) }
+
+// There are `needed` decimeters at every point of the box round a leg, widened by `margin`.
+pub spec fn is_deep_around(
+  seabed: Seabed,
+  from: Point,
+  to: Point,
+  margin: Int,
+  needed: Int,
+) -> Bool {
+  every x in min(from.x, to.x) - margin..=max(from.x, to.x) + margin {
+    every y in min(from.y, to.y) - margin..=max(from.y, to.y) + margin {
+      seabed.depth_at(x, y) >= needed
+    }
+  }
+}
+
+pub fn Seabed.has_room(self, from: Point, to: Point, margin: Int, needed: Int) -> Bool {
+  claim if result { is_deep_around(self, from, to, margin, needed) }
+
+  (left, right) = (column_of(min(from.x, to.x) - margin), column_of(max(from.x, to.x) + margin))
+  (top, bottom) = (row_of(min(from.y, to.y) - margin), row_of(max(from.y, to.y) + margin))
+  for row in top..=bottom {
+    for column in left..=right {
+      if @cell(column, row) < needed { return false }
+    }
+  }
+
+  true
+}
