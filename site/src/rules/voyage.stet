@@ -1,0 +1,110 @@
+// How a ship moves. The simulated ships and the console's predictions both sail by this.
+import ./geometry { Point }
+import ./seabed
+import ./vessel { Kind }
+
+// Times are in seconds since the watch began, and move on by a tick at a time.
+pub const tick_seconds = 10
+
+const meters_a_second_per_knot = 1852.0 / 3600.0
+
+// A ship steers for a spot at least this far ahead on her route.
+const look_ahead = 600.0
+const arrival_radius = 300.0
+
+// What the officer asks of a ship. With no course, she keeps to her route at the new speed.
+pub data Advice { course: Int?, knots: Int, minutes: Int }
+
+// Advice that a ship follows from the time `starts`. Afterward she goes back to her route.
+pub data Order { advice: Advice, starts: Int }
+
+pub fn Order.new(advice: Advice, kind: Kind, sent: Int) -> Order {
+  Order { advice, starts: sent + kind.delay }
+}
+
+pub fn Order.ends(self) -> Int { @starts + @advice.minutes * 60 }
+
+// Where a ship is, how she's moving and what she means to do.
+pub data Voyage {
+  x: F64,
+  y: F64,
+  course: F64,
+  knots: F64,
+  // She's on the leg between the first two points, and has arrived once there's no leg left.
+  route: List<Point>,
+  cruising_knots: Int,
+  order: Order? = none,
+}
+
+// A ship at the start of a route, and already up to speed.
+pub fn Voyage.new(take route: List<Point>, knots: Int) -> Voyage {
+  (x, y) = (F64(route[0].x), F64(route[0].y))
+  course = bearing(F64(route[1].x) - x, F64(route[1].y) - y)
+  Voyage { x, y, course, knots: F64(knots), route, cruising_knots: knots }
+}
+
+pub fn Voyage.position(self) -> Point {
+  Point { x: @x.round().to_int_clamped(), y: @y.round().to_int_clamped() }
+}
+
+pub fn Voyage.has_arrived(self) -> Bool { @route.size < 2 }
+
+// Sails for the one tick that begins at `now`.
+pub fn Voyage.sail(edit self, kind: Kind, now: Int) {
+  if @has_arrived() { return }
+  seconds = F64(tick_seconds)
+  advice = @advice_at(now)
+  route_course = @course_for_route()
+  wanted_course = if advice?.course is some(course) { F64(course) } else { route_course }
+  wanted_knots = F64(advice?.knots else @cruising_knots)
+
+  turn = limited(turn_between(@course, wanted_course), kind.turn_rate * seconds)
+  @course = (@course + turn).floor_mod(360.0)
+  @knots += limited(wanted_knots - @knots, kind.speed_rate * seconds / 60.0)
+  run = @knots * meters_a_second_per_knot * seconds
+  @x += run * @course.to_radians().sin()
+  @y -= run * @course.to_radians().cos()
+  if @has_finished_leg() { _ = @route.remove(0) }
+}
+
+fn Voyage.advice_at(self, now: Int) -> Advice? {
+  order = try @order
+  if order.starts <= now < order.ends() { order.advice } else { none }
+}
+
+// Where a ship is on her leg: its direction, the meters left to go and the meters off to one side.
+data Progress { east: F64, south: F64, to_go: F64, aside: F64 }
+
+fn Voyage.progress(self) -> Progress {
+  leg = @route[1].minus(@route[0])
+  length = max(F64(leg.x * leg.x + leg.y * leg.y).sqrt(), 1.0)
+  (east, south) = (F64(leg.x) / length, F64(leg.y) / length)
+  (dx, dy) = (F64(@route[1].x) - @x, F64(@route[1].y) - @y)
+  Progress { east, south, to_go: dx * east + dy * south, aside: (dx * south - dy * east).abs() }
+}
+
+fn Voyage.course_for_route(self) -> F64 {
+  leg = @progress()
+
+  // The farther off her route she is, the farther ahead she aims, so that she rejoins it gently.
+  short_of_end = max(leg.to_go - max(look_ahead, leg.aside * 2.0), 0.0)
+  bearing(
+    F64(@route[1].x) - leg.east * short_of_end - @x,
+    F64(@route[1].y) - leg.south * short_of_end - @y,
+  )
+}
+
+fn Voyage.has_finished_leg(self) -> Bool {
+  leg = @progress()
+  if @route.size > 2 { return leg.to_go < max(look_ahead / 2.0, leg.aside * 2.0) }
+  is_off_chart = not (0.0 <= @x <= F64(seabed.width))
+  leg.to_go < arrival_radius and (leg.aside < arrival_radius or is_off_chart)
+}
+
+// The compass course that goes this far east and south.
+fn bearing(east: F64, south: F64) -> F64 { east.atan2(-south).to_degrees().floor_mod(360.0) }
+
+// The shorter way round from one course to another, where starboard is positive.
+fn turn_between(from: F64, to: F64) -> F64 { (to - from + 180.0).floor_mod(360.0) - 180.0 }
+
+fn limited(change: F64, most: F64) -> F64 { change.clamp(-most, most) }
