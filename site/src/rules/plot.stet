@@ -1,0 +1,74 @@
+// All that the console knows: the time, and the newest report that it has had from each ship.
+import ./vessel { Vessel }
+import ./voyage { Voyage, tick_seconds }
+
+// Even a fresh position may be this many meters out.
+const fix_error = 40
+
+// A report is `taken` on board, and takes a while to be `received` ashore.
+pub data Report { vessel: Vessel, taken: Int, received: Int, voyage: Voyage }
+
+// The radius in meters of the patch that the ship may be in, if this is still her newest report.
+pub fn Report.uncertainty(self, now: Int) -> Int {
+  claim result >= fix_error
+
+  fix_error + max(now - @taken, 0) * Int(@vessel.kind.drift) / 60
+}
+
+pub type Plot { pub readonly now: Int, pub readonly latest: Map<Int, Report> }
+  // Warnings are worked out from a Plot alone, so none can use a report that's still on its way.
+  claim every _, report in @latest { report.received <= @now }
+  claim every id, report in @latest { report.vessel.id == id }
+
+pub fn Plot.new(now: Int) -> Plot { Plot { now, latest: Map() } }
+
+// Reports can overtake each other, so one that isn't the newest to be taken is dropped.
+pub fn Plot.receive(edit self, report: Report) {
+  spec id = report.vessel.id
+  spec is_news = report.received <= (old @now)
+    and if (old @latest).get(id) is some(known) { report.taken > known.taken }
+  claim @now == old @now
+  claim if is_news { identical(@latest.get(id), some(report)) } else { identical(self, old self) }
+  claim every other: Int {
+    other == id or identical(@latest.get(other), (old @latest).get(other))
+  }
+
+  if report.received > @now { return }
+  if @latest.get(report.vessel.id) is some(known) and known.taken >= report.taken { return }
+  @latest[report.vessel.id] = report
+}
+
+// Moves on by a tick, and takes in those of the reports that have come by then.
+pub fn Plot.tick(edit self, reports: [Report]) {
+  claim @now == old @now + tick_seconds
+
+  // A ship that isn't heard from keeps her last report, and her uncertainty doesn't shrink.
+  claim every id, before in old @latest {
+    if every report in reports { report.vessel.id != id or report.received > @now } {
+      identical(@latest.get(id), some(before))
+        and before.uncertainty(@now) >= before.uncertainty(old @now)
+    }
+  }
+
+  @now += tick_seconds
+  for report in reports { @receive(report) }
+}
+
+// The ships on the chart.
+pub fn Plot.contacts(self) -> List<Report> {
+  // However old her report is, a ship is here until she herself reports that she has arrived.
+  claim every _, report in @latest {
+    report.voyage.has_arrived() or any contact in result { identical(contact, report) }
+  }
+
+  claim every contact in result {
+    contact.received <= @now and not contact.voyage.has_arrived()
+  }
+
+  @latest.values().filter(report => not report.voyage.has_arrived())
+}
+
+pub fn Plot.contact(self, id: Int) -> Report? {
+  report = try @latest.get(id)
+  if report.voyage.has_arrived() { none } else { report }
+}
