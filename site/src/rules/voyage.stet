@@ -33,7 +33,8 @@ pub data Voyage {
   // She's on the leg between the first two points, and has arrived once there's no leg left.
   route: List<Point>,
   cruising_knots: Int,
-  order: Order? = none,
+  // These are in the order that they were given, and each replaces the last as it starts.
+  orders: List<Order> = [],
 }
 
 // A ship at the start of a route, and already up to speed.
@@ -68,8 +69,8 @@ pub fn Voyage.sail(edit self, kind: Kind, now: Int) {
 }
 
 fn Voyage.advice_at(self, now: Int) -> Advice? {
-  order = try @order
-  if order.starts <= now < order.ends() { order.advice } else { none }
+  order = try @orders.last_where(given => given.starts <= now)
+  if now < order.ends() { order.advice } else { none }
 }
 
 // Where a ship is on her leg: its direction, the meters left to go and the meters off to one side.

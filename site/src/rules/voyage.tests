@@ -8,7 +8,7 @@ fn after(seconds: Int, kind: Kind, take voyage: Voyage) -> Voyage {
 }
 
 fn advised(kind: Kind, course: Int?, knots: Int) -> Voyage {
-  Voyage { ..eastbound(12), order: Order(Advice { course, knots, minutes: 5 }, kind, 0) }
+  Voyage { ..eastbound(12), orders: [Order(Advice { course, knots, minutes: 5 }, kind, 0)] }
 }
 
 test "twelve knots is two sea miles in ten minutes" {
@@ -42,4 +42,11 @@ test "a ship follows each leg of her route, and stops at its end" {
   arrived = after(1200, :ferry, Voyage(route, 12))
   expect arrived.has_arrived() and arrived.position().distance_to(route[2]) <= 300
   expect after(600, :ferry, arrived) == arrived
+}
+
+test "a ship follows one advisory until the next takes effect" {
+  var ferry = advised(:ferry, 120, 12)
+  ferry.orders.push(Order(Advice { course: 60, knots: 12, minutes: 5 }, :ferry, 100))
+  expect after(130, :ferry, ferry).course.is_near(120.0, 0.01)
+  expect after(160, :ferry, ferry).course.is_near(60.0, 0.01)
 }

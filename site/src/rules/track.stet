@@ -1,0 +1,99 @@
+// Where a ship is expected to go, and how near two ships' tracks come.
+import ./geometry { Point, is_beyond, miss_distance }
+import ./plot { Report }
+import ./voyage { Order, tick_seconds }
+
+// The console looks twenty minutes ahead.
+pub const horizon_ticks = 120
+
+// Ships that come within this many meters of each other have made a close pass.
+pub const safe_distance = 500
+
+// There's a point for each tick from now, until the horizon or the ship's arrival. `course` and
+// `uncertainty` are those at the first point.
+pub data Track { ship: Int, points: List<Point>, course: F64, uncertainty: Int }
+
+pub fn Track.new(report: Report, now: Int) -> Track {
+  claim result.ship == report.vessel.id and result.uncertainty == report.uncertainty(now)
+  claim result.points.size >= 2
+
+  var reckoned = copy report.voyage
+  for time in report.taken..now by tick_seconds { reckoned.sail(report.vessel.kind, time) }
+  course = reckoned.course
+  var points: List<Point> = [reckoned.position()]
+  for step in 0..horizon_ticks {
+    invariant points.size == step + 1
+
+    reckoned.sail(report.vessel.kind, now + step * tick_seconds)
+    points.push(reckoned.position())
+    if reckoned.has_arrived() { break }
+  }
+
+  Track { ship: report.vessel.id, points, course, uncertainty: report.uncertainty(now) }
+}
+
+// The track that the ship would take if she followed an order.
+pub fn Track.obeying(take report: Report, order: Order, now: Int) -> Track {
+  report.voyage.orders.push(order)
+  Track(report, now)
+}
+
+// A prediction gets a meter less sure with each tick. This is its doubt at the end of a leg.
+pub fn Track.doubt(self, leg: Int) -> Int { @uncertainty + leg + 1 }
+
+// How two tracks pass. They're nearest, at `distance`, on `leg`. `room` is the least that they
+// could be apart at any time, given the doubt in both.
+pub data Pass { distance: Int, leg: Int, room: Int }
+
+pub fn Pass.seconds(self) -> Int { @leg * tick_seconds }
+pub fn Pass.is_conflict(self) -> Bool { @room < safe_distance }
+
+// At every instant of a leg, the ships are at least this far apart.
+pub spec fn is_apart_on(a: Track, b: Track, leg: Int, distance: Int) -> Bool {
+  (from_a, to_a, from_b, to_b) =
+    (a.points[leg], a.points[leg + 1], b.points[leg], b.points[leg + 1])
+  every whole: Int {
+    every part in 0..=whole {
+      is_beyond(
+        from_a.x - from_b.x,
+        from_a.y - from_b.y,
+        to_a.x - to_b.x,
+        to_a.y - to_b.y,
+        part,
+        whole,
+        distance,
+      )
+    }
+  }
+}
+
+// How near the ships come during one leg.
+pub fn gap_on(a: Track, b: Track, leg: Int) -> Int {
+  require 0 <= leg < min(a.points.size, b.points.size) - 1
+  claim is_apart_on(a, b, leg, result)
+
+  miss_distance(a.points[leg].minus(b.points[leg]), a.points[leg + 1].minus(b.points[leg + 1]))
+}
+
+// For as long as both tracks last, their patches of doubt are a safe distance apart.
+pub spec fn keep_clear(a: Track, b: Track) -> Bool {
+  every leg in 0..min(a.points.size, b.points.size) - 1 {
+    gap_on(a, b, leg) >= 500 + a.doubt(leg) + b.doubt(leg)
+  }
+}
+
+pub fn closest_pass(a: Track, b: Track) -> Pass {
+  claim result.is_conflict() == not keep_clear(a, b)
+  claim every leg in 0..min(a.points.size, b.points.size) - 1 {
+    result.distance <= gap_on(a, b, leg)
+  }
+
+  var pass = Pass { distance: Int.max_value(), leg: 0, room: Int.max_value() }
+  for leg in 0..min(a.points.size, b.points.size) - 1 {
+    gap = gap_on(a, b, leg)
+    if gap < pass.distance { (pass.distance, pass.leg) = (gap, leg) }
+    pass.room = min(pass.room, gap - a.doubt(leg) - b.doubt(leg))
+  }
+
+  pass
+}
