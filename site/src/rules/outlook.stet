@@ -1,0 +1,114 @@
+// What the console expects to happen, which it works out from a Plot and nothing else.
+import ./geometry { Point }
+import ./plot { Plot, Report }
+import ./track { Pass, Track, closest_pass, keep_clear, safe_distance }
+import ./vessel { Vessel }
+
+// A pass that's safe is still listed if it's nearer than this many meters.
+const notable_distance = 1300
+
+// A ship on the chart.
+pub data Contact { report: Report, track: Track }
+
+pub fn Contact.id(self) -> Int { @report.vessel.id }
+pub fn Contact.position(self) -> Point { @track.points[0] }
+
+// A close pass is predicted, or is possible given the ships' uncertainty, or is neither.
+pub table Risk | label: Str {
+  close        | "Close"
+  possible     | "Possible"
+  safe         | "Safe"
+}
+
+// Two ships' pass, and where each will be.
+pub data Encounter { first: Vessel, second: Vessel, pass: Pass, first_at: Point, second_at: Point }
+
+pub fn Encounter.new(a: Contact, b: Contact) -> Encounter {
+  claim result.pair() == (a.id(), b.id())
+  claim result.pass.is_conflict() == not keep_clear(a.track, b.track)
+
+  pass = closest_pass(a.track, b.track)
+  Encounter {
+    first: a.report.vessel,
+    second: b.report.vessel,
+    pass,
+    first_at: a.track.points[pass.leg],
+    second_at: b.track.points[pass.leg],
+  }
+}
+
+pub fn Encounter.pair(self) -> (Int, Int) { (@first.id, @second.id) }
+pub fn Encounter.involves(self, ship: Int) -> Bool { @first.id == ship or @second.id == ship }
+
+pub fn risk_of(pass: Pass) -> Risk {
+  if pass.distance < safe_distance {
+    :close
+  } else if pass.is_conflict() {
+    :possible
+  } else {
+    :safe
+  }
+}
+
+// Conflicts come first. Among them, a minute sooner counts as much as 60 meters closer.
+fn Encounter.rank(self) -> (Bool, Int) {
+  (not @pass.is_conflict(), @pass.distance + @pass.seconds())
+}
+
+fn Encounter.is_worth_listing(self) -> Bool {
+  @pass.is_conflict() or (@pass.distance < notable_distance and @pass.leg > 0)
+}
+
+pub type Outlook {
+  pub readonly now: Int,
+  pub readonly contacts: List<Contact>,
+  pub readonly encounters: List<Encounter>,
+}
+  claim every contact in @contacts { contact.report.received <= @now }
+
+pub fn Outlook.new(known: Plot) -> Outlook {
+  claim result.now == known.now
+  claim identical(result.contacts, known.contacts().map(report => reckon(report, known.now)))
+  claim identical(result.encounters, ranked_encounters(result.contacts))
+
+  contacts = known.contacts().map(report => reckon(report, known.now))
+  Outlook { now: known.now, encounters: ranked_encounters(contacts), contacts }
+}
+
+pub fn reckon(report: Report, now: Int) -> Contact { Contact { report, track: Track(report, now) } }
+
+fn ranked_encounters(contacts: [Contact]) -> List<Encounter> {
+  // No conflict is left off the list.
+  claim every j in 0..contacts.size {
+    every i in 0..j { is_covered(contacts[i], contacts[j], result) }
+  }
+
+  claim every i in 1..result.size { result[i - 1].rank() <= result[i].rank() }
+
+  var found = List<Encounter>()
+  for j in 0..contacts.size {
+    for i in 0..j {
+      encounter = Encounter(contacts[i], contacts[j])
+      if encounter.is_worth_listing() { found.push(encounter) }
+    }
+  }
+
+  found.sort_by(encounter => encounter.rank())
+  found
+}
+
+spec fn is_covered(a: Contact, b: Contact, listed: [Encounter]) -> Bool {
+  keep_clear(a.track, b.track) or any encounter in listed {
+    encounter.pair() == (a.id(), b.id()) and encounter.pass.is_conflict()
+  }
+}
+
+pub fn Outlook.contact(self, ship: Int) -> Contact? {
+  @contacts.first_where(contact => contact.id() == ship)
+}
+
+// The worst risk that a ship is in.
+pub fn Outlook.risk_to(self, ship: Int) -> Risk {
+  risks = @encounters.filter(it => it.involves(ship)).map(it => risk_of(it.pass))
+  risks.min_by(risk => Int(risk)) else :safe
+}

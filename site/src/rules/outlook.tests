@@ -1,0 +1,37 @@
+import ./samples { plot_of, sailing }
+
+// A ship that meets ship 0 on the opposite course. They close by 741 meters a minute.
+fn meeting(id: Int, ahead: Int, aside: Int) -> Report {
+  sailing(id, :tanker, (ahead, 5000 + aside), (-9000, 5000 + aside), 12)
+}
+
+fn outlook_of(others: [Report]) -> Outlook {
+  Outlook(plot_of([sailing(0, :tanker, (0, 5000), (18000, 5000), 12)].list() + others.list()))
+}
+
+test "encounters are ranked by how close and how soon, with safe ones last" {
+  ahead = outlook_of([
+    meeting(1, 12000, 0), meeting(2, 1500, 1100), meeting(3, 3700, 300), meeting(4, 6000, 0),
+    meeting(5, 9000, 650), meeting(6, 14000, 3000),
+  ])
+
+  expect ahead.encounters.map(it => (it.second.id, risk_of(it.pass)))
+    == [(4, :close), (3, :close), (1, :close), (5, :possible), (2, :safe)]
+  expect [0, 5, 2, 6].map(ship => ahead.risk_to(ship)) == [:close, :possible, :safe, :safe]
+}
+
+test "ships that are safely drawing apart aren't listed" {
+  expect outlook_of([meeting(1, -200, 900)]).encounters.is_empty()
+}
+
+test "a report that hasn't come yet raises no warning" {
+  ahead = outlook_of([Report { ..meeting(1, 3000, 0), received: 10 }])
+  expect ahead.contacts.size == 1 and ahead.encounters.is_empty()
+}
+
+test "a pass at just the safe distance is possible, and a meter nearer is close" {
+  expect outlook_of([meeting(1, 3000, 500)]).risk_to(1) == :possible
+  expect outlook_of([meeting(1, 3000, 499)]).risk_to(1) == :close
+}
+
+expect Outlook(plot_of([])).encounters.is_empty()
