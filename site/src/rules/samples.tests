@@ -1,6 +1,7 @@
-// Ships for the tests of the rules.
+// Ships and seas for the tests of the rules.
 import ./geometry { Point }
 import ./plot { Plot, Report }
+import ./seabed { Seabed, columns, rows }
 import ./vessel { Kind, Vessel }
 import ./voyage { Voyage }
 
@@ -18,4 +19,11 @@ pub fn plot_of(reports: [Report], now: Int = 0) -> Plot {
   var known = Plot(now)
   for report in reports { known.receive(report) }
   known
+}
+
+// Thirty meters of water everywhere, but for a rock with five over it in the cell of this point.
+pub fn sea_with_rock(x: Int, y: Int) -> Seabed {
+  var depths = List.filled(columns * rows, 300)
+  depths[y / 100 * columns + x / 100] = 50
+  Seabed { depths }
 }

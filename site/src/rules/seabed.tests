@@ -1,9 +1,4 @@
-// Thirty meters of water everywhere, but for a rock with five over it in the cell of this point.
-pub fn sea_with_rock(x: Int, y: Int) -> Seabed {
-  var depths = List.filled(columns * rows, 300)
-  depths[y / 100 * columns + x / 100] = 50
-  Seabed { depths }
-}
+import ./samples { sea_with_rock }
 
 test "a rock between the ends of a leg stops only a ship that needs more water" {
   seabed = sea_with_rock(1050, 2050)

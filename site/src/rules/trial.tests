@@ -1,0 +1,48 @@
+import ./samples { plot_of, sailing, sea_with_rock }
+
+// Ships 1 and 2 will meet head on in ten minutes. Ship 3 comes the same way as 2, farther south.
+fn ferry() -> Report { sailing(1, :ferry, (0, 5000), (18000, 5000), 12) }
+fn oncoming() -> Report { sailing(2, :tanker, (7400, 5000), (-9000, 5000), 12) }
+fn bystander(y: Int) -> Report { sailing(3, :ferry, (7400, y), (-9000, y), 12) }
+
+fn steer(course: Int) -> Advice { Advice { course, knots: 12, minutes: 10 } }
+
+fn attempt(
+  course: Int,
+  others: [Report],
+  unanswered: [Unanswered] = [],
+  rock: (Int, Int) = (0, 0),
+) -> Trial {
+  traffic = possible_traffic(Outlook(plot_of([ferry()].list() + others.list())), unanswered)
+  Trial(ferry(), steer(course), 0, traffic, sea_with_rock(rock.0, rock.1))
+}
+
+fn Trial.ships(self) -> List<Int> { @conflicts.map(conflict => conflict.second.id) }
+
+test "a bold turn is clear, and a timid one isn't" {
+  expect attempt(120, [oncoming()]).is_clear()
+  expect attempt(95, [oncoming()]).ships() == [2]
+}
+
+test "a turn that solves one conflict by making another isn't clear" {
+  turn = attempt(120, [oncoming(), bystander(6700)])
+  expect turn.ships() == [3] and not turn.is_clear()
+}
+
+test "a turn over a rock isn't clear, though it misses every ship" {
+  turn = attempt(120, [oncoming()], rock: (1950, 6000))
+  expect turn.ships().is_empty() and turn.shoal is some(30..=35) and not turn.is_clear()
+}
+
+test "the way back to the route is checked too" {
+  back = attempt(120, [oncoming()]).track.points[100]
+  expect not attempt(120, [oncoming()], rock: (back.x, back.y)).is_clear()
+}
+
+test "a ship that hasn't answered counts both as turning and as standing on" {
+  toward = Unanswered { ship: 3, order: Order(steer(300), :ferry, 0) }
+  expect attempt(120, [oncoming(), bystander(8400)]).is_clear()
+  expect attempt(120, [oncoming(), bystander(8400)], unanswered: [toward]).ships() == [3]
+  away = Unanswered { ship: 3, order: Order(steer(240), :ferry, 0) }
+  expect attempt(120, [oncoming(), bystander(6700)], unanswered: [away]).ships() == [3]
+}
