@@ -1,0 +1,89 @@
+// One moment of a watch: the real ships, the reports on their way, and what the console knows.
+import ../rules/plot { Plot, Report }
+import ../rules/trial { Unanswered }
+import ../rules/vessel { Vessel }
+import ../rules/voyage { Advice, tick_seconds }
+import ./call { Call }
+import ./script { Script }
+import ./ship { Ship }
+
+pub const watch_seconds = 30 * 60
+
+pub type Watch {
+  pub readonly known: Plot,
+  pub readonly ships: List<Ship> = [],
+  pub readonly calls: List<Call> = [],
+  in_transit: List<Report> = [],
+}
+
+// The traffic is run up to time 0, so the officer takes over a strait that's already busy.
+pub fn Watch.new(scripts: [Script]) -> Watch {
+  earliest = min(scripts.map(plan => plan.enters).min() else 0, 0)
+  var watch = Watch { known: Plot(earliest - tick_seconds) }
+  while watch.now() < 0 { watch.tick(scripts) }
+  watch
+}
+
+pub fn Watch.now(self) -> Int { @known.now }
+pub fn Watch.is_over(self) -> Bool { @now() >= watch_seconds }
+
+pub fn Watch.tick(edit self, scripts: [Script]) {
+  (before, now) = (@now(), @now() + tick_seconds)
+  for edit afloat in @ships { afloat.sail(scripts[afloat.vessel.id], before) }
+  for id, plan in scripts {
+    if plan.enters == now { @ships.push(Ship(id, plan)) }
+  }
+
+  @answer_calls(scripts, now)
+  for edit afloat in @ships {
+    if afloat.transmit(scripts[afloat.vessel.id], now) is some(report) { @in_transit.push(report) }
+  }
+
+  @ships.retain(afloat => not afloat.voyage.has_arrived())
+  @known.tick(@in_transit)
+  @in_transit.retain(report => report.received > now)
+}
+
+// An answer is a report that's read out over the radio, so it has no delay and needs no
+// transponder.
+fn Watch.answer_calls(edit self, scripts: [Script], now: Int) {
+  for edit made in @calls {
+    if made.answer_due() != now or not scripts[made.to.id].answers_radio { continue }
+    at = @ships.find_where(afloat => afloat.vessel.id == made.to.id) else continue
+    if made.order() is some(order) {
+      if @ships[at].is_aground { continue }
+      @ships[at].voyage.orders.push(order)
+    }
+
+    made.is_answered = true
+    @in_transit.push(@ships[at].report(now, now))
+  }
+}
+
+pub fn Watch.is_waiting_on(self, id: Int) -> Bool {
+  @calls.any(made => made.to.id == id and made.status(@now()) == :waiting)
+}
+
+// A ship takes one call at a time, so this does nothing while the last is waiting for its answer.
+pub fn Watch.radio(edit self, to: Vessel, advice: Advice?) {
+  if not @is_waiting_on(to.id) { @calls.push(Call { to, sent: @now(), advice }) }
+}
+
+// The advisories of which no report has yet said whether they're being followed.
+pub fn Watch.unanswered(self) -> List<Unanswered> {
+  @calls.filter_map(made => {
+    (order, report) = (try made.order(), try @known.contact(made.to.id))
+    if report.taken < order.starts { Unanswered { ship: made.to.id, order } } else { none }
+  })
+}
+
+// Every moment from this one to the end of the watch, if the officer does nothing more.
+pub fn Watch.play_out(take self, scripts: [Script]) -> List<Watch> {
+  var moments: List<Watch> = [self]
+  while not @is_over() {
+    @tick(scripts)
+    moments.push(self)
+  }
+
+  moments
+}
