@@ -1,0 +1,138 @@
+// Looking back over a watch: the close passes that really happened, and when each was foreseeable.
+import ../rules/geometry { Point, miss_distance }
+import ../rules/outlook { Risk, risk_of }
+import ../rules/plot { Plot }
+import ../rules/track { Pass, Track, closest_pass, horizon_ticks, safe_distance }
+import ../rules/vessel { Vessel }
+import ./watch { Watch }
+
+// The ships came within the safe distance in the tick after `began`, and were nearest in the tick
+// after `time`.
+pub data ClosePass {
+  first: Vessel,
+  second: Vessel,
+  began: Int,
+  ended: Int,
+  time: Int,
+  distance: Int,
+  at: Point,
+}
+
+pub fn ClosePass.pair(self) -> (Int, Int) { (@first.id, @second.id) }
+
+// `moments` has the watch at each tick, in order.
+pub fn close_passes(moments: [Watch]) -> List<ClosePass> {
+  var passes = List<ClosePass>()
+  for i in 1..moments.size {
+    for next in close_in_tick(moments[i - 1], moments[i]) {
+      if edit passes.last_where(it => it.pair() == next.pair() and it.ended == next.began)
+          is some(pass) {
+        if next.distance < pass.distance { pass = ClosePass { ..next, began: pass.began } }
+        pass.ended = next.ended
+      } else {
+        passes.push(next)
+      }
+    }
+  }
+
+  passes
+}
+
+fn close_in_tick(before: Watch, after: Watch) -> List<ClosePass> {
+  ends = Map.of(after.ships, ship => (ship.vessel.id, ship.voyage.position()))
+  var found = List<ClosePass>()
+  for j, b in before.ships {
+    for a in before.ships[..j] {
+      (some(end_a), some(end_b)) = (ends.get(a.vessel.id), ends.get(b.vessel.id)) else continue
+      distance = miss_distance(a.voyage.position().minus(b.voyage.position()), end_a.minus(end_b))
+      if distance >= safe_distance { continue }
+      found.push(ClosePass {
+        first: a.vessel,
+        second: b.vessel,
+        began: before.now(),
+        ended: after.now(),
+        time: before.now(),
+        distance,
+        at: Point { x: (end_a.x + end_b.x) / 2, y: (end_a.y + end_b.y) / 2 },
+      })
+    }
+  }
+
+  found
+}
+
+// What first let the console see a pass coming.
+pub type Cause =
+  | handover
+  | first_report(Vessel)
+  | new_report(Vessel, gap: Int)
+  | advisory(Vessel)
+  | horizon
+  | uncertainty
+
+// What the console said of a pair at one time. It's none if either ship wasn't on the chart.
+pub data Forecast { time: Int, pass: Pass? }
+
+pub fn Forecast.risk(self) -> Risk { @pass.map(risk_of) else :safe }
+
+// The start of the warning that then stood, unbroken, until the ships were too close.
+pub data Warning { time: Int, cause: Cause }
+
+pub data Finding { pass: ClosePass, forecasts: List<Forecast>, warning: Warning? }
+
+pub fn findings(moments: [Watch]) -> List<Finding> {
+  close_passes(moments).map(pass => investigate(pass, moments))
+}
+
+// This goes by what the console knew at each moment, and never by hindsight.
+fn investigate(pass: ClosePass, moments: [Watch]) -> Finding {
+  before = moments[..moments.partition_point(moment => moment.now() <= pass.began)]
+  forecasts =
+    before.map(moment => Forecast { time: moment.now(), pass: predict(moment.known, pass) })
+  first = forecasts.find_last_where(it => it.risk() == :safe).map(i => i + 1) else 0
+  if first == forecasts.size { return Finding { pass, forecasts, warning: none } }
+  cause = if first == 0 {
+    Cause.handover
+  } else {
+    cause_of(before[first - 1].known, before[first].known, pass)
+  }
+
+  Finding { pass, forecasts, warning: Warning { time: before[first].now(), cause } }
+}
+
+fn predict(known: Plot, pass: ClosePass) -> Pass? {
+  (a, b) = (try known.contact(pass.first.id), try known.contact(pass.second.id))
+  closest_pass(Track(a, known.now), Track(b, known.now))
+}
+
+// Why `after` warns of the pass, when `before` didn't a tick earlier.
+fn cause_of(before: Plot, after: Plot, pass: ClosePass) -> Cause {
+  a = before.contact(pass.first.id) else return :first_report(pass.first)
+  b = before.contact(pass.second.id) else return :first_report(pass.second)
+  without_news = closest_pass(Track(a, after.now), Track(b, after.now))
+  if without_news.leg == horizon_ticks - 1 and predict(after, pass)?.leg == without_news.leg {
+    return :horizon
+  }
+
+  if without_news.is_conflict() { return :uncertainty }
+  new_a = after.contact(pass.first.id) else a
+  is_from_a = closest_pass(Track(new_a, after.now), Track(b, after.now)).is_conflict()
+  (stale, fresh) = if is_from_a { (a, new_a) } else { (b, after.contact(pass.second.id) else b) }
+  if fresh.voyage.orders.size > stale.voyage.orders.size { return :advisory(fresh.vessel) }
+  :new_report(fresh.vessel, gap: fresh.taken - stale.taken)
+}
+
+pub data Grounding { vessel: Vessel, time: Int }
+
+pub fn groundings(moments: [Watch]) -> List<Grounding> {
+  var found = List<Grounding>()
+  for moment in moments {
+    for ship in moment.ships {
+      if ship.is_aground and not found.any(known => known.vessel == ship.vessel) {
+        found.push(Grounding { vessel: ship.vessel, time: moment.now() })
+      }
+    }
+  }
+
+  found
+}
