@@ -19,6 +19,17 @@ pub data Script {
   detour: Detour? = none,
 }
 
+pub fn Script.new(
+  name: Str,
+  kind: Kind,
+  draft: Int,
+  route: [Point],
+  knots: Int,
+  enters: Int,
+) -> Script {
+  Script { name, kind, draft, route, knots, enters }
+}
+
 pub fn Script.is_silent(self, now: Int) -> Bool {
   @silence is some((from, until)) and from <= now < until
 }

@@ -1,0 +1,88 @@
+// The watches that can be stood.
+import ../rules/geometry { Point }
+import ./script { Detour, Script }
+
+// `hour` is the time of day at which the watch begins.
+pub table Scenario | title: Str   | hour: Int | briefing: Str {
+  forenoon         | "Forenoon"   | 9         | "Light traffic and good reports. A tanker and a ferry want the same water."
+  ferry_hour       | "Ferry hour" | 17        | "Both ferry lines cut across full lanes. The obvious turn may find another ship."
+  fog              | "Fog"        | 3         | "Transponders drop out, and not every ship is where you last left her."
+}
+
+pub fn Scenario.scripts(self) -> List<Script> {
+  match self {
+    :forenoon => forenoon
+    :ferry_hour => ferry_hour
+    :fog => fog
+  }
+}
+
+fn through(points: [(Int, Int)]) -> List<Point> { points.map(((x, y)) => Point { x, y }) }
+
+pub const eastbound = through([(0, 7000), (9000, 6000), (18000, 6500)])
+pub const westbound = through([(18000, 4800), (9000, 4300), (0, 5300)])
+pub const to_kettle = through([(6200, 1600), (5600, 9500)])
+pub const to_dunlin = through([(12500, 1600), (15400, 9600)])
+const to_marram = to_dunlin.reversed()
+
+// This leaves from another berth, so that a ferry that's running late isn't met head on.
+pub const to_ansel = through([(4500, 9400), (6200, 1600)])
+
+// Tows keep to the outer side of their lane.
+const slow_eastbound = through([(0, 7200), (9000, 6200), (18000, 6700)])
+const slow_westbound = through([(18000, 4600), (9000, 4100), (0, 5100)])
+
+const south_grounds = through([(9700, 7900), (11000, 8900), (13600, 8900)])
+const west_grounds = through([(600, 8700), (4200, 8300), (600, 9000)])
+
+const forenoon: List<Script> = [
+  Script("Aldebaran", :tanker, 148, eastbound, 12, -390),
+  Script("Kittiwake", :ferry, 45, to_kettle, 15, -90),
+  Script("Samson", :tow, 52, slow_westbound, 6, -2130),
+  Script("Hanse Trader", :freighter, 104, westbound, 17, -90),
+  Script { ..Script("Corvina", :freighter, 96, eastbound, 12, -840), answers_radio: false },
+  Script("Sanderling", :ferry, 42, to_marram, 15, 980),
+  Script { ..Script("Girl Morag", :trawler, 38, south_grounds, 4, -200), silence: (-150, 560) },
+  Script("Nordlys", :tanker, 131, westbound, 13, -2050),
+  Script("Whimbrel", :ferry, 42, to_dunlin, 16, -420),
+]
+
+const ferry_hour: List<Script> = [
+  Script { ..Script("Cape Orange", :tanker, 162, eastbound, 12, -460), answers_radio: false },
+  Script("Kittiwake", :ferry, 45, to_kettle, 15, -150),
+  Script("Baltic Wren", :freighter, 98, westbound, 14, -130),
+  Script("Sanderling", :ferry, 42, to_marram, 15, -190),
+  Script("Goliath", :tow, 55, slow_eastbound, 6, -2700),
+  Script("Mistral", :freighter, 112, eastbound, 14, -720),
+  Script("Thalassa", :tanker, 140, westbound, 12, -760),
+  Script("Guillemot", :ferry, 45, to_ansel, 15, 980),
+  Script("Whimbrel", :ferry, 42, to_dunlin, 15, 1000),
+  Script { ..Script("Iron Duchess", :tanker, 155, westbound, 13, 720), answers_radio: false },
+  Script("Providence", :trawler, 36, west_grounds, 5, -300),
+  Script("Saga Pearl", :freighter, 88, westbound, 16, -1500),
+  Script("Lisboa", :freighter, 101, eastbound, 13, 600),
+]
+
+const fog: List<Script> = [
+  Script { ..Script("Okhotsk", :tanker, 158, eastbound, 12, -900), answers_radio: false },
+  Script {
+    ..Script("Girl Morag", :trawler, 38, south_grounds, 4, -60),
+    silence: (60, 400),
+    detour: Detour { at: 120, points: through([(10200, 5200), (11800, 2600)]), knots: 7 },
+  },
+  Script {
+    ..Script("Grey Petrel", :freighter, 99, westbound, 14, -640),
+    silence: (-120, 1300),
+    answers_radio: false,
+  },
+  Script("Kittiwake", :ferry, 45, to_kettle, 12, 510),
+  Script { ..Script("Samson", :tow, 52, slow_eastbound, 6, -1100), silence: (500, 900) },
+  Script {
+    ..Script("Valparaiso", :freighter, 108, eastbound, 8, -80),
+    silence: (560, 980),
+    detour: Detour { at: 600, points: eastbound[1..].list(), knots: 14 },
+  },
+  Script("Nordlys", :tanker, 131, westbound, 11, -60),
+  Script("Sanderling", :ferry, 42, to_marram, 12, -120),
+  Script { ..Script("Providence", :trawler, 36, west_grounds, 4, -500), silence: (-300, 240) },
+]

@@ -1,0 +1,72 @@
+import ../rules/outlook { Outlook }
+import ../rules/trial { Trial, first_shoal, possible_traffic }
+import ../rules/voyage { Advice }
+import ./review { close_passes, findings, groundings }
+import ./strait
+import ./watch { Watch }
+
+fn left_alone(scenario: Scenario) -> List<Watch> {
+  Watch(scenario.scripts()).play_out(scenario.scripts())
+}
+
+test "left alone, no ship goes aground or is warned of the shallows" {
+  moments = left_alone(each(Scenario.forenoon, Scenario.ferry_hour, Scenario.fog))
+  expect groundings(moments).is_empty()
+  for i in 0..moments.size by 6 {
+    for contact in Outlook(moments[i].known).contacts {
+      if contact.track.uncertainty > 200 { continue }
+      shoal = first_shoal(contact.track, contact.report.vessel.depth_needed(), strait.bottom)
+      expect (contact.report.vessel.name, shoal.map(leg => contact.track.points[leg])) is (_, none)
+    }
+  }
+}
+
+test "left alone, each watch has its close passes" {
+  expect Scenario.all.map(scenario => close_passes(left_alone(scenario)).size) == [3, 7, 5]
+}
+
+// Sends the gentlest clear advisory that there is for the ship, and says whether there was one.
+fn advise(edit standing: Watch, ahead: Outlook, id: Int) -> Bool {
+  contact = ahead.contact(id) else return false
+  if standing.calls.any(made => made.to.id == id and not made.is_answered) { return false }
+  traffic = possible_traffic(ahead, standing.unanswered())
+  cruising = contact.report.voyage.cruising_knots
+  for turn in [0, 20, -20, 40, -40, 60, -60, 90, -90] {
+    for knots in [cruising, cruising / 2, 2, contact.report.vessel.kind.top_knots] {
+      course = (contact.track.course.to_int_clamped() + turn).floor_mod(360)
+      advice = Advice { course: if turn == 0 { none } else { some(course) }, knots, minutes: 8 }
+      if Trial(contact.report, advice, ahead.now, traffic, strait.bottom).is_clear() {
+        standing.radio(contact.report.vessel, advice)
+        return true
+      }
+    }
+  }
+
+  false
+}
+
+fn with_careful_officer(scenario: Scenario) -> List<Watch> {
+  var standing = Watch(scenario.scripts()), moments = List<Watch>()
+  while not standing.is_over() {
+    ahead = Outlook(standing.known)
+    for encounter in ahead.encounters.filter(it => it.pass.is_conflict()) {
+      (a, b) = encounter.pair()
+      if standing.is_waiting_on(a) or standing.is_waiting_on(b) { continue }
+      _ = advise(edit standing, ahead, b) or advise(edit standing, ahead, a)
+    }
+
+    for _ in 0..6 {
+      standing.tick(scenario.scripts())
+      moments.push(standing)
+    }
+  }
+
+  moments
+}
+
+test "an officer who sends only clear advisories prevents close passes, and grounds nobody" {
+  set_time_limit(120s)
+  played = Scenario.all.map(with_careful_officer)
+  expect played.all(moments => groundings(moments).is_empty())
+  expect played.map(moments => close_passes(moments).size) == [0, 0, 0]
+}
