@@ -1,0 +1,12 @@
+.chart { grid-area: chart; position: relative; min-height: 0; min-width: 0; container-type: size; }
+
+/* Symbols and lettering stay about the same size on screen, whatever the window and the zoom. */
+svg {
+  --meters-a-pixel: 15;
+  --symbol-scale: calc(var(--meters-a-pixel) / var(--zoom));
+  --px: calc(var(--symbol-scale) * 1px);
+  user-select: none;
+}
+
+@container (width < 1100px) or (height < 650px) { svg { --meters-a-pixel: 21; } }
+@container (width < 600px) or (height < 360px) { svg { --meters-a-pixel: 36; } }

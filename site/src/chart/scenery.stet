@@ -1,0 +1,73 @@
+// The parts of the chart that never move.
+import ../rules/seabed
+import ../world/scenarios
+import ../world/strait
+import ./contours { line_through, outline }
+
+const bands =
+  [350, 250, 150, 100, 50, 0, -60, -140, -240].map(depth => outline(strait.bottom, depth))
+
+const band_colors: List<Literal> = [
+  "#0a1b2b", "#0c2235", "#102d44", "#153a54", "#1c4a66", "#33382f", "#393e33", "#404537", "#474c3b",
+]
+
+const shore_band = 5
+
+const lane_arrows = [(2200, 6755, -6), (16400, 6410, 3), (2200, 5055, 174), (16400, 4710, 183)]
+
+data Sounding { x: Int, y: Int, meters: Int }
+
+// Spot depths, on a grid that's shaken a little so that it doesn't look like one.
+const soundings = List
+  .filled_by(15 * 10, i => {
+    (x, y) = (i % 15 * 1200 + 300 + i * 389 % 600, i / 15 * 1100 + 300 + i * 211 % 500)
+    Sounding { x, y, meters: strait.bottom.depth_at(x, y) / 10 }
+  })
+  .filter(sounding => 3 <= sounding.meters <= 38)
+
+pub view Scenery() {
+  <g aria-hidden="true">
+    <rect width={seabed.width} height={seabed.height} fill="#081623"/>
+    for i, band in bands key i {
+      <path d={band} fill={band_colors[i]} class.shore={i == shore_band}/>
+    }
+    for i, sounding in soundings key i {
+      <text class="sounding" x={sounding.x} y={sounding.y}>"{sounding.meters}"</text>
+    }
+    <Routes/>
+    <Names/>
+    <path class="scale" d="M500 10560v100h2000v-100m-1000 0v100"/>
+    <text class="place" x="2950" y="10680">"2 km"</text>
+  </g>
+}
+
+view Routes() {
+  <path class="lane" d={line_through(scenarios.eastbound)}/>
+  <path class="lane" d={line_through(scenarios.westbound)}/>
+  for (x, y, angle) in lane_arrows key angle {
+    <path
+      class="arrow"
+      transform="translate({x} {y}) rotate({angle})"
+      d="M-450-80h550v-140l350 220-350 220v-140h-550z"
+    />
+  }
+  for i, route in [scenarios.to_kettle, scenarios.to_ansel, scenarios.to_dunlin] key i {
+    <path class="ferry-line" d={line_through(route)}/>
+  }
+}
+
+view Names() {
+  <path
+    class="pier"
+    d="M6250 850l-25 420M5560 10300l15-450M4400 10150l50-450M12300 850l110 430M15620 10400l-120-480"
+  />
+  <text class="place" x="6250" y="620">"Port Ansel"</text>
+  <text class="place" x="12300" y="620">"Marram"</text>
+  <text class="place" x="5000" y="10680">"Kettle Quay"</text>
+  <text class="place" x="15000" y="10750">"Dunlin"</text>
+  <text class="place" x="9800" y="1800">"Skerrow Head"</text>
+  <text class="place" x="8400" y="9400">"Long Ness"</text>
+  <text class="place" x="15700" y="2820">"The Calf"</text>
+  <text class="water" x="3100" y="3420">"Widow Bank"</text>
+  <text class="water" x="12000" y="7820">"The Sisters"</text>
+}
