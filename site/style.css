@@ -36,4 +36,14 @@ body { background: var(--night); color: var(--ink); font-variant-numeric: tabula
     "chart side" minmax(0, 1fr)
     "under side" auto / minmax(0, 1fr) 25rem;
   height: 100dvh;
+  background: var(--night);
+  color: var(--ink);
+  --background: var(--night);
+  --card: var(--panel);
+  --popover: var(--panel);
+  --muted: var(--raised);
+  --accent: var(--rule);
+  --secondary: var(--raised);
+  --border: var(--rule);
+  --muted-foreground: var(--faint);
 }

@@ -1,8 +1,9 @@
 import ./chart/chart { Chart }
+import ./panels/bar { Bar }
 
 view Page() {
   <main class="console dark">
-    <header class="bar"><h1>"Skerrow Traffic"</h1></header>
+    <Bar/>
     <Chart/>
   </main>
 }

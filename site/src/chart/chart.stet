@@ -1,10 +1,15 @@
 // The chart, which is drawn in meters.
 import extra/zoomable { Zoom, Zoomable }
 import ../rules/seabed
+import ../state/session
 import ./scenery { Scenery }
+import ./ships { Ships }
 
 pub view Chart() {
   var zoom = Zoom()
+
+  // Ships glide from one tick's position to the next, but jump if the time is set by hand.
+  live glide = if session.is_ticking { session.tick_time } else { 0s }
 
   <section class="chart" aria-label="Chart">
     <Zoomable
@@ -19,8 +24,10 @@ pub view Chart() {
         width="1800"
         height="1100"
         style.--zoom={@zoom.scale}
+        style.--glide="{@glide.ms()}ms"
       >
         <Scenery/>
+        <Ships ahead={session.ahead}/>
       </svg>
     </Zoomable>
   </section>

@@ -15,6 +15,9 @@ pub fn Report.uncertainty(self, now: Int) -> Int {
   fix_error + max(now - @taken, 0) * Int(@vessel.kind.drift) / 60
 }
 
+// A working transponder is always heard from sooner than this.
+pub fn Report.is_stale(self, now: Int) -> Bool { now - @taken > 120 }
+
 pub type Plot { pub readonly now: Int, pub readonly latest: Map<Int, Report> }
   // Warnings are worked out from a Plot alone, so none can use a report that's still on its way.
   claim every _, report in @latest { report.received <= @now }

@@ -1,0 +1,80 @@
+// The ships on the chart, where the console reckons that they are.
+import ../rules/geometry { Point }
+import ../rules/outlook { Contact, Outlook }
+import ../rules/seabed
+import ../rules/vessel { Kind }
+import ../words
+import ./contours { line_through }
+
+// The line ahead of a ship shows her next three minutes.
+const leader_points = 19
+
+// Each outline is in pixels, with the bow up.
+pub table hull(kind: Kind) -> Str {
+  :tanker    => "M0-13Q4.5-11 4.5-6V12H-4.5V-6Q-4.5-11 0-13ZM-4.5 7h9"
+  :freighter => "M0-13L4-5V10H-4V-5ZM-4-2h8M-4 3h8"
+  :tow       => "M0-14L3-10V-5H-3V-10ZM-1-5h2v6h-2ZM-4 1h8v11h-8Z"
+  :ferry     => "M0-10L6 8L0 5L-6 8Z"
+  :trawler   => "M0-8L4.5 0L2.5 6H-2.5L-4.5 0Z"
+}
+
+pub view Ships(ahead: Outlook) {
+  for contact in ahead.contacts key contact.id() {
+    <Ship contact={contact} ahead={ahead}/>
+  }
+}
+
+view Ship(contact: Contact, ahead: Outlook) {
+  live at = contact.position()
+  live report = contact.report
+  live is_silent = @report.is_stale(ahead.now)
+
+  <g
+    class="ship tone-{ahead.risk_to(contact.id()).name}"
+    class.silent={@is_silent}
+    data-ship={contact.id()}
+  >
+    if @is_silent {
+      <LastFix fix={@report.voyage.position()} reckoned={@at}/>
+    }
+    <path class="leader" d={line_through(contact.track.points.first_items(leader_points))}/>
+    <g class="moving" style.translate="{@at.x}px {@at.y}px">
+      <circle class="patch" r={contact.track.uncertainty}/>
+      <g class="symbol">
+        <circle class="target" r="17"/>
+        <path
+          class="hull"
+          d={hull(@report.vessel.kind)}
+          transform="rotate({contact.track.course.round()})"
+        />
+        <text class="name" y={label_y(contact, ahead, @is_silent)} text-anchor={label_anchor(@at)}>
+          {@report.vessel.name}
+          if @is_silent {
+            <tspan class="age" x="0" dy="12">
+              "silent {words.span((ahead.now - @report.taken).round_down(60))}"
+            </tspan>
+          }
+        </text>
+      </g>
+    </g>
+  </g>
+}
+
+view LastFix(fix: Point, reckoned: Point) {
+  <path class="reckoned" d={line_through([fix, reckoned])}/>
+  <path class="fix" d="M{fix.x} {fix.y}m-70-70l140 140m0-140l-140 140"/>
+}
+
+// A name goes above its ship, unless her nearest neighbor is close by on that side.
+fn label_y(contact: Contact, ahead: Outlook, has_two_lines: Bool) -> Int {
+  at = contact.position()
+  others = ahead.contacts.filter(other => other.id() != contact.id()).map(other => other.position())
+  nearest = others.min_by(other => other.distance_to(at))
+  if nearest is some(other) and other.distance_to(at) < 2000 and other.y < at.y { return 26 }
+  if has_two_lines { -29 } else { -17 }
+}
+
+// Near a side of the chart, a label runs inward.
+pub fn label_anchor(at: Point) -> Literal {
+  if at.x < 1200 { "start" } else if at.x > seabed.width - 1200 { "end" } else { "middle" }
+}

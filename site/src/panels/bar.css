@@ -1,0 +1,16 @@
+header {
+  grid-area: bar;
+  display: flex;
+  flex-wrap: wrap;
+  align-items: center;
+  gap: 0.5rem 0.75rem;
+  padding: 0.55rem 1rem;
+  background: var(--panel);
+  border-bottom: 1px solid var(--rule);
+}
+
+h1 { display: flex; align-items: center; gap: 0.5rem; margin: 0 0.75rem 0 0; font: 1.2rem var(--font-chart); }
+.clock { display: grid; gap: 2px; }
+.clock strong { font: 600 1.2rem/1.1 ui-monospace, monospace; }
+.clock progress { width: 0; min-width: 100%; height: 3px; }
+.play { min-width: 5.5rem; }

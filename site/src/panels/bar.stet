@@ -1,0 +1,32 @@
+// The bar along the top, with the clock and its controls.
+import icons { Icon }
+import ../state/session
+import ../world/watch { watch_seconds }
+
+pub view Bar() {
+  <header>
+    <h1><Icon name={icons.radar}/>"Skerrow Traffic"</h1>
+    <div class="clock">
+      <strong role="timer">{session.time_of_day(session.shown.now())}</strong>
+      <progress
+        aria-label="Time into the watch"
+        max={watch_seconds}
+        value={session.shown.now()}
+      ></progress>
+    </div>
+    <button class="primary play" on.click={session.toggle_clock()}>
+      if session.is_running {
+        <Icon name={icons.pause}/>"Pause"
+      } else {
+        <Icon name={icons.play}/>"Run"
+      }
+    </button>
+    <div class="segmented" role="group" aria-label="Pace">
+      for pace in session.paces {
+        <button aria-pressed={pace == session.pace} on.click={session.set_pace(pace)}>
+          "{pace}×"
+        </button>
+      }
+    </div>
+  </header>
+}

@@ -1,0 +1,27 @@
+// How the console writes times, distances and courses.
+
+// The time of day, for a watch that began on this hour.
+pub fn clock(hour: Int, seconds: Int) -> Text {
+  total = hour * 3600 + seconds
+  "{(total / 3600).zero_pad(2)}:{(total / 60 % 60).zero_pad(2)}:{(total % 60).zero_pad(2)}"
+}
+
+pub fn span(seconds: Int) -> Text {
+  if seconds < 60 { return "{seconds} s" }
+  if seconds % 60 == 0 { "{seconds / 60} min" } else { "{seconds / 60} min {seconds % 60} s" }
+}
+
+// This rounds down, so that a close pass never reads as a safe one.
+pub fn meters(distance: Int) -> Text { "{distance.round_down(10).with_commas()} m" }
+
+// This rounds up, so that a position never reads as surer than it is.
+pub fn give_or_take(radius: Int) -> Text { "±{radius.round_up(10).with_commas()} m" }
+
+pub fn depth(decimeters: Int) -> Text { "{decimeters / 10}.{decimeters % 10} m" }
+
+pub fn course(degrees: Int) -> Text { "{degrees.floor_mod(360).zero_pad(3)}°" }
+
+expect [clock(9, 0), clock(9, 610), clock(3, -20)] == ["09:00:00", "09:10:10", "02:59:40"]
+expect [span(50), span(120), span(130)] == ["50 s", "2 min", "2 min 10 s"]
+expect [meters(499), meters(1204), give_or_take(41)] == ["490 m", "1,200 m", "±50 m"]
+expect [depth(148), course(360), course(-5)] == ["14.8 m", "000°", "355°"]
