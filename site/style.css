@@ -18,6 +18,14 @@
   --safe: #a5cde0;
   --clear: #5fdca0;
   --shoal: #cf96f5;
+  --background: var(--night);
+  --card: var(--panel);
+  --popover: var(--panel);
+  --muted: var(--raised);
+  --accent: var(--rule);
+  --secondary: var(--raised);
+  --border: var(--rule);
+  --muted-foreground: var(--faint);
 }
 
 body { background: var(--night); color: var(--ink); font-variant-numeric: tabular-nums; }
@@ -38,12 +46,11 @@ body { background: var(--night); color: var(--ink); font-variant-numeric: tabula
   height: 100dvh;
   background: var(--night);
   color: var(--ink);
-  --background: var(--night);
-  --card: var(--panel);
-  --popover: var(--panel);
-  --muted: var(--raised);
-  --accent: var(--rule);
-  --secondary: var(--raised);
-  --border: var(--rule);
-  --muted-foreground: var(--faint);
 }
+
+.sidebar { grid-area: side; overflow-y: auto; background: var(--panel); border-left: 1px solid var(--rule); }
+.panel { display: grid; grid-template-columns: minmax(0, 1fr); align-content: start; gap: 0.6rem; padding: 0.8rem 1rem; }
+.panel > header { display: flex; align-items: center; justify-content: space-between; gap: 0.5rem; }
+.panel h2 { margin: 0; color: var(--faint); font-size: 0.72rem; letter-spacing: 0.1em; text-transform: uppercase; }
+.panel p { margin: 0; }
+.sidebar > * + * { border-top: 1px solid var(--rule); }

@@ -33,3 +33,35 @@ test "a silent ship stays on the chart, and her patch grows until she reports" {
   wait(6s)
   expect tab.attribute(patch, "r")?.to_int() is some(40..=110) and tab.count(css(".age")) == 0
 }
+
+// By hand: the ferry reaches the crossing at 528 s and the tanker 31 s later, which at their speeds
+// is a pass of 133 m. The tow's route is just under 200 m from the freighter's.
+test "the encounters are listed in order, and count down" {
+  tab = open_tab("/")
+  expect tab.texts(css(".encounters td"))[..8] == [
+    "Close",
+    "Aldebaran · Kittiwake",
+    "130 m",
+    "8:50",
+    "Close",
+    "Samson · Hanse Trader",
+    "190 m",
+    "16:30",
+  ]
+  expect tab.is_visible("2 conflicts") and tab.count(css(".meeting")) == 2
+  tab.click("Run")
+  wait(2100ms)
+  expect tab.texts(css(".encounters td"))[3] == "7:50"
+}
+
+test "a conflict is marked where the ferry line crosses the lane, with figures once it's chosen" {
+  tab = open_tab("/")
+  expect tab.count(css(".caption")) == 0
+  tab.click("Kittiwake on the chart")
+  expect tab.texts(css(".caption")) == ["130 m · 8:50"]
+
+  // The two routes cross at (5839, 6351).
+  ring = css(".conflict:not(.aside) .ring")
+  expect tab.attribute(ring, "cx")?.to_int() is some(5720..=5900)
+  expect tab.attribute(ring, "cy")?.to_int() is some(6290..=6420)
+}

@@ -11,6 +11,10 @@ pub fn span(seconds: Int) -> Text {
   if seconds % 60 == 0 { "{seconds / 60} min" } else { "{seconds / 60} min {seconds % 60} s" }
 }
 
+pub fn countdown(seconds: Int) -> Text {
+  if seconds == 0 { "now" } else { "{seconds / 60}:{(seconds % 60).zero_pad(2)}" }
+}
+
 // This rounds down, so that a close pass never reads as a safe one.
 pub fn meters(distance: Int) -> Text { "{distance.round_down(10).with_commas()} m" }
 
@@ -25,3 +29,4 @@ expect [clock(9, 0), clock(9, 610), clock(3, -20)] == ["09:00:00", "09:10:10", "
 expect [span(50), span(120), span(130)] == ["50 s", "2 min", "2 min 10 s"]
 expect [meters(499), meters(1204), give_or_take(41)] == ["490 m", "1,200 m", "±50 m"]
 expect [depth(148), course(360), course(-5)] == ["14.8 m", "000°", "355°"]
+expect [countdown(0), countdown(540)] == ["now", "9:00"]

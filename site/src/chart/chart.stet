@@ -1,7 +1,9 @@
 // The chart, which is drawn in meters.
 import extra/zoomable { Zoom, Zoomable }
 import ../rules/seabed
+import ../state/desk
 import ../state/session
+import ./passes { Passes }
 import ./scenery { Scenery }
 import ./ships { Ships }
 
@@ -27,6 +29,7 @@ pub view Chart() {
         style.--glide="{@glide.ms()}ms"
       >
         <Scenery/>
+        <Passes ahead={session.ahead} chosen={desk.contact}/>
         <Ships ahead={session.ahead}/>
       </svg>
     </Zoomable>

@@ -3,6 +3,8 @@
 .patch { fill: var(--tone-color); fill-opacity: 0.16; stroke: var(--tone-color); stroke-opacity: 0.5; stroke-width: var(--px); }
 .symbol { scale: var(--symbol-scale); pointer-events: auto; cursor: pointer; outline: none; }
 .target { fill: transparent; }
+.symbol:is(:hover, :focus-visible, .chosen) .target { stroke: var(--ink); stroke-dasharray: 13.35; stroke-dashoffset: -6.7; }
+.symbol:focus-visible .target { stroke-width: 2.5; }
 .hull { fill: var(--tone-color); stroke: var(--night); }
 .name { fill: var(--ink); font-size: 12px; font-weight: 600; stroke: var(--night); stroke-width: 3; paint-order: stroke; stroke-linejoin: round; }
 .age { fill: var(--possible); font-size: 10.5px; font-weight: 400; }

@@ -3,6 +3,7 @@ import ../rules/geometry { Point }
 import ../rules/outlook { Contact, Outlook }
 import ../rules/seabed
 import ../rules/vessel { Kind }
+import ../state/desk
 import ../words
 import ./contours { line_through }
 
@@ -40,7 +41,15 @@ view Ship(contact: Contact, ahead: Outlook) {
     <path class="leader" d={line_through(contact.track.points.first_items(leader_points))}/>
     <g class="moving" style.translate="{@at.x}px {@at.y}px">
       <circle class="patch" r={contact.track.uncertainty}/>
-      <g class="symbol">
+      <g
+        class="symbol"
+        class.chosen={desk.contact?.id() == contact.id()}
+        role="button"
+        tabindex="0"
+        aria-label="{@report.vessel.name} on the chart"
+        on.click={desk.choose(contact.id())}
+        on.keydown.enter={desk.choose(contact.id())}
+      >
         <circle class="target" r="17"/>
         <path
           class="hull"
@@ -70,11 +79,11 @@ fn label_y(contact: Contact, ahead: Outlook, has_two_lines: Bool) -> Int {
   at = contact.position()
   others = ahead.contacts.filter(other => other.id() != contact.id()).map(other => other.position())
   nearest = others.min_by(other => other.distance_to(at))
-  if nearest is some(other) and other.distance_to(at) < 2000 and other.y < at.y { return 26 }
+  if nearest is some(other) and other.distance_to(at) < 1500 and other.y < at.y { return 26 }
   if has_two_lines { -29 } else { -17 }
 }
 
 // Near a side of the chart, a label runs inward.
-pub fn label_anchor(at: Point) -> Literal {
+fn label_anchor(at: Point) -> Literal {
   if at.x < 1200 { "start" } else if at.x > seabed.width - 1200 { "end" } else { "middle" }
 }

@@ -5,6 +5,10 @@ pub data Point { x: Int, y: Int }
 
 pub fn Point.minus(self, other: Point) -> Point { Point { x: @x - other.x, y: @y - other.y } }
 
+pub fn Point.halfway_to(self, other: Point) -> Point {
+  Point { x: (@x + other.x) / 2, y: (@y + other.y) / 2 }
+}
+
 // This is rounded down.
 pub fn Point.distance_to(self, other: Point) -> Int {
   gap = @minus(other)

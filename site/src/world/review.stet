@@ -53,7 +53,7 @@ fn close_in_tick(before: Watch, after: Watch) -> List<ClosePass> {
         ended: after.now(),
         time: before.now(),
         distance,
-        at: Point { x: (end_a.x + end_b.x) / 2, y: (end_a.y + end_b.y) / 2 },
+        at: end_a.halfway_to(end_b),
       })
     }
   }

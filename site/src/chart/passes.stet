@@ -1,0 +1,55 @@
+// Predicted tracks, and the places where ships will pass.
+import ../rules/geometry { Point }
+import ../rules/outlook { Contact, Encounter, Outlook, risk_of }
+import ../rules/seabed
+import ../words
+import ./contours { line_through }
+
+// Each conflict is drawn with the tracks that lead to it. The chosen ship's also have their
+// figures.
+pub view Passes(ahead: Outlook, chosen: Contact?) {
+  if chosen is some(contact) {
+    <path class="track" d={line_through(contact.track.points)}/>
+  }
+  for encounter in ahead.encounters.filter(it => it.pass.is_conflict()) key encounter.pair() {
+    is_hers = chosen is some(contact) and encounter.involves(contact.id())
+    <g
+      class="conflict tone-{risk_of(encounter.pass).name}"
+      class.aside={chosen is not none and not is_hers}
+    >
+      for ship in ahead.contacts.filter(it => encounter.involves(it.id())) key ship.id() {
+        <path class="approach" d={line_through(ship.track.points[..encounter.pass.leg + 1])}/>
+      }
+      <Meeting encounter={encounter} has_figures={is_hers}/>
+    </g>
+  }
+}
+
+pub view Meeting(encounter: Encounter, has_figures: Bool) {
+  live at = encounter.first_at.halfway_to(encounter.second_at)
+
+  <g class="meeting tone-{risk_of(encounter.pass).name}">
+    <path class="gap" d={line_through([encounter.first_at, encounter.second_at])}/>
+    <circle class="ring" cx={@at.x} cy={@at.y} r={max(encounter.pass.distance / 2, 250)}/>
+    if has_figures {
+      <Caption
+        at={@at}
+        text="{words.meters(encounter.pass.distance)} · {words.countdown(encounter.pass.seconds())}"
+      />
+    }
+  </g>
+}
+
+pub view Caption(at: Point, text: Str) {
+  is_at_right = at.x > seabed.width - 2500
+
+  <text
+    class="caption"
+    x={at.x}
+    y={at.y - 240}
+    dx={if is_at_right { -240 } else { 240 }}
+    text-anchor={if is_at_right { "end" } else { "start" }}
+  >
+    {text}
+  </text>
+}

@@ -1,0 +1,4 @@
+.encounters :global(:is(td, th)) { padding: 0.3rem 0.35rem; height: auto; font-size: 0.82rem; }
+.risk { color: var(--tone-color); font-weight: 600; }
+.ship-link { color: var(--ink); font-size: inherit; text-decoration: underline; text-decoration-color: #4a667d; }
+.ship-link[aria-current="true"] { color: var(--primary-text); font-weight: 700; }
