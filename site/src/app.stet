@@ -1,6 +1,8 @@
 import ./chart/chart { Chart }
 import ./panels/bar { Bar }
 import ./panels/encounters { Encounters }
+import ./panels/ship_card { ShipCard }
+import ./state/desk
 
 view Page() {
   <main class="console dark">
@@ -8,6 +10,7 @@ view Page() {
     <Chart/>
     <div class="sidebar">
       <Encounters/>
+      if desk.contact is some(contact) { <ShipCard contact={contact}/> }
     </div>
   </main>
 }

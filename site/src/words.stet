@@ -11,6 +11,10 @@ pub fn span(seconds: Int) -> Text {
   if seconds % 60 == 0 { "{seconds / 60} min" } else { "{seconds / 60} min {seconds % 60} s" }
 }
 
+pub fn when(seconds: Int) -> Text {
+  if seconds == 0 { "now" } else { "in {span(seconds)}" }
+}
+
 pub fn countdown(seconds: Int) -> Text {
   if seconds == 0 { "now" } else { "{seconds / 60}:{(seconds % 60).zero_pad(2)}" }
 }

@@ -4,6 +4,7 @@ import ../rules/seabed
 import ../state/desk
 import ../state/session
 import ./passes { Passes }
+import ./proposal { Proposal, Shallows }
 import ./scenery { Scenery }
 import ./ships { Ships }
 
@@ -29,7 +30,14 @@ pub view Chart() {
         style.--glide="{@glide.ms()}ms"
       >
         <Scenery/>
-        <Passes ahead={session.ahead} chosen={desk.contact}/>
+        if desk.contact is some(contact) {
+          <Shallows needed={contact.report.vessel.depth_needed()}/>
+        }
+        if desk.tried is some(tried) {
+          <Proposal tried={tried}/>
+        } else {
+          <Passes ahead={session.ahead} chosen={desk.contact}/>
+        }
         <Ships ahead={session.ahead}/>
       </svg>
     </Zoomable>

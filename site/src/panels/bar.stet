@@ -1,5 +1,6 @@
 // The bar along the top, with the clock and its controls.
 import icons { Icon }
+import ../state/desk
 import ../state/session
 import ../world/watch { watch_seconds }
 
@@ -28,5 +29,8 @@ pub view Bar() {
         </button>
       }
     </div>
+    if desk.draft is not none {
+      <span class="badge warning">"Clock held for your advisory"</span>
+    }
   </header>
 }

@@ -12,6 +12,8 @@ pub data Contact { report: Report, track: Track }
 
 pub fn Contact.id(self) -> Int { @report.vessel.id }
 pub fn Contact.position(self) -> Point { @track.points[0] }
+pub fn Contact.course(self) -> Int { @track.course.round().to_int_clamped() }
+pub fn Contact.is_under_way(self) -> Bool { @track.points[0] != @track.points[1] }
 
 // A close pass is predicted, or is possible given the ships' uncertainty, or is neither.
 pub table Risk | label: Str {

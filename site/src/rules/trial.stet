@@ -1,5 +1,5 @@
 // Trying an advisory before it's sent.
-import ./outlook { Contact, Encounter, Outlook }
+import ./outlook { Contact, Encounter, Outlook, risk_of }
 import ./plot { Report }
 import ./seabed { Seabed, is_deep_around }
 import ./track { Track, keep_clear }
@@ -21,6 +21,21 @@ pub type Trial {
 }
 
 pub fn Trial.is_clear(self) -> Bool { @conflicts.is_empty() and @shoal is none }
+
+pub table Verdict | label: Str {
+  clear           | "Clear"
+  possible        | "Not clear: possible close pass"
+  close           | "Not clear: close pass"
+  shoal           | "Not clear: too shallow"
+}
+
+pub fn Trial.verdict(self) -> Verdict {
+  claim (result == :clear) == @is_clear()
+
+  if @shoal is not none { return :shoal }
+  if @conflicts.is_empty() { return :clear }
+  if @conflicts.any(conflict => risk_of(conflict.pass) == :close) { :close } else { :possible }
+}
 
 pub fn Trial.new(
   report: Report,

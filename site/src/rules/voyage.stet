@@ -49,6 +49,7 @@ pub fn Voyage.position(self) -> Point {
 }
 
 pub fn Voyage.has_arrived(self) -> Bool { @route.size < 2 }
+pub fn Voyage.is_aground(self) -> Bool { @cruising_knots == 0 }
 
 // Sails for the one tick that begins at `now`.
 pub fn Voyage.sail(edit self, kind: Kind, now: Int) {

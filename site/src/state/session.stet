@@ -4,6 +4,7 @@ import ../rules/voyage { tick_seconds }
 import ../words
 import ../world/scenarios { Scenario }
 import ../world/watch { Watch }
+import ./desk
 
 // How many times faster than life the clock can run.
 pub const paces = [10, 30, 90]
@@ -19,7 +20,7 @@ pub live latest = @moments[@moments.size - 1]
 pub live shown = @latest
 pub live ahead = Outlook(@shown.known)
 pub live tick_time = 1s * tick_seconds / @pace
-pub live is_ticking = @is_running and not @latest.is_over()
+pub live is_ticking = @is_running and desk.draft is none and not @latest.is_over()
 
 task keep_time {
   run while @is_ticking

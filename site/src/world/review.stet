@@ -128,7 +128,7 @@ pub fn groundings(moments: [Watch]) -> List<Grounding> {
   var found = List<Grounding>()
   for moment in moments {
     for ship in moment.ships {
-      if ship.is_aground and not found.any(known => known.vessel == ship.vessel) {
+      if ship.voyage.is_aground() and not found.any(known => known.vessel == ship.vessel) {
         found.push(Grounding { vessel: ship.vessel, time: moment.now() })
       }
     }

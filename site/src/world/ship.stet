@@ -9,7 +9,7 @@ import ./strait
 // The tide carries every ship this many meters east in a tick, which the console doesn't know.
 const tidal_set = 0.6
 
-pub data Ship { vessel: Vessel, voyage: Voyage, next_report: Int, is_aground: Bool = false }
+pub data Ship { vessel: Vessel, voyage: Voyage, next_report: Int }
 
 pub fn Ship.new(id: Int, plan: Script) -> Ship {
   Ship {
@@ -21,7 +21,7 @@ pub fn Ship.new(id: Int, plan: Script) -> Ship {
 
 // Sails for the one tick that begins at `now`.
 pub fn Ship.sail(edit self, plan: Script, now: Int) {
-  if @is_aground { return }
+  if @voyage.is_aground() { return }
   if plan.detour is some(detour) and detour.at == now {
     @voyage.route = [@voyage.position()].list() + detour.points
     @voyage.cruising_knots = detour.knots
@@ -31,7 +31,6 @@ pub fn Ship.sail(edit self, plan: Script, now: Int) {
   @voyage.x += tidal_set
   here = @voyage.position()
   if strait.bottom.depth_at(here.x, here.y) <= @vessel.draft {
-    @is_aground = true
     @voyage = Voyage { ..@voyage, knots: 0.0, cruising_knots: 0, orders: [] }
   }
 }

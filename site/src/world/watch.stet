@@ -51,7 +51,7 @@ fn Watch.answer_calls(edit self, scripts: [Script], now: Int) {
     if made.answer_due() != now or not scripts[made.to.id].answers_radio { continue }
     at = @ships.find_where(afloat => afloat.vessel.id == made.to.id) else continue
     if made.order() is some(order) {
-      if @ships[at].is_aground { continue }
+      if @ships[at].voyage.is_aground() { continue }
       @ships[at].voyage.orders.push(order)
     }
 

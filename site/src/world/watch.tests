@@ -53,7 +53,7 @@ test "a ship that leaves in silence stays on the chart" {
 
 test "a ship that's sent ashore goes aground, and stays there" {
   moments = after_call(tanker, turn)
-  expect moments[150].ships[0].is_aground
+  expect moments[150].ships[0].voyage.is_aground()
   expect moments[150].ships[0].voyage == moments[180].report().voyage
 }
 

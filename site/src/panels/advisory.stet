@@ -1,0 +1,87 @@
+// The controls for an advisory that's being tried, and its verdict.
+import ../rules/outlook { Contact, Encounter, risk_of }
+import ../rules/trial { Trial }
+import ../rules/voyage { tick_seconds }
+import ../state/desk { Draft }
+import ../state/session
+import ../words
+
+pub view Advisory(contact: Contact, draft: Draft, tried: Trial) {
+  <label>
+    <span class="setting">"Course"<b>{course_words(draft.turn, tried.advice.course)}</b></span>
+    <input
+      type="range"
+      aria-label="Turn"
+      min="-90"
+      max="90"
+      step="5"
+      autofocus
+      value={draft.turn}
+      on.input={desk.revise(Draft { ..draft, turn: value })}
+    />
+  </label>
+  <label>
+    <span class="setting">"Speed"<b>"{draft.knots} kn"</b></span>
+    <input
+      type="range"
+      aria-label="Speed"
+      min="2"
+      max={contact.report.vessel.kind.top_knots}
+      value={draft.knots}
+      on.input={desk.revise(Draft { ..draft, knots: value })}
+    />
+  </label>
+  <div class="setting">
+    "Hold it for"
+    <div class="segmented" role="group" aria-label="Duration">
+      for minutes in desk.durations {
+        <button
+          class="small"
+          aria-pressed={minutes == draft.minutes}
+          on.click={desk.revise(Draft { ..draft, minutes })}
+        >
+          "{minutes} min"
+        </button>
+      }
+    </div>
+  </div>
+  <Verdict contact={contact} tried={tried}/>
+  <div class="row">
+    <button class="ghost" on.click={desk.discard()}>"Discard"</button>
+  </div>
+}
+
+fn course_words(turn: Int, course: Int?) -> Text {
+  degrees = course else return "Follow her route"
+  side = if turn > 0 { "starboard" } else { "port" }
+  "{words.course(degrees)}, {turn.abs()}° to {side}"
+}
+
+view Verdict(contact: Contact, tried: Trial) {
+  live needed = words.depth(contact.report.vessel.depth_needed())
+
+  <div class="verdict tone-{tried.verdict().name}" role="status">
+    <strong>{tried.verdict().label}</strong>
+    <ul>
+      if tried.is_clear() {
+        <li>
+          "For the next 20 minutes she keeps clear of every charted ship, in at least {@needed} of water."
+        </li>
+      }
+      if tried.shoal is some(leg) {
+        <li>"She needs {@needed} of water, and may have less {words.when(leg * tick_seconds)}."</li>
+      }
+      for i, conflict in tried.conflicts key i { <li>{conflict_words(conflict)}</li> }
+    </ul>
+  </div>
+}
+
+fn conflict_words(conflict: Encounter) -> Text {
+  (hers, other) = conflict.pair()
+  is_known = session.ahead.encounters.any(
+    it => it.involves(hers) and it.involves(other) and it.pass.is_conflict()
+  )
+  opening = if is_known { "Still" } else { "New:" }
+  doubt = if risk_of(conflict.pass) == :possible { ", too near for their uncertainty" } else { "" }
+  "{opening} {words.meters(conflict.pass.distance)} from {conflict.second.name} {words.when(conflict.pass.seconds())}{doubt}."
+}
