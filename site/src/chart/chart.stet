@@ -3,6 +3,7 @@ import extra/zoomable { Zoom, Zoomable }
 import ../rules/seabed
 import ../state/desk
 import ../state/session
+import ./fan { Fan }
 import ./passes { Passes }
 import ./proposal { Proposal, Shallows }
 import ./scenery { Scenery }
@@ -37,6 +38,9 @@ pub view Chart() {
           <Proposal tried={tried}/>
         } else {
           <Passes ahead={session.ahead} chosen={desk.contact}/>
+        }
+        if desk.contact is some(contact) and desk.draft is some(draft) {
+          <Fan contact={contact} draft={draft}/>
         }
         <Ships ahead={session.ahead}/>
       </svg>

@@ -1,5 +1,13 @@
 label { gap: 0.1rem; }
-input { width: 100%; margin: 0; }
+.strip, input { grid-area: 2 / 1; align-self: center; }
+.strip { display: flex; gap: 1px; height: 10px; margin-inline: 5px; }
+.strip i { flex: 2; background: var(--tone-color); border-radius: 1px; }
+.strip i:is(:first-child, :last-child) { flex: 1; }
+input { appearance: none; width: 100%; height: 28px; margin: 0; background: none; cursor: pointer; }
+input::-webkit-slider-runnable-track { height: 24px; background: none; }
+input::-moz-range-track { background: none; }
+input::-webkit-slider-thumb { appearance: none; width: 10px; height: 24px; margin: 0; border: 2px solid var(--night); border-radius: 5px; background: white; }
+input::-moz-range-thumb { width: 6px; height: 20px; border: 2px solid var(--night); border-radius: 5px; background: white; }
 .setting { display: flex; align-items: center; justify-content: space-between; color: var(--faint); font-weight: 400; }
 .setting b { color: var(--ink); font-weight: 600; }
 

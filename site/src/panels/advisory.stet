@@ -2,19 +2,20 @@
 import ../rules/outlook { Contact, Encounter, risk_of }
 import ../rules/trial { Trial }
 import ../rules/voyage { tick_seconds }
-import ../state/desk { Draft }
+import ../state/desk { Choice, Draft }
 import ../state/session
 import ../words
 
 pub view Advisory(contact: Contact, draft: Draft, tried: Trial) {
   <label>
     <span class="setting">"Course"<b>{course_words(draft.turn, tried.advice.course)}</b></span>
+    <Strip choices={desk.turns}/>
     <input
       type="range"
       aria-label="Turn"
-      min="-90"
-      max="90"
-      step="5"
+      min={-desk.widest_turn}
+      max={desk.widest_turn}
+      step={desk.turn_step}
       autofocus
       value={draft.turn}
       on.input={desk.revise(Draft { ..draft, turn: value })}
@@ -22,10 +23,11 @@ pub view Advisory(contact: Contact, draft: Draft, tried: Trial) {
   </label>
   <label>
     <span class="setting">"Speed"<b>"{draft.knots} kn"</b></span>
+    <Strip choices={desk.speeds}/>
     <input
       type="range"
       aria-label="Speed"
-      min="2"
+      min={desk.least_knots}
       max={contact.report.vessel.kind.top_knots}
       value={draft.knots}
       on.input={desk.revise(Draft { ..draft, knots: value })}
@@ -49,6 +51,15 @@ pub view Advisory(contact: Contact, draft: Draft, tried: Trial) {
   <div class="row">
     <button class="ghost" on.click={desk.discard()}>"Discard"</button>
   </div>
+}
+
+// This lies under a slider as its track, and colors each setting by the verdict that it would get.
+view Strip(choices: [Choice]) {
+  <span class="strip" aria-hidden="true">
+    for choice in choices {
+      <i class="tone-{choice.verdict.name}" data-setting={choice.setting}></i>
+    }
+  </span>
 }
 
 fn course_words(turn: Int, course: Int?) -> Text {

@@ -68,3 +68,26 @@ test "a draft survives a second click on its ship, but never passes to another" 
   tab.click("Samson on the chart")
   expect verdict_on(tab).is_empty() and tab.count(css(".proposal")) == 0
 }
+
+test "each wedge and each piece of a slider has the color of the verdict that it leads to" {
+  tab = advising("Kittiwake")
+  var seen = Set<Text>()
+  for turn in -90..=90 by 15 {
+    tone = ["clear", "possible", "close", "shoal"].first_where(
+      name => tab.count(css(".fan .tone-{name}[data-turn='{turn}']")) == 1
+    ) else panic("no wedge for {turn}")
+    expect tab.count(css("label:first-of-type .tone-{tone}[data-setting='{turn}']")) == 1
+    tab.type("Turn", "{turn}")
+    expect tab.count(css(".verdict.tone-{tone}")) == 1
+    expect tab.count(css("label:last-of-type .tone-{tone}[data-setting='15']")) == 1
+    seen.add(tone)
+  }
+
+  expect seen.size >= 3
+}
+
+test "a click on a wedge sets the turn" {
+  tab = advising("Kittiwake")
+  tab.click(css(".fan [data-turn='-5']"))
+  expect tab.value("Turn") == "-5" and tab.is_visible("179°, 5° to port")
+}

@@ -1,6 +1,6 @@
 // The ship that the officer is dealing with, and the advisory that's being tried on her.
 import ../rules/outlook { Contact }
-import ../rules/trial { Trial, possible_traffic }
+import ../rules/trial { Trial, Verdict, possible_traffic }
 import ../rules/voyage { Advice }
 import ../world/strait
 import ./session
@@ -9,6 +9,14 @@ import ./session
 pub data Draft { turn: Int, knots: Int, minutes: Int }
 
 pub const durations = [4, 7, 10]
+pub const widest_turn = 90
+pub const turn_step = 5
+
+// A ship can't steer at less than this.
+pub const least_knots = 2
+
+// What the verdict would be with one of the draft's settings changed.
+pub data Choice { key setting: Int, verdict: Verdict }
 
 var chosen: Int? = none
 
@@ -21,7 +29,26 @@ pub live tried = if @draft is some(draft) { attempt(draft) } else { none }
 
 live traffic = possible_traffic(session.ahead, session.shown.unanswered())
 
-pub fn attempt(proposal: Draft) -> Trial? {
+pub live turns = if @draft is some(draft) { turn_choices(draft) } else { List<Choice>() }
+pub live speeds = if @draft is some(draft) { speed_choices(draft) } else { List<Choice>() }
+
+fn turn_choices(base: Draft) -> List<Choice> {
+  settings = List.filled_by(2 * widest_turn / turn_step + 1, i => i * turn_step - widest_turn)
+  settings.filter_map(turn => choice(turn, Draft { ..base, turn }))
+}
+
+fn speed_choices(base: Draft) -> List<Choice> {
+  ship = @contact else return []
+  settings =
+    List.filled_by(ship.report.vessel.kind.top_knots - least_knots + 1, i => least_knots + i)
+  settings.filter_map(knots => choice(knots, Draft { ..base, knots }))
+}
+
+fn choice(setting: Int, proposal: Draft) -> Choice? {
+  Choice { setting, verdict: (try attempt(proposal)).verdict() }
+}
+
+fn attempt(proposal: Draft) -> Trial? {
   ship = try @contact
   Trial(ship.report, proposal.advice_for(ship), session.ahead.now, @traffic, strait.bottom)
 }

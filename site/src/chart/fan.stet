@@ -1,0 +1,24 @@
+// A fan ahead of the ship, with a wedge for each turn in the color of its verdict.
+import ../rules/outlook { Contact }
+import ../state/desk { Draft }
+
+// Five degrees of a ring from 40 to 62 pixels, pointing up.
+const wedge = "M-1.74-39.96L-2.7-61.94H2.7L1.74-39.96Z"
+
+// The Turn slider does the same for a keyboard or a screen reader.
+pub view Fan(contact: Contact, draft: Draft) {
+  <g aria-hidden="true" transform="translate({contact.position().x} {contact.position().y})">
+    <g class="fan">
+      for choice in desk.turns {
+        <path
+          class="tone-{choice.verdict.name}"
+          class.current={choice.setting == draft.turn}
+          data-turn={choice.setting}
+          d={wedge}
+          transform="rotate({contact.course() + choice.setting})"
+          on.click={desk.revise(Draft { ..draft, turn: choice.setting })}
+        />
+      }
+    </g>
+  </g>
+}
