@@ -54,3 +54,14 @@ body { background: var(--night); color: var(--ink); font-variant-numeric: tabula
 .panel h2 { margin: 0; color: var(--faint); font-size: 0.72rem; letter-spacing: 0.1em; text-transform: uppercase; }
 .panel p { margin: 0; }
 .sidebar > * + * { border-top: 1px solid var(--rule); }
+
+.under {
+  grid-area: under;
+  display: grid;
+  grid-template: minmax(0, 1fr) / minmax(0, 1fr) auto;
+  height: clamp(8.5rem, 24dvh, 13rem);
+  background: var(--panel);
+  border-top: 1px solid var(--rule);
+}
+
+.toasts { --toasts-inset: 3.75rem auto auto 0.75rem; }

@@ -1,6 +1,9 @@
+import widgets/dialog
+import widgets/toasts
 import ./chart/chart { Chart }
 import ./panels/bar { Bar }
 import ./panels/encounters { Encounters }
+import ./panels/radio { Radio }
 import ./panels/ship_card { ShipCard }
 import ./state/desk
 
@@ -12,5 +15,8 @@ view Page() {
       <Encounters/>
       if desk.contact is some(contact) { <ShipCard contact={contact}/> }
     </div>
+    <div class="under"><Radio/></div>
+    <dialog.ConfirmDialog/>
+    <toasts.ToastList/>
   </main>
 }

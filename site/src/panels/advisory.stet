@@ -1,4 +1,6 @@
 // The controls for an advisory that's being tried, and its verdict.
+import icons { Icon }
+import widgets/dialog
 import ../rules/outlook { Contact, Encounter, risk_of }
 import ../rules/trial { Trial }
 import ../rules/voyage { tick_seconds }
@@ -49,8 +51,26 @@ pub view Advisory(contact: Contact, draft: Draft, tried: Trial) {
   </div>
   <Verdict contact={contact} tried={tried}/>
   <div class="row">
+    if tried.is_clear() {
+      <button class="primary" on.click={desk.send()}>
+        <Icon name={icons.radio}/>"Send advisory"
+      </button>
+    } else {
+      <button on.click={await send_anyway()}><Icon name={icons.radio}/>"Send anyway"</button>
+    }
     <button class="ghost" on.click={desk.discard()}>"Discard"</button>
   </div>
+}
+
+fn send_anyway() {
+  is_sure = await dialog.confirm(
+    "Send an advisory that isn't clear?",
+    detail: "If she answers, she'll do just as you say.",
+    accept: "Send it",
+    decline: "Keep trying",
+    is_destructive: true,
+  )
+  if is_sure { desk.send() }
 }
 
 // This lies under a slider as its track, and colors each setting by the verdict that it would get.

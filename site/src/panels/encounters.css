@@ -2,3 +2,4 @@
 .risk { color: var(--tone-color); font-weight: 600; }
 .ship-link { color: var(--ink); font-size: inherit; text-decoration: underline; text-decoration-color: #4a667d; }
 .ship-link[aria-current="true"] { color: var(--primary-text); font-weight: 700; }
+.shoal-warning { color: var(--shoal); font-size: 0.82rem; font-weight: 600; }

@@ -1,10 +1,13 @@
 // The ranked list of encounters.
 import fields
 import extra/data_table
-import ../rules/outlook { Encounter, Risk, risk_of }
+import ../rules/outlook { Contact, Encounter, Risk, risk_of }
+import ../rules/trial { first_shoal }
+import ../rules/voyage { tick_seconds }
 import ../state/desk
 import ../state/session
 import ../words
+import ../world/strait
 
 data Line { risk: Risk, first: Int, second: Int, distance: Int, seconds: Int }
 Line is fields.Fields
@@ -33,6 +36,7 @@ pub view Encounters() {
       <h2>"Next 20 minutes"</h2>
       <span class="muted" role="status">{@conflicts.with_noun("conflict")}</span>
     </header>
+    for contact in session.ahead.contacts key contact.id() { <ShoalWarning contact={contact}/> }
     <data_table.Table
       table={@table}
       label="Encounters, most pressing first"
@@ -50,6 +54,19 @@ pub view Encounters() {
     </data_table.Table>
     if @table.page_count > 1 { <data_table.Footer table={@table}/> }
   </section>
+}
+
+// Every route has enough water, so only a ship that has taken advice is checked.
+view ShoalWarning(contact: Contact) {
+  if contact.report.voyage.is_aground() {
+    <p class="shoal-warning"><ShipLink id={contact.id()}/>" is aground."</p>
+  } else if not contact.report.voyage.orders.is_empty() {
+    leg = first_shoal(contact.track, contact.report.vessel.depth_needed(), strait.bottom)
+      else return
+    <p class="shoal-warning">
+      <ShipLink id={contact.id()}/>" may be short of water {words.when(leg * tick_seconds)}."
+    </p>
+  }
 }
 
 view ShipLink(id: Int) {

@@ -40,14 +40,38 @@ view Facts(contact: Contact) {
 }
 
 view Actions(contact: Contact) {
+  live is_waiting = session.shown.is_waiting_on(contact.id())
+
   <div class="row">
-    <button class="primary" disabled={not contact.is_under_way()} on.click={desk.begin_draft()}>
+    <button
+      class="primary"
+      disabled={@is_waiting or not contact.is_under_way()}
+      on.click={desk.begin_draft()}
+    >
       <Icon name={icons.route}/>"Try an advisory"
     </button>
+    <button disabled={@is_waiting} on.click={session.radio(contact.report.vessel, none)}>
+      <Icon name={icons.locate_fixed}/>"Ask her position"
+    </button>
   </div>
-  if contact.report.voyage.is_aground() {
-    <p class="muted">"She's aground."</p>
-  } else if not contact.is_under_way() {
-    <p class="muted">"She should have reached the end of her route, but hasn't said so."</p>
+  if remark(contact, @is_waiting) is some(text) { <p class="muted">{text}</p> }
+}
+
+fn remark(contact: Contact, is_waiting: Bool) -> Text? {
+  if is_waiting {
+    return if session.is_running {
+      "Waiting for her answer…"
+    } else {
+      "Run the clock to hear her answer."
+    }
   }
+
+  if contact.report.voyage.is_aground() { return "She's aground." }
+  if not contact.is_under_way() {
+    return "She should be at the end of her route, but hasn't said so."
+  }
+
+  ends = (try contact.report.voyage.orders.last()).ends()
+  if ends <= session.ahead.now { return none }
+  "She's following your advisory until {session.time_of_day(ends)}."
 }

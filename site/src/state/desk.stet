@@ -75,3 +75,9 @@ pub fn revise(next: Draft) {
 }
 
 pub fn discard() { @draft = none }
+
+pub fn send() {
+  (some(ship), some(proposed)) = (@contact, @tried) else return
+  session.radio(ship.report.vessel, proposed.advice)
+  @draft = none
+}

@@ -1,6 +1,8 @@
 // The watch that's being stood, and its clock.
+import widgets/toasts
 import ../rules/outlook { Outlook }
-import ../rules/voyage { tick_seconds }
+import ../rules/vessel { Vessel }
+import ../rules/voyage { Advice, tick_seconds }
 import ../words
 import ../world/scenarios { Scenario }
 import ../world/watch { Watch }
@@ -34,8 +36,16 @@ task keep_time {
 fn tick() {
   var next = @latest
   next.tick(@scenario.scripts())
+  for made in next.calls {
+    if made.status(next.now()) == :unanswered and made.status(@latest.now()) == :waiting {
+      toasts.show("{made.to.name} doesn't answer.", kind: :warning)
+    }
+  }
+
   @moments.push(next)
 }
+
+pub fn radio(to: Vessel, advice: Advice?) { @moments[@moments.size - 1].radio(to, advice) }
 
 pub fn toggle_clock() { @is_running = not @is_running }
 pub fn set_pace(chosen: Int) { @pace = chosen }
