@@ -5,7 +5,9 @@ import ./panels/bar { Bar }
 import ./panels/encounters { Encounters }
 import ./panels/radio { Radio }
 import ./panels/ship_card { ShipCard }
+import ./panels/timeline { Timeline }
 import ./state/desk
+import ./state/session
 
 view Page() {
   <main class="console dark">
@@ -15,7 +17,9 @@ view Page() {
       <Encounters/>
       if desk.contact is some(contact) { <ShipCard contact={contact}/> }
     </div>
-    <div class="under"><Radio/></div>
+    <div class="under">
+      if session.is_replaying { <Timeline/> } else { <Radio/> }
+    </div>
     <dialog.ConfirmDialog/>
     <toasts.ToastList/>
   </main>

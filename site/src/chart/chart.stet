@@ -8,6 +8,7 @@ import ./passes { Passes }
 import ./proposal { Proposal, Shallows }
 import ./scenery { Scenery }
 import ./ships { Ships }
+import ./truth { Truth }
 
 pub view Chart() {
   var zoom = Zoom()
@@ -42,6 +43,7 @@ pub view Chart() {
         if desk.contact is some(contact) and desk.draft is some(draft) {
           <Fan contact={contact} draft={draft}/>
         }
+        if session.is_replaying { <Truth/> }
         <Ships ahead={session.ahead}/>
       </svg>
     </Zoomable>

@@ -14,3 +14,4 @@ h1 { display: flex; align-items: center; gap: 0.5rem; margin: 0 0.75rem 0 0; fon
 .clock strong { font: 600 1.2rem/1.1 ui-monospace, monospace; }
 .clock progress { width: 0; min-width: 100%; height: 3px; }
 .play { min-width: 5.5rem; }
+.spacer { flex: 1; }

@@ -32,5 +32,15 @@ pub view Bar() {
     if desk.draft is not none {
       <span class="badge warning">"Clock held for your advisory"</span>
     }
+    <span class="spacer"></span>
+    if session.is_replaying {
+      <button disabled={session.shown.is_over()} on.click={session.take_over()}>
+        <Icon name={icons.undo_2}/>"Take over from here"
+      </button>
+    } else {
+      <button class="ghost" on.click={session.skip_to_replay()}>
+        <Icon name={icons.skip_forward}/>"Skip to replay"
+      </button>
+    }
   </header>
 }

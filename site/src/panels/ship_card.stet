@@ -25,7 +25,7 @@ pub view ShipCard(contact: Contact) {
       <Advisory contact={contact} draft={draft} tried={tried}/>
     } else {
       <Facts contact={contact}/>
-      <Actions contact={contact}/>
+      if not session.is_replaying { <Actions contact={contact}/> }
     }
   </section>
 }

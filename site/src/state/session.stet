@@ -1,9 +1,10 @@
-// The watch that's being stood, and its clock.
+// The watch that's being stood or replayed, and its clock.
 import widgets/toasts
 import ../rules/outlook { Outlook }
 import ../rules/vessel { Vessel }
 import ../rules/voyage { Advice, tick_seconds }
 import ../words
+import ../world/review { Finding }
 import ../world/scenarios { Scenario }
 import ../world/watch { Watch }
 import ./desk
@@ -15,14 +16,20 @@ pub var scenario = Scenario.forenoon
 
 // The watch as it was at each tick so far, which the replay goes back through.
 pub var moments: List<Watch> = [Watch(Scenario.forenoon.scripts())]
+var cursor = 0
+
 pub var is_running = false
 pub var pace = 30
 
-pub live latest = @moments[@moments.size - 1]
-pub live shown = @latest
+pub live shown = @moments[@cursor]
 pub live ahead = Outlook(@shown.known)
+
+// The replay gives away where the ships really were, so it opens only once the watch is over.
+pub live is_replaying = @moments[@moments.size - 1].is_over()
+pub live findings = if @is_replaying { review.findings(@moments) } else { List<Finding>() }
+
 pub live tick_time = 1s * tick_seconds / @pace
-pub live is_ticking = @is_running and desk.draft is none and not @latest.is_over()
+pub live is_ticking = @is_running and desk.draft is none
 
 task keep_time {
   run while @is_ticking
@@ -34,19 +41,52 @@ task keep_time {
 }
 
 fn tick() {
-  var next = @latest
-  next.tick(@scenario.scripts())
+  if not @is_replaying {
+    var next = @shown
+    next.tick(@scenario.scripts())
+    announce_unanswered(next)
+    @moments.push(next)
+  }
+
+  seek(@shown.now() + tick_seconds)
+  if @shown.is_over() { @is_running = false }
+}
+
+fn announce_unanswered(next: Watch) {
   for made in next.calls {
-    if made.status(next.now()) == :unanswered and made.status(@latest.now()) == :waiting {
+    if made.status(next.now()) == :unanswered and made.status(@shown.now()) == :waiting {
       toasts.show("{made.to.name} doesn't answer.", kind: :warning)
     }
   }
-
-  @moments.push(next)
 }
 
-pub fn radio(to: Vessel, advice: Advice?) { @moments[@moments.size - 1].radio(to, advice) }
+pub fn radio(to: Vessel, advice: Advice?) {
+  if not @is_replaying { @moments[@cursor].radio(to, advice) }
+}
 
-pub fn toggle_clock() { @is_running = not @is_running }
+pub fn toggle_clock() {
+  @is_running = not @is_running
+  if @is_running and @shown.is_over() { @cursor = 0 }
+}
+
+pub fn seek(seconds: Int) {
+  @cursor = (seconds / tick_seconds).clamp(0, @moments.size - 1)
+}
+
+// The rest of the watch passes unattended. The time shown stays put, so that `take_over` undoes it.
+pub fn skip_to_replay() {
+  desk.close()
+  rest = @shown.play_out(@scenario.scripts())
+  @moments.truncate(@cursor)
+  @moments.append(rest)
+  @is_running = false
+}
+
+// Goes back on watch at the time that the replay is showing.
+pub fn take_over() {
+  @moments.truncate(@cursor + 1)
+  @is_running = false
+}
+
 pub fn set_pace(chosen: Int) { @pace = chosen }
 pub fn time_of_day(seconds: Int) -> Text { words.clock(@scenario.hour, seconds) }

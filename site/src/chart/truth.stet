@@ -1,0 +1,31 @@
+// What only the replay shows: where the ships really were, and where they passed too close.
+import ../state/session
+import ../world/ship { Ship }
+import ./contours { line_through }
+import ./ships { hull }
+
+// A smaller error than this, in meters, would be hidden under the ship's own symbol.
+const visible_error = 150
+
+pub view Truth() {
+  for i, finding in session.findings key i {
+    <g transform="translate({finding.pass.at.x} {finding.pass.at.y})">
+      <g class="site"><path d="M0-10L10 0L0 10L-10 0Z"/><text y="3.5">"{i + 1}"</text></g>
+    </g>
+  }
+  for afloat in session.shown.ships key afloat.vessel.id { <Ghost afloat={afloat}/> }
+}
+
+view Ghost(afloat: Ship) {
+  at = afloat.voyage.position()
+  charted = session.ahead.contact(afloat.vessel.id)?.position() else return
+
+  if charted.distance_to(at) < visible_error { return }
+  <path class="error" d={line_through([charted, at])}/>
+  <g transform="translate({at.x} {at.y})">
+    <g class="real">
+      <path d={hull(afloat.vessel.kind)} transform="rotate({afloat.voyage.course.round()})"/>
+      <text x="-14" y="4">"really here"</text>
+    </g>
+  </g>
+}
