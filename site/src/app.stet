@@ -2,6 +2,7 @@ import widgets/dialog
 import widgets/toasts
 import ./chart/chart { Chart }
 import ./panels/bar { Bar }
+import ./panels/debrief { Debrief }
 import ./panels/encounters { Encounters }
 import ./panels/radio { Radio }
 import ./panels/ship_card { ShipCard }
@@ -14,6 +15,7 @@ view Page() {
     <Bar/>
     <Chart/>
     <div class="sidebar">
+      if session.is_replaying { <Debrief/> }
       <Encounters/>
       if desk.contact is some(contact) { <ShipCard contact={contact}/> }
     </div>

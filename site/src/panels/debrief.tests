@@ -1,0 +1,48 @@
+import test_tabs { css, open_tab }
+
+with test_tabs
+
+test "the debrief says when each close pass became foreseeable, and goes there" {
+  tab = open_tab("/")
+  tab.click("Skip to replay")
+  expect tab.is_visible("3 close passes")
+  expect tab.texts(css(".finding .title span"))
+    == ["110 m at 09:08:50", "190 m at 09:16:30", "40 m at 09:24:00"]
+  tab.click(css(".finding:last-child .title"))
+  expect tab.texts(css(".story")) == [
+    "Foreseeable from 09:16:30, 6 min 40 s before they were too close. That's when Sanderling first reported.",
+  ]
+  expect tab.texts(css("[role=timer]")) == ["09:16:30"]
+
+  // The warning is 990 / 1390 of the way across, and a pass of 25 to 49 m is one step up.
+  expect tab.attribute(css(".foreseen"), "d") == "M252 8V88"
+  curve = tab.attribute(css(".predicted"), "d") else ""
+  expect curve.starts_with("M252 ") and curve.ends_with("L336 87")
+  tab.click("Go to the pass")
+  expect tab.texts(css("[role=timer]")) == ["09:24:00"]
+}
+
+test "a clear advisory takes its close pass out of the debrief" {
+  tab = open_tab("/")
+  tab.click("Kittiwake")
+  tab.click("Try an advisory")
+  tab.type("Speed", "5")
+  tab.click("Send advisory")
+  tab.click("Skip to replay")
+  expect tab.texts(css(".finding b")) == ["1. Samson · Hanse Trader", "2. Corvina · Sanderling"]
+  expect tab.is_visible("With nobody on watch, there would have been 3 close passes.")
+}
+
+test "a grounding is in the debrief" {
+  tab = open_tab("/")
+  tab.press_in("Nordlys on the chart", "enter")
+  tab.click("Try an advisory")
+  tab.type("Turn", "90")
+  tab.click("10 min")
+  tab.click("Send anyway")
+  tab.click("Send it")
+  tab.click("Skip to replay")
+  expect tab.has_text(css(".aground"), "Nordlys went aground at 09:")
+  tab.type("Replay time", "1800")
+  expect tab.texts(css(".shoal-warning")) == ["Nordlys is aground."]
+}
