@@ -2,8 +2,10 @@ import widgets/dialog
 import widgets/toasts
 import ./chart/chart { Chart }
 import ./panels/bar { Bar }
+import ./panels/briefing { Briefing }
 import ./panels/debrief { Debrief }
 import ./panels/encounters { Encounters }
+import ./panels/legend { Legend }
 import ./panels/radio { Radio }
 import ./panels/ship_card { ShipCard }
 import ./panels/timeline { Timeline }
@@ -17,10 +19,14 @@ view Page() {
     <div class="sidebar">
       if session.is_replaying { <Debrief/> }
       <Encounters/>
-      if desk.contact is some(contact) { <ShipCard contact={contact}/> }
+      if desk.contact is some(contact) {
+        <ShipCard contact={contact}/>
+      } else if not session.is_replaying {
+        <Briefing/>
+      }
     </div>
     <div class="under">
-      if session.is_replaying { <Timeline/> } else { <Radio/> }
+      if session.is_replaying { <Timeline/> } else { <Radio/><Legend/> }
     </div>
     <dialog.ConfirmDialog/>
     <toasts.ToastList/>

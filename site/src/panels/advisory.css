@@ -1,7 +1,10 @@
 label { gap: 0.1rem; }
 .strip, input { grid-area: 2 / 1; align-self: center; }
-.strip { display: flex; gap: 1px; height: 10px; margin-inline: 5px; }
-.strip i { flex: 2; background: var(--tone-color); border-radius: 1px; }
+.strip { display: flex; align-items: center; gap: 1px; margin-inline: 5px; }
+.strip i { flex: 2; height: 6px; background: var(--tone-color); border-radius: 1px; }
+
+/* A clear setting stands taller, so it can be found without telling the colors apart. */
+.strip .tone-clear { height: 16px; }
 .strip i:is(:first-child, :last-child) { flex: 1; }
 input { appearance: none; width: 100%; height: 28px; margin: 0; background: none; cursor: pointer; }
 input::-webkit-slider-runnable-track { height: 24px; background: none; }

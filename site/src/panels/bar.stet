@@ -3,6 +3,7 @@ import icons { Icon }
 import ../state/desk
 import ../state/session
 import ../world/watch { watch_seconds }
+import ./watch_picker { WatchPicker }
 
 pub view Bar() {
   <header>
@@ -42,5 +43,6 @@ pub view Bar() {
         <Icon name={icons.skip_forward}/>"Skip to replay"
       </button>
     }
+    <WatchPicker/>
   </header>
 }

@@ -64,6 +64,14 @@ pub fn radio(to: Vessel, advice: Advice?) {
   if not @is_replaying { @moments[@cursor].radio(to, advice) }
 }
 
+pub fn start(chosen: Scenario) {
+  desk.close()
+  (@scenario, @cursor, @is_running) = (chosen, 0, false)
+  @moments = [Watch(chosen.scripts())]
+}
+
+pub fn pause() { @is_running = false }
+
 pub fn toggle_clock() {
   @is_running = not @is_running
   if @is_running and @shown.is_over() { @cursor = 0 }
