@@ -65,3 +65,14 @@ test "a conflict is marked where the ferry line crosses the lane, with figures o
   expect tab.attribute(ring, "cx")?.to_int() is some(5720..=5900)
   expect tab.attribute(ring, "cy")?.to_int() is some(6290..=6420)
 }
+
+test "a close pass that wasn't on the list before is announced, once" {
+  tab = open_tab("/")
+  tab.click("90×")
+  tab.click("Run")
+  wait(10s)
+  expect tab.count(css(".toast")) == 0
+  wait(2s)
+  expect tab.count(css(".toast")) == 1
+  expect tab.is_visible("Close pass ahead: Corvina and Sanderling.")
+}

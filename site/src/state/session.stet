@@ -1,6 +1,6 @@
 // The watch that's being stood or replayed, and its clock.
 import widgets/toasts
-import ../rules/outlook { Outlook }
+import ../rules/outlook { Encounter, Outlook, risk_of }
 import ../rules/vessel { Vessel }
 import ../rules/voyage { Advice, tick_seconds }
 import ../words
@@ -41,15 +41,28 @@ task keep_time {
 }
 
 fn tick() {
-  if not @is_replaying {
-    var next = @shown
-    next.tick(@scenario.scripts())
-    announce_unanswered(next)
-    @moments.push(next)
-  }
-
-  seek(@shown.now() + tick_seconds)
+  if @is_replaying { seek(@shown.now() + tick_seconds) } else { sail_on() }
   if @shown.is_over() { @is_running = false }
+}
+
+fn sail_on() {
+  warned_of = close_encounters().map(encounter => encounter.pair())
+  var next = @shown
+  next.tick(@scenario.scripts())
+  announce_unanswered(next)
+  @moments.push(next)
+  @cursor += 1
+  for encounter in close_encounters().filter(it => not warned_of.has(it.pair())) {
+    toasts.show(
+      "Close pass ahead: {encounter.first.name} and {encounter.second.name}.",
+      kind: :error,
+    )
+  }
+}
+
+// Possible passes come and go as reports age, and would be a nuisance if each were announced.
+fn close_encounters() -> List<Encounter> {
+  @ahead.encounters.filter(encounter => risk_of(encounter.pass) == :close)
 }
 
 fn announce_unanswered(next: Watch) {
