@@ -1,4 +1,5 @@
 import widgets/dialog
+import widgets/shortcuts
 import widgets/toasts
 import ./chart/chart { Chart }
 import ./panels/bar { Bar }
@@ -9,11 +10,17 @@ import ./panels/legend { Legend }
 import ./panels/radio { Radio }
 import ./panels/ship_card { ShipCard }
 import ./panels/timeline { Timeline }
+import ./state/commands
 import ./state/desk
 import ./state/session
 
 view Page() {
-  <main class="console dark">
+  var listener = shortcuts.Listener()
+
+  <main
+    class="console dark"
+    on.keydown={if @listener.press(event, commands.all) is some(chosen) { commands.run(chosen) }}
+  >
     <Bar/>
     <Chart/>
     <div class="sidebar">

@@ -76,3 +76,20 @@ test "a close pass that wasn't on the list before is announced, once" {
   expect tab.count(css(".toast")) == 1
   expect tab.is_visible("Close pass ahead: Corvina and Sanderling.")
 }
+
+test "the keys go through the ships in conflict, back out a step at a time, and run the clock" {
+  tab = open_tab("/")
+  for name in ["Aldebaran", "Kittiwake", "Samson", "Hanse Trader", "Aldebaran"] {
+    tab.press("n")
+    expect tab.texts(css(".ship-card h3")) == [name]
+  }
+
+  tab.click("Try an advisory")
+  expect tab.is_focused("Turn")
+  tab.press("escape")
+  expect tab.count(css(".verdict")) == 0 and tab.count(css(".ship-card")) == 1
+  tab.press("escape")
+  expect tab.count(css(".ship-card")) == 0
+  tab.press("p")
+  expect tab.is_visible("Pause")
+}

@@ -1,4 +1,6 @@
 // What the watch holds and what to do, which shows while no ship is chosen.
+import widgets/shortcuts
+import ../state/commands
 import ../state/session
 
 pub view Briefing() {
@@ -19,5 +21,6 @@ pub view Briefing() {
     <p class="muted">
       "You see reports, and not ships. Each patch grows until its ship is heard from again."
     </p>
+    <shortcuts.Sheet commands={commands.all} class="wide-only keys"/>
   </section>
 }
