@@ -65,3 +65,11 @@ body { background: var(--night); color: var(--ink); font-variant-numeric: tabula
 }
 
 .toasts { --toasts-inset: 3.75rem auto auto 0.75rem; }
+
+/* On a narrow screen the panels scroll under the chart, so an advisory's track stays in view. */
+@media (width < 56rem) {
+  .console { display: flex; flex-direction: column; height: auto; }
+  .replaying .sidebar { order: 1; }
+  .sidebar { border-left: none; }
+  .under { display: block; height: auto; }
+}

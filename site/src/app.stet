@@ -19,6 +19,7 @@ view Page() {
 
   <main
     class="console dark"
+    class.replaying={session.is_replaying}
     on.keydown={if @listener.press(event, commands.all) is some(chosen) { commands.run(chosen) }}
   >
     <Bar/>

@@ -93,3 +93,25 @@ test "the keys go through the ships in conflict, back out a step at a time, and 
   tab.press("p")
   expect tab.is_visible("Pause")
 }
+
+test "a ship can be chosen on a chart that's zoomed in" {
+  tab = open_tab("/")
+  tab.click("Zoom in")
+  wait(1s)
+  tab.click("Samson on the chart")
+  expect tab.texts(css(".ship-card h3")) == ["Samson"]
+}
+
+test "the watch, an advisory and the replay all fit a phone" {
+  tab = open_tab("/")
+  tab.resize(390, 800)
+  for step in ["Kittiwake", "Try an advisory", "Skip to replay"] {
+    tab.click(step)
+    expect not tab.overflows_horizontally(css("html"))
+  }
+}
+
+test "no run of clicks and keys breaks the page" {
+  set_time_limit(120s)
+  open_tab("/").run_random_steps(150)
+}

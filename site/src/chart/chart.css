@@ -10,3 +10,7 @@ svg {
 
 @container (width < 1100px) or (height < 650px) { svg { --meters-a-pixel: 21; } }
 @container (width < 600px) or (height < 360px) { svg { --meters-a-pixel: 36; } }
+
+@media (width < 56rem) {
+  .chart { height: min(61vw, 55dvh); position: sticky; top: 0; z-index: 5; background: var(--night); }
+}

@@ -13,6 +13,7 @@ pub view Fan(contact: Contact, draft: Draft) {
         <path
           class="tone-{choice.verdict.name}"
           class.current={choice.setting == draft.turn}
+          role="presentation"
           data-turn={choice.setting}
           d={wedge}
           transform="rotate({contact.course() + choice.setting})"

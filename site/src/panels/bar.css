@@ -15,3 +15,8 @@ h1 { display: flex; align-items: center; gap: 0.5rem; margin: 0 0.75rem 0 0; fon
 .clock progress { width: 0; min-width: 100%; height: 3px; }
 .play { min-width: 5.5rem; }
 .spacer { flex: 1; }
+
+@media (width < 56rem) {
+  h1 { flex: 1 0 55%; margin: 0; }
+  .spacer { display: none; }
+}

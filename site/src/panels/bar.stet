@@ -31,7 +31,7 @@ pub view Bar() {
       }
     </div>
     if desk.draft is not none {
-      <span class="badge warning">"Clock held for your advisory"</span>
+      <span class="badge warning wide-only">"Clock held for your advisory"</span>
     }
     <span class="spacer"></span>
     if session.is_replaying {

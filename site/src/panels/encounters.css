@@ -6,3 +6,5 @@
 
 /* Its height is fixed, so that the buttons below stay put as encounters come and go. */
 .encounters { height: clamp(11rem, 31dvh, 22rem); overflow-y: auto; grid-auto-rows: max-content; }
+
+@media (width < 56rem) { .encounters { height: 11.5rem; } }
