@@ -59,7 +59,7 @@ body { background: var(--night); color: var(--ink); font-variant-numeric: tabula
   grid-area: under;
   display: grid;
   grid-template: minmax(0, 1fr) / minmax(0, 1fr) auto;
-  height: clamp(8.5rem, 24dvh, 13rem);
+  height: clamp(9.5rem, 24dvh, 12rem);
   background: var(--panel);
   border-top: 1px solid var(--rule);
 }

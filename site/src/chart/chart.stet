@@ -31,21 +31,27 @@ pub view Chart() {
         style.--zoom={@zoom.scale}
         style.--glide="{@glide.ms()}ms"
       >
-        <Scenery/>
-        if desk.contact is some(contact) {
-          <Shallows needed={contact.report.vessel.depth_needed()}/>
-        }
-        if desk.tried is some(tried) {
-          <Proposal tried={tried}/>
-        } else {
-          <Passes ahead={session.ahead} chosen={desk.contact}/>
-        }
-        if desk.contact is some(contact) and desk.draft is some(draft) {
-          <Fan contact={contact} draft={draft}/>
-        }
-        if session.is_replaying { <Truth/> }
-        <Ships ahead={session.ahead}/>
+        <clipPath id="chart-edge"><rect width={seabed.width} height={seabed.height}/></clipPath>
+        <g clip-path="url(#chart-edge)"><Layers/></g>
       </svg>
     </Zoomable>
   </section>
+}
+
+// These go from the bottom up.
+view Layers() {
+  <Scenery/>
+  if desk.contact is some(contact) {
+    <Shallows needed={contact.report.vessel.depth_needed()}/>
+  }
+  if desk.tried is some(tried) {
+    <Proposal tried={tried}/>
+  } else {
+    <Passes ahead={session.ahead} chosen={desk.contact}/>
+  }
+  if desk.contact is some(contact) and desk.draft is some(draft) {
+    <Fan contact={contact} draft={draft}/>
+  }
+  if session.is_replaying { <Truth/> }
+  <Ships ahead={session.ahead}/>
 }

@@ -26,7 +26,7 @@ pub view Ships(ahead: Outlook) {
 }
 
 view Ship(contact: Contact, ahead: Outlook) {
-  live at = contact.position()
+  live at = on_chart(contact.position())
   live report = contact.report
   live is_silent = @report.is_stale(ahead.now)
 
@@ -68,6 +68,13 @@ view Ship(contact: Contact, ahead: Outlook) {
     </g>
   </g>
 }
+
+// A ship that's reckoned to have strayed past the chart's edge is drawn at it, and never lost.
+fn on_chart(at: Point) -> Point {
+  Point { x: at.x.clamp(0, seabed.width), y: at.y.clamp(0, seabed.height) }
+}
+
+expect on_chart(Point { x: 19_000, y: 5000 }) == Point { x: 18_000, y: 5000 }
 
 view LastFix(fix: Point, reckoned: Point) {
   <path class="reckoned" d={line_through([fix, reckoned])}/>
