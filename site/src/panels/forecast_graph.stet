@@ -28,7 +28,9 @@ pub view ForecastGraph(finding: Finding) {
           class.limit={meters == safe_distance}
           d="M{left} {y_of(meters)}H{right}"
         />
-        <text x={left - 5} y={y_of(meters) + 3} text-anchor="end">{words.meters(meters)}</text>
+        <text x={left - 5} y={y_of(meters) + 3} text-anchor="end">
+          if meters == meters_at_top { "2 km +" } else { {words.meters(meters)} }
+        </text>
       }
       if finding.warning is some(warning) {
         <path class="foreseen" d="M{x_of(finding, warning.time)} {top}V{bottom}"/>

@@ -35,7 +35,7 @@ pub fn close_passes(moments: [Watch]) -> List<ClosePass> {
     }
   }
 
-  passes
+  passes.sorted_by(pass => pass.time)
 }
 
 fn close_in_tick(before: Watch, after: Watch) -> List<ClosePass> {

@@ -70,3 +70,7 @@ test "an officer who sends only clear advisories prevents close passes, and grou
   expect played.all(moments => groundings(moments).is_empty())
   expect played.map(moments => close_passes(moments).size) == [0, 0, 0]
 }
+
+test "close passes are in the order of their nearest moments, though a slow one begins earlier" {
+  expect close_passes(left_alone(:fog)).map(pass => pass.time) == [730, 740, 1020, 1230, 1280]
+}
