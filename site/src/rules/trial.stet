@@ -2,7 +2,7 @@
 import ./outlook { Contact, Encounter, Outlook, risk_of }
 import ./plot { Report }
 import ./seabed { Seabed, is_deep_around }
-import ./track { Track, keep_clear }
+import ./track { Track, gap_on, keep_clear }
 import ./voyage { Advice, Order }
 
 // A track has to miss shallow water by this many meters, beyond the ship's uncertainty.
@@ -44,6 +44,7 @@ pub fn Trial.new(
   traffic: [Contact],
   bottom: Seabed,
 ) -> Trial {
+  require traffic.all(other => other.track.uncertainty >= 0)
   claim identical(result.track, Track.obeying(report, Order(advice, report.vessel.kind, now), now))
 
   // It's clear exactly when it keeps clear of every other ship, and of the shallows.
@@ -53,7 +54,13 @@ pub fn Trial.new(
         other.id() == report.vessel.id or keep_clear(result.track, other.track)
       })
 
-  // The harm: a ship that follows a clear track never touches the bottom.
+  // The harms: a ship on a clear track makes no close pass, and never touches the bottom.
+  claim if result.is_clear() {
+    every other in traffic {
+      other.id() == report.vessel.id or makes_no_close_pass(result.track, other.track)
+    }
+  }
+
   claim if result.is_clear() {
     every leg in 0..result.track.points.size - 1 {
       is_deep_around(
@@ -77,6 +84,10 @@ pub fn Trial.new(
     conflicts: conflicts_with(advised, traffic),
     shoal: first_shoal(advised.track, report.vessel.depth_needed(), bottom),
   }
+}
+
+spec fn makes_no_close_pass(a: Track, b: Track) -> Bool {
+  every leg in 0..min(a.points.size, b.points.size) - 1 { gap_on(a, b, leg) >= 500 }
 }
 
 fn conflicts_with(ship: Contact, traffic: [Contact]) -> List<Encounter> {
