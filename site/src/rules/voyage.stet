@@ -79,7 +79,7 @@ data Progress { east: F64, south: F64, to_go: F64, aside: F64 }
 
 fn Voyage.progress(self) -> Progress {
   leg = @route[1].minus(@route[0])
-  length = max(F64(leg.x * leg.x + leg.y * leg.y).sqrt(), 1.0)
+  length = @leg_length(1)
   (east, south) = (F64(leg.x) / length, F64(leg.y) / length)
   (dx, dy) = (F64(@route[1].x) - @x, F64(@route[1].y) - @y)
   Progress { east, south, to_go: dx * east + dy * south, aside: (dx * south - dy * east).abs() }
@@ -89,16 +89,37 @@ fn Voyage.course_for_route(self) -> F64 {
   leg = @progress()
 
   // The farther off her route she is, the farther ahead she aims, so that she rejoins it gently.
-  short_of_end = max(leg.to_go - max(look_ahead, leg.aside * 2.0), 0.0)
-  bearing(
-    F64(@route[1].x) - leg.east * short_of_end - @x,
-    F64(@route[1].y) - leg.south * short_of_end - @y,
-  )
+  (x, y) = @past_leg_end(max(look_ahead, leg.aside * 2.0) - leg.to_go)
+  direct = bearing(x - @x, y - @y)
+
+  // With that spot astern, a few meters would decide which way she came round. So she first turns
+  // toward her leg's direction, which doesn't depend on just where she is.
+  is_astern = turn_between(@course, direct).abs() > 150.0
+  if is_astern and leg.to_go > 0.0 { bearing(leg.east, leg.south) } else { direct }
+}
+
+// The spot on her route that's this far past the end of her leg, or short of it if that's negative.
+// Aiming round a bend keeps her steering smooth, so that a small error in a report stays small.
+fn Voyage.past_leg_end(self, meters: F64) -> (F64, F64) {
+  var end = 1, beyond = meters
+  while beyond > 0.0 and end + 1 < @route.size {
+    end += 1
+    beyond -= @leg_length(end)
+  }
+
+  (to, leg) = (@route[end], @route[end].minus(@route[end - 1]))
+  part = min(beyond, 0.0) / @leg_length(end)
+  (F64(to.x) + F64(leg.x) * part, F64(to.y) + F64(leg.y) * part)
+}
+
+fn Voyage.leg_length(self, end: Int) -> F64 {
+  leg = @route[end].minus(@route[end - 1])
+  max(F64(leg.x * leg.x + leg.y * leg.y).sqrt(), 1.0)
 }
 
 fn Voyage.has_finished_leg(self) -> Bool {
   leg = @progress()
-  if @route.size > 2 { return leg.to_go < max(look_ahead / 2.0, leg.aside * 2.0) }
+  if @route.size > 2 { return leg.to_go < look_ahead / 2.0 }
   is_off_chart = not (0.0 <= @x <= F64(seabed.width))
   leg.to_go < arrival_radius and (leg.aside < arrival_radius or is_off_chart)
 }

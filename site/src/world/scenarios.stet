@@ -32,8 +32,9 @@ pub const to_ansel = through([(4500, 9400), (6200, 1600)])
 const slow_eastbound = through([(0, 7200), (9000, 6200), (18000, 6700)])
 const slow_westbound = through([(18000, 4600), (9000, 4100), (0, 5100)])
 
+// No route doubles back, since nobody could predict which way a ship would turn to do that.
 const south_grounds = through([(9700, 7900), (11000, 8900), (13600, 8900)])
-const west_grounds = through([(600, 8700), (4200, 8300), (600, 9000)])
+const west_grounds = through([(4600, 8900), (2500, 8400), (0, 8700)])
 
 const forenoon: List<Script> = [
   Script("Aldebaran", :tanker, 148, eastbound, 12, -390),

@@ -74,3 +74,49 @@ test "an officer who sends only clear advisories prevents close passes, and grou
 test "close passes are in the order of their nearest moments, though a slow one begins earlier" {
   expect close_passes(left_alone(:fog)).map(pass => pass.time) == [730, 740, 1020, 1230, 1280]
 }
+
+type Tick = Int where 0 <= it < 120
+
+test "a ship that's sent a clear advisory stays within the doubt of its track, and afloat" (
+  scenario: Scenario,
+  sent: Tick,
+  pick: u8,
+  turn: i8,
+  knots: u8,
+) {
+  set_time_limit(120s)
+  follow_if_clear(scenario, sent, pick, turn, knots)
+}
+
+fn follow_if_clear(scenario: Scenario, sent: Int, pick: Int, turn: Int, knots: Int) {
+  var standing = copy left_alone(scenario)[sent]
+  ahead = Outlook(standing.known)
+  contact = ahead.contacts[pick % ahead.contacts.size]
+  plan = scenario.scripts()[contact.id()]
+  advice = Advice {
+    course: (contact.course() + turn).floor_mod(360),
+    knots: 2 + knots % (plan.kind.top_knots - 1),
+    minutes: 10,
+  }
+
+  tried = Trial(contact.report, advice, ahead.now, ahead.contacts, strait.bottom)
+
+  // Nothing is promised of a ship that ignores the advisory, or that changes her plan unannounced.
+  if not tried.is_clear() or not plan.answers_radio or plan.detour is not none { return }
+  standing.radio(contact.report.vessel, advice)
+  moments = standing.play_out(scenario.scripts()).first_items(tried.track.points.size).list()
+  expect groundings(moments).is_empty()
+  for leg, moment in moments {
+    afloat = moment.ships.first_where(it => it.vessel.id == contact.id()) else break
+    expect afloat.voyage.position().distance_to(tried.track.points[leg]) <= tried.track.doubt(leg)
+  }
+}
+
+test "a ship that rejoins her route at a bend stays within the doubt of her track" {
+  follow_if_clear(:ferry_hour, 21, 23, 3, 11)
+  for turn in -90..=90 by 15 { follow_if_clear(:forenoon, 11, 7, turn, 18) }
+}
+
+test "a ship that's left facing away from her route comes round the way that was predicted" {
+  follow_if_clear(:forenoon, 18, 1, -125, 5)
+}
