@@ -108,7 +108,11 @@ fn Voyage.past_leg_end(self, meters: F64) -> (F64, F64) {
   }
 
   (to, leg) = (@route[end], @route[end].minus(@route[end - 1]))
-  part = min(beyond, 0.0) / @leg_length(end)
+
+  // A harbor has to be steered for, but a ship can leave the strait anywhere along the chart's
+  // side.
+  is_exit = to.x <= 0 or to.x >= seabed.width
+  part = (if is_exit { beyond } else { min(beyond, 0.0) }) / @leg_length(end)
   (F64(to.x) + F64(leg.x) * part, F64(to.y) + F64(leg.y) * part)
 }
 

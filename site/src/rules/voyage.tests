@@ -50,3 +50,9 @@ test "a ship follows one advisory until the next takes effect" {
   expect after(130, :ferry, ferry).course.is_near(120.0, 0.01)
   expect after(160, :ferry, ferry).course.is_near(60.0, 0.01)
 }
+
+test "a few meters don't decide which way a ship comes round to her route" {
+  north = after(600, :tanker, Voyage { ..eastbound(12), x: 9000.0, y: 4995.0, course: 270.0 })
+  south = after(600, :tanker, Voyage { ..eastbound(12), x: 9000.0, y: 5005.0, course: 270.0 })
+  expect north.position().distance_to(south.position()) <= 11
+}

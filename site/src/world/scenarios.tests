@@ -112,11 +112,8 @@ fn follow_if_clear(scenario: Scenario, sent: Int, pick: Int, turn: Int, knots: I
   }
 }
 
-test "a ship that rejoins her route at a bend stays within the doubt of her track" {
+test "a ship that rejoins her route near a bend or its end stays within the doubt of her track" {
   follow_if_clear(:ferry_hour, 21, 23, 3, 11)
+  follow_if_clear(:forenoon, 33, 1, -95, 2)
   for turn in -90..=90 by 15 { follow_if_clear(:forenoon, 11, 7, turn, 18) }
-}
-
-test "a ship that's left facing away from her route comes round the way that was predicted" {
-  follow_if_clear(:forenoon, 18, 1, -125, 5)
 }
