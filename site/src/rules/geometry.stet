@@ -71,6 +71,7 @@ proof fn stays_beyond(x: Int, y: Int, dx: Int, dy: Int, part: Int, whole: Int, m
   claim is_beyond(x, y, x + dx, y + dy, part, whole, miss)
 
   if x * dx + y * dy >= 0 {
+    // The line leads away from the start. The next case is the same, seen from its other end.
     only_opens(x, y, dx, dy, part, whole, miss)
   } else if (x + dx) * dx + (y + dy) * dy <= 0 {
     only_opens(x + dx, y + dy, -dx, -dy, whole - part, whole, miss)
@@ -82,20 +83,14 @@ proof fn stays_beyond(x: Int, y: Int, dx: Int, dy: Int, part: Int, whole: Int, m
 proof fn only_opens(x: Int, y: Int, dx: Int, dy: Int, part: Int, whole: Int, miss: Int) {
   require 0 <= part <= whole and x * dx + y * dy >= 0 and miss * miss <= x * x + y * y
   claim is_beyond(x, y, x + dx, y + dy, part, whole, miss)
-
-  prove part * whole >= 0
-  prove part * whole * (x * dx + y * dy) >= 0
-  prove (dx * part) * (dx * part) >= 0 and (dy * part) * (dy * part) >= 0
-  prove (whole * whole) * (x * x + y * y - miss * miss) >= 0
 }
 
+// The squares of a dot product and a cross product add up to the product of the squared lengths.
 proof fn passes_abeam(x: Int, y: Int, dx: Int, dy: Int, cross: Int, whole: Int, miss: Int) {
   require dx * dx + dy * dy > 0 and x * dy - y * dx == cross * whole
   require miss * miss * (dx * dx + dy * dy) <= cross * cross
   claim x * x + y * y >= miss * miss * whole * whole
 
   prove (x * dx + y * dy) * (x * dx + y * dy) >= 0
-  prove (x * dy - y * dx) * (x * dy - y * dx) == (cross * whole) * (cross * whole)
   prove (whole * whole) * (cross * cross - miss * miss * (dx * dx + dy * dy)) >= 0
-  prove (dx * dx + dy * dy) * (x * x + y * y - miss * miss * whole * whole) >= 0
 }

@@ -89,10 +89,6 @@ fn ranked_encounters(contacts: [Contact]) -> List<Encounter> {
 
   var found = List<Encounter>()
   for j in 0..contacts.size {
-    invariant every b in 0..j {
-      every a in 0..b { is_covered(contacts[a], contacts[b], found) }
-    }
-
     for i in 0..j {
       invariant every b in 0..j {
         every a in 0..b { is_covered(contacts[a], contacts[b], found) }

@@ -22,8 +22,6 @@ pub fn Track.new(report: Report, now: Int) -> Track {
   course = reckoned.course
   var points: List<Point> = [reckoned.position()]
   for step in 0..horizon_ticks {
-    invariant points.size == step + 1
-
     reckoned.sail(report.vessel.kind, now + step * tick_seconds)
     points.push(reckoned.position())
     if reckoned.has_arrived() { break }
