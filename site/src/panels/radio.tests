@@ -63,3 +63,19 @@ test "asking a silent ship for her position shrinks her patch only when she answ
   expect tab.texts(css(".facts dd"))[2..] == ["0 s", "±40 m"]
   expect calls_in(tab)[1..] == ["Girl Morag, say your position.", "Position given"]
 }
+
+test "an advisory is tried against another that hasn't been answered yet" {
+  tab = open_tab("/")
+  tab.click("Aldebaran")
+  tab.click("Try an advisory")
+  expect not tab.has_text(css(".verdict"), "Corvina")
+  tab.press_in("Corvina on the chart", "enter")
+  tab.click("Try an advisory")
+  tab.type("Speed", "2")
+  tab.click("10 min")
+  tab.click("Send anyway")
+  tab.click("Send it")
+  tab.click("Aldebaran")
+  tab.click("Try an advisory")
+  expect tab.has_text(css(".verdict"), "Corvina")
+}

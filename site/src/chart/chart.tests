@@ -1,0 +1,50 @@
+import test_tabs { BrowserTab, css, open_tab }
+import ../rules/geometry { Point }
+import ../world/strait
+import ./contours { outline }
+
+with test_tabs
+
+// Where the middle of an element is drawn, in the chart's meters.
+fn drawn_at(tab: BrowserTab, selector: Str) -> Point {
+  (sea, box) = (tab.bounding_box(css(".chart g > rect")), tab.bounding_box(css(selector)))
+  scale = 18_000.0 / sea.width
+  Point {
+    x: ((box.x + box.width / 2.0 - sea.x) * scale).to_int_clamped(),
+    y: ((box.y + box.height / 2.0 - sea.y) * scale).to_int_clamped(),
+  }
+}
+
+fn points_of(path: Str) -> List<Point> {
+  path.replace("M", "").split('L').list().filter_map(pair => {
+    (x, y) = pair.cut(' ')
+    Point { x: try x.to_int(), y: try y?.to_int() }
+  })
+}
+
+test "a silent ship is drawn where she's reckoned to be, apart from her last fix" {
+  tab = open_tab("/")
+  expect drawn_at(tab, "[data-ship='6'] .fix").distance_to(Point { x: 9700, y: 7900 }) < 20
+
+  // Since then she has had 200 seconds at 4 knots, which is 412 m.
+  expect drawn_at(tab, "[data-ship='6'] .patch").distance_to(Point { x: 10026, y: 8151 }) < 20
+}
+
+test "a southbound ferry's turn to starboard is drawn to the west, and then back to her harbor" {
+  tab = open_tab("/")
+  tab.click("Kittiwake")
+  tab.click("Try an advisory")
+  tab.type("Turn", "40")
+  expect drawn_at(tab, ".fan .current").x < drawn_at(tab, "[data-ship='1'] .patch").x - 500
+
+  // Seven minutes at 15 knots on 224° is about 2,250 m west, from x = 6130.
+  path = points_of(tab.attribute(css(".projected"), "d") else "")
+  expect path.map(point => point.x).min() is some(3750..=3950)
+  expect path.last()?.distance_to(Point { x: 5600, y: 9500 }) is some(0..=425)
+}
+
+test "the hatching covers the chosen ship's draft and two meters more" {
+  tab = open_tab("/")
+  tab.click("Aldebaran")
+  expect (tab.attribute(css(".shallows"), "d") else "").starts_with(outline(strait.bottom, 168))
+}
