@@ -32,7 +32,7 @@ The rules are in site/src/rules/, which knows nothing of the page or of the simu
 |-|-|-|
 | Warnings use only reports already received. | The console never holds a report before it's received, and its encounters are worked out from the reports that it holds. Every conflict among their tracks is listed, in order of rank. | That the rank weighs closeness and time sensibly, and the distance and time that are shown. |
 | A silent ship stays on the chart, and her uncertainty never shrinks until she reports. | A tick with no report from a ship keeps her last one, and doesn't shrink her uncertainty. She's among the ships to draw until she reports her arrival. An older report never replaces a newer one. | That she and her patch are drawn, and that the patch grows. |
-| An advisory is never shown as clear if its track makes another conflict or crosses water too shallow. | If the verdict is "Clear", the track is 500 m plus both ships' uncertainty from every track that it was tried against, even between plotted points. It also has 2 m under the keel everywhere within her present uncertainty, and 50 m more. The tracks to try it against include every charted ship's. | Projecting a track from a report. That a ship who hasn't answered counts both as turning and as standing on. That deep water isn't refused. That the page passes in the right ships, and shows the verdict that it gets. |
+| An advisory is never shown as clear if its track makes another conflict or crosses water too shallow. | If the verdict is "Clear", the track is 500 m plus both ships' uncertainty from every track that it was tried against, even between plotted points. It also has 2 m under the keel everywhere within her present uncertainty, and 50 m more. The tracks to try it against include every charted ship's. | Projecting a track from a report, and looking up a point's depth. That a ship who hasn't answered counts both as turning and as standing on. That deep water isn't refused. That the page passes in the right ships, and shows the verdict that it gets. |
 
 The simulation, the replay's findings and everything that's drawn are only tested. One test plays each watch with nothing but clear advisories, and ends with no close pass. Another sends generated advisories, and checks that a ship who follows a clear one stays afloat and near its track.
 

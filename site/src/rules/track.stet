@@ -37,7 +37,11 @@ pub fn Track.obeying(take report: Report, order: Order, now: Int) -> Track {
 }
 
 // A prediction gets a meter less sure with each tick. This is its doubt at the end of a leg.
-pub fn Track.doubt(self, leg: Int) -> Int { @uncertainty + leg + 1 }
+pub fn Track.doubt(self, leg: Int) -> Int {
+  claim if leg >= 0 { result > @uncertainty }
+
+  @uncertainty + leg + 1
+}
 
 // How two tracks pass. They're nearest, at `distance`, on `leg`. `room` is the least that they
 // could be apart at any time, given the doubt in both.
