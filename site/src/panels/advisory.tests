@@ -91,3 +91,45 @@ test "a click on a wedge sets the turn" {
   tab.click(css(".fan [data-turn='-5']"))
   expect tab.value("Turn") == "-5" and tab.is_visible("179°, 5° to port")
 }
+
+// Tries a ten-minute advisory, this many seconds into a watch in which no call has been made.
+fn trying(watch: Str, seconds: Int, ship: Str, turn: Int, knots: Int) -> BrowserTab {
+  tab = open_tab("/")
+  tab.click("New watch")
+  tab.click(watch)
+  tab.click("Skip to replay")
+  tab.type("Replay time", "{seconds}")
+  tab.click("Take over from here")
+  tab.press_in("{ship} on the chart", "enter")
+  tab.click("Try an advisory")
+  tab.type("Turn", "{turn}")
+  tab.type("Speed", "{knots}")
+  tab.click("10 min")
+  tab
+}
+
+test "a hard turn isn't clear if the way back crosses a bank, though that's over 20 minutes off" {
+  tab = trying("Ferry hour", 0, "Goliath", 80, 6)
+  for turn in [80, 85, 90] {
+    tab.type("Turn", "{turn}")
+    expect verdict_on(tab)[0] == "Not clear: too shallow"
+    expect tab.count(css(".fan .tone-shoal[data-turn='{turn}']")) == 1
+    expect tab.count(css("label:first-of-type .tone-shoal[data-setting='{turn}']")) == 1
+    expect tab.count(css("label:last-of-type .tone-shoal[data-setting='6']")) == 1
+  }
+}
+
+test "the way back is judged for a ferry and a tanker too" {
+  (watch, ship, turn, knots) =
+    each(("Ferry hour", "Sanderling", 90, 15), ("Fog", "Nordlys", -85, 11))
+  expect verdict_on(trying(watch, 0, ship, turn, knots))[0] == "Not clear: too shallow"
+}
+
+test "a gentler turn is clear, and she stays afloat to the end of the watch" {
+  tab = trying("Ferry hour", 0, "Goliath", 35, 6)
+  expect verdict_on(tab)[0] == "Clear"
+  tab.click("Send advisory")
+  tab.click("Skip to replay")
+  tab.type("Replay time", "1800")
+  expect tab.is_visible("Goliath on the chart") and tab.count(css(".shoal-warning")) == 0
+}
