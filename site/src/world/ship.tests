@@ -1,0 +1,73 @@
+// A ship that follows a clear advisory never goes aground. These follow the real ship to the end of
+// her route, even after the watch is over, so they don't depend on how far the console looks.
+import ../rules/outlook { Contact, Outlook }
+import ../rules/trial { Trial }
+import ../rules/voyage { Advice, Order }
+import ./scenarios { Scenario }
+import ./watch { Watch }
+
+type Tick = Int where 0 <= it < 180
+type Minutes = Int where it == 4 or it == 7 or it == 10
+
+fn Watch.run_to(edit self, scenario: Scenario, time: Int) {
+  while @now() < time { @tick(scenario.scripts()) }
+}
+
+fn advice_for(contact: Contact, turn: Int, knots: Int, minutes: Int) -> Advice {
+  course = if turn == 0 { none } else { some((contact.course() + turn).floor_mod(360)) }
+  Advice { course, knots, minutes }
+}
+
+// Any number, as a speed that the slider offers her.
+fn speed_for(contact: Contact, pick: Int) -> Int {
+  top = contact.report.vessel.kind.top_knots
+  top - pick % (top - 1)
+}
+
+fn grounds(take afloat: Ship, plan: Script, advice: Advice, sent: Int) -> Bool {
+  afloat.voyage.orders.push(Order(advice, plan.kind, sent))
+  var now = sent
+  while not afloat.voyage.has_arrived() {
+    afloat.sail(plan, now)
+    if afloat.voyage.is_aground() and not afloat.voyage.has_arrived() { return true }
+    now += tick_seconds
+  }
+
+  false
+}
+
+// The turns that are called clear and put her aground. There's no traffic, which could only hide
+// one.
+fn false_greens(
+  scenario: Scenario,
+  standing: Watch,
+  contact: Contact,
+  knots: Int,
+  minutes: Int,
+) -> List<Int> {
+  plan = scenario.scripts()[contact.id()]
+  afloat = standing.ships.first_where(it => it.vessel.id == contact.id()) else return []
+
+  // Nothing is promised of a ship that changes her plan unannounced.
+  if plan.detour is some(detour) and contact.report.taken <= detour.at { return [] }
+  List.filled_by(37, i => i * 5 - 90).filter(turn => {
+    advice = advice_for(contact, turn, knots, minutes)
+    Trial(contact.report, advice, standing.now(), [], strait.bottom).is_clear()
+      and grounds(afloat, plan, advice, standing.now())
+  })
+}
+
+test "no clear turn puts any ship aground, however long she takes to get back" (
+  scenario: Scenario,
+  sent: Tick,
+  speed: u8,
+  minutes: Minutes,
+) {
+  set_time_limit(120s)
+  var standing = Watch(scenario.scripts())
+  standing.run_to(scenario, sent * tick_seconds)
+  for contact in Outlook(standing.known).contacts {
+    turns = false_greens(scenario, standing, contact, speed_for(contact, speed), minutes)
+    expect (contact.report.vessel.name, turns) is (_, [])
+  }
+}
