@@ -48,3 +48,16 @@ test "the hatching covers the chosen ship's draft and two meters more" {
   tab.click("Aldebaran")
   expect (tab.attribute(css(".shallows"), "d") else "").starts_with(outline(strait.bottom, 168))
 }
+
+test "a track is drawn as far as its shoal, which here is at The Sisters and over 20 minutes off" {
+  tab = open_tab("/")
+  for step in ["New watch", "Ferry hour", "Goliath", "Try an advisory", "10 min"] {
+    tab.click(step)
+  }
+
+  tab.type("Turn", "80")
+  mark = drawn_at(tab, ".grounding")
+  path = points_of(tab.attribute(css(".projected"), "d") else "")
+  expect path.last()?.distance_to(mark) is some(0..=20)
+  expect mark.distance_to(Point { x: 12_000, y: 7750 }) < 1000
+}

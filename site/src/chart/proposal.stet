@@ -26,13 +26,13 @@ pub view Proposal(tried: Trial) {
   <g class="proposal tone-{tried.verdict().name}">
     <path
       class="swath"
-      d={line_through(tried.track.points)}
+      d={line_through(tried.passage.points)}
       stroke-width={tried.track.uncertainty * 2}
     />
-    <path class="projected" d={line_through(tried.track.points)}/>
+    <path class="projected" d={line_through(tried.passage.points)}/>
     for i, conflict in tried.conflicts key i { <Meeting encounter={conflict} has_figures={true}/> }
-    if tried.shoal is some(leg) {
-      at = tried.track.points[leg + 1]
+    if tried.passage.shoal is some(leg) {
+      at = tried.passage.points[leg + 1]
       <g class="tone-shoal">
         <path class="grounding" d="M{at.x} {at.y}m-130-130l260 260m0-260l-260 260"/>
         <Caption at={at} text="Too shallow"/>

@@ -95,11 +95,12 @@ view Verdict(contact: Contact, tried: Trial) {
     <strong>{tried.verdict().label}</strong>
     <ul>
       if tried.is_clear() {
+        <li>"For the next 20 minutes she keeps clear of every charted ship."</li>
         <li>
-          "For the next 20 minutes she keeps clear of every charted ship, in at least {@needed} of water."
+          "She has at least {@needed} of water until she's back on her route, in harbor or off the chart."
         </li>
       }
-      if tried.shoal is some(leg) {
+      if tried.passage.shoal is some(leg) {
         <li>"She needs {@needed} of water, and may have less {words.when(leg * tick_seconds)}."</li>
       }
       for i, conflict in tried.conflicts key i { <li>{conflict_words(conflict)}</li> }

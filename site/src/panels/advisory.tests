@@ -127,9 +127,24 @@ test "the way back is judged for a ferry and a tanker too" {
 
 test "a gentler turn is clear, and she stays afloat to the end of the watch" {
   tab = trying("Ferry hour", 0, "Goliath", 35, 6)
-  expect verdict_on(tab)[0] == "Clear"
+  expect verdict_on(tab) == [
+    "Clear",
+    "For the next 20 minutes she keeps clear of every charted ship.",
+    "She has at least 7.5 m of water until she's back on her route, in harbor or off the chart.",
+  ]
   tab.click("Send advisory")
   tab.click("Skip to replay")
   tab.type("Replay time", "1800")
   expect tab.is_visible("Goliath on the chart") and tab.count(css(".shoal-warning")) == 0
+}
+
+// She answers after 90 seconds, with a fresh position that leaves her 75 m more room.
+test "the verdict and the warning both give the time of a bank that's over 20 minutes off" {
+  tab = trying("Ferry hour", 0, "Goliath", 90, 6)
+  expect verdict_on(tab)[1] == "She needs 7.5 m of water, and may have less in 21 min 50 s."
+  tab.click("Send anyway")
+  tab.click("Send it")
+  tab.click("Run")
+  wait(3100ms)
+  expect tab.texts(css(".shoal-warning")) == ["Goliath may be short of water in 21 min."]
 }

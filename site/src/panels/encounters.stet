@@ -2,7 +2,7 @@
 import fields
 import extra/data_table
 import ../rules/outlook { Contact, Encounter, Risk, risk_of }
-import ../rules/trial { first_shoal }
+import ../rules/passage { Passage }
 import ../rules/voyage { tick_seconds }
 import ../state/desk
 import ../state/session
@@ -61,8 +61,7 @@ view ShoalWarning(contact: Contact) {
   if contact.report.voyage.is_aground() {
     <p class="shoal-warning"><ShipLink id={contact.id()}/>" is aground."</p>
   } else if not contact.report.voyage.orders.is_empty() {
-    leg = first_shoal(contact.track, contact.report.vessel.depth_needed(), strait.bottom)
-      else return
+    leg = Passage(contact, session.ahead.now, strait.bottom).shoal else return
     <p class="shoal-warning">
       <ShipLink id={contact.id()}/>" may be short of water {words.when(leg * tick_seconds)}."
     </p>

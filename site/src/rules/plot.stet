@@ -1,6 +1,6 @@
 // All that the console knows: the time, and the newest report that it has had from each ship.
 import ./vessel { Vessel }
-import ./voyage { Voyage, tick_seconds }
+import ./voyage { Order, Voyage, tick_seconds }
 
 // Even a fresh position may be this many meters out.
 const fix_error = 40
@@ -17,6 +17,12 @@ pub fn Report.uncertainty(self, now: Int) -> Int {
 
 // A working transponder is always heard from sooner than this.
 pub fn Report.is_stale(self, now: Int) -> Bool { now - @taken > 120 }
+
+// The report as it would be if she had taken an order.
+pub fn Report.obeying(take self, order: Order) -> Report {
+  @voyage.orders.push(order)
+  self
+}
 
 pub type Plot { pub readonly now: Int, pub readonly latest: Map<Int, Report> }
   // Warnings are worked out from a Plot alone, so none can use a report that's still on its way.

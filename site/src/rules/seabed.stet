@@ -26,9 +26,12 @@ pub spec fn is_deep_around(
   margin: Int,
   needed: Int,
 ) -> Bool {
-  every x in min(from.x, to.x) - margin..=max(from.x, to.x) + margin {
-    every y in min(from.y, to.y) - margin..=max(from.y, to.y) + margin {
-      seabed.depth_at(x, y) >= needed
+  every x: Int {
+    every y: Int {
+      if min(from.x, to.x) - margin <= x <= max(from.x, to.x) + margin
+        and min(from.y, to.y) - margin <= y <= max(from.y, to.y) + margin {
+        seabed.depth_at(x, y) >= needed
+      }
     }
   }
 }

@@ -1,7 +1,7 @@
 // Where a ship is expected to go, and how near two ships' tracks come.
 import ./geometry { Point, is_beyond, miss_distance }
 import ./plot { Report }
-import ./voyage { Order, tick_seconds }
+import ./voyage { tick_seconds }
 
 // The console looks twenty minutes ahead.
 pub const horizon_ticks = 120
@@ -28,12 +28,6 @@ pub fn Track.new(report: Report, now: Int) -> Track {
   }
 
   Track { ship: report.vessel.id, points, course, uncertainty: report.uncertainty(now) }
-}
-
-// The track that the ship would take if she followed an order.
-pub fn Track.obeying(take report: Report, order: Order, now: Int) -> Track {
-  report.voyage.orders.push(order)
-  Track(report, now)
 }
 
 // A prediction gets a meter less sure with each tick. This is its doubt at the end of a leg.

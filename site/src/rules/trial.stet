@@ -1,12 +1,10 @@
 // Trying an advisory before it's sent.
-import ./outlook { Contact, Encounter, Outlook, risk_of }
+import ./outlook { Contact, Encounter, Outlook, reckon, risk_of }
+import ./passage { Passage, is_deep_along }
 import ./plot { Report }
-import ./seabed { Seabed, is_deep_around }
+import ./seabed { Seabed }
 import ./track { Track, gap_on, keep_clear }
 import ./voyage { Advice, Order }
-
-// A track has to miss shallow water by this many meters, beyond the ship's uncertainty.
-const shoal_margin = 50
 
 // An advisory that was sent, and that the ship may or may not be following.
 pub data Unanswered { ship: Int, order: Order }
@@ -16,11 +14,11 @@ pub type Trial {
   pub readonly advice: Advice,
   pub readonly track: Track,
   pub readonly conflicts: List<Encounter>,
-  // The first leg of the track that's too near shallow water.
-  pub readonly shoal: Int?,
+  // Passes are judged along the track, and depth along this, which may go on for much longer.
+  pub readonly passage: Passage,
 }
 
-pub fn Trial.is_clear(self) -> Bool { @conflicts.is_empty() and @shoal is none }
+pub fn Trial.is_clear(self) -> Bool { @conflicts.is_empty() and @passage.shoal is none }
 
 pub table Verdict | label: Str {
   clear           | "Clear"
@@ -32,7 +30,7 @@ pub table Verdict | label: Str {
 pub fn Trial.verdict(self) -> Verdict {
   claim (result == :clear) == @is_clear()
 
-  if @shoal is not none { return :shoal }
+  if @passage.shoal is not none { return :shoal }
   if @conflicts.is_empty() { return :clear }
   if @conflicts.any(conflict => risk_of(conflict.pass) == :close) { :close } else { :possible }
 }
@@ -45,14 +43,15 @@ pub fn Trial.new(
   bottom: Seabed,
 ) -> Trial {
   require traffic.all(other => other.track.uncertainty >= 0)
-  claim identical(result.track, Track.obeying(report, Order(advice, report.vessel.kind, now), now))
+  spec obeying = reckon(report.obeying(Order(advice, report.vessel.kind, now)), now)
+  claim identical(result.track, obeying.track)
+  claim identical(result.passage, Passage(obeying, now, bottom))
 
   // It's clear exactly when it keeps clear of every other ship, and of the shallows.
   claim result.is_clear()
-    == (first_shoal(result.track, report.vessel.depth_needed(), bottom) is none
-      and every other in traffic {
-        other.id() == report.vessel.id or keep_clear(result.track, other.track)
-      })
+    == (result.passage.shoal is none and every other in traffic {
+      other.id() == report.vessel.id or keep_clear(result.track, other.track)
+    })
 
   // The harms: a ship on a clear track makes no close pass, and never touches the bottom.
   claim if result.is_clear() {
@@ -62,27 +61,16 @@ pub fn Trial.new(
   }
 
   claim if result.is_clear() {
-    every leg in 0..result.track.points.size - 1 {
-      is_deep_around(
-        bottom,
-        result.track.points[leg],
-        result.track.points[leg + 1],
-        0,
-        report.vessel.draft + 1,
-      )
-    }
+    is_deep_along(bottom, result.track.points, 0, report.vessel.draft + 1)
+      and is_deep_along(bottom, result.passage.points, 0, report.vessel.draft + 1)
   }
 
-  advised = Contact {
-    report,
-    track: Track.obeying(report, Order(advice, report.vessel.kind, now), now),
-  }
-
+  advised = reckon(report.obeying(Order(advice, report.vessel.kind, now)), now)
   Trial {
     advice,
     track: advised.track,
     conflicts: conflicts_with(advised, traffic),
-    shoal: first_shoal(advised.track, report.vessel.depth_needed(), bottom),
+    passage: Passage(advised, now, bottom),
   }
 }
 
@@ -105,21 +93,6 @@ fn conflicts_with(ship: Contact, traffic: [Contact]) -> List<Encounter> {
   conflicts
 }
 
-pub fn first_shoal(path: Track, needed: Int, bottom: Seabed) -> Int? {
-  claim if result is none {
-    every leg in 0..path.points.size - 1 {
-      is_deep_around(bottom, path.points[leg], path.points[leg + 1], path.uncertainty + 50, needed)
-    }
-  }
-
-  margin = path.uncertainty + shoal_margin
-  for leg in 0..path.points.size - 1 {
-    if not bottom.has_room(path.points[leg], path.points[leg + 1], margin, needed) { return leg }
-  }
-
-  none
-}
-
 // Every track that an advisory has to keep clear of. Nobody knows whether a ship that hasn't
 // answered will turn, so she has a track for each possibility.
 pub fn possible_traffic(ahead: Outlook, unanswered: [Unanswered]) -> List<Contact> {
@@ -128,6 +101,6 @@ pub fn possible_traffic(ahead: Outlook, unanswered: [Unanswered]) -> List<Contac
 
   ahead.contacts + unanswered.filter_map(sent => {
     report = (try ahead.contact(sent.ship)).report
-    Contact { report, track: Track.obeying(report, sent.order, ahead.now) }
+    reckon(report.obeying(sent.order), ahead.now)
   })
 }

@@ -31,7 +31,7 @@ test "a turn that solves one conflict by making another isn't clear" {
 
 test "a turn over a rock isn't clear, though it misses every ship" {
   turn = attempt(120, [oncoming()], rock: (1950, 6000))
-  expect turn.ships().is_empty() and turn.shoal is some(30..=35) and not turn.is_clear()
+  expect turn.ships().is_empty() and turn.passage.shoal is some(30..=35) and not turn.is_clear()
 }
 
 test "the way back to the route is checked too" {

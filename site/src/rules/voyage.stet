@@ -12,6 +12,10 @@ const meters_a_second_per_knot = 1852.0 / 3600.0
 const look_ahead = 600.0
 const arrival_radius = 300.0
 
+// A ship is on her route when she's within this many meters of it, and this many degrees.
+const on_route_meters = 50.0
+const on_route_degrees = 10.0
+
 // What the officer asks of a ship. With no course, she keeps to her route at the new speed.
 pub data Advice { course: Int?, knots: Int, minutes: Int }
 
@@ -83,6 +87,17 @@ fn Voyage.progress(self) -> Progress {
   (east, south) = (F64(leg.x) / length, F64(leg.y) / length)
   (dx, dy) = (F64(@route[1].x) - @x, F64(@route[1].y) - @y)
   Progress { east, south, to_go: dx * east + dy * south, aside: (dx * south - dy * east).abs() }
+}
+
+// Whether she has done with her advisories, and is steady on her leg. Crossing it doesn't count.
+pub fn Voyage.is_back_on_route(self, now: Int) -> Bool {
+  require not @has_arrived()
+
+  if @orders.last() is some(order) and now < order.ends() { return false }
+  leg = @progress()
+  0.0 <= leg.to_go <= @leg_length(1)
+    and leg.aside < on_route_meters
+    and turn_between(@course, bearing(leg.east, leg.south)).abs() < on_route_degrees
 }
 
 fn Voyage.course_for_route(self) -> F64 {

@@ -1,5 +1,6 @@
 import ../rules/outlook { Outlook }
-import ../rules/trial { Trial, first_shoal, possible_traffic }
+import ../rules/passage { first_shoal }
+import ../rules/trial { Trial, possible_traffic }
 import ../rules/voyage { Advice }
 import ./review { close_passes, findings, groundings }
 import ./strait
