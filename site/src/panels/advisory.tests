@@ -148,3 +148,16 @@ test "the verdict and the warning both give the time of a bank that's over 20 mi
   wait(3100ms)
   expect tab.texts(css(".shoal-warning")) == ["Goliath may be short of water in 21 min."]
 }
+
+test "a turn along the chart's side isn't clear, since she may not quite leave it" {
+  (watch, seconds, ship, turn, knots) =
+    each(("Ferry hour", 420, "Saga Pearl", 85, 16), ("Forenoon", 300, "Nordlys", -90, 13))
+  expect verdict_on(trying(watch, seconds, ship, turn, knots))[0] == "Not clear: too shallow"
+}
+
+test "following her route out of the strait, or into harbor, is clear" {
+  (ship, knots) = each(("Nordlys", 13), ("Kittiwake", 5))
+  tab = trying("Forenoon", 0, ship, 0, knots)
+  tab.click("7 min")
+  expect verdict_on(tab)[0] == "Clear"
+}

@@ -71,3 +71,33 @@ test "no clear turn puts any ship aground, however long she takes to get back" (
     expect (contact.report.vessel.name, turns) is (_, [])
   }
 }
+
+// Sends a ship each advisory, as (time, turn, knots, minutes), and stops at the time of the last.
+fn is_false_green(scenario: Scenario, name: Str, calls: [(Int, Int, Int, Int)]) -> Bool {
+  var standing = Watch(scenario.scripts())
+  for i, (time, turn, knots, minutes) in calls {
+    standing.run_to(scenario, time)
+    contact = Outlook(standing.known).contacts.first_where(it => it.report.vessel.name == name)
+      else panic("{name} is on the chart")
+    if i == calls.size - 1 {
+      return false_greens(scenario, standing, contact, knots, minutes).has(turn)
+    }
+
+    standing.radio(contact.report.vessel, advice_for(contact, turn, knots, minutes))
+  }
+
+  false
+}
+
+test "a turn isn't clear if she may come round the other way, onto The Calf" {
+  expect not is_false_green(:forenoon, "Whimbrel", [
+    (90, -25, 13, 10), (230, -5, 3, 4), (450, -60, 20, 10), (590, -85, 11, 4), (1010, -85, 11, 7),
+    (1170, 30, 7, 4), (1210, -40, 7, 10), (1290, -45, 10, 7), (1450, -60, 17, 7),
+  ])
+}
+
+test "a turn isn't clear if she may make for her next leg, across The Sisters" {
+  expect not is_false_green(:forenoon, "Girl Morag", [
+    (370, -65, 2, 4), (460, -90, 2, 4), (500, 20, 7, 7), (550, -30, 10, 10),
+  ])
+}
