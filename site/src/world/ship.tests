@@ -48,7 +48,8 @@ fn false_greens(
   plan = scenario.scripts()[contact.id()]
   afloat = standing.ships.first_where(it => it.vessel.id == contact.id()) else return []
 
-  // Nothing is promised of a ship that changes her plan unannounced.
+  // Nothing is promised of a ship that's aground already, or that changes her plan unannounced.
+  if afloat.voyage.is_aground() { return [] }
   if plan.detour is some(detour) and contact.report.taken <= detour.at { return [] }
   List.filled_by(37, i => i * 5 - 90).filter(turn => {
     advice = advice_for(contact, turn, knots, minutes)
@@ -69,6 +70,37 @@ test "no clear turn puts any ship aground, however long she takes to get back" (
   for contact in Outlook(standing.known).contacts {
     turns = false_greens(scenario, standing, contact, speed_for(contact, speed), minutes)
     expect (contact.report.vessel.name, turns) is (_, [])
+  }
+}
+
+type Turn = Int where -18 <= it <= 18
+type Lead = Int where 0 <= it <= 60
+data Step { turn: Turn, speed: u8, minutes: Minutes, wait: Lead }
+type Steps = List<Step> where 1 <= it.size <= 4
+
+// A few meters matter most as she nears a harbor or the chart's side, or is well off her route.
+test "no clear turn puts a ship aground near the end of her route, or after other advisories" (
+  scenario: Scenario,
+  pick: u8,
+  lead: Lead,
+  steps: Steps,
+) {
+  set_time_limit(120s)
+  moments = Watch(scenario.scripts()).play_out(scenario.scripts())
+  id = pick % scenario.scripts().size
+  last_seen = moments.find_last_where(moment => moment.known.contact(id) is not none)
+    else panic("every ship appears")
+  var standing = copy moments[max(last_seen - lead, 0)]
+  for step in steps {
+    contact = Outlook(standing.known).contact(id) else return
+    if not contact.is_under_way() { return }
+    knots = speed_for(contact, step.speed)
+    expect false_greens(scenario, standing, contact, knots, step.minutes) == []
+    standing.radio(contact.report.vessel, advice_for(contact, step.turn * 5, knots, step.minutes))
+    standing.run_to(
+      scenario,
+      standing.now() + contact.report.vessel.kind.delay + step.wait * tick_seconds,
+    )
   }
 }
 
