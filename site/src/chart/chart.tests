@@ -16,7 +16,7 @@ fn drawn_at(tab: BrowserTab, selector: Str) -> Point {
 }
 
 fn points_of(path: Str) -> List<Point> {
-  path.replace("M", "").split('L').list().filter_map(pair => {
+  path.replace("M", "L").split('L').list().filter_map(pair => {
     (x, y) = pair.cut(' ')
     Point { x: try x.to_int(), y: try y?.to_int() }
   })
@@ -60,4 +60,21 @@ test "a track is drawn as far as its shoal, which here is at The Sisters and ove
   path = points_of(tab.attribute(css(".projected"), "d") else "")
   expect path.last()?.distance_to(mark) is some(0..=20)
   expect mark.distance_to(Point { x: 12_000, y: 7750 }) < 1000
+}
+
+test "a track that may not leave the chart is drawn on along its side, to the shoal" {
+  tab = open_tab("/")
+  for step in ["New watch", "Ferry hour", "Skip to replay"] { tab.click(step) }
+  tab.type("Replay time", "420")
+  for step in ["Take over from here", "Saga Pearl on the chart", "Try an advisory", "10 min"] {
+    tab.click(step)
+  }
+
+  tab.type("Turn", "85")
+
+  // She would touch at (-37, 2236).
+  mark = drawn_at(tab, ".grounding")
+  expect points_of(tab.attribute(css(".projected"), "d") else "").last()?.distance_to(mark)
+    is some(0..=20)
+  expect mark.x >= 0 and mark.distance_to(Point { x: -37, y: 2236 }) < 400
 }

@@ -23,13 +23,12 @@ pub view Shallows(needed: Int) {
 const shore = outline(strait.bottom, 0)
 
 pub view Proposal(tried: Trial) {
+  // The passage mostly runs over the track, but it forks where she may go another way.
+  live line = line_through(tried.track.points) + line_through(tried.passage.points)
+
   <g class="proposal tone-{tried.verdict().name}">
-    <path
-      class="swath"
-      d={line_through(tried.passage.points)}
-      stroke-width={tried.track.uncertainty * 2}
-    />
-    <path class="projected" d={line_through(tried.passage.points)}/>
+    <path class="swath" d={@line} stroke-width={tried.track.uncertainty * 2}/>
+    <path class="projected" d={@line}/>
     for i, conflict in tried.conflicts key i { <Meeting encounter={conflict} has_figures={true}/> }
     if tried.passage.shoal is some(leg) {
       at = tried.passage.points[leg + 1]

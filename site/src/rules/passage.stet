@@ -1,6 +1,7 @@
-// Whether a ship has enough water, from now until she's back on her route or at its end.
+// Whether a ship has enough water, from now until she's back on her route or surely at its end.
 import ./geometry { Point }
 import ./outlook { Contact }
+import ./plot { fix_error }
 import ./seabed { Seabed, is_deep_around }
 import ./track { Track, horizon_ticks }
 import ./voyage { tick_seconds }
@@ -8,8 +9,15 @@ import ./voyage { tick_seconds }
 // A track has to miss shallow water by this many meters, beyond the ship's uncertainty.
 const shoal_margin = 50
 
-// There's a point for each tick from now, and `shoal` is the first leg that's too near shallow
-// water.
+const sides = [
+  Point { x: 1, y: 0 },
+  Point { x: -1, y: 0 },
+  Point { x: 0, y: 1 },
+  Point { x: 0, y: -1 },
+]
+
+// There's a point for each tick from now, along the way that she's reckoned to go, or else along a
+// way that she may go and that ends at a shoal. `shoal` is the first leg that's too near one.
 pub type Passage { pub readonly points: List<Point>, pub readonly shoal: Int? }
   // The points always reach the place that's too shallow.
   claim if @shoal is some(leg) { 0 <= leg < @points.size - 1 }
@@ -31,12 +39,22 @@ pub fn Passage.new(ship: Contact, now: Int, bottom: Seabed) -> Passage {
 
   shoal = first_shoal(ship.track, ship.report.vessel.depth_needed(), bottom)
   if shoal is not none { return Passage { points: ship.track.points, shoal } }
-  follow(ship, now, ship.track.points, bottom)
+  reckoned = follow(ship, now, Point { x: 0, y: 0 }, ship.track.points, bottom)
+  if reckoned.shoal is not none { return reckoned }
+
+  // A few meters can decide whether she leaves the chart or makes her harbor, which leg she steers
+  // for, and which way she comes round. So she's sailed again, a little off to each side.
+  for side in sides {
+    strayed = follow(ship, now, side, reckoned.points, bottom)
+    if strayed.shoal is not none { return strayed }
+  }
+
+  reckoned
 }
 
-// Sails her on from the end of the points that are `known` to be deep. The margin widens past the
-// horizon, so even a ship that never got back would come to an end, at the shore.
-fn follow(ship: Contact, now: Int, known: [Point], bottom: Seabed) -> Passage {
+// Sails her as if her fix were out toward `side`, and she were set a meter more that way each tick.
+// The `known` points are deep, and stand for her until she parts from them or outlasts them.
+fn follow(ship: Contact, now: Int, side: Point, known: [Point], bottom: Seabed) -> Passage {
   spec needed = ship.report.vessel.depth_needed()
   proved require is_deep_along(bottom, known, ship.track.uncertainty + 50, needed)
   claim if result.shoal is none {
@@ -45,28 +63,35 @@ fn follow(ship: Contact, now: Int, known: [Point], bottom: Seabed) -> Passage {
 
   (vessel, margin) = (ship.report.vessel, ship.track.uncertainty + shoal_margin)
   var voyage = copy ship.report.voyage
-  for time in ship.report.taken..now by tick_seconds { voyage.sail(vessel.kind, time) }
-  var points: List<Point> = [known[0]]
+  voyage.shift(side, fix_error)
+  for time in ship.report.taken..now by tick_seconds {
+    voyage.sail(vessel.kind, time)
+    voyage.shift(side, 1)
+  }
+
+  var points: List<Point> = [known[0]], has_parted = false
   loop {
     invariant points.size >= 1 and is_deep_along(bottom, points, margin, needed)
-    invariant if points.size <= known.size { points[points.size - 1] == known[points.size - 1] }
+    invariant has_parted
+      or (points.size <= known.size and points[points.size - 1] == known[points.size - 1])
 
-    leg = points.size - 1
+    (leg, end) = (points.size - 1, points.size)
     voyage.sail(vessel.kind, now + leg * tick_seconds)
-    if leg + 1 < known.size {
-      points.push(known[leg + 1])
-    } else {
-      points.push(voyage.position())
-      widened = margin + max(leg + 1 - horizon_ticks, 0)
-      if not bottom.has_room(points[leg], points[leg + 1], widened, vessel.depth_needed()) {
-        return Passage { points, shoal: leg }
-      }
+    voyage.shift(side, 1)
+    at = voyage.position()
+    has_parted = has_parted
+      or end >= known.size
+      or at.distance_to(known[end]) > ship.track.doubt(leg) + shoal_margin
+    points.push(if has_parted { at } else { known[end] })
+
+    // The margin widens past the horizon, so even a ship that never got back would end at a shore.
+    widened = margin + max(end - horizon_ticks, 0)
+    if has_parted and not bottom.has_room(points[leg], at, widened, vessel.depth_needed()) {
+      return Passage { points, shoal: leg }
     }
 
     if voyage.has_arrived() { break }
-    if leg + 1 >= horizon_ticks and voyage.is_back_on_route(now + (leg + 1) * tick_seconds) {
-      break
-    }
+    if end >= horizon_ticks and voyage.is_back_on_route(now + end * tick_seconds) { break }
   }
 
   Passage { points, shoal: none }

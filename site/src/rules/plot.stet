@@ -3,7 +3,7 @@ import ./vessel { Vessel }
 import ./voyage { Order, Voyage, tick_seconds }
 
 // Even a fresh position may be this many meters out.
-const fix_error = 40
+pub const fix_error = 40
 
 // A report is `taken` on board, and takes a while to be `received` ashore.
 pub data Report { vessel: Vessel, taken: Int, received: Int, voyage: Voyage }

@@ -29,7 +29,7 @@ pub spec fn is_deep_around(
   every x: Int {
     every y: Int {
       if min(from.x, to.x) - margin <= x <= max(from.x, to.x) + margin
-        and min(from.y, to.y) - margin <= y <= max(from.y, to.y) + margin {
+          and min(from.y, to.y) - margin <= y <= max(from.y, to.y) + margin {
         seabed.depth_at(x, y) >= needed
       }
     }

@@ -52,6 +52,11 @@ pub fn Voyage.position(self) -> Point {
   Point { x: @x.round().to_int_clamped(), y: @y.round().to_int_clamped() }
 }
 
+pub fn Voyage.shift(edit self, toward: Point, meters: Int) {
+  @x += F64(toward.x * meters)
+  @y += F64(toward.y * meters)
+}
+
 pub fn Voyage.has_arrived(self) -> Bool { @route.size < 2 }
 pub fn Voyage.is_aground(self) -> Bool { @cruising_knots == 0 }
 

@@ -133,3 +133,7 @@ test "a turn isn't clear if she may make for her next leg, across The Sisters" {
     (370, -65, 2, 4), (460, -90, 2, 4), (500, 20, 7, 7), (550, -30, 10, 10),
   ])
 }
+
+test "a turn isn't clear if she may just miss her harbor" {
+  expect not is_false_green(:ferry_hour, "Sanderling", [(440, 5, 18, 7)])
+}
