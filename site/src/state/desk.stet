@@ -29,8 +29,12 @@ pub live tried = if @draft is some(draft) { attempt(draft) } else { none }
 
 live traffic = possible_traffic(session.ahead, session.shown.unanswered())
 
-pub live turns = if @draft is some(draft) { turn_choices(draft) } else { List<Choice>() }
-pub live speeds = if @draft is some(draft) { speed_choices(draft) } else { List<Choice>() }
+// A slider's colors don't depend on where it stands, so moving it doesn't work them out again.
+live any_turn = @draft.map(it => Draft { ..it, turn: 0 })
+live any_speed = @draft.map(it => Draft { ..it, knots: least_knots })
+
+pub live turns = if @any_turn is some(base) { turn_choices(base) } else { List<Choice>() }
+pub live speeds = if @any_speed is some(base) { speed_choices(base) } else { List<Choice>() }
 
 fn turn_choices(base: Draft) -> List<Choice> {
   settings = List.filled_by(2 * widest_turn / turn_step + 1, i => i * turn_step - widest_turn)
