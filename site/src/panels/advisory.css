@@ -15,7 +15,7 @@ input::-moz-range-thumb { width: 6px; height: 20px; border: 2px solid var(--nigh
 .setting b { color: var(--ink); font-weight: 600; }
 
 .verdict {
-  min-height: 5.2rem;
+  min-height: 6.3rem;
   padding: 0.55rem 0.75rem;
   border: 1px solid color-mix(in srgb, var(--tone-color) 45%, transparent);
   border-radius: var(--radius);

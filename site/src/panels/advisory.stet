@@ -95,7 +95,7 @@ view Verdict(contact: Contact, tried: Trial) {
     <strong>{tried.verdict().label}</strong>
     <ul>
       if tried.is_clear() {
-        <li>"For the next 20 minutes she keeps clear of every charted ship."</li>
+        <li>"She keeps clear of every charted ship for 20 minutes."</li>
         <li>
           "She has at least {@needed} of water until she's back on her route, in harbor or off the chart."
         </li>

@@ -129,7 +129,7 @@ test "a gentler turn is clear, and she stays afloat to the end of the watch" {
   tab = trying("Ferry hour", 0, "Goliath", 35, 6)
   expect verdict_on(tab) == [
     "Clear",
-    "For the next 20 minutes she keeps clear of every charted ship.",
+    "She keeps clear of every charted ship for 20 minutes.",
     "She has at least 7.5 m of water until she's back on her route, in harbor or off the chart.",
   ]
   tab.click("Send advisory")
