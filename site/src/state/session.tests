@@ -1,0 +1,48 @@
+import test_tabs { BrowserTab, css, open_tab, wait }
+
+with test_tabs
+
+fn begin(tab: BrowserTab, watch: Str) {
+  tab.click("New watch")
+  tab.click(watch)
+}
+
+fn with_four_alerts() -> BrowserTab {
+  tab = open_tab("/")
+  begin(tab, "Fog")
+  tab.click("90×")
+  tab.click("Run")
+  wait(6950ms)
+  tab.click("Pause")
+  expect tab.texts(css("[role=timer]")) == ["03:10:20"] and tab.count(css(".toast")) == 4
+  tab
+}
+
+test "opening the replay clears every alert, and taking over brings none back" {
+  tab = with_four_alerts()
+  tab.click("Skip to replay")
+  expect tab.count(css(".toast")) == 0
+  tab.type("Replay time", "0")
+  tab.click("Take over from here")
+  expect not tab.screen().contains("Close pass ahead")
+}
+
+test "starting a watch clears every alert" {
+  tab = with_four_alerts()
+  begin(tab, "Forenoon")
+  expect tab.count(css(".toast")) == 0 and not tab.screen().contains("Close pass ahead")
+}
+
+test "an alert doesn't outlast the end of the watch, when the replay opens by itself" {
+  tab = open_tab("/")
+  tab.click("Skip to replay")
+  tab.type("Replay time", "1620")
+  tab.click("Take over from here")
+  tab.press_in("Corvina on the chart", "enter")
+  tab.click("Ask her position")
+  tab.click("Run")
+  wait(5100ms)
+  expect tab.is_visible("Corvina doesn't answer.")
+  wait(1s)
+  expect tab.is_visible("Replay time") and tab.count(css(".toast")) == 0
+}
