@@ -14,6 +14,9 @@ import ./state/commands
 import ./state/desk
 import ./state/session
 
+// A plain toast can't be taken down, so it would outlive the watch that raised it.
+claim never uses toasts.show
+
 view Page() {
   var listener = shortcuts.Listener()
 

@@ -46,3 +46,37 @@ test "an alert doesn't outlast the end of the watch, when the replay opens by it
   wait(1s)
   expect tab.is_visible("Replay time") and tab.count(css(".toast")) == 0
 }
+
+type Tick = Int where 0 <= it < 180
+type Move = run | open_replay | take_over(Tick) | start(Scenario)
+type Moves = List<Move> where it.size <= 4
+
+test "whatever the officer does, an alert shows only if the clock has run on since it was raised" (
+  moves: Moves,
+) {
+  set_time_limit(120s)
+  tab = open_tab("/")
+  begin(tab, "Fog")
+  tab.click("90×")
+  for move in [Move.take_over(41), :run].list() + moves {
+    if move is :open_replay | :take_over(_) and not tab.is_visible("Replay time") {
+      tab.click("Skip to replay")
+    }
+
+    match move {
+      :run => {
+        tab.click("Run")
+        wait(500ms)
+        if tab.is_visible("Pause") { tab.click("Pause") }
+      }
+      :open_replay => {}
+      :take_over(tick) => {
+        tab.type("Replay time", "{tick * tick_seconds}")
+        tab.click("Take over from here")
+      }
+      :start(chosen) => begin(tab, chosen.title)
+    }
+
+    if move != :run or tab.is_visible("Replay time") { expect tab.count(css(".toast")) == 0 }
+  }
+}
