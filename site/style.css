@@ -66,6 +66,9 @@ body { background: var(--night); color: var(--ink); font-variant-numeric: tabula
 
 .toasts { --toasts-inset: 3.75rem auto auto 0.75rem; }
 
+/* An alert has a Dismiss button of its own. */
+.toast-dismiss { display: none; }
+
 /* On a narrow screen the panels scroll under the chart, so an advisory's track stays in view. */
 @media (width < 56rem) {
   .console { display: flex; flex-direction: column; height: auto; }

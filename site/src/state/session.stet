@@ -1,5 +1,4 @@
 // The watch that's being stood or replayed, and its clock.
-import widgets/toasts
 import ../rules/outlook { Encounter, Outlook, risk_of }
 import ../rules/vessel { Vessel }
 import ../rules/voyage { Advice, tick_seconds }
@@ -7,6 +6,7 @@ import ../words
 import ../world/review { Finding }
 import ../world/scenarios { Scenario }
 import ../world/watch { Watch }
+import ./alerts
 import ./desk
 
 // How many times faster than life the clock can run.
@@ -42,7 +42,7 @@ task keep_time {
 
 fn tick() {
   if @is_replaying { seek(@shown.now() + tick_seconds) } else { sail_on() }
-  if @shown.is_over() { @is_running = false }
+  if @shown.is_over() { break_off() }
 }
 
 fn sail_on() {
@@ -53,10 +53,7 @@ fn sail_on() {
   @moments.push(next)
   @cursor += 1
   for encounter in close_encounters().filter(it => not warned_of.has(it.pair())) {
-    toasts.show(
-      "Close pass ahead: {encounter.first.name} and {encounter.second.name}.",
-      kind: :error,
-    )
+    alerts.raise("Close pass ahead: {encounter.first.name} and {encounter.second.name}.", :error)
   }
 }
 
@@ -68,7 +65,7 @@ fn close_encounters() -> List<Encounter> {
 fn announce_unanswered(next: Watch) {
   for made in next.calls {
     if made.status(next.now()) == :unanswered and made.status(@shown.now()) == :waiting {
-      toasts.show("{made.to.name} doesn't answer.", kind: :warning)
+      alerts.raise("{made.to.name} doesn't answer.", :warning)
     }
   }
 }
@@ -79,8 +76,15 @@ pub fn radio(to: Vessel, advice: Advice?) {
 
 pub fn start(chosen: Scenario) {
   desk.close()
-  (@scenario, @cursor, @is_running) = (chosen, 0, false)
+  break_off()
+  (@scenario, @cursor) = (chosen, 0)
   @moments = [Watch(chosen.scripts())]
+}
+
+// An alert belongs to the run of the clock that raised it, and may be false of any other.
+fn break_off() {
+  @is_running = false
+  alerts.clear()
 }
 
 pub fn pause() { @is_running = false }
@@ -100,13 +104,13 @@ pub fn skip_to_replay() {
   rest = @shown.play_out(@scenario.scripts())
   @moments.truncate(@cursor)
   @moments.append(rest)
-  @is_running = false
+  break_off()
 }
 
 // Goes back on watch at the time that the replay is showing.
 pub fn take_over() {
   @moments.truncate(@cursor + 1)
-  @is_running = false
+  break_off()
 }
 
 pub fn set_pace(chosen: Int) { @pace = chosen }

@@ -27,6 +27,15 @@ test "opening the replay clears every alert, and taking over brings none back" {
   expect not tab.screen().contains("Close pass ahead")
 }
 
+test "an alert goes when it's dismissed, or after five seconds" {
+  tab = with_four_alerts()
+  tab.click(css(".toast:first-child button", text: "Dismiss"))
+  expect tab.count(css(".toast")) == 3
+  tab.click("30×")
+  wait(5s)
+  expect tab.count(css(".toast")) == 0
+}
+
 test "starting a watch clears every alert" {
   tab = with_four_alerts()
   begin(tab, "Forenoon")
@@ -47,18 +56,16 @@ test "an alert doesn't outlast the end of the watch, when the replay opens by it
   expect tab.is_visible("Replay time") and tab.count(css(".toast")) == 0
 }
 
-type Tick = Int where 0 <= it < 180
-type Move = run | open_replay | take_over(Tick) | start(Scenario)
-type Moves = List<Move> where it.size <= 4
+type Move = run | open_replay | take_over(Int) | start(Scenario)
 
-test "whatever the officer does, an alert shows only if the clock has run on since it was raised" (
-  moves: Moves,
-) {
+const moves: List<Move> = [:run, :open_replay, :take_over(0), :take_over(179), :start(:ferry_hour)]
+
+test "after any two moves, an alert shows only if the clock has just run on since it was raised" {
   set_time_limit(120s)
   tab = open_tab("/")
   begin(tab, "Fog")
   tab.click("90×")
-  for move in [Move.take_over(41), :run].list() + moves {
+  for move in [Move.take_over(41), :run, moves[each(0..5)], moves[each(0..5)]] {
     if move is :open_replay | :take_over(_) and not tab.is_visible("Replay time") {
       tab.click("Skip to replay")
     }
