@@ -87,3 +87,23 @@ test "after any two moves, an alert shows only if the clock has just run on sinc
     if move != :run or tab.is_visible("Replay time") { expect tab.count(css(".toast")) == 0 }
   }
 }
+
+// Whether any alert lies over something that the selector matches.
+fn covers(tab: BrowserTab, selector: Str) -> Bool {
+  boxes = tab.bounding_boxes(css(selector))
+  expect not boxes.is_empty()
+  tab.bounding_boxes(css(".toast")).any(alert => boxes.any(box => box.overlaps(alert)))
+}
+
+test "four alerts are all on the screen, and none covers a ship or the Run button" {
+  (width, height) = each((390, 800), (1440, 900))
+  tab = with_four_alerts()
+  tab.resize(width, height)
+  expect not covers(tab, ".symbol") and not covers(tab, ".play")
+  expect tab.bounding_boxes(css(".toast")).count(box => {
+    0.0 <= box.x
+      and box.x + box.width <= F64(width)
+      and 0.0 <= box.y
+      and box.y + box.height <= F64(height)
+  }) == 4
+}
