@@ -107,3 +107,20 @@ test "four alerts are all on the screen, and none covers a ship or the Run butto
       and box.y + box.height <= F64(height)
   }) == 4
 }
+
+// A ship can be anywhere on the chart, so this keeps all of it free, and all of the bar.
+test "no alert covers the chart or the bar, in any window and however far it's scrolled" {
+  set_time_limit(120s)
+  tab = with_four_alerts()
+  for width in [320, 390, 600, 844, 895, 896, 1440, 2560] {
+    for height in [390, 568, 800, 1440] {
+      tab.resize(width, height)
+      for scroll in [2000.0, -2000.0] {
+        tab.scroll_by(css("html"), 0.0, scroll)
+        expect (width, height, covers(tab, ".chart, .console > header")) is (_, _, false)
+        newest = tab.bounding_box(css(".toast:first-child"))
+        expect (width, height, newest.y + newest.height <= F64(height)) is (_, _, true)
+      }
+    }
+  }
+}
