@@ -7,6 +7,7 @@
   --radius: 6px;
   --spacing: 3.5px;
   --font-chart: Georgia, "Liberation Serif", serif;
+  --sidebar-width: 25rem;
   --night: #060f18;
   --panel: #0c1823;
   --raised: #132535;
@@ -42,7 +43,7 @@ body { background: var(--night); color: var(--ink); font-variant-numeric: tabula
   grid-template:
     "bar bar" auto
     "chart side" minmax(0, 1fr)
-    "under side" auto / minmax(0, 1fr) 25rem;
+    "under side" auto / minmax(0, 1fr) var(--sidebar-width);
   height: 100dvh;
   background: var(--night);
   color: var(--ink);
@@ -64,7 +65,23 @@ body { background: var(--night); color: var(--ink); font-variant-numeric: tabula
   border-top: 1px solid var(--rule);
 }
 
-.toasts { --toasts-inset: 3.75rem auto auto 0.75rem; }
+/* Alerts keep to the room that the bar and the chart leave, and scroll if there are more than fit.
+   The widget sets its own max-height inline. The first here is for a browser with no anchors. */
+.toasts {
+  --toasts-inset: auto var(--sidebar-width) 0 0;
+  box-sizing: border-box;
+  grid-template-columns: repeat(auto-fill, minmax(min(23rem, 100%), 1fr));
+  gap: 0 0.25rem;
+  width: auto;
+  max-width: none;
+  max-height: min(9rem, 15dvh) !important;
+  max-height: calc(100dvh - anchor-size(--bar height) - anchor-size(--chart height)) !important;
+  padding: 0 0.5rem;
+  overflow-y: auto;
+}
+
+.toasts:popover-open { display: grid; }
+.toast { margin: 0 0 0.25rem; padding: 0.25rem 0.25rem 0.25rem 0.6rem; font-size: 0.8rem; }
 
 /* An alert has a Dismiss button of its own. */
 .toast-dismiss { display: none; }
@@ -75,4 +92,5 @@ body { background: var(--night); color: var(--ink); font-variant-numeric: tabula
   .replaying .sidebar { order: 1; }
   .sidebar { border-left: none; }
   .under { display: block; height: auto; }
+  .toasts { --toasts-inset: auto 0 0 0; }
 }

@@ -1,4 +1,4 @@
-.chart { grid-area: chart; position: relative; min-height: 0; min-width: 0; container-type: size; }
+.chart { grid-area: chart; anchor-name: --chart; position: relative; min-height: 0; min-width: 0; container-type: size; }
 
 /* Symbols and lettering stay about the same size on screen, whatever the window and the zoom. */
 svg {

@@ -1,5 +1,6 @@
 header {
   grid-area: bar;
+  anchor-name: --bar;
   display: flex;
   flex-wrap: wrap;
   align-items: center;

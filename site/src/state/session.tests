@@ -1,4 +1,4 @@
-import test_tabs { BrowserTab, css, open_tab, wait }
+import test_tabs { BrowserTab, css, open_blank_tab, open_tab, wait }
 
 with test_tabs
 
@@ -7,8 +7,10 @@ fn begin(tab: BrowserTab, watch: Str) {
   tab.click(watch)
 }
 
-fn with_four_alerts() -> BrowserTab {
-  tab = open_tab("/")
+fn with_four_alerts(has_touch: Bool = false) -> BrowserTab {
+  tab = open_blank_tab()
+  if has_touch { tab.add_touch_screen() }
+  tab.visit("/")
   begin(tab, "Fog")
   tab.click("90×")
   tab.click("Run")
@@ -88,18 +90,19 @@ test "after any two moves, an alert shows only if the clock has just run on sinc
   }
 }
 
-// Whether any alert lies over something that the selector matches.
-fn covers(tab: BrowserTab, selector: Str) -> Bool {
+// Whether any alert in a window of this height lies over something that the selector matches.
+fn covers(tab: BrowserTab, selector: Str, height: Int) -> Bool {
   boxes = tab.bounding_boxes(css(selector))
   expect not boxes.is_empty()
-  tab.bounding_boxes(css(".toast")).any(alert => boxes.any(box => box.overlaps(alert)))
+  tab.bounding_boxes(css(".toast"))
+    .any(alert => alert.y < F64(height) and boxes.any(box => box.overlaps(alert)))
 }
 
 test "four alerts are all on the screen, and none covers a ship or the Run button" {
   (width, height) = each((390, 800), (1440, 900))
   tab = with_four_alerts()
   tab.resize(width, height)
-  expect not covers(tab, ".symbol") and not covers(tab, ".play")
+  expect not covers(tab, ".symbol", height) and not covers(tab, ".play", height)
   expect tab.bounding_boxes(css(".toast")).count(box => {
     0.0 <= box.x
       and box.x + box.width <= F64(width)
@@ -111,15 +114,20 @@ test "four alerts are all on the screen, and none covers a ship or the Run butto
 // A ship can be anywhere on the chart, so this keeps all of it free, and all of the bar.
 test "no alert covers the chart or the bar, in any window and however far it's scrolled" {
   set_time_limit(120s)
-  tab = with_four_alerts()
+
+  // A touch screen has larger buttons, and so a taller bar.
+  tab = with_four_alerts(has_touch: each(false, true))
+  kept = ".chart, .console > header"
   for width in [320, 390, 600, 844, 895, 896, 1440, 2560] {
     for height in [390, 568, 800, 1440] {
       tab.resize(width, height)
       for scroll in [2000.0, -2000.0] {
         tab.scroll_by(css("html"), 0.0, scroll)
-        expect (width, height, covers(tab, ".chart, .console > header")) is (_, _, false)
+        expect (width, height, covers(tab, kept, height)) is (_, _, false)
         newest = tab.bounding_box(css(".toast:first-child"))
-        expect (width, height, newest.y + newest.height <= F64(height)) is (_, _, true)
+        room = F64(height) - tab.bounding_boxes(css(kept)).sum(box => box.height)
+        expect (width, height, newest.y + newest.height <= F64(height) or room < newest.height)
+          is (_, _, true)
       }
     }
   }
