@@ -1,0 +1,74 @@
+// Tries every advisory that the page offers, on every ship at every moment of each watch, as the
+// first call of that watch. It follows the real ship to the end of her route, and fails if one that
+// has enough water puts her aground. It takes several minutes, even when optimized:
+//
+//     stet build slow/every_advisory.stet && tmp/every_advisory
+import parallel
+import ../site/src/rules/outlook { Outlook }
+import ../site/src/rules/trial { Trial }
+import ../site/src/rules/voyage { Advice, Order, tick_seconds }
+import ../site/src/world/scenarios { Scenario }
+import ../site/src/world/script { Script }
+import ../site/src/world/ship { Ship }
+import ../site/src/world/strait
+import ../site/src/world/watch { Watch }
+
+data Tally { clear: Int = 0, groundings: List<Text> = [] }
+
+fn grounds(take afloat: Ship, plan: Script, advice: Advice, sent: Int) -> Bool {
+  afloat.voyage.orders.push(Order(advice, plan.kind, sent))
+  var now = sent
+  while not afloat.voyage.has_arrived() and not afloat.voyage.is_aground() {
+    afloat.sail(plan, now)
+    now += tick_seconds
+  }
+
+  not afloat.voyage.has_arrived()
+}
+
+fn try_all(scripts: [Script], moment: Watch) -> Tally {
+  var tally = Tally {}
+  for contact in Outlook(moment.known).contacts {
+    plan = scripts[contact.id()]
+    afloat = moment.ships.first_where(it => it.vessel.id == contact.id()) else continue
+
+    // Nothing is promised of a ship that changes her plan unannounced.
+    if plan.detour is some(detour) and contact.report.taken <= detour.at { continue }
+    for turn in -90..=90 by 5 {
+      course = if turn == 0 { none } else { some((contact.course() + turn).floor_mod(360)) }
+      for knots in 2..=plan.kind.top_knots {
+        for minutes in [4, 7, 10] {
+          advice = Advice { course, knots, minutes }
+          if not Trial(contact.report, advice, moment.now(), [], strait.bottom).is_clear() {
+            continue
+          }
+
+          tally.clear += 1
+          if grounds(copy afloat, plan, advice, moment.now()) {
+            tally.groundings.push(
+              "{plan.name} at {moment.now()} s: {turn}°, {knots} kn, {minutes} min"
+            )
+          }
+        }
+      }
+    }
+  }
+
+  tally
+}
+
+fn main() -> u8 {
+  var has_failed = false
+  for scenario in Scenario.all {
+    moments = Watch(scenario.scripts()).play_out(scenario.scripts())
+    tallies = parallel.map(moments, moment => try_all(scenario.scripts(), moment))
+    groundings = tallies.flat_map(tally => tally.groundings)
+    Console.print(
+      "{scenario.title}: {tallies.sum(tally => tally.clear)} clear, {groundings.size} aground"
+    )
+    for grounding in groundings { Console.print("  {grounding}") }
+    has_failed = has_failed or not groundings.is_empty()
+  }
+
+  if has_failed { 1 } else { 0 }
+}
