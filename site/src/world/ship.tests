@@ -137,3 +137,7 @@ test "a turn isn't clear if she may make for her next leg, across The Sisters" {
 test "a turn isn't clear if she may just miss her harbor" {
   expect not is_false_green(:ferry_hour, "Sanderling", [(440, 5, 18, 7)])
 }
+
+test "a turn isn't clear if she may cross the corner of her harbor between two ticks" {
+  expect not is_false_green(:fog, "Kittiwake", [(1100, 15, 20, 4), (1530, -30, 18, 7)])
+}
