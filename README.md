@@ -20,7 +20,7 @@ A vessel traffic console for an invented strait. You stand a half-hour watch, an
 - A **close pass** is under 500 m. A **conflict** is a pass that could be close, once both ships' uncertainty is taken off.
 - **Passes** are judged 20 minutes ahead, or until a ship is due to arrive, along the route in her last report. "Clear" says nothing about later passes, or about ships that haven't reported yet.
 - **Depth** is judged over those 20 minutes and then over the rest of the advisory, however long it takes and even after the watch ends: until she's back on her route, in harbor or surely off the chart. She's back once she's within 50 m and 10° of her route. The warning "may be short of water" looks as far ahead.
-- A few meters can decide whether a ship leaves the chart or makes her harbor, and which way she turns back. So for depth she's also sailed off to the north, south, east and west, by 40 m and 6 m more for each minute since her report. If one of those goes another way and finds a shoal, the advisory is too shallow, and that way is drawn too.
+- A few meters can decide whether a ship leaves the chart or makes her harbor, and which way she turns back. So for depth she's also sailed off to the north, south, east and west, by 40 m and 6 m more for each minute since her report. One that only clips a harbor is taken to miss it. If one of them goes another way and finds a shoal, the advisory is too shallow, and that way is drawn too.
 - An advisory that leaves an existing conflict in place isn't clear either. One that isn't clear can still be sent, after a question.
 - Water is **too shallow** if it leaves under 2 m below the keel, anywhere within her uncertainty and 50 m more. After 20 minutes, that margin widens by 6 m a minute. Past the chart's edge, the depth is taken to be the edge's.
 - A patch of uncertainty is an estimate. A ship that changes her plan in silence can be outside it, as happens in the fog.

@@ -65,7 +65,7 @@ fn follow(ship: Contact, now: Int, side: Point, known: [Point], bottom: Seabed) 
   var voyage = copy ship.report.voyage
   voyage.shift(side, fix_error)
   for time in ship.report.taken..now by tick_seconds {
-    voyage.sail(vessel.kind, time)
+    voyage.sail(vessel.kind, time, is_unlucky: true)
     voyage.shift(side, 1)
   }
 
@@ -76,7 +76,7 @@ fn follow(ship: Contact, now: Int, side: Point, known: [Point], bottom: Seabed) 
       or (points.size <= known.size and points[points.size - 1] == known[points.size - 1])
 
     (leg, end) = (points.size - 1, points.size)
-    voyage.sail(vessel.kind, now + leg * tick_seconds)
+    voyage.sail(vessel.kind, now + leg * tick_seconds, is_unlucky: true)
     voyage.shift(side, 1)
     at = voyage.position()
     has_parted = has_parted

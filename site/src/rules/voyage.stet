@@ -60,8 +60,9 @@ pub fn Voyage.shift(edit self, toward: Point, meters: Int) {
 pub fn Voyage.has_arrived(self) -> Bool { @route.size < 2 }
 pub fn Voyage.is_aground(self) -> Bool { @cruising_knots == 0 }
 
-// Sails for the one tick that begins at `now`.
-pub fn Voyage.sail(edit self, kind: Kind, now: Int) {
+// Sails for the one tick that begins at `now`. Whether a ship that only clips the end of her route
+// arrives there is luck, and `is_unlucky` has her miss it.
+pub fn Voyage.sail(edit self, kind: Kind, now: Int, is_unlucky: Bool = false) {
   if @has_arrived() { return }
   seconds = F64(tick_seconds)
   advice = @advice_at(now)
@@ -72,10 +73,21 @@ pub fn Voyage.sail(edit self, kind: Kind, now: Int) {
   turn = limited(turn_between(@course, wanted_course), kind.turn_rate * seconds)
   @course = (@course + turn).floor_mod(360.0)
   @knots += limited(wanted_knots - @knots, kind.speed_rate * seconds / 60.0)
-  run = @knots * meters_a_second_per_knot * seconds
+  @run_on()
+  if @has_finished_leg() and not (is_unlucky and @only_clips_end()) { _ = @route.remove(0) }
+}
+
+fn Voyage.run_on(edit self) {
+  run = @knots * meters_a_second_per_knot * F64(tick_seconds)
   @x += run * @course.to_radians().sin()
   @y -= run * @course.to_radians().cos()
-  if @has_finished_leg() { _ = @route.remove(0) }
+}
+
+// Another tick's run would take her out again, so a ship just astern of her could step over it.
+fn Voyage.only_clips_end(self) -> Bool {
+  var later = copy self
+  later.run_on()
+  @route.size == 2 and not later.has_finished_leg()
 }
 
 fn Voyage.advice_at(self, now: Int) -> Advice? {
