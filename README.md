@@ -5,6 +5,7 @@ A vessel traffic console for an invented strait. You stand a half-hour watch, an
     stet run --watch    # serves it at http://127.0.0.1:8080
     stet test
     stet prove
+    stet build slow/every_advisory.stet && tmp/every_advisory    # takes a few minutes
 
 ## Using it
 
@@ -33,11 +34,11 @@ The rules are in site/src/rules/, which knows nothing of the page or of the simu
 
 | Rule | Proved | Only tested |
 |-|-|-|
-| Warnings use only reports already received. | The console never holds a report before it's received, and its encounters are worked out from the reports that it holds. Every conflict among their tracks is listed, in order of rank. | That the rank weighs closeness and time sensibly, and the distance and time that are shown. |
+| Warnings use only reports already received. | The console never holds a report before it's received, and its encounters are worked out from the reports that it holds. Every conflict among their tracks is listed, in order of rank. | That the rank weighs closeness and time sensibly, and the distance and time that are shown. That alerts are cleared when the watch being shown changes. |
 | A silent ship stays on the chart, and her uncertainty never shrinks until she reports. | A tick with no report from a ship keeps her last one, and doesn't shrink her uncertainty. She's among the ships to draw until she reports her arrival. An older report never replaces a newer one. | That she and her patch are drawn, and that the patch grows. |
-| An advisory is never shown as clear if its track makes another conflict or crosses water too shallow. | If the verdict is "Clear", the track is 500 m plus both ships' uncertainty from every track that it was tried against, even between plotted points. It also has 2 m under the keel everywhere within her present uncertainty, and 50 m more. The tracks to try it against include every charted ship's. | Projecting a track from a report, and looking up a point's depth. That a ship who hasn't answered counts both as turning and as standing on. That deep water isn't refused. That the page passes in the right ships, and shows the verdict that it gets. |
+| An advisory is never shown as clear if its track makes another conflict or crosses water too shallow. | If the verdict is "Clear", the track is 500 m plus both ships' uncertainty from every track that it was tried against, even between plotted points. That track, and the rest of the way that was worked out for her, have 2 m under the keel everywhere within her present uncertainty, and 50 m more. A place that's found too shallow is on that way. The tracks to try it against include every charted ship's. | Projecting a track from a report, and looking up a point's depth. That her way is followed far enough, that the other ways she may go are found, and so that the real ship stays afloat. That a ship who hasn't answered counts both as turning and as standing on. That deep water isn't refused. That the page passes in the right ships, and shows the verdict that it gets. |
 
-The simulation, the replay's findings and everything that's drawn are only tested. One test plays each watch with nothing but clear advisories, and ends with no close pass. Another sends generated advisories, and checks that a ship who follows a clear one stays afloat and near its track.
+The simulation, the replay's findings and everything that's drawn are only tested. One test plays each watch with nothing but clear advisories, and ends with no close pass. Others send generated advisories, and check that a ship who follows a clear one stays near its track for 20 minutes, and afloat to the end of her route. slow/every_advisory.stet checks that she stays afloat for every advisory that can be the first call of a watch. A series of advisories to one ship is only sampled.
 
 ## The code
 
