@@ -24,7 +24,7 @@ A vessel traffic console for an invented strait. You stand a half-hour watch, an
 - A few meters can decide whether a ship leaves the chart or makes her harbor, and which way she turns back. So for depth she's also sailed off to the north, south, east and west, by 40 m and 6 m more for each minute since her report. One that only clips a harbor is taken to miss it. If one of them goes another way and finds a shoal, the advisory is too shallow, and that way is drawn too.
 - An advisory that leaves an existing conflict in place isn't clear either. One that isn't clear can still be sent, after a question.
 - Water is **too shallow** if it leaves under 2 m below the keel, anywhere within her uncertainty and 50 m more. After 20 minutes, that margin widens by 6 m a minute. Past the chart's edge, the depth is taken to be the edge's.
-- A patch of uncertainty is an estimate. A ship that changes her plan in silence can be outside it, as happens in the fog.
+- A patch of uncertainty is an estimate. A ship that changes her plan in silence can be outside it, as happens in the fog, and "Clear" promises nothing for her.
 - An **alert** announces a new close pass, or a call that got no answer, for five seconds. Starting a watch, opening the replay and taking over each clear them all. They keep to the room below the chart, and scroll if there are more than fit.
 - A pass was **foreseeable** from the start of the warning that then stood unbroken until the ships were too close.
 
