@@ -1,6 +1,7 @@
 // Where a ship is expected to go, and how near two ships' tracks come.
 import ./geometry { Point, is_beyond, miss_distance }
 import ./plot { Report }
+import ./reckoning { Reckoning, has_arrived_by, place_at }
 import ./voyage { tick_seconds }
 
 // The console looks twenty minutes ahead.
@@ -15,16 +16,19 @@ pub data Track { ship: Int, points: List<Point>, course: F64, uncertainty: Int }
 
 pub fn Track.new(report: Report, now: Int) -> Track {
   claim result.ship == report.vessel.id and result.uncertainty == report.uncertainty(now)
-  claim result.points.size >= 2
 
-  var reckoned = copy report.voyage
-  for time in report.taken..now by tick_seconds { reckoned.sail(report.vessel.kind, time) }
-  course = reckoned.course
-  var points: List<Point> = [reckoned.position()]
-  for step in 0..horizon_ticks {
-    reckoned.sail(report.vessel.kind, now + step * tick_seconds)
-    points.push(reckoned.position())
-    if reckoned.has_arrived() { break }
+  // It runs for the full 20 minutes, unless she's reckoned to arrive before then.
+  claim 2 <= result.points.size <= 121
+  claim result.points.size == 121 or has_arrived_by(report, now, none, result.points.size - 1)
+  claim every tick, point in result.points { place_at(report, now, none, tick) == point }
+
+  var reckoned = Reckoning(report, now)
+  course = reckoned.voyage.course
+  var points: List<Point> = [reckoned.voyage.position()]
+  for _ in 0..horizon_ticks {
+    reckoned.sail_on()
+    points.push(reckoned.voyage.position())
+    if reckoned.voyage.has_arrived() { break }
   }
 
   Track { ship: report.vessel.id, points, course, uncertainty: report.uncertainty(now) }

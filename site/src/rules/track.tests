@@ -27,3 +27,9 @@ test "a pass that's safe on fresh reports becomes a conflict as they age" {
   stale = closest_pass(Track(eastbound(), 180), Track(westbound(5900), 180))
   expect stale.distance == 900 and stale.seconds() == 420 and stale.is_conflict()
 }
+
+test "a track ends early only where the ship arrives" {
+  // She arrives 300 m short of the end, which takes 60 ticks.
+  path = Track(sailing(1, :tanker, (0, 5000), (4000, 5000), 12), 0)
+  expect path.points.size == 61 and path.points.last() == Point { x: 3704, y: 5000 }
+}

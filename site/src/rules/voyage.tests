@@ -56,3 +56,21 @@ test "a few meters don't decide which way a ship comes round to her route" {
   south = after(600, :tanker, Voyage { ..eastbound(12), x: 9000.0, y: 5005.0, course: 270.0 })
   expect north.position().distance_to(south.position()) <= 11
 }
+
+type Course = Int where 0 <= it < 360
+type Knots = Int where 2 <= it <= 20
+
+// The claims about how far a ship is followed take her word for it that she has arrived. One that
+// has overshot her harbor arrives as she comes in line with her last leg.
+test "a ship never arrives short or wide of her harbor, unless she has left the chart" (
+  kind: Kind,
+  course: Course,
+  knots: Knots,
+) {
+  end = each(Point { x: 16_000, y: 5000 }, Point { x: 18_000, y: 5000 })
+  var voyage = Voyage([Point { x: 12_000, y: 4000 }, Point { x: 14_000, y: 5000 }, end], 12)
+  voyage.orders.push(Order(Advice { course, knots, minutes: 10 }, kind, 0))
+  last = after(9000, kind, voyage)
+  expect last.has_arrived()
+  expect last.x > 18_000.0 or (last.x > F64(end.x - 300) and (last.y - 5000.0).abs() < 300.0)
+}

@@ -1,0 +1,72 @@
+// Sailing a ship on from her report, a tick at a time.
+import ./geometry { Point }
+import ./plot { Report, fix_error }
+import ./vessel { Kind }
+import ./voyage { Voyage, tick_seconds }
+
+// With a `side`, she sails as if her fix were out that way, and she were set a meter more that way
+// each tick. She also misses a harbor that she only clips.
+pub type Reckoning {
+  pub readonly report: read Report,
+  pub readonly side: Point?,
+  // The ticks since her report was taken.
+  pub readonly ticks: Int,
+  pub readonly voyage: Voyage,
+}
+  claim @ticks >= 0 and identical(some(@voyage), voyage_after(@report, @side, @ticks))
+
+// Where she's reckoned to be at the time `now`.
+pub fn Reckoning.new(report: Report, now: Int, side: Point? = none) -> Reckoning {
+  claim identical(result.report, report) and result.side == side
+  claim result.ticks == age_in_ticks(report, now)
+
+  var reckoned = Reckoning { report, side, ticks: 0, voyage: at_fix(report.voyage, side) }
+  for _ in 0..max(now - report.taken, 0).ceil_div(tick_seconds) { reckoned.sail_on() }
+  reckoned
+}
+
+pub fn Reckoning.sail_on(edit self) {
+  claim identical(@report, old @report) and @side == old @side and @ticks == old @ticks + 1
+
+  sail_tick(edit @voyage, @report.vessel.kind, @report.taken + @ticks * tick_seconds, @side)
+  @ticks += 1
+}
+
+fn at_fix(take voyage: Voyage, side: Point?) -> Voyage {
+  if side is some(toward) { voyage.shift(toward, fix_error) }
+  voyage
+}
+
+fn sail_tick(edit voyage: Voyage, kind: Kind, time: Int, side: Point?) {
+  voyage.sail(kind, time, is_unlucky: side is not none)
+  if side is some(toward) { voyage.shift(toward, 1) }
+}
+
+// Where she is, this many ticks after `now`.
+pub spec fn place_at(report: Report, now: Int, side: Point?, ticks: Int) -> Point? {
+  (try voyage_after(report, side, age_in_ticks(report, now) + ticks)).position()
+}
+
+pub spec fn has_arrived_by(report: Report, now: Int, side: Point?, ticks: Int) -> Bool {
+  voyage_after(report, side, age_in_ticks(report, now) + ticks) is some(voyage)
+    and voyage.route.size < 2
+}
+
+pub spec fn age_in_ticks(report: Report, now: Int) -> Int {
+  max(now - report.taken, 0).ceil_div(10)
+}
+
+// What comes of sailing her for this many ticks from her report. It's none only if that panics.
+pub spec fn voyage_after(report: Report, side: Point?, ticks: Int) -> Voyage? {
+  decreases ticks
+
+  if ticks <= 0 { return at_fix(report.voyage, side) }
+  time = report.taken + (ticks - 1) * 10
+  if time > Int.max_value() { return none }
+  after_tick(try voyage_after(report, side, ticks - 1), report.vessel.kind, time, side)
+}
+
+fn after_tick(take voyage: Voyage, kind: Kind, time: Int, side: Point?) -> Voyage? {
+  sail_tick(edit voyage, kind, time, side)
+  voyage
+}
