@@ -1,20 +1,13 @@
 // Whether a ship has enough water, from now until she's back on her route or surely at its end.
 import ./geometry { Point }
 import ./outlook { Contact }
-import ./plot { fix_error }
+import ./reckoning { Reckoning, age_in_ticks, has_arrived_by, is_back_by, place_at, sides }
 import ./seabed { Seabed, is_deep_around }
 import ./track { Track, horizon_ticks }
 import ./voyage { tick_seconds }
 
 // A track has to miss shallow water by this many meters, beyond the ship's uncertainty.
 const shoal_margin = 50
-
-const sides = [
-  Point { x: 1, y: 0 },
-  Point { x: -1, y: 0 },
-  Point { x: 0, y: 1 },
-  Point { x: 0, y: -1 },
-]
 
 // There's a point for each tick from now, along the way that she's reckoned to go, or else along a
 // way that she may go and that ends at a shoal. `shoal` is the first leg that's too near one.
@@ -29,22 +22,54 @@ pub spec fn is_deep_along(bottom: Seabed, points: [Point], margin: Int, needed: 
   }
 }
 
+// These points follow her, sailed toward `side`, until she has arrived, or until 20 minutes have
+// passed and she's back on her route. Each is within her doubt of where she is, and 50 m more.
+pub spec fn is_whole_way(ship: Contact, now: Int, side: Point, points: [Point]) -> Bool {
+  last = points.size - 1
+  last >= 1
+    and keeps_up(ship, now, side, points)
+    and (has_arrived_by(ship.report, now, side, last)
+      or (last >= 120 and is_back_by(ship.report, now, side, last)))
+}
+
+spec fn keeps_up(ship: Contact, now: Int, side: Point, points: [Point]) -> Bool {
+  every tick in 1..points.size {
+    place_at(ship.report, now, side, tick) is some(at)
+      and (at == points[tick] or at.distance_to(points[tick]) <= ship.track.uncertainty + tick + 50)
+  }
+}
+
+// Toward whichever side she's sailed, her whole way has `needed` decimeters within `margin`.
+pub spec fn is_deep_every_way(
+  ship: Contact,
+  now: Int,
+  bottom: Seabed,
+  margin: Int,
+  needed: Int,
+) -> Bool {
+  every side in sides {
+    any way: List<Point> {
+      is_whole_way(ship, now, side, way) and is_deep_along(bottom, way, margin, needed)
+    }
+  }
+}
+
 pub fn Passage.new(ship: Contact, now: Int, bottom: Seabed) -> Passage {
   spec margin = ship.track.uncertainty + 50
   spec needed = ship.report.vessel.depth_needed()
   claim if result.shoal is none {
     is_deep_along(bottom, ship.track.points, margin, needed)
       and is_deep_along(bottom, result.points, margin, needed)
+      and is_whole_way(ship, now, sides[0], result.points)
+      and is_deep_every_way(ship, now, bottom, margin, needed)
   }
 
   shoal = first_shoal(ship.track, ship.report.vessel.depth_needed(), bottom)
   if shoal is not none { return Passage { points: ship.track.points, shoal } }
-  reckoned = follow(ship, now, Point { x: 0, y: 0 }, ship.track.points, bottom)
+  reckoned = follow(ship, now, sides[0], ship.track.points, bottom)
   if reckoned.shoal is not none { return reckoned }
 
-  // A few meters can decide whether she leaves the chart or makes her harbor, which leg she steers
-  // for, and which way she comes round. So she's sailed again, a little off to each side.
-  for side in sides {
+  for side in sides[1..] {
     strayed = follow(ship, now, side, reckoned.points, bottom)
     if strayed.shoal is not none { return strayed }
   }
@@ -52,8 +77,8 @@ pub fn Passage.new(ship: Contact, now: Int, bottom: Seabed) -> Passage {
   reckoned
 }
 
-// Sails her as if her fix were out toward `side`, and she were set a meter more that way each tick.
-// The `known` points are deep, and stand for her until she parts from them or outlasts them.
+// Sails her toward `side`. The `known` points are deep, and stand for her until she parts from them
+// or outlasts them.
 fn follow(ship: Contact, now: Int, side: Point, known: [Point], bottom: Seabed) -> Passage {
   spec needed = ship.report.vessel.depth_needed()
   proved require is_deep_along(bottom, known, ship.track.uncertainty + 50, needed)
@@ -61,24 +86,21 @@ fn follow(ship: Contact, now: Int, side: Point, known: [Point], bottom: Seabed) 
     is_deep_along(bottom, result.points, ship.track.uncertainty + 50, needed)
   }
 
-  (vessel, margin) = (ship.report.vessel, ship.track.uncertainty + shoal_margin)
-  var voyage = copy ship.report.voyage
-  voyage.shift(side, fix_error)
-  for time in ship.report.taken..now by tick_seconds {
-    voyage.sail(vessel.kind, time, is_unlucky: true)
-    voyage.shift(side, 1)
-  }
+  claim if result.shoal is none { is_whole_way(ship, now, side, result.points) }
 
+  (vessel, margin) = (ship.report.vessel, ship.track.uncertainty + shoal_margin)
+  var reckoned = Reckoning(ship.report, now, side: side)
   var points: List<Point> = [known[0]], has_parted = false
   loop {
     invariant points.size >= 1 and is_deep_along(bottom, points, margin, needed)
     invariant has_parted
       or (points.size <= known.size and points[points.size - 1] == known[points.size - 1])
+    invariant keeps_up(ship, now, side, points)
+    invariant reckoned.ticks == age_in_ticks(ship.report, now) + points.size - 1
 
     (leg, end) = (points.size - 1, points.size)
-    voyage.sail(vessel.kind, now + leg * tick_seconds, is_unlucky: true)
-    voyage.shift(side, 1)
-    at = voyage.position()
+    reckoned.sail_on()
+    at = reckoned.voyage.position()
     has_parted = has_parted
       or end >= known.size
       or at.distance_to(known[end]) > ship.track.doubt(leg) + shoal_margin
@@ -90,8 +112,9 @@ fn follow(ship: Contact, now: Int, side: Point, known: [Point], bottom: Seabed) 
       return Passage { points, shoal: leg }
     }
 
-    if voyage.has_arrived() { break }
-    if end >= horizon_ticks and voyage.is_back_on_route(now + end * tick_seconds) { break }
+    prove is_deep_around(bottom, points[leg], points[end], margin, needed)
+    if reckoned.voyage.has_arrived() { break }
+    if end >= horizon_ticks and reckoned.voyage.is_back_on_route(now + end * tick_seconds) { break }
   }
 
   Passage { points, shoal: none }

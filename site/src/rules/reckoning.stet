@@ -4,6 +4,17 @@ import ./plot { Report, fix_error }
 import ./vessel { Kind }
 import ./voyage { Voyage, tick_seconds }
 
+// A few meters can decide whether a ship leaves the chart or makes her harbor, which leg she steers
+// for, and which way she comes round. So she's sailed again toward each of these, the first of
+// which only takes away her luck.
+pub const sides: List<Point> = [
+  Point { x: 0, y: 0 },
+  Point { x: 1, y: 0 },
+  Point { x: -1, y: 0 },
+  Point { x: 0, y: 1 },
+  Point { x: 0, y: -1 },
+]
+
 // With a `side`, she sails as if her fix were out that way, and she were set a meter more that way
 // each tick. She also misses a harbor that she only clips.
 pub type Reckoning {
@@ -50,6 +61,14 @@ pub spec fn place_at(report: Report, now: Int, side: Point?, ticks: Int) -> Poin
 pub spec fn has_arrived_by(report: Report, now: Int, side: Point?, ticks: Int) -> Bool {
   voyage_after(report, side, age_in_ticks(report, now) + ticks) is some(voyage)
     and voyage.route.size < 2
+}
+
+pub spec fn is_back_by(report: Report, now: Int, side: Point?, ticks: Int) -> Bool {
+  time = now + ticks * 10
+  voyage_after(report, side, age_in_ticks(report, now) + ticks) is some(voyage)
+    and voyage.route.size >= 2
+    and Int.min_value() <= time <= Int.max_value()
+    and voyage.is_back_on_route(time)
 }
 
 pub spec fn age_in_ticks(report: Report, now: Int) -> Int {

@@ -109,6 +109,9 @@ fn Voyage.progress(self) -> Progress {
 // Whether she has done with her advisories, and is steady on her leg. Crossing it doesn't count.
 pub fn Voyage.is_back_on_route(self, now: Int) -> Bool {
   require not @has_arrived()
+  claim if result and @orders.last() is some(order) {
+    now >= order.starts + order.advice.minutes * 60
+  }
 
   if @orders.last() is some(order) and now < order.ends() { return false }
   leg = @progress()
