@@ -5,6 +5,8 @@
 //     stet build slow/every_advisory.stet && tmp/every_advisory
 import parallel
 import ../site/src/rules/outlook { Outlook }
+import ../site/src/rules/plot { Plot }
+import ../site/src/rules/traffic { Traffic }
 import ../site/src/rules/trial { Trial }
 import ../site/src/rules/voyage { Advice, Order, tick_seconds }
 import ../site/src/world/scenarios { Scenario }
@@ -34,14 +36,17 @@ fn try_all(scripts: [Script], moment: Watch) -> Tally {
 
     // Nothing is promised of a ship that changes her plan unannounced.
     if plan.detour is some(detour) and contact.report.taken <= detour.at { continue }
+
+    // Other ships could only hide a grounding.
+    var known = Plot(moment.now())
+    known.receive(contact.report)
+    alone = Traffic(known, [])
     for turn in -90..=90 by 5 {
       course = if turn == 0 { none } else { some((contact.course() + turn).floor_mod(360)) }
       for knots in 2..=plan.kind.top_knots {
         for minutes in [4, 7, 10] {
           advice = Advice { course, knots, minutes }
-          if not Trial(contact.report, advice, moment.now(), [], strait.bottom).is_clear() {
-            continue
-          }
+          if Trial(alone, contact.id(), advice, strait.bottom)?.is_clear() != true { continue }
 
           tally.clear += 1
           if grounds(copy afloat, plan, advice, moment.now()) {

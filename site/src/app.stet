@@ -10,12 +10,19 @@ import ./panels/legend { Legend }
 import ./panels/radio { Radio }
 import ./panels/ship_card { ShipCard }
 import ./panels/timeline { Timeline }
+import ./rules/plot { Plot }
+import ./rules/traffic { Traffic }
 import ./state/commands
 import ./state/desk
 import ./state/session
+import ./world/watch { Watch }
 
 // A plain toast can't be taken down, so it would outlive the watch that raised it.
 claim never uses toasts.show
+
+// Every trial is against a watch's own traffic.
+claim never uses Traffic.new except [Watch.traffic]
+claim never uses Plot.new except [Watch.new]
 
 view Page() {
   var listener = shortcuts.Listener()

@@ -1,7 +1,7 @@
 // What the console expects to happen, which it works out from a Plot and nothing else.
 import ./geometry { Point }
 import ./plot { Plot, Report }
-import ./track { Pass, Track, closest_pass, keep_clear, safe_distance }
+import ./track { Pass, Track, closest_pass, is_track_of, keep_clear, safe_distance }
 import ./vessel { Vessel }
 
 // A pass that's safe is still listed if it's nearer than this many meters.
@@ -77,7 +77,11 @@ pub fn Outlook.new(known: Plot) -> Outlook {
   Outlook { now: known.now, encounters: ranked_encounters(contacts), contacts }
 }
 
-pub fn reckon(report: Report, now: Int) -> Contact { Contact { report, track: Track(report, now) } }
+pub fn reckon(report: Report, now: Int) -> Contact {
+  claim identical(result.report, report) and is_track_of(result.track, report, now)
+
+  Contact { report, track: Track(report, now) }
+}
 
 fn ranked_encounters(contacts: [Contact]) -> List<Encounter> {
   // No conflict is left off the list.

@@ -10,9 +10,13 @@ pub data Report { vessel: Vessel, taken: Int, received: Int, voyage: Voyage }
 
 // The radius in meters of the patch that the ship may be in, if this is still her newest report.
 pub fn Report.uncertainty(self, now: Int) -> Int {
-  claim result >= fix_error
+  claim result == patch_radius(self, now) and result >= fix_error
 
   fix_error + max(now - @taken, 0) * Int(@vessel.kind.drift) / 60
+}
+
+pub spec fn patch_radius(report: Report, now: Int) -> Int {
+  40 + max(now - report.taken, 0) * report.vessel.kind.drift / 60
 }
 
 // A working transponder is always heard from sooner than this.
@@ -20,8 +24,17 @@ pub fn Report.is_stale(self, now: Int) -> Bool { now - @taken > 120 }
 
 // The report as it would be if she had taken an order.
 pub fn Report.obeying(take self, order: Order) -> Report {
+  claim is_obeying(result, old self, [order])
+
   @voyage.orders.push(order)
   self
+}
+
+// `plan` is the report with these orders added, and nothing else changed.
+pub spec fn is_obeying(plan: Report, report: Report, orders: [Order]) -> Bool {
+  voyage = Voyage { ..report.voyage, orders: plan.voyage.orders }
+  plan.voyage.orders == report.voyage.orders + orders
+    and identical(plan, Report { ..report, voyage })
 }
 
 pub type Plot { pub readonly now: Int, pub readonly latest: Map<Int, Report> }
@@ -78,6 +91,9 @@ pub fn Plot.contacts(self) -> List<Report> {
 }
 
 pub fn Plot.contact(self, id: Int) -> Report? {
+  claim (result is not none) == (@latest.get(id) is some(report) and report.voyage.route.size >= 2)
+  claim result is none or identical(result, @latest.get(id))
+
   report = try @latest.get(id)
   if report.voyage.has_arrived() { none } else { report }
 }

@@ -1,6 +1,6 @@
 // Where a ship is expected to go, and how near two ships' tracks come.
 import ./geometry { Point, is_beyond, miss_distance }
-import ./plot { Report }
+import ./plot { Report, patch_radius }
 import ./reckoning { Reckoning, has_arrived_by, place_at }
 import ./voyage { tick_seconds }
 
@@ -14,13 +14,17 @@ pub const safe_distance = 500
 // `uncertainty` are those at the first point.
 pub data Track { ship: Int, points: List<Point>, course: F64, uncertainty: Int }
 
-pub fn Track.new(report: Report, now: Int) -> Track {
-  claim result.ship == report.vessel.id and result.uncertainty == report.uncertainty(now)
+// It has her place at each tick for the full 20 minutes, unless she's reckoned to arrive sooner.
+pub spec fn is_track_of(path: Track, report: Report, now: Int) -> Bool {
+  last = path.points.size - 1
+  path.ship == report.vessel.id
+    and path.uncertainty == patch_radius(report, now)
+    and (last == 120 or (1 <= last < 120 and has_arrived_by(report, now, none, last)))
+    and every tick, point in path.points { place_at(report, now, none, tick) == point }
+}
 
-  // It runs for the full 20 minutes, unless she's reckoned to arrive before then.
-  claim 2 <= result.points.size <= 121
-  claim result.points.size == 121 or has_arrived_by(report, now, none, result.points.size - 1)
-  claim every tick, point in result.points { place_at(report, now, none, tick) == point }
+pub fn Track.new(report: Report, now: Int) -> Track {
+  claim is_track_of(result, report, now)
 
   var reckoned = Reckoning(report, now)
   course = reckoned.voyage.course

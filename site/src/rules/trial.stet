@@ -1,13 +1,10 @@
 // Trying an advisory before it's sent.
-import ./outlook { Contact, Encounter, Outlook, reckon, risk_of }
+import ./outlook { Contact, Encounter, reckon, risk_of }
 import ./passage { Passage, is_deep_along }
-import ./plot { Report }
 import ./seabed { Seabed }
-import ./track { Track, gap_on, keep_clear }
+import ./track { Track, gap_on, is_track_of, keep_clear }
+import ./traffic { Traffic }
 import ./voyage { Advice, Order }
-
-// An advisory that was sent, and that the ship may or may not be following.
-pub data Unanswered { ship: Int, order: Order }
 
 // Only this file can make a Trial, so nothing else can call an advisory clear.
 pub type Trial {
@@ -35,41 +32,53 @@ pub fn Trial.verdict(self) -> Verdict {
   if @conflicts.any(conflict => risk_of(conflict.pass) == :close) { :close } else { :possible }
 }
 
-pub fn Trial.new(
-  report: Report,
-  advice: Advice,
-  now: Int,
-  traffic: [Contact],
-  bottom: Seabed,
-) -> Trial {
-  require traffic.all(other => other.track.uncertainty >= 0)
-  spec obeying = reckon(report.obeying(Order(advice, report.vessel.kind, now)), now)
-  claim identical(result.track, obeying.track)
-  claim identical(result.passage, Passage(obeying, now, bottom))
+// This is none if the ship isn't on the chart.
+pub fn Trial.new(traffic: Traffic, ship: Int, advice: Advice, bottom: Seabed) -> Trial? {
+  claim (result is none) == (traffic.known.contact(ship) is none)
+  claim if result is some(tried) and traffic.known.latest.get(ship) is some(report) {
+    now = traffic.known.now
+    obeying = reckon(report.obeying(Order(advice, report.vessel.kind, now)), now)
+    tried.advice == advice
+      and identical(tried.track, obeying.track)
+      and identical(tried.passage, Passage(obeying, now, bottom))
+  }
 
   // It's clear exactly when it keeps clear of every other ship, and of the shallows.
-  claim result.is_clear()
-    == (result.passage.shoal is none and every other in traffic {
-      other.id() == report.vessel.id or keep_clear(result.track, other.track)
-    })
+  claim if result is some(tried) {
+    tried.is_clear()
+      == (tried.passage.shoal is none and every other in traffic.ways {
+        other.id() == ship or keep_clear(tried.track, other.track)
+      })
+  }
 
   // The harms: a ship on a clear track makes no close pass, and never touches the bottom.
-  claim if result.is_clear() {
-    every other in traffic {
-      other.id() == report.vessel.id or makes_no_close_pass(result.track, other.track)
+  claim if result is some(tried) and tried.is_clear() {
+    every other in traffic.ways {
+      other.id() == ship or makes_no_close_pass(tried.track, other.track)
     }
   }
 
-  claim if result.is_clear() {
-    is_deep_along(bottom, result.track.points, 0, report.vessel.draft + 1)
-      and is_deep_along(bottom, result.passage.points, 0, report.vessel.draft + 1)
+  claim if result is some(tried) and tried.is_clear() {
+    every id, report in traffic.known.latest {
+      id == ship or report.voyage.route.size < 2 or any other in traffic.ways {
+        is_track_of(other.track, report, traffic.known.now) and keep_clear(tried.track, other.track)
+      }
+    }
   }
 
+  claim if result is some(tried)
+      and tried.is_clear()
+      and traffic.known.latest.get(ship) is some(report) {
+    is_deep_along(bottom, tried.track.points, 0, report.vessel.draft + 1)
+      and is_deep_along(bottom, tried.passage.points, 0, report.vessel.draft + 1)
+  }
+
+  (report, now) = (try traffic.known.contact(ship), traffic.known.now)
   advised = reckon(report.obeying(Order(advice, report.vessel.kind, now)), now)
   Trial {
     advice,
     track: advised.track,
-    conflicts: conflicts_with(advised, traffic),
+    conflicts: conflicts_with(advised, traffic.ways),
     passage: Passage(advised, now, bottom),
   }
 }
@@ -91,16 +100,4 @@ fn conflicts_with(ship: Contact, traffic: [Contact]) -> List<Encounter> {
   }
 
   conflicts
-}
-
-// Every track that an advisory has to keep clear of. Nobody knows whether a ship that hasn't
-// answered will turn, so she has a track for each possibility.
-pub fn possible_traffic(ahead: Outlook, unanswered: [Unanswered]) -> List<Contact> {
-  claim result.size >= ahead.contacts.size
-  claim every i in 0..ahead.contacts.size { identical(result[i], ahead.contacts[i]) }
-
-  ahead.contacts + unanswered.filter_map(sent => {
-    report = (try ahead.contact(sent.ship)).report
-    reckon(report.obeying(sent.order), ahead.now)
-  })
 }

@@ -1,4 +1,6 @@
+import ./plot { Report }
 import ./samples { plot_of, sailing, sea_with_rock }
+import ./traffic { Unanswered }
 
 // Ships 1 and 2 will meet head on in ten minutes. Ship 3 comes the same way as 2, farther south.
 fn ferry() -> Report { sailing(1, :ferry, (0, 5000), (18000, 5000), 12) }
@@ -13,8 +15,8 @@ fn attempt(
   unanswered: [Unanswered] = [],
   rock: (Int, Int) = (0, 0),
 ) -> Trial {
-  traffic = possible_traffic(Outlook(plot_of([ferry()].list() + others.list())), unanswered)
-  Trial(ferry(), steer(course), 0, traffic, sea_with_rock(rock.0, rock.1))
+  traffic = Traffic(plot_of([ferry()].list() + others.list()), unanswered)
+  Trial(traffic, 1, steer(course), sea_with_rock(rock.0, rock.1)) else panic("she's on the chart")
 }
 
 fn Trial.ships(self) -> List<Int> { @conflicts.map(conflict => conflict.second.id) }
@@ -45,4 +47,10 @@ test "a ship that hasn't answered counts both as turning and as standing on" {
   expect attempt(120, [oncoming(), bystander(8400)], unanswered: [toward]).ships() == [3]
   away = Unanswered { ship: 3, order: Order(steer(240), :ferry, 0) }
   expect attempt(120, [oncoming(), bystander(6700)], unanswered: [away]).ships() == [3]
+}
+
+test "there's no trial for a ship whose first report hasn't come" {
+  traffic = Traffic(plot_of([Report { ..ferry(), received: 10 }, oncoming()]), [])
+  expect Trial(traffic, 1, steer(120), sea_with_rock(0, 0)) is none
+  expect Trial(traffic, 2, steer(270), sea_with_rock(0, 0))?.is_clear() == true
 }

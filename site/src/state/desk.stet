@@ -1,6 +1,6 @@
 // The ship that the officer is dealing with, and the advisory that's being tried on her.
 import ../rules/outlook { Contact }
-import ../rules/trial { Trial, Verdict, possible_traffic }
+import ../rules/trial { Trial, Verdict }
 import ../rules/voyage { Advice }
 import ../world/strait
 import ./session
@@ -27,7 +27,7 @@ pub var draft: Draft? = none
 pub live contact = if @chosen is some(id) { session.ahead.contact(id) } else { none }
 pub live tried = if @draft is some(draft) { attempt(draft) } else { none }
 
-live traffic = possible_traffic(session.ahead, session.shown.unanswered())
+live traffic = session.shown.traffic()
 
 // A slider's colors don't depend on where it stands, so moving it doesn't work them out again.
 live any_turn = @draft.map(it => Draft { ..it, turn: 0 })
@@ -54,7 +54,7 @@ fn choice(setting: Int, proposal: Draft) -> Choice? {
 
 fn attempt(proposal: Draft) -> Trial? {
   ship = try @contact
-  Trial(ship.report, proposal.advice_for(ship), session.ahead.now, @traffic, strait.bottom)
+  Trial(@traffic, ship.id(), proposal.advice_for(ship), strait.bottom)
 }
 
 fn Draft.advice_for(self, ship: Contact) -> Advice {

@@ -1,6 +1,6 @@
 import ../rules/outlook { Outlook }
 import ../rules/passage { first_shoal }
-import ../rules/trial { Trial, possible_traffic }
+import ../rules/trial { Trial }
 import ../rules/voyage { Advice }
 import ./review { close_passes, findings, groundings }
 import ./strait
@@ -30,13 +30,13 @@ test "left alone, each watch has its close passes" {
 fn advise(edit standing: Watch, ahead: Outlook, id: Int) -> Bool {
   contact = ahead.contact(id) else return false
   if standing.calls.any(made => made.to.id == id and not made.is_answered) { return false }
-  traffic = possible_traffic(ahead, standing.unanswered())
+  traffic = standing.traffic()
   cruising = contact.report.voyage.cruising_knots
   for turn in [0, 20, -20, 40, -40, 60, -60, 90, -90] {
     for knots in [cruising, cruising / 2, 2, contact.report.vessel.kind.top_knots] {
       course = (contact.track.course.to_int_clamped() + turn).floor_mod(360)
       advice = Advice { course: if turn == 0 { none } else { some(course) }, knots, minutes: 8 }
-      if Trial(contact.report, advice, ahead.now, traffic, strait.bottom).is_clear() {
+      if Trial(traffic, id, advice, strait.bottom)?.is_clear() == true {
         standing.radio(contact.report.vessel, advice)
         return true
       }
@@ -100,7 +100,8 @@ fn follow_if_clear(scenario: Scenario, sent: Int, pick: Int, turn: Int, knots: I
     minutes: 10,
   }
 
-  tried = Trial(contact.report, advice, ahead.now, ahead.contacts, strait.bottom)
+  tried =
+    Trial(standing.traffic(), contact.id(), advice, strait.bottom) else panic("she's on the chart")
 
   // Nothing is promised of a ship that ignores the advisory, or that changes her plan unannounced.
   if not tried.is_clear() or not plan.answers_radio or plan.detour is not none { return }

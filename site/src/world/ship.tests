@@ -1,6 +1,8 @@
 // A ship that follows a clear advisory never goes aground. These follow the real ship to the end of
 // her route, even after the watch is over, so they don't depend on how far the console looks.
 import ../rules/outlook { Contact, Outlook }
+import ../rules/samples { plot_of }
+import ../rules/traffic { Traffic }
 import ../rules/trial { Trial }
 import ../rules/voyage { Advice, Order }
 import ./scenarios { Scenario }
@@ -51,9 +53,10 @@ fn false_greens(
   // Nothing is promised of a ship that's aground already, or that changes her plan unannounced.
   if afloat.voyage.is_aground() { return [] }
   if plan.detour is some(detour) and contact.report.taken <= detour.at { return [] }
+  alone = Traffic(plot_of([contact.report], now: standing.now()), [])
   List.filled_by(37, i => i * 5 - 90).filter(turn => {
     advice = advice_for(contact, turn, knots, minutes)
-    Trial(contact.report, advice, standing.now(), [], strait.bottom).is_clear()
+    Trial(alone, contact.id(), advice, strait.bottom)?.is_clear() == true
       and grounds(afloat, plan, advice, standing.now())
   })
 }

@@ -1,8 +1,8 @@
 // One moment of a watch: the real ships, the reports on their way, and what the console knows.
 import ../rules/plot { Plot, Report }
-import ../rules/trial { Unanswered }
+import ../rules/traffic { Traffic, Unanswered }
 import ../rules/vessel { Vessel }
-import ../rules/voyage { Advice, tick_seconds }
+import ../rules/voyage { Advice, Order, tick_seconds }
 import ./call { Call }
 import ./script { Script }
 import ./ship { Ship }
@@ -69,8 +69,24 @@ pub fn Watch.radio(edit self, to: Vessel, advice: Advice?) {
   if not @is_waiting_on(to.id) { @calls.push(Call { to, sent: @now(), advice }) }
 }
 
+// What an advisory is tried against. It comes from the console's plot and the officer's own calls.
+pub fn Watch.traffic(self) -> Traffic {
+  claim identical(result.known, @known)
+
+  // An advisory counts until a report has been taken since it was due to start.
+  claim every made in @calls {
+    if made.advice is some(advice) and @known.contact(made.to.id) is some(report) {
+      report.taken >= made.sent + made.to.kind.delay or any sent in result.unanswered {
+        sent.ship == made.to.id and sent.order == Order(advice, made.to.kind, made.sent)
+      }
+    }
+  }
+
+  Traffic(@known, @unanswered())
+}
+
 // The advisories of which no report has yet said whether they're being followed.
-pub fn Watch.unanswered(self) -> List<Unanswered> {
+fn Watch.unanswered(self) -> List<Unanswered> {
   @calls.filter_map(made => {
     (order, report) = (try made.order(), try @known.contact(made.to.id))
     if report.taken < order.starts { Unanswered { ship: made.to.id, order } } else { none }

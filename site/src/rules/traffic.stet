@@ -1,0 +1,54 @@
+// Every track that an advisory has to keep clear of.
+import ./outlook { Contact, reckon }
+import ./plot { Plot, Report, is_obeying }
+import ./track { is_track_of }
+import ./voyage { Order }
+
+// An advisory that was sent, and that the ship may or may not be following.
+pub data Unanswered { ship: Int, order: Order }
+
+// A trial takes one of these and not a list, so that no caller can leave a ship out.
+pub type Traffic {
+  pub readonly known: Plot,
+  pub readonly unanswered: List<Unanswered>,
+  pub readonly ways: List<Contact>,
+}
+  claim every way in @ways { is_track_of(way.track, way.report, @known.now) }
+  claim every _, report in @known.latest {
+    report.voyage.route.size < 2
+      or has_every_plan(@ways.map(way => way.report), report, @unanswered)
+  }
+
+pub fn Traffic.new(take known: Plot, take unanswered: List<Unanswered>) -> Traffic {
+  claim identical(result.known, old known) and identical(result.unanswered, old unanswered)
+
+  plans = known.contacts().flat_map(report => plans_of(report, unanswered))
+  prove every report in known.contacts() { has_every_plan(plans, report, unanswered) }
+  ways = plans.map(plan => reckon(plan, known.now))
+  prove identical(ways.map(way => way.report), plans)
+  Traffic { known, unanswered, ways }
+}
+
+// She's there as standing on, and as following each advisory that she hasn't answered.
+pub spec fn has_every_plan(plans: [Report], report: Report, unanswered: [Unanswered]) -> Bool {
+  has_plan(plans, report, []) and every sent in unanswered {
+    sent.ship != report.vessel.id or has_plan(plans, report, [sent.order])
+  }
+}
+
+spec fn has_plan(plans: [Report], report: Report, orders: [Order]) -> Bool {
+  any plan in plans { is_obeying(plan, report, orders) }
+}
+
+// Nobody knows whether a ship that hasn't answered will turn, so she has a plan for each
+// possibility.
+fn plans_of(report: Report, unanswered: [Unanswered]) -> List<Report> {
+  claim has_every_plan(result, report, unanswered)
+
+  var plans: List<Report> = [report]
+  for sent in unanswered {
+    if sent.ship == report.vessel.id { plans.push(report.obeying(sent.order)) }
+  }
+
+  plans
+}
