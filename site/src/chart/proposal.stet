@@ -24,7 +24,9 @@ const shore = outline(strait.bottom, 0)
 
 pub view Proposal(tried: Trial) {
   // The passage mostly runs over the track, but it forks where she may go another way.
-  live line = line_through(tried.track.points) + line_through(tried.passage.points)
+  live line = line_through(tried.track.points)
+    + (tried.other_way.map(way => line_through(way.points)) else "")
+    + line_through(tried.passage.points)
 
   <g class="proposal tone-{tried.verdict().name}">
     <path class="swath" d={@line} stroke-width={tried.track.uncertainty * 2}/>

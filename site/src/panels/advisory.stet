@@ -104,6 +104,7 @@ view Verdict(contact: Contact, tried: Trial) {
         <li>"She needs {@needed} of water, and may have less {words.when(leg * tick_seconds)}."</li>
       }
       for i, conflict in tried.conflicts key i { <li>{conflict_words(conflict)}</li> }
+      if tried.other_way is not none { <li>"That's on another way that she may go."</li> }
     </ul>
   </div>
 }

@@ -161,3 +161,17 @@ test "following her route out of the strait, or into harbor, is clear" {
   tab.click("7 min")
   expect verdict_on(tab)[0] == "Clear"
 }
+
+// Grey Petrel's transponder is dead, so nothing says whether she took the first.
+test "an advisory isn't clear if an earlier one that she never answered would spoil it" {
+  tab = trying("Fog", 0, "Grey Petrel", -60, 14)
+  for step in ["Send anyway", "Send it", "Run"] { tab.click(step) }
+  wait(5100ms)
+  tab.click("Try an advisory")
+  tab.type("Turn", "-15")
+  expect verdict_on(tab)[0] == "Not clear: close pass"
+  expect verdict_on(tab).last() == "That's on another way that she may go."
+
+  // Her track, that other way and its passage are all drawn.
+  expect tab.attribute(css(".projected"), "d")?.count("M") == 3
+}

@@ -5,7 +5,7 @@ import ./voyage { Advice, Order }
 // A slow tow on the line y = 5000, which is told to steer south for ten minutes.
 fn tow(course: Int? = 180, rock: Point = Point { x: 0, y: 0 }) -> Passage {
   order = Order(Advice { course, knots: 8, minutes: 10 }, :tow, 0)
-  report = sailing(1, :tow, (1000, 5000), (18000, 5000), 4).obeying(order)
+  report = sailing(1, :tow, (1000, 5000), (18000, 5000), 4).obeying([order])
   Passage(reckon(report, 0), 0, sea_with_rock(rock.x, rock.y))
 }
 

@@ -22,11 +22,11 @@ pub spec fn patch_radius(report: Report, now: Int) -> Int {
 // A working transponder is always heard from sooner than this.
 pub fn Report.is_stale(self, now: Int) -> Bool { now - @taken > 120 }
 
-// The report as it would be if she had taken an order.
-pub fn Report.obeying(take self, order: Order) -> Report {
-  claim is_obeying(result, old self, [order])
+// The report as it would be if she had taken these orders.
+pub fn Report.obeying(take self, orders: [Order]) -> Report {
+  claim is_obeying(result, old self, orders)
 
-  @voyage.orders.push(order)
+  @voyage.orders.extend(orders)
   self
 }
 

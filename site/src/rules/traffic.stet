@@ -16,24 +16,31 @@ pub type Traffic {
   claim every way in @ways { is_track_of(way.track, way.report, @known.now) }
   claim every _, report in @known.latest {
     report.voyage.route.size < 2
-      or has_every_plan(@ways.map(way => way.report), report, @unanswered)
+      or has_every_plan(@ways.map(way => way.report), report, @unanswered, [])
   }
 
 pub fn Traffic.new(take known: Plot, take unanswered: List<Unanswered>) -> Traffic {
   claim identical(result.known, old known) and identical(result.unanswered, old unanswered)
 
-  plans = known.contacts().flat_map(report => plans_of(report, unanswered))
-  prove every report in known.contacts() { has_every_plan(plans, report, unanswered) }
+  plans = known.contacts().flat_map(report => plans_of(report, unanswered, []))
+  prove every report in known.contacts() { has_every_plan(plans, report, unanswered, []) }
   ways = plans.map(plan => reckon(plan, known.now))
   prove identical(ways.map(way => way.report), plans)
   Traffic { known, unanswered, ways }
 }
 
-// She's there as standing on, and as following each advisory that she hasn't answered.
-pub spec fn has_every_plan(plans: [Report], report: Report, unanswered: [Unanswered]) -> Bool {
-  has_plan(plans, report, []) and every sent in unanswered {
-    sent.ship != report.vessel.id or has_plan(plans, report, [sent.order])
-  }
+// She's there as having taken none of the advisories that she hasn't answered, any one of them, or
+// all of them. In each case she then takes the `later` orders.
+pub spec fn has_every_plan(
+  plans: [Report],
+  report: Report,
+  unanswered: [Unanswered],
+  later: [Order],
+) -> Bool {
+  orders = unanswered.filter(sent => sent.ship == report.vessel.id).map(sent => sent.order)
+  has_plan(plans, report, later)
+    and (every order in orders { has_plan(plans, report, [order] + later) })
+    and has_plan(plans, report, orders + later)
 }
 
 spec fn has_plan(plans: [Report], report: Report, orders: [Order]) -> Bool {
@@ -41,14 +48,15 @@ spec fn has_plan(plans: [Report], report: Report, orders: [Order]) -> Bool {
 }
 
 // Nobody knows whether a ship that hasn't answered will turn, so she has a plan for each
-// possibility.
-fn plans_of(report: Report, unanswered: [Unanswered]) -> List<Report> {
-  claim has_every_plan(result, report, unanswered)
+// possibility. The first is the one that she reported.
+pub fn plans_of(report: Report, unanswered: [Unanswered], later: [Order]) -> List<Report> {
+  claim has_every_plan(result, report, unanswered, later)
+  claim result.size >= 1 and is_obeying(result[0], report, later)
+  claim every plan in result { plan.vessel == report.vessel }
 
-  var plans: List<Report> = [report]
-  for sent in unanswered {
-    if sent.ship == report.vessel.id { plans.push(report.obeying(sent.order)) }
-  }
-
+  orders = unanswered.filter(sent => sent.ship == report.vessel.id).map(sent => sent.order)
+  var plans: List<Report> = [report.obeying(later)]
+  for order in orders { plans.push(report.obeying([order].list() + later.list())) }
+  if orders.size > 1 { plans.push(report.obeying(orders + later.list())) }
   plans
 }

@@ -1,4 +1,4 @@
-import ./plot { Report }
+import ./geometry { Point }
 import ./samples { plot_of, sailing, sea_with_rock }
 import ./traffic { Unanswered }
 
@@ -53,4 +53,49 @@ test "there's no trial for a ship whose first report hasn't come" {
   traffic = Traffic(plot_of([Report { ..ferry(), received: 10 }, oncoming()]), [])
   expect Trial(traffic, 1, steer(120), sea_with_rock(0, 0)) is none
   expect Trial(traffic, 2, steer(270), sea_with_rock(0, 0))?.is_clear() == true
+}
+
+fn sent_to(ship: Int, course: Int, at: Int, minutes: Int) -> Unanswered {
+  Unanswered { ship, order: Order(Advice { course, knots: 12, minutes }, :ferry, at) }
+}
+
+// The ferry has been silent for five minutes, and is told to go back to her route.
+fn recall(others: [Report], unanswered: [Unanswered], rock: (Int, Int) = (0, 0)) -> Trial {
+  traffic = Traffic(plot_of([ferry()].list() + others.list(), now: 300), unanswered)
+  Trial(traffic, 1, Advice { course: none, knots: 12, minutes: 10 }, sea_with_rock(rock.0, rock.1))
+    else panic("she's on the chart")
+}
+
+fn at_anchor(x: Int, y: Int) -> Report {
+  Report { ..sailing(4, :tanker, (x, y), (x, 0), 0), taken: 300, received: 300 }
+}
+
+// She'd have run 1,667 m since the turn began, and lost 72 m of southing in making it.
+test "her own unanswered advisory counts both as taken and as not taken" {
+  south = [sent_to(1, 180, 0, 10)]
+  expect recall([at_anchor(1000, 7000)], []).is_clear()
+  turned = recall([at_anchor(1000, 7000)], south)
+  expect turned.ships() == [4] and turned.other_way?.points[0].y == 6595
+  expect turned.track.points[0] == Point { x: 1852, y: 5000 }
+  expect recall([at_anchor(2500, 4200)], south).ships() == [4]
+  expect recall([at_anchor(2500, 4200)], south).other_way is none
+}
+
+test "a rock on the way back from her own unanswered advisory isn't clear" {
+  expect recall([], [], rock: (1000, 6700)).is_clear()
+  expect recall([], [sent_to(1, 180, 0, 10)]).is_clear()
+  expect recall([], [sent_to(1, 180, 0, 10)], rock: (1000, 6700)).verdict() == :shoal
+}
+
+test "a ship that has answered neither of two advisories may have taken both" {
+  (first, second) = (sent_to(1, 180, 0, 2), sent_to(1, 180, 150, 10))
+  expect recall([], [first], rock: (600, 7000)).is_clear()
+  expect recall([], [second], rock: (600, 7000)).is_clear()
+  expect recall([], [first, second], rock: (600, 7000)).verdict() == :shoal
+}
+
+test "a ship that's in the way whether she turns or not is listed once, at her nearest" {
+  slight = Unanswered { ship: 2, order: Order(steer(265), :tanker, 0) }
+  turn = attempt(90, [oncoming()], unanswered: [slight])
+  expect turn.conflicts.map(conflict => conflict.pass.distance) == [0]
 }
