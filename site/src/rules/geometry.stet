@@ -31,6 +31,20 @@ pub spec fn is_beyond(
   across * across + down * down >= distance * distance * whole * whole
 }
 
+pub proof fn is_beyond_less(x: Int, y: Int, to_x: Int, to_y: Int, far: Int, near: Int) {
+  require 0 <= near <= far
+  claim every whole: Int {
+    every part in 0..=whole {
+      if is_beyond(x, y, to_x, to_y, part, whole, far) {
+        is_beyond(x, y, to_x, to_y, part, whole, near)
+      }
+    }
+  }
+
+  prove near * near <= far * far
+  prove every whole: Int { near * near * whole * whole <= far * far * whole * whole }
+}
+
 // How near the line between two points comes to the origin, rounded down. Two fast ships can pass
 // each other between one plotted position and the next, so the ends alone won't do.
 pub fn miss_distance(from: Point, to: Point) -> Int {

@@ -1,5 +1,5 @@
 // Where a ship is expected to go, and how near two ships' tracks come.
-import ./geometry { Point, is_beyond, miss_distance }
+import ./geometry { Point, is_beyond, is_beyond_less, miss_distance }
 import ./plot { Report, patch_radius }
 import ./reckoning { Reckoning, has_arrived_by, place_at }
 import ./voyage { tick_seconds }
@@ -12,12 +12,21 @@ pub const safe_distance = 500
 
 // There's a point for each tick from now, until the horizon or the ship's arrival. `course` and
 // `uncertainty` are those at the first point.
-pub data Track { ship: Int, points: List<Point>, course: F64, uncertainty: Int }
+pub data Track {
+  ship: Int,
+  points: List<Point>,
+  course: F64,
+  uncertainty: Int,
+  // A track that forks from another is judged from this leg on, since the other has those before
+  // it.
+  first_leg: Size = 0,
+}
 
 // It has her place at each tick for the full 20 minutes, unless she's reckoned to arrive sooner.
 pub spec fn is_track_of(path: Track, report: Report, now: Int) -> Bool {
   last = path.points.size - 1
   path.ship == report.vessel.id
+    and path.first_leg == 0
     and path.uncertainty == patch_radius(report, now)
     and (last == 120 or (1 <= last < 120 and has_arrived_by(report, now, none, last)))
     and every tick, point in path.points { place_at(report, now, none, tick) == point }
@@ -81,19 +90,38 @@ pub fn gap_on(a: Track, b: Track, leg: Int) -> Int {
 
 // For as long as both tracks last, their patches of doubt are a safe distance apart.
 pub spec fn keep_clear(a: Track, b: Track) -> Bool {
-  every leg in 0..min(a.points.size, b.points.size) - 1 {
+  every leg in max(a.first_leg, b.first_leg)..min(a.points.size, b.points.size) - 1 {
     gap_on(a, b, leg) >= 500 + a.doubt(leg) + b.doubt(leg)
+  }
+}
+
+// At no instant are they within 500 m, for as long as both tracks last.
+pub spec fn makes_no_close_pass(a: Track, b: Track) -> Bool {
+  every leg in max(a.first_leg, b.first_leg)..min(a.points.size, b.points.size) - 1 {
+    is_apart_on(a, b, leg, 500)
+  }
+}
+
+pub proof fn no_conflict_no_close_pass(a: Track, b: Track) {
+  require keep_clear(a, b) and a.uncertainty >= 0 and b.uncertainty >= 0
+  claim makes_no_close_pass(a, b)
+
+  prove every leg in max(a.first_leg, b.first_leg)..min(a.points.size, b.points.size) - 1 {
+    is_apart_on(a, b, leg, 500)
+  } by {
+    (from, to) = (a.points[leg].minus(b.points[leg]), a.points[leg + 1].minus(b.points[leg + 1]))
+    is_beyond_less(from.x, from.y, to.x, to.y, gap_on(a, b, leg), 500)
   }
 }
 
 pub fn closest_pass(a: Track, b: Track) -> Pass {
   claim result.is_conflict() == not keep_clear(a, b)
-  claim every leg in 0..min(a.points.size, b.points.size) - 1 {
+  claim every leg in max(a.first_leg, b.first_leg)..min(a.points.size, b.points.size) - 1 {
     result.distance <= gap_on(a, b, leg)
   }
 
   var pass = Pass { distance: Int.max_value(), leg: 0, room: Int.max_value() }
-  for leg in 0..min(a.points.size, b.points.size) - 1 {
+  for leg in max(a.first_leg, b.first_leg)..min(a.points.size, b.points.size) - 1 {
     gap = gap_on(a, b, leg)
     if gap < pass.distance { (pass.distance, pass.leg) = (gap, leg) }
     pass.room = min(pass.room, gap - a.doubt(leg) - b.doubt(leg))

@@ -1,8 +1,8 @@
 // Every track that an advisory has to keep clear of.
-import ./outlook { Contact, reckon }
+import ./outlook { reckon }
 import ./plot { Plot, Report, is_obeying }
-import ./track { is_track_of }
 import ./voyage { Order }
+import ./ways { Ways }
 
 // An advisory that was sent, and that the ship may or may not be following.
 pub data Unanswered { ship: Int, order: Order }
@@ -11,22 +11,23 @@ pub data Unanswered { ship: Int, order: Order }
 pub type Traffic {
   pub readonly known: Plot,
   pub readonly unanswered: List<Unanswered>,
-  pub readonly ways: List<Contact>,
+  // There's one for each plan of each ship.
+  pub readonly plans: List<Ways>,
 }
-  claim every way in @ways { is_track_of(way.track, way.report, @known.now) }
+  claim every ways in @plans { ways.now == @known.now }
   claim every _, report in @known.latest {
     report.voyage.route.size < 2
-      or has_every_plan(@ways.map(way => way.report), report, @unanswered, [])
+      or has_every_plan(@plans.map(ways => ways.all[0].report), report, @unanswered, [])
   }
 
 pub fn Traffic.new(take known: Plot, take unanswered: List<Unanswered>) -> Traffic {
   claim identical(result.known, old known) and identical(result.unanswered, old unanswered)
 
-  plans = known.contacts().flat_map(report => plans_of(report, unanswered, []))
-  prove every report in known.contacts() { has_every_plan(plans, report, unanswered, []) }
-  ways = plans.map(plan => reckon(plan, known.now))
-  prove identical(ways.map(way => way.report), plans)
-  Traffic { known, unanswered, ways }
+  reports = known.contacts().flat_map(report => plans_of(report, unanswered, []))
+  prove every report in known.contacts() { has_every_plan(reports, report, unanswered, []) }
+  plans = reports.map(report => Ways(reckon(report, known.now), known.now))
+  prove identical(plans.map(ways => ways.all[0].report), reports)
+  Traffic { known, unanswered, plans }
 }
 
 // She's there as having taken none of the advisories that she hasn't answered, any one of them, or

@@ -3,9 +3,12 @@ import ./outlook { Contact, Encounter, reckon, risk_of }
 import ./passage { Passage, is_deep_along, is_deep_every_way }
 import ./plot { Report, is_obeying }
 import ./seabed { Seabed }
-import ./track { Track, gap_on, is_track_of, keep_clear }
+import ./track { Track, is_track_of, keep_clear, makes_no_close_pass, no_conflict_no_close_pass }
 import ./traffic { Traffic, has_every_plan, plans_of }
 import ./voyage { Advice, Order }
+import ./ways { Ways }
+
+part proofs/trial
 
 // Only this file can make a Trial, so nothing else can call an advisory clear.
 pub type Trial {
@@ -62,16 +65,14 @@ pub fn Trial.new(traffic: Traffic, ship: Int, advice: Advice, bottom: Seabed) ->
 
   // It's refused only for a shoal, or for a conflict with another ship.
   claim if result is some(tried) and tried.passage.shoal is none {
-    tried.is_clear() == keeps_clear_of_all(tried.other_way else tried.track, ship, traffic.ways)
+    tried.is_clear() == keeps_clear_of_all(tried.other_way else tried.track, ship, traffic.plans)
   }
 
   // The harms: on a clear track she makes no close pass with any charted ship, and never touches
   // the bottom.
   claim if result is some(tried) and tried.is_clear() {
     every id, report in traffic.known.latest {
-      id == ship or report.voyage.route.size < 2 or any other in traffic.ways {
-        is_track_of(other.track, report, now) and makes_no_close_pass(tried.track, other.track)
-      }
+      id == ship or report.voyage.route.size < 2 or misses(tried.track, report, traffic)
     }
   }
 
@@ -92,7 +93,7 @@ pub fn Trial.new(traffic: Traffic, ship: Int, advice: Advice, bottom: Seabed) ->
 
     other = judge(plans[i], advice, traffic, bottom)
     if not other.is_clear() {
-      return Trial { ..other, track: expected.track, other_way: other.track }
+      return Trial { ..other, track: expected.track, other_way: other.other_way else other.track }
     }
   }
 
@@ -103,105 +104,105 @@ pub fn Trial.new(traffic: Traffic, ship: Int, advice: Advice, bottom: Seabed) ->
     traffic,
     bottom,
   )
-  prove every id, charted in traffic.known.latest {
-    id == ship or charted.voyage.route.size < 2 or any other in traffic.ways {
-      is_track_of(other.track, charted, now) and makes_no_close_pass(expected.track, other.track)
-    }
-  } by {
-    if id != ship and charted.voyage.route.size >= 2 {
-      misses_charted(expected.track, ship, charted, traffic)
-    }
-  }
-
+  proof misses_every_charted_ship(expected.track, ship, traffic)
   expected
 }
 
-proof fn tried_every_plan(
-  found: List<Report>,
-  report: Report,
-  order: Order,
-  traffic: Traffic,
-  bottom: Seabed,
-) {
-  require has_every_plan(found, report, traffic.unanswered, [order])
-  require every plan in found { is_clear_plan(plan, traffic, bottom) }
-  claim any plans: List<Report> {
-    has_every_plan(plans, report, traffic.unanswered, [order])
-      and every plan in plans { is_clear_plan(plan, traffic, bottom) }
-  }
-}
-
-proof fn misses_charted(path: Track, ship: Int, report: Report, traffic: Traffic) {
-  require path.uncertainty >= 0
-    and keeps_clear_of_all(path, ship, traffic.ways)
-    and report.vessel.id != ship
-  require has_every_plan(traffic.ways.map(way => way.report), report, traffic.unanswered, [])
-  claim any other in traffic.ways {
-    is_track_of(other.track, report, traffic.known.now) and makes_no_close_pass(path, other.track)
-  }
-}
-
-// `plan` already has the advice among its orders.
+// `plan` already has the advice among its orders. This stops at the first way that isn't clear.
 fn judge(plan: Report, advice: Advice, traffic: Traffic, bottom: Seabed) -> Trial {
   spec needed = plan.vessel.draft + 20
-  claim result.advice == advice
-    and result.other_way is none
-    and is_track_of(result.track, plan, traffic.known.now)
+  claim result.advice == advice and is_track_of(result.track, plan, traffic.known.now)
   claim result.conflicts.is_empty()
-    == keeps_clear_of_all(result.track, plan.vessel.id, traffic.ways)
-  claim if result.is_clear() { is_clear_plan(plan, traffic, bottom) }
+    == keeps_clear_of_all(result.other_way else result.track, plan.vessel.id, traffic.plans)
+  claim if result.is_clear() {
+    result.other_way is none and is_clear_plan(plan, traffic, bottom)
+  }
+
   claim if result.is_clear() {
     is_deep_along(bottom, result.track.points, result.track.uncertainty + 50, needed)
       and is_deep_along(bottom, result.passage.points, result.track.uncertainty + 50, needed)
   }
 
   advised = reckon(plan, traffic.known.now)
-  Trial {
+  expected = Trial {
     advice,
     track: advised.track,
-    conflicts: conflicts_with(advised, traffic.ways),
+    conflicts: conflicts_with(advised, traffic.plans),
     passage: Passage(advised, traffic.known.now, bottom),
   }
+
+  if not expected.is_clear() { return expected }
+  ways = Ways(advised, traffic.known.now)
+  for i in 1..ways.all.size {
+    invariant every done in 0..i {
+      keeps_clear_of_all(ways.all[done].track, plan.vessel.id, traffic.plans)
+    }
+
+    conflicts = conflicts_with(ways.all[i], traffic.plans)
+    if not conflicts.is_empty() {
+      return Trial { ..expected, other_way: ways.all[i].track, conflicts }
+    }
+  }
+
+  prove are_clear_ways(ways, plan, traffic, bottom)
+  expected
 }
 
-// Sailing by this plan, she keeps clear of all the traffic. She also has 2 m under her keel, within
-// her uncertainty and 50 m more, until she's back on her route or has arrived.
 spec fn is_clear_plan(plan: Report, traffic: Traffic, bottom: Seabed) -> Bool {
-  any ship: Contact {
-    (margin, needed) = (ship.track.uncertainty + 50, plan.vessel.draft + 20)
-    identical(ship.report, plan)
-      and is_track_of(ship.track, plan, traffic.known.now)
-      and keeps_clear_of_all(ship.track, plan.vessel.id, traffic.ways)
-      and is_deep_along(bottom, ship.track.points, margin, needed)
-      and is_deep_every_way(ship, traffic.known.now, bottom, margin, needed)
+  any ways: Ways { are_clear_ways(ways, plan, traffic, bottom) }
+}
+
+// Sailing by this plan, she keeps clear of all the traffic, whichever way she goes. She also has 2
+// m under her keel, within her uncertainty and 50 m more, until she's back on her route or has
+// arrived.
+spec fn are_clear_ways(ways: Ways, plan: Report, traffic: Traffic, bottom: Seabed) -> Bool {
+  ship = ways.all[0]
+  (margin, needed) = (ship.track.uncertainty + 50, plan.vessel.draft + 20)
+  identical(ship.report, plan)
+    and ways.now == traffic.known.now
+    and (every way in ways.all { keeps_clear_of_all(way.track, plan.vessel.id, traffic.plans) })
+    and is_deep_along(bottom, ship.track.points, margin, needed)
+    and is_deep_every_way(ship, ways.now, bottom, margin, needed)
+}
+
+spec fn keeps_clear_of_all(path: Track, ship: Int, plans: [Ways]) -> Bool {
+  every ways in plans {
+    every other in ways.all {
+      other.report.vessel.id == ship or keep_clear(path, other.track)
+    }
   }
 }
 
-spec fn keeps_clear_of_all(path: Track, ship: Int, traffic: [Contact]) -> Bool {
-  every other in traffic {
-    other.report.vessel.id == ship or keep_clear(path, other.track)
+// At no instant is `path` within 500 m of where this report has its ship going.
+spec fn misses(path: Track, report: Report, traffic: Traffic) -> Bool {
+  any ways in traffic.plans {
+    other = ways.all[0].track
+    is_track_of(other, report, traffic.known.now) and makes_no_close_pass(path, other)
   }
-}
-
-spec fn makes_no_close_pass(a: Track, b: Track) -> Bool {
-  every leg in 0..min(a.points.size, b.points.size) - 1 { gap_on(a, b, leg) >= 500 }
 }
 
 // There's one for each ship that she may meet, on whichever of that ship's ways comes nearest.
-fn conflicts_with(ship: Contact, traffic: [Contact]) -> List<Encounter> {
-  claim result.is_empty() == keeps_clear_of_all(ship.track, ship.id(), traffic)
+fn conflicts_with(ship: Contact, plans: [Ways]) -> List<Encounter> {
+  claim result.is_empty() == keeps_clear_of_all(ship.track, ship.id(), plans)
 
   var conflicts = List<Encounter>()
-  for other in traffic {
-    if other.id() == ship.id() { continue }
-    encounter = Encounter(ship, other)
-    if not encounter.pass.is_conflict() { continue }
-    if edit conflicts.first_where(it => it.pair() == encounter.pair()) is some(listed) {
-      if encounter.pass.distance < listed.pass.distance { listed = encounter }
-    } else {
-      conflicts.push(encounter)
+  for ways in plans {
+    for other in ways.all {
+      if other.id() == ship.id() { continue }
+      encounter = Encounter(ship, other)
+      if encounter.pass.is_conflict() { keep_nearest(edit conflicts, encounter) }
     }
   }
 
   conflicts
+}
+
+fn keep_nearest(edit conflicts: List<Encounter>, take encounter: Encounter) {
+  claim not conflicts.is_empty()
+
+  if edit conflicts.first_where(it => it.pair() == encounter.pair()) is some(listed) {
+    if encounter.pass.distance < listed.pass.distance { listed = encounter }
+  } else {
+    conflicts.push(encounter)
+  }
 }

@@ -99,3 +99,25 @@ test "a ship that's in the way whether she turns or not is listed once, at her n
   turn = attempt(90, [oncoming()], unanswered: [slight])
   expect turn.conflicts.map(conflict => conflict.pass.distance) == [0]
 }
+
+// She's due in harbor 260 seconds after her report. The ferry passes 600 m off it, at 800 seconds.
+fn bound_for_harbor(taken: Int) -> Report {
+  Report { ..sailing(5, :tow, (5000, 6400), (5000, 5300), 6), taken }
+}
+
+test "a silent ship may be at the end of her route for the whole 20 minutes" {
+  tow = each(bound_for_harbor(-900), bound_for_harbor(-130))
+  past = attempt(90, [tow])
+  expect past.ships() == [5] and past.conflicts[0].pass.seconds() == 800
+  expect attempt(30, [tow]).is_clear()
+}
+
+test "a ship that's still reporting is gone once she has surely arrived" {
+  expect attempt(90, [bound_for_harbor(-120)]).is_clear()
+}
+
+test "a silent ship that's advised may herself be late in harbor" {
+  traffic = Traffic(plot_of([ferry(), bound_for_harbor(-130)]), [])
+  tried = Trial(traffic, 5, Advice { course: none, knots: 6, minutes: 4 }, sea_with_rock(0, 0))
+  expect tried?.ships() == [1] and tried?.other_way?.points.size == 121
+}
