@@ -66,12 +66,11 @@ pub fn Voyage.sail(edit self, kind: Kind, now: Int, is_unlucky: Bool = false) {
   if @has_arrived() { return }
   seconds = F64(tick_seconds)
   advice = @advice_at(now)
-  route_course = @course_for_route()
-  wanted_course = if advice?.course is some(course) { F64(course) } else { route_course }
+  wanted_course = if advice?.course is some(course) { F64(course) } else { @course_for_route() }
   wanted_knots = F64(advice?.knots else @cruising_knots)
 
   turn = limited(turn_between(@course, wanted_course), kind.turn_rate * seconds)
-  @course = (@course + turn).floor_mod(360.0)
+  @course = on_compass(@course + turn)
   @knots += limited(wanted_knots - @knots, kind.speed_rate * seconds / 60.0)
   @run_on()
   if @has_finished_leg() and not (is_unlucky and @only_clips_end()) { _ = @route.remove(0) }
@@ -164,9 +163,14 @@ fn Voyage.has_finished_leg(self) -> Bool {
 }
 
 // The compass course that goes this far east and south.
-fn bearing(east: F64, south: F64) -> F64 { east.atan2(-south).to_degrees().floor_mod(360.0) }
+fn bearing(east: F64, south: F64) -> F64 { on_compass(east.atan2(-south).to_degrees()) }
 
 // The shorter way round from one course to another, where starboard is positive.
-fn turn_between(from: F64, to: F64) -> F64 { (to - from + 180.0).floor_mod(360.0) - 180.0 }
+fn turn_between(from: F64, to: F64) -> F64 { on_compass(to - from + 180.0) - 180.0 }
+
+// Most angles are in range already, and dividing them would take a third of a trial's time.
+fn on_compass(degrees: F64) -> F64 {
+  if 0.0 <= degrees < 360.0 { degrees } else { degrees.floor_mod(360.0) }
+}
 
 fn limited(change: F64, most: F64) -> F64 { change.clamp(-most, most) }
