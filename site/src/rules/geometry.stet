@@ -11,8 +11,16 @@ pub fn Point.halfway_to(self, other: Point) -> Point {
 
 // This is rounded down.
 pub fn Point.distance_to(self, other: Point) -> Int {
+  claim is_near(self, other, result) and not is_near(self, other, result - 1)
+
   gap = @minus(other)
   (gap.x * gap.x + gap.y * gap.y).isqrt()
+}
+
+// They're no more than this many whole meters apart.
+pub spec fn is_near(a: Point, b: Point, meters: Int) -> Bool {
+  meters >= 0
+    and (a.x - b.x) * (a.x - b.x) + (a.y - b.y) * (a.y - b.y) < (meters + 1) * (meters + 1)
 }
 
 // Whether the point that's part / whole of the way from (x, y) to (to_x, to_y) is at least

@@ -1,5 +1,7 @@
-// A ship that follows a clear advisory never goes aground. These follow the real ship to the end of
-// her route, even after the watch is over, so they don't depend on how far the console looks.
+// A ship that follows a clear advisory never goes aground, and makes no close pass for 20 minutes.
+// These follow the real ships, even after the watch is over, so they don't depend on how far the
+// console looks.
+import ../rules/geometry { Point, miss_distance }
 import ../rules/outlook { Contact, Outlook }
 import ../rules/samples { plot_of }
 import ../rules/traffic { Traffic }
@@ -143,4 +145,106 @@ test "a turn isn't clear if she may just miss her harbor" {
 
 test "a turn isn't clear if she may cross the corner of her harbor between two ticks" {
   expect not is_false_green(:fog, "Kittiwake", [(1100, 15, 20, 4), (1530, -30, 18, 7)])
+}
+
+// Where she really is at each tick of the next 20 minutes, until she arrives.
+fn real_path(take afloat: Ship, plan: Script, advice: Advice, sent: Int) -> List<Point> {
+  afloat.voyage.orders.push(Order(advice, plan.kind, sent))
+  var points: List<Point> = []
+  while points.size <= 120 and not afloat.voyage.has_arrived() {
+    points.push(afloat.voyage.position())
+    afloat.sail(plan, sent + (points.size - 1) * tick_seconds)
+  }
+
+  points
+}
+
+// The same for each charted ship, if no more calls are made. Nothing is promised of one that
+// changes her plan unannounced.
+fn real_paths(scenario: Scenario, take standing: Watch) -> Map<Int, List<Point>> {
+  var paths = Map<Int, List<Point>>()
+  for report in standing.known.contacts() {
+    detour = scenario.scripts()[report.vessel.id].detour
+    if detour is none or report.taken > (detour?.at else 0) { paths[report.vessel.id] = [] }
+  }
+
+  for _ in 0..=120 {
+    for afloat in standing.ships {
+      if edit paths.get(afloat.vessel.id) is some(path) { path.push(afloat.voyage.position()) }
+    }
+
+    standing.tick(scenario.scripts())
+  }
+
+  paths
+}
+
+fn come_close(a: [Point], b: [Point]) -> Bool {
+  for leg in 0..min(a.size, b.size) - 1 {
+    if miss_distance(a[leg].minus(b[leg]), a[leg + 1].minus(b[leg + 1])) < 500 { return true }
+  }
+
+  false
+}
+
+// The turns that are called clear and lead to a close pass, each with the ship that she meets.
+fn close_calls(
+  scenario: Scenario,
+  standing: Watch,
+  contact: Contact,
+  knots: Int,
+  minutes: Int,
+) -> List<(Int, Text)> {
+  (scripts, traffic, paths) =
+    (scenario.scripts(), standing.traffic(), real_paths(scenario, standing))
+  afloat = standing.ships.first_where(it => it.vessel.id == contact.id()) else return []
+  if not paths.has(contact.id()) { return [] }
+  var found = List<(Int, Text)>()
+  for turn in -90..=90 by 5 {
+    advice = advice_for(contact, turn, knots, minutes)
+    if Trial(traffic, contact.id(), advice, strait.bottom)?.is_clear() != true { continue }
+    hers = real_path(afloat, scripts[contact.id()], advice, standing.now())
+    for id, path in paths {
+      if id != contact.id() and come_close(hers, path) { found.push((turn, scripts[id].name)) }
+    }
+  }
+
+  found
+}
+
+// Sends each advisory, as (time, ship, turn, knots, minutes), and tries the fan at the last.
+fn close_calls_after(scenario: Scenario, calls: [(Int, Str, Int, Int, Int)]) -> List<(Int, Text)> {
+  var standing = Watch(scenario.scripts())
+  for i, (time, name, turn, knots, minutes) in calls {
+    standing.run_to(scenario, time)
+    contact = Outlook(standing.known).contacts.first_where(it => it.report.vessel.name == name)
+      else panic("{name} is on the chart")
+    if i == calls.size - 1 {
+      return close_calls(scenario, standing, contact, knots, minutes)
+    }
+
+    standing.radio(contact.report.vessel, advice_for(contact, turn, knots, minutes))
+  }
+
+  []
+}
+
+test "a turn isn't clear if she may just miss her exit, and sail on into another ship" {
+  expect close_calls_after(:ferry_hour, [
+    (360, "Saga Pearl", -45, 10, 7), (810, "Saga Pearl", -35, 6, 10),
+  ]) == []
+}
+
+test "a turn isn't clear if the other ship may just miss her exit" {
+  expect close_calls_after(:ferry_hour, [
+    (360, "Saga Pearl", -45, 10, 7), (810, "Saga Pearl", -35, 6, 10),
+    (1100, "Providence", -35, 7, 4),
+  ]) == []
+}
+
+test "a turn isn't clear if she may just miss her harbor, and come round into another ship" {
+  expect close_calls_after(:fog, [
+    (530, "Sanderling", -35, 4, 10), (920, "Sanderling", 50, 7, 7), (1210, "Sanderling", 70, 8, 4),
+    (1360, "Girl Morag", 15, 9, 10),
+  ]) == []
 }
