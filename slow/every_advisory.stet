@@ -40,7 +40,7 @@ fn try_all(scripts: [Script], moment: Watch) -> Tally {
     // Other ships could only hide a grounding.
     var known = Plot(moment.now())
     known.receive(contact.report)
-    alone = Traffic(known, [])
+    alone = Traffic(known, [], strait.bottom)
     for turn in -90..=90 by 5 {
       course = if turn == 0 { none } else { some((contact.course() + turn).floor_mod(360)) }
       for knots in 2..=plan.kind.top_knots {

@@ -1,6 +1,7 @@
 // Every track that an advisory has to keep clear of.
 import ./outlook { reckon }
 import ./plot { Plot, Report, is_obeying }
+import ./seabed { Seabed }
 import ./voyage { Order }
 import ./ways { Ways }
 
@@ -20,12 +21,12 @@ pub type Traffic {
       or has_every_plan(@plans.map(ways => ways.all[0].report), report, @unanswered, [])
   }
 
-pub fn Traffic.new(take known: Plot, take unanswered: List<Unanswered>) -> Traffic {
+pub fn Traffic.new(take known: Plot, take unanswered: List<Unanswered>, bottom: Seabed) -> Traffic {
   claim identical(result.known, old known) and identical(result.unanswered, old unanswered)
 
   reports = known.contacts().flat_map(report => plans_of(report, unanswered, []))
   prove every report in known.contacts() { has_every_plan(reports, report, unanswered, []) }
-  plans = reports.map(report => Ways(reckon(report, known.now), known.now))
+  plans = reports.map(report => Ways(reckon(report, known.now), known.now, bottom))
   prove identical(plans.map(ways => ways.all[0].report), reports)
   Traffic { known, unanswered, plans }
 }

@@ -132,7 +132,7 @@ fn judge(plan: Report, advice: Advice, traffic: Traffic, bottom: Seabed) -> Tria
   }
 
   if not expected.is_clear() { return expected }
-  ways = Ways(advised, traffic.known.now)
+  ways = Ways(advised, traffic.known.now, bottom)
   for i in 1..ways.all.size {
     invariant every done in 0..i {
       keeps_clear_of_all(ways.all[done].track, plan.vessel.id, traffic.plans)

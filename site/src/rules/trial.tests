@@ -15,8 +15,9 @@ fn attempt(
   unanswered: [Unanswered] = [],
   rock: (Int, Int) = (0, 0),
 ) -> Trial {
-  traffic = Traffic(plot_of([ferry()].list() + others.list()), unanswered)
-  Trial(traffic, 1, steer(course), sea_with_rock(rock.0, rock.1)) else panic("she's on the chart")
+  sea = sea_with_rock(rock.0, rock.1)
+  traffic = Traffic(plot_of([ferry()].list() + others.list()), unanswered, sea)
+  Trial(traffic, 1, steer(course), sea) else panic("she's on the chart")
 }
 
 fn Trial.ships(self) -> List<Int> { @conflicts.map(conflict => conflict.second.id) }
@@ -50,7 +51,8 @@ test "a ship that hasn't answered counts both as turning and as standing on" {
 }
 
 test "there's no trial for a ship whose first report hasn't come" {
-  traffic = Traffic(plot_of([Report { ..ferry(), received: 10 }, oncoming()]), [])
+  traffic =
+    Traffic(plot_of([Report { ..ferry(), received: 10 }, oncoming()]), [], sea_with_rock(0, 0))
   expect Trial(traffic, 1, steer(120), sea_with_rock(0, 0)) is none
   expect Trial(traffic, 2, steer(270), sea_with_rock(0, 0))?.is_clear() == true
 }
@@ -61,8 +63,9 @@ fn sent_to(ship: Int, course: Int, at: Int, minutes: Int) -> Unanswered {
 
 // The ferry has been silent for five minutes, and is told to go back to her route.
 fn recall(others: [Report], unanswered: [Unanswered], rock: (Int, Int) = (0, 0)) -> Trial {
-  traffic = Traffic(plot_of([ferry()].list() + others.list(), now: 300), unanswered)
-  Trial(traffic, 1, Advice { course: none, knots: 12, minutes: 10 }, sea_with_rock(rock.0, rock.1))
+  sea = sea_with_rock(rock.0, rock.1)
+  traffic = Traffic(plot_of([ferry()].list() + others.list(), now: 300), unanswered, sea)
+  Trial(traffic, 1, Advice { course: none, knots: 12, minutes: 10 }, sea)
     else panic("she's on the chart")
 }
 
@@ -117,7 +120,30 @@ test "a ship that's still reporting is gone once she has surely arrived" {
 }
 
 test "a silent ship that's advised may herself be late in harbor" {
-  traffic = Traffic(plot_of([ferry(), bound_for_harbor(-130)]), [])
+  traffic = Traffic(plot_of([ferry(), bound_for_harbor(-130)]), [], sea_with_rock(0, 0))
   tried = Trial(traffic, 5, Advice { course: none, knots: 6, minutes: 4 }, sea_with_rock(0, 0))
   expect tried?.ships() == [1] and tried?.other_way?.points.size == 121
+}
+
+// She draws 10 m, and crosses the ferry's line long before the ferry gets there. She's at y = 5400
+// after 200 seconds.
+fn crossing(taken: Int) -> Report {
+  order = Order { advice: Advice { course: 180, knots: 12, minutes: 10 }, starts: taken }
+  Report { ..sailing(6, :tanker, (5050, 4165), (5050, 11000), 12).obeying([order]), taken }
+}
+
+test "a ship that's bound for a rock, or may have hit one since she reported, may stop there" {
+  tanker = each(crossing(0), crossing(-300))
+  expect attempt(90, [tanker]).is_clear()
+  past = attempt(90, [tanker], rock: (5050, 5400))
+  expect past.ships() == [6] and past.verdict() == :close
+  expect attempt(30, [tanker], rock: (5050, 5400)).is_clear()
+}
+
+test "a ship isn't taken to stop at a rock that she floats over" {
+  var barge = crossing(0)
+  barge.vessel.draft = 49
+  expect attempt(90, [barge], rock: (5050, 5400)).is_clear()
+  barge.vessel.draft = 50
+  expect attempt(90, [barge], rock: (5050, 5400)).ships() == [6]
 }

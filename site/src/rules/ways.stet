@@ -2,6 +2,8 @@
 import ./geometry { Point, is_near }
 import ./outlook { Contact }
 import ./reckoning { Reckoning, age_in_ticks, has_arrived_by, place_at, sides }
+import ./seabed { Seabed }
+import ./stops { is_covered, strandings, waiting, waits_at }
 import ./track { Track, horizon_ticks, is_track_of }
 
 // The first is the way that she's expected to go, and the others each fork from it.
@@ -12,33 +14,52 @@ pub type Ways { pub readonly now: Int, pub readonly all: List<Contact> }
   }
   // A ship that's been silent for over two minutes is somewhere for the whole 20 minutes.
   claim if @now - @all[0].report.taken > 120 and @all[0].track.points.size < 121 {
-    any way in @all { waits_after(way.track, @all[0].track) }
+    any way in @all {
+      waits_at(way.track, @all[0].track, @all[0].track.points.size - 1)
+    }
   }
   // Toward whichever side she's sailed, she's on one of these ways until she has arrived.
-  claim every side in sides { has_fork(@all, @now, side) }
+  claim every side in sides { has_fork(@all.map(way => way.track), @all[0], @now, side) }
 
-pub fn Ways.new(ship: Contact, now: Int) -> Ways {
+pub fn Ways.new(ship: Contact, now: Int, bottom: Seabed) -> Ways {
   proved require is_track_of(ship.track, ship.report, now)
   claim result.now == now and identical(result.all[0], ship)
 
-  var all: List<Contact> = [ship]
-  if ship.report.is_stale(now) and ship.track.points.size <= horizon_ticks {
-    all.push(Contact { ..ship, track: waiting(ship.track) })
+  // If she has taken advice, she stops wherever her expected track may put her aground.
+  claim ship.report.voyage.orders.is_empty() or every tick in 0..ship.track.points.size {
+    is_covered(ship.track, tick, ship.report.vessel.draft, bottom, result.all.map(way => way.track))
   }
 
-  for side in sides {
+  var tracks: List<Track> = [ship.track]
+  for i, side in sides {
+    invariant tracks.size >= 1 and identical(tracks[0], ship.track)
+    invariant every path in tracks { path.uncertainty == ship.track.uncertainty }
+    invariant every done in 0..i { has_fork(tracks, ship, now, sides[done]) }
+
     fork = stray(ship, now, side)
-    if fork.first_leg < fork.points.size - 1 { all.push(Contact { ..ship, track: fork }) }
+    if fork.first_leg < fork.points.size - 1 { tracks.push(fork) }
   }
 
+  // Every route has enough water, so only a ship that has taken advice can go aground.
+  if not ship.report.voyage.orders.is_empty() {
+    stops = strandings(ship, tracks, now, bottom)
+    tracks.append(stops)
+  }
+
+  // Nobody can tell when a silent ship arrives, so she may be at the end of her route at any time.
+  last = ship.track.points.size - 1
+  if ship.report.is_stale(now) and last < horizon_ticks { tracks.push(waiting(ship.track, last)) }
+
+  all = tracks.map(path => Contact { report: ship.report, track: path })
+  prove identical(all.map(way => way.track), tracks)
   Ways { now, all }
 }
 
 // A fork that never leaves her expected track has no leg to be judged, and so can be left out.
-spec fn has_fork(ways: [Contact], now: Int, side: Point) -> Bool {
-  ways.size >= 1 and any fork: Track {
-    follows(fork, ways[0], now, side)
-      and (fork.first_leg == fork.points.size - 1 or any way in ways { identical(way.track, fork) })
+spec fn has_fork(tracks: [Track], ship: Contact, now: Int, side: Point) -> Bool {
+  any fork: Track {
+    follows(fork, ship, now, side)
+      and (fork.first_leg == fork.points.size - 1 or any path in tracks { identical(path, fork) })
   }
 }
 
@@ -88,22 +109,4 @@ fn stray(ship: Contact, now: Int, side: Point) -> Track {
   }
 
   fork
-}
-
-// From where `path` ends, `fork` stays put until the 20 minutes are up.
-spec fn waits_after(fork: Track, path: Track) -> Bool {
-  last = path.points.size - 1
-  fork.first_leg == last
-    and fork.points.size == 121
-    and every tick in last..121 { fork.points[tick] == path.points[last] }
-}
-
-// Nobody can tell when a silent ship arrives, so she may be at the end of her route at any time.
-fn waiting(path: Track) -> Track {
-  require 1 <= path.points.size <= horizon_ticks
-  claim waits_after(result, path) and result.uncertainty == path.uncertainty
-
-  last = path.points.size - 1
-  points = List.filled_by(horizon_ticks + 1, tick => path.points[min(tick, last)])
-  Track { ..path, points, first_leg: last }
 }

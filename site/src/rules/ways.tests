@@ -1,5 +1,5 @@
 import ./outlook { reckon }
-import ./samples { sailing }
+import ./samples { sailing, sea_with_rock }
 import ./voyage { Advice, Order }
 
 fn ends_of(aside: Int) -> List<Int> {
@@ -10,11 +10,15 @@ fn ends_of(aside: Int) -> List<Int> {
     starts: 0,
   })
 
-  Ways(reckon(ferry, 0), 0).all.map(way => way.track.points.size - 1)
+  Ways(reckon(ferry, 0), 0, sea_with_rock(0, 0)).all.map(way => way.track.points.size - 1)
 }
 
 test "a ship in open water has one way to go" {
-  expect Ways(reckon(sailing(1, :tanker, (0, 5000), (18000, 5000), 12), 0), 0).all.size == 1
+  expect Ways(
+    reckon(sailing(1, :tanker, (0, 5000), (18000, 5000), 12), 0),
+    0,
+    sea_with_rock(0, 0),
+  ).all.size == 1
 }
 
 // She has 2,700 m to go, at 61.7 m a tick. Set west, she has 40 m more and makes a meter less.

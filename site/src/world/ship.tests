@@ -55,7 +55,7 @@ fn false_greens(
   // Nothing is promised of a ship that's aground already, or that changes her plan unannounced.
   if afloat.voyage.is_aground() { return [] }
   if plan.detour is some(detour) and contact.report.taken <= detour.at { return [] }
-  alone = Traffic(plot_of([contact.report], now: standing.now()), [])
+  alone = Traffic(plot_of([contact.report], now: standing.now()), [], strait.bottom)
   List.filled_by(37, i => i * 5 - 90).filter(turn => {
     advice = advice_for(contact, turn, knots, minutes)
     Trial(alone, contact.id(), advice, strait.bottom)?.is_clear() == true
@@ -247,4 +247,10 @@ test "a turn isn't clear if she may just miss her harbor, and come round into an
     (530, "Sanderling", -35, 4, 10), (920, "Sanderling", 50, 7, 7), (1210, "Sanderling", 70, 8, 4),
     (1360, "Girl Morag", 15, 9, 10),
   ]) == []
+}
+
+test "a turn isn't clear if it passes where another ship may go aground and stop" {
+  expect close_calls_after(:fog, [(0, "Nordlys", 50, 14, 7), (170, "Sanderling", 70, 14, 7)]) == []
+  expect close_calls_after(:forenoon, [(0, "Aldebaran", 85, 8, 10), (20, "Kittiwake", -5, 7, 7)])
+    == []
 }

@@ -6,6 +6,7 @@ import ../rules/voyage { Advice, Order, tick_seconds }
 import ./call { Call }
 import ./script { Script }
 import ./ship { Ship }
+import ./strait
 
 pub const watch_seconds = 30 * 60
 
@@ -82,7 +83,7 @@ pub fn Watch.traffic(self) -> Traffic {
     }
   }
 
-  Traffic(@known, @unanswered())
+  Traffic(@known, @unanswered(), strait.bottom)
 }
 
 // The advisories of which no report has yet said whether they're being followed.
