@@ -254,3 +254,36 @@ test "a turn isn't clear if it passes where another ship may go aground and stop
   expect close_calls_after(:forenoon, [(0, "Aldebaran", 85, 8, 10), (20, "Kittiwake", -5, 7, 7)])
     == []
 }
+
+type Opening = Int where 0 <= it < 120
+
+// Each advisory is sent whether it's clear or not, so she may end up far off her route, or aground.
+test "no clear turn leads to a close pass, for a ship that's had a series of advisories or for any other" (
+  scenario: Scenario,
+  pick: u8,
+  opening: Opening,
+  steps: Steps,
+) {
+  set_time_limit(120s)
+  var standing = Watch(scenario.scripts())
+  standing.run_to(scenario, opening * tick_seconds)
+  charted = standing.known.contacts()
+  id = charted[pick % charted.size].vessel.id
+  for step in steps {
+    contact = Outlook(standing.known).contact(id) else break
+    knots = speed_for(contact, step.speed)
+    expect close_calls(scenario, standing, contact, knots, step.minutes) == []
+    standing.radio(contact.report.vessel, advice_for(contact, step.turn * 5, knots, step.minutes))
+    standing.run_to(
+      scenario,
+      standing.now() + contact.report.vessel.kind.delay + step.wait * tick_seconds,
+    )
+  }
+
+  for contact in Outlook(standing.known).contacts {
+    if standing.is_waiting_on(contact.id()) { continue }
+    calls =
+      close_calls(scenario, standing, contact, speed_for(contact, steps[0].speed), steps[0].minutes)
+    expect (contact.report.vessel.name, calls) is (_, [])
+  }
+}

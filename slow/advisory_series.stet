@@ -1,0 +1,127 @@
+// Stands thousands of watches with an officer who sends advisories at random, clear or not, and
+// often to the same ship. At each stop it tries many more on the real ships, and fails if one
+// that's clear leads to a close pass within 20 minutes. It takes several minutes, even when
+// optimized:
+//
+//     stet build slow/advisory_series.stet && tmp/advisory_series
+import parallel
+import random
+import ../site/src/rules/geometry { Point, miss_distance }
+import ../site/src/rules/outlook { Contact, Outlook }
+import ../site/src/rules/trial { Trial }
+import ../site/src/rules/voyage { Advice, Order, tick_seconds }
+import ../site/src/world/scenarios { Scenario }
+import ../site/src/world/script { Script }
+import ../site/src/world/ship { Ship }
+import ../site/src/world/strait
+import ../site/src/world/watch { Watch }
+
+const watches = 1500
+const tries_at_each_stop = 200
+
+data Tally { clear: Int = 0, close_passes: List<Text> = [] }
+
+// An advisory as the sliders set it.
+data Pick { ship: Contact, turn: Int, knots: Int, minutes: Int }
+
+fn Pick.new(ship: Contact, edit dice: random.Rng) -> Pick {
+  knots = 2 + dice.below(ship.report.vessel.kind.top_knots - 1)
+  Pick { ship, turn: dice.below(37) * 5 - 90, knots, minutes: 4 + 3 * dice.below(3) }
+}
+
+fn Pick.advice(self) -> Advice {
+  course = if @turn == 0 { none } else { some((@ship.course() + @turn).floor_mod(360)) }
+  Advice { course, knots: @knots, minutes: @minutes }
+}
+
+// This is how ship.tests writes a call.
+fn Pick.text(self, now: Int) -> Text {
+  "({now}, \"{@ship.report.vessel.name}\", {@turn}, {@knots}, {@minutes})"
+}
+
+fn real_path(take afloat: Ship, plan: Script, advice: Advice, sent: Int) -> List<Point> {
+  afloat.voyage.orders.push(Order(advice, plan.kind, sent))
+  var points: List<Point> = []
+  while points.size <= 120 and not afloat.voyage.has_arrived() {
+    points.push(afloat.voyage.position())
+    afloat.sail(plan, sent + (points.size - 1) * tick_seconds)
+  }
+
+  points
+}
+
+// Nothing is promised of a ship that isn't charted, or that changes her plan unannounced.
+fn real_paths(scripts: [Script], take standing: Watch) -> Map<Int, List<Point>> {
+  var paths = Map<Int, List<Point>>()
+  for report in standing.known.contacts() {
+    if scripts[report.vessel.id].detour is some(detour) and report.taken <= detour.at { continue }
+    paths[report.vessel.id] = []
+  }
+
+  for _ in 0..=120 {
+    for afloat in standing.ships {
+      if edit paths.get(afloat.vessel.id) is some(path) { path.push(afloat.voyage.position()) }
+    }
+
+    standing.tick(scripts)
+  }
+
+  paths
+}
+
+fn come_close(a: [Point], b: [Point]) -> Bool {
+  for leg in 0..min(a.size, b.size) - 1 {
+    if miss_distance(a[leg].minus(b[leg]), a[leg + 1].minus(b[leg + 1])) < 500 { return true }
+  }
+
+  false
+}
+
+fn stand_watch(seed: Int) -> Tally {
+  scenario = Scenario.all[seed % 3]
+  scripts = scenario.scripts()
+  var tally = Tally {}, dice = random.new(seed), standing = Watch(scripts), calls = ""
+  while not standing.is_over() {
+    (now, traffic, paths) = (standing.now(), standing.traffic(), real_paths(scripts, copy standing))
+    free = Outlook(standing.known).contacts
+      .filter(ship => ship.is_under_way() and not standing.is_waiting_on(ship.id()))
+
+    if not free.is_empty() {
+      for _ in 0..tries_at_each_stop {
+        pick = Pick(free[dice.below(free.size)], edit dice)
+        id = pick.ship.id()
+        afloat = standing.ships.first_where(it => it.vessel.id == id) else continue
+        if not paths.has(id) { continue }
+        if Trial(traffic, id, pick.advice(), strait.bottom)?.is_clear() != true { continue }
+        tally.clear += 1
+        hers = real_path(afloat, scripts[id], pick.advice(), now)
+        for other, path in paths {
+          if other == id or not come_close(hers, path) { continue }
+          tally.close_passes.push(
+            "{scenario.name}: {calls}{pick.text(now)} meets {scripts[other].name}"
+          )
+        }
+      }
+
+      last = free.first_where(ship => ship.id() == standing.calls.last()?.to.id)
+      sent = Pick(
+        if dice.below(2) == 0 and last is some(ship) { ship } else { free[dice.below(free.size)] },
+        edit dice,
+      )
+      calls += "{sent.text(now)}, "
+      standing.radio(sent.ship.report.vessel, sent.advice())
+    }
+
+    for _ in 0..=dice.below(20) { standing.tick(scripts) }
+  }
+
+  tally
+}
+
+fn main() -> u8 {
+  tallies = parallel.map(List.filled_by(watches, seed => seed), seed => stand_watch(seed))
+  close_passes = tallies.flat_map(tally => tally.close_passes)
+  Console.print("{tallies.sum(tally => tally.clear)} clear, {close_passes.size} close passes")
+  for pass in close_passes.sorted_by(pass => pass.size) { Console.print("  {pass}") }
+  if close_passes.is_empty() { 0 } else { 1 }
+}
