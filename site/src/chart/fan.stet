@@ -1,6 +1,7 @@
 // A fan ahead of the ship, with a wedge for each turn in the color of its verdict.
+import ../rules/draft { Draft }
 import ../rules/outlook { Contact }
-import ../state/desk { Draft }
+import ../state/desk
 
 // Five degrees of a ring from 40 to 62 pixels, pointing up.
 const wedge = "M-1.74-39.96L-2.7-61.94H2.7L1.74-39.96Z"

@@ -1,10 +1,11 @@
 // The controls for an advisory that's being tried, and its verdict.
 import icons { Icon }
 import widgets/dialog
+import ../rules/draft { Choice, Draft, durations, least_knots, turn_step, widest_turn }
 import ../rules/outlook { Contact, Encounter, risk_of }
 import ../rules/trial { Trial }
 import ../rules/voyage { tick_seconds }
-import ../state/desk { Choice, Draft }
+import ../state/desk
 import ../state/session
 import ../words
 
@@ -15,9 +16,9 @@ pub view Advisory(contact: Contact, draft: Draft, tried: Trial) {
     <input
       type="range"
       aria-label="Turn"
-      min={-desk.widest_turn}
-      max={desk.widest_turn}
-      step={desk.turn_step}
+      min={-widest_turn}
+      max={widest_turn}
+      step={turn_step}
       autofocus
       value={draft.turn}
       on.input={desk.revise(Draft { ..draft, turn: value })}
@@ -29,7 +30,7 @@ pub view Advisory(contact: Contact, draft: Draft, tried: Trial) {
     <input
       type="range"
       aria-label="Speed"
-      min={desk.least_knots}
+      min={least_knots}
       max={contact.report.vessel.kind.top_knots}
       value={draft.knots}
       on.input={desk.revise(Draft { ..draft, knots: value })}
@@ -38,7 +39,7 @@ pub view Advisory(contact: Contact, draft: Draft, tried: Trial) {
   <div class="setting">
     "Hold it for"
     <div class="segmented" role="group" aria-label="Duration">
-      for minutes in desk.durations {
+      for minutes in durations {
         <button
           class="small"
           aria-pressed={minutes == draft.minutes}

@@ -1,4 +1,10 @@
 import test_tabs { BrowserTab, css, open_tab, wait }
+import ../rules/outlook { Outlook }
+import ../rules/traffic { Traffic }
+import ../rules/voyage { Advice }
+import ../world/scenarios { Scenario }
+import ../world/strait
+import ../world/watch { Watch }
 
 with test_tabs
 
@@ -174,4 +180,72 @@ test "an advisory isn't clear if an earlier one that she never answered would sp
 
   // Her track, that other way and its passage are all drawn.
   expect tab.attribute(css(".projected"), "d")?.count("M") == 3
+}
+
+fn steering(ship: Contact, turn: Int, knots: Int) -> Advice {
+  course = if turn == 0 { none } else { some((ship.course() + turn).floor_mod(360)) }
+  Advice { course, knots, minutes: 10 }
+}
+
+fn named(standing: Watch, name: Str) -> Contact {
+  Outlook(standing.known).contacts.first_where(ship => ship.report.vessel.name == name)
+    else panic("{name} is on the chart")
+}
+
+fn trial_of(traffic: Traffic, ship: Contact, turn: Int, knots: Int) -> Trial {
+  Trial(traffic, ship.id(), steering(ship, turn, knots), strait.bottom)
+    else panic("she's on the chart")
+}
+
+fn has_tone(tab: BrowserTab, parent: Str, piece: Str, tried: Trial) -> Bool {
+  tab.count(css("{parent} .tone-{tried.verdict().name}{piece}")) == 1
+}
+
+// A watch is stood beside the page. One ship is sent an advisory, and another is tried while it's
+// still unanswered.
+test "the page shows the verdict that the rules give, in every place that it shows one" {
+  (scenario, now, (first, first_turn), (name, turn, knots), verdict) = each(
+    (Scenario.forenoon, 0, ("Corvina", 0), ("Aldebaran", 0, 12), "close"),
+    (Scenario.forenoon, 300, ("Aldebaran", 85), ("Kittiwake", -30, 9), "close"),
+    (Scenario.ferry_hour, 600, ("Mistral", -35), ("Goliath", 85, 8), "shoal"),
+    (Scenario.fog, 300, ("Grey Petrel", -60), ("Sanderling", -10, 8), "possible"),
+    (Scenario.fog, 1500, ("Nordlys", 20), ("Providence", 0, 5), "clear"),
+  )
+
+  var standing = copy Watch(scenario.scripts()).play_out(scenario.scripts())[now / 10]
+  (earlier, ship) = (named(standing, first), named(standing, name))
+  tab = trying(scenario.title, now, first, first_turn, 2)
+  for step in ["Send advisory", "Send anyway", "Send it"] {
+    if tab.is_visible(step) { tab.click(step) }
+  }
+
+  standing.radio(earlier.report.vessel, steering(earlier, first_turn, 2))
+  tab.press_in("{name} on the chart", "enter")
+  tab.click("Try an advisory")
+  tab.type("Turn", "{turn}")
+  tab.type("Speed", "{knots}")
+  tab.click("10 min")
+
+  traffic = standing.traffic()
+  tried = trial_of(traffic, ship, turn, knots)
+  expect tried.verdict().name == verdict
+  expect verdict_on(tab)[0] == tried.verdict().label
+  expect tab.has_text(css(".verdict"), "She keeps clear") == tried.is_clear()
+  expect tab.is_visible("Send advisory") == tried.is_clear()
+  expect has_tone(tab, ".ship-card", ".verdict", tried)
+    and has_tone(tab, ".chart", ".proposal", tried)
+  for other in -90..=90 by 5 {
+    turned = trial_of(traffic, ship, other, knots)
+    expect has_tone(tab, ".fan", "[data-turn='{other}']", turned)
+    expect has_tone(tab, "label:first-of-type", "[data-setting='{other}']", turned)
+  }
+
+  for other in 2..=ship.report.vessel.kind.top_knots {
+    expect has_tone(
+      tab,
+      "label:last-of-type",
+      "[data-setting='{other}']",
+      trial_of(traffic, ship, turn, other),
+    )
+  }
 }

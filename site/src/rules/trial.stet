@@ -32,6 +32,10 @@ pub table Verdict | label: Str {
   shoal           | "Not clear: too shallow"
 }
 
+claim every verdict: Verdict {
+  if verdict == :clear { verdict.label == "Clear" } else { verdict.label.starts_with("Not clear") }
+}
+
 pub fn Trial.verdict(self) -> Verdict {
   claim (result == :clear) == @is_clear()
 
