@@ -117,5 +117,7 @@ fn conflict_words(conflict: Encounter) -> Text {
   )
   opening = if is_known { "Still" } else { "New:" }
   doubt = if risk_of(conflict.pass) == :possible { ", too near for their uncertainty" } else { "" }
-  "{opening} {words.meters(conflict.pass.distance)} from {conflict.second.name} {words.when(conflict.pass.seconds())}{doubt}."
+  expected_at = session.ahead.contact(other)?.track.points.get(conflict.pass.leg)
+  proviso = if expected_at == conflict.second_at { "" } else { ", if that ship stops or turns" }
+  "{opening} {words.meters(conflict.pass.distance)} from {conflict.second.name} {words.when(conflict.pass.seconds())}{doubt}{proviso}."
 }

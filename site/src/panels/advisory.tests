@@ -249,3 +249,18 @@ test "the page shows the verdict that the rules give, in every place that it sho
     )
   }
 }
+
+// Nordlys is reckoned to skirt The Calf and sail on, but would really go aground there.
+test "a pass with a ship that isn't on her expected track says so" {
+  tab = trying("Fog", 0, "Nordlys", 50, 14)
+  for step in ["7 min", "Send anyway", "Send it", "Run"] { tab.click(step) }
+  wait(5700ms)
+  tab.press_in("Sanderling on the chart", "enter")
+  tab.click("Try an advisory")
+  tab.type("Turn", "70")
+  tab.type("Speed", "14")
+  expect verdict_on(tab) == [
+    "Not clear: close pass",
+    "Still 440 m from Nordlys in 15 min 30 s, if that ship stops or turns.",
+  ]
+}
