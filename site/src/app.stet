@@ -15,6 +15,7 @@ import ./rules/traffic { Traffic }
 import ./state/commands
 import ./state/desk
 import ./state/session
+import ./world/ship { Ship }
 import ./world/watch { Watch }
 
 // A plain toast can't be taken down, so it would outlive the watch that raised it.
@@ -22,7 +23,12 @@ claim never uses toasts.show
 
 // Every trial is against a watch's own traffic.
 claim never uses Traffic.new except [Watch.traffic]
+
+// The console learns of a real ship only as a watch ticks, so the page can't hand it a report
+// early.
 claim never uses Plot.new except [Watch.new]
+claim never uses Plot.receive except [Watch.tick]
+claim never uses Ship.report except [Watch.tick]
 
 view Page() {
   var listener = shortcuts.Listener()

@@ -73,6 +73,14 @@ pub fn Outlook.new(known: Plot) -> Outlook {
   claim identical(result.contacts, known.contacts().map(report => reckon(report, known.now)))
   claim identical(result.encounters, ranked_encounters(result.contacts))
 
+  // Every ship that hasn't reported her arrival is there, with the track and patch of her last
+  // report.
+  claim every _, report in known.latest {
+    report.voyage.route.size < 2 or any contact in result.contacts {
+      identical(contact.report, report) and is_track_of(contact.track, report, known.now)
+    }
+  }
+
   contacts = known.contacts().map(report => reckon(report, known.now))
   Outlook { now: known.now, encounters: ranked_encounters(contacts), contacts }
 }

@@ -64,16 +64,41 @@ pub fn Plot.receive(edit self, report: Report) {
 pub fn Plot.tick(edit self, reports: [Report]) {
   claim @now == old @now + tick_seconds
 
-  // A ship that isn't heard from keeps her last report, and her uncertainty doesn't shrink.
+  claim keeps_every_ship(old self, self)
+
+  // A ship keeps her last report unless a newer one has come, and it's only ever replaced by one of
+  // these.
   claim every id, before in old @latest {
-    if every report in reports { report.vessel.id != id or report.received > @now } {
+    if every report in reports {
+      report.vessel.id != id or report.received > @now or report.taken <= before.taken
+    } {
       identical(@latest.get(id), some(before))
-        and before.uncertainty(@now) >= before.uncertainty(old @now)
     }
+  }
+
+  claim every id, held in @latest {
+    identical((old @latest).get(id), some(held))
+      or any report in reports { identical(report, held) }
+  }
+
+  // Nothing that has come is missed.
+  claim every report in reports {
+    report.received > @now
+      or (@latest.get(report.vessel.id) is some(held) and held.taken >= report.taken)
   }
 
   @now += tick_seconds
   for report in reports { @receive(report) }
+}
+
+// No ship is forgotten, and unless she has made a newer report, her uncertainty hasn't shrunk.
+pub spec fn keeps_every_ship(before: Plot, after: Plot) -> Bool {
+  every id, last in before.latest {
+    after.latest.get(id) is some(held)
+      and (held.taken > last.taken
+        or (identical(held, last)
+          and patch_radius(held, after.now) >= patch_radius(last, before.now)))
+  }
 }
 
 // The ships on the chart.
@@ -84,7 +109,9 @@ pub fn Plot.contacts(self) -> List<Report> {
   }
 
   claim every contact in result {
-    contact.received <= @now and not contact.voyage.has_arrived()
+    contact.received <= @now
+      and not contact.voyage.has_arrived()
+      and identical(@latest.get(contact.vessel.id), some(contact))
   }
 
   @latest.values().filter(report => not report.voyage.has_arrived())

@@ -1,5 +1,5 @@
 // One moment of a watch: the real ships, the reports on their way, and what the console knows.
-import ../rules/plot { Plot, Report }
+import ../rules/plot { Plot, Report, keeps_every_ship }
 import ../rules/traffic { Traffic, Unanswered }
 import ../rules/vessel { Vessel }
 import ../rules/voyage { Advice, Order, tick_seconds }
@@ -29,6 +29,9 @@ pub fn Watch.now(self) -> Int { @known.now }
 pub fn Watch.is_over(self) -> Bool { @now() >= watch_seconds }
 
 pub fn Watch.tick(edit self, scripts: [Script]) {
+  claim @now() == old @now() + 10 and keeps_every_ship(old @known, @known)
+  claim are_same_calls(@calls, old @calls)
+
   (before, now) = (@now(), @now() + tick_seconds)
   for edit afloat in @ships { afloat.sail(scripts[afloat.vessel.id], before) }
   for id, plan in scripts {
@@ -45,9 +48,18 @@ pub fn Watch.tick(edit self, scripts: [Script]) {
   @in_transit.retain(report => report.received > now)
 }
 
+// Only whether they've been answered may differ.
+spec fn are_same_calls(a: [Call], b: [Call]) -> Bool {
+  a.size == b.size and every i in 0..a.size {
+    a[i].to == b[i].to and a[i].sent == b[i].sent and a[i].advice == b[i].advice
+  }
+}
+
 // An answer is a report that's read out over the radio, so it has no delay and needs no
 // transponder.
 fn Watch.answer_calls(edit self, scripts: [Script], now: Int) {
+  claim identical(@known, old @known) and are_same_calls(@calls, old @calls)
+
   for edit made in @calls {
     if made.answer_due() != now or not scripts[made.to.id].answers_radio { continue }
     at = @ships.find_where(afloat => afloat.vessel.id == made.to.id) else continue
@@ -67,6 +79,14 @@ pub fn Watch.is_waiting_on(self, id: Int) -> Bool {
 
 // A ship takes one call at a time, so this does nothing while the last is waiting for its answer.
 pub fn Watch.radio(edit self, to: Vessel, advice: Advice?) {
+  claim identical(@known, old @known)
+  claim @calls
+    == if old @is_waiting_on(to.id) {
+      old @calls
+    } else {
+      old @calls + [Call { to, sent: @now(), advice }]
+    }
+
   if not @is_waiting_on(to.id) { @calls.push(Call { to, sent: @now(), advice }) }
 }
 
