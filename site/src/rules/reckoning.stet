@@ -15,6 +15,10 @@ pub const sides: List<Point> = [
   Point { x: 0, y: -1 },
 ]
 
+claim every x in -1..=1 {
+  every y in -1..=1 { sides.has(Point { x, y }) == (x == 0 or y == 0) }
+}
+
 // With a `side`, she sails as if her fix were out that way, and she were set a meter more that way
 // each tick. She also misses a harbor that she only clips.
 pub type Reckoning {

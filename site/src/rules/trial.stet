@@ -67,6 +67,17 @@ pub fn Trial.new(traffic: Traffic, ship: Int, advice: Advice, bottom: Seabed) ->
     }
   }
 
+  // The track and passage that are drawn have 2 m under the keel, within her uncertainty and 50 m
+  // more.
+  claim if result is some(tried)
+      and tried.is_clear()
+      and traffic.known.latest.get(ship) is some(report) {
+    (margin, needed) = (tried.track.uncertainty + 50, report.vessel.draft + 20)
+    tried.other_way is none
+      and is_deep_along(bottom, tried.track.points, margin, needed)
+      and is_deep_along(bottom, tried.passage.points, margin, needed)
+  }
+
   // It's refused only for a shoal, or for a conflict with another ship.
   claim if result is some(tried) and tried.passage.shoal is none {
     tried.is_clear() == keeps_clear_of_all(tried.other_way else tried.track, ship, traffic.plans)
