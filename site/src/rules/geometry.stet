@@ -50,7 +50,6 @@ pub proof fn is_beyond_less(x: Int, y: Int, to_x: Int, to_y: Int, far: Int, near
   }
 
   prove near * near <= far * far
-  prove every whole: Int { near * near * whole * whole <= far * far * whole * whole }
 }
 
 // How near the line between two points comes to the origin, rounded down. Two fast ships can pass

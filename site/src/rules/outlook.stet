@@ -106,6 +106,7 @@ fn ranked_encounters(contacts: [Contact]) -> List<Encounter> {
         every a in 0..b { is_covered(contacts[a], contacts[b], found) }
       }
 
+      // This ship is covered against each one before `i`.
       invariant every a in 0..i { is_covered(contacts[a], contacts[j], found) }
 
       encounter = Encounter(contacts[i], contacts[j])

@@ -92,6 +92,7 @@ fn follow(ship: Contact, now: Int, side: Point, known: [Point], bottom: Seabed) 
   var reckoned = Reckoning(ship.report, now, side: side)
   var points: List<Point> = [known[0]], has_parted = false
   loop {
+    // The way so far is deep, and is the known one unless she has parted from that.
     invariant points.size >= 1 and is_deep_along(bottom, points, margin, needed)
     invariant has_parted
       or (points.size <= known.size and points[points.size - 1] == known[points.size - 1])

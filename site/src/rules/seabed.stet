@@ -49,13 +49,7 @@ pub fn Seabed.has_room(self, from: Point, to: Point, margin: Int, needed: Int) -
   (left, right) = (column_of(min(from.x, to.x) - margin), column_of(max(from.x, to.x) + margin))
   (top, bottom) = (row_of(min(from.y, to.y) - margin), row_of(max(from.y, to.y) + margin))
   for row in top..bottom + 1 {
-    invariant every r in top..row {
-      every c in left..=right { @cell(c, r) >= needed }
-    }
-
     for column in left..right + 1 {
-      invariant every c in left..column { @cell(c, row) >= needed }
-
       if @cell(column, row) < needed {
         // This point is both in the cell and in the box.
         spec x = max(min(from.x, to.x) - margin, min(column * 100, max(from.x, to.x) + margin))
@@ -65,6 +59,14 @@ pub fn Seabed.has_room(self, from: Point, to: Point, margin: Int, needed: Int) -
         }
 
         return false
+      }
+    }
+  }
+
+  prove every x: Int {
+    every y: Int {
+      if left <= column_of(x) <= right and top <= row_of(y) <= bottom {
+        @cell(column_of(x), row_of(y)) >= needed
       }
     }
   }

@@ -27,7 +27,6 @@ pub fn Traffic.new(take known: Plot, take unanswered: List<Unanswered>, bottom: 
   reports = known.contacts().flat_map(report => plans_of(report, unanswered, []))
   prove every report in known.contacts() { has_every_plan(reports, report, unanswered, []) }
   plans = reports.map(report => Ways(reckon(report, known.now), known.now, bottom))
-  prove identical(plans.map(ways => ways.all[0].report), reports)
   Traffic { known, unanswered, plans }
 }
 

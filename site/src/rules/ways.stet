@@ -32,7 +32,6 @@ pub fn Ways.new(ship: Contact, now: Int, bottom: Seabed) -> Ways {
 
   var tracks: List<Track> = [ship.track]
   for i, side in sides {
-    invariant tracks.size >= 1 and identical(tracks[0], ship.track)
     invariant every path in tracks { path.uncertainty == ship.track.uncertainty }
     invariant every done in 0..i { has_fork(tracks, ship, now, sides[done]) }
 

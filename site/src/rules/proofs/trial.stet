@@ -29,9 +29,4 @@ proof fn misses_every_charted_ship(path: Track, ship: Int, traffic: Traffic) {
   } by {
     no_conflict_no_close_pass(path, ways.all[0].track)
   }
-
-  prove every _, report in traffic.known.latest {
-    report.voyage.route.size < 2
-      or any ways in traffic.plans { identical(ways.all[0].report, report) }
-  }
 }
