@@ -261,6 +261,6 @@ test "a pass with a ship that isn't on her expected track says so" {
   tab.type("Speed", "14")
   expect verdict_on(tab) == [
     "Not clear: close pass",
-    "Still 440 m from Nordlys in 15 min 30 s, if that ship stops or turns.",
+    "Still 460 m from Nordlys in 15 min 40 s, if that ship stops or turns.",
   ]
 }

@@ -1,7 +1,8 @@
 // The tracks of a ship that stops on her way, and stays there.
 import ./geometry { Point }
 import ./outlook { Contact }
-import ./reckoning { Reckoning }
+import ./plot { Report, fix_error }
+import ./reckoning { Reckoning, age_in_ticks }
 import ./seabed { Seabed, is_deep_around }
 import ./track { Track, horizon_ticks }
 import ./voyage { tick_seconds }
@@ -23,24 +24,24 @@ pub fn waiting(path: Track, tick: Int) -> Track {
 }
 
 // There's one for each place where she may go aground on these paths, or may have since her report.
+// She's taken to be as far off them as a stray is. A silent ship's whole patch would reach some
+// shoal from anywhere, and she'd be stopped all along the strait.
 pub fn strandings(ship: Contact, paths: [Track], now: Int, bottom: Seabed) -> List<Track> {
   claim every path in paths {
-    every tick in path.first_leg..path.points.size {
-      is_covered(path, tick, ship.report.vessel.draft, bottom, result)
-    }
+    every tick in path.first_leg..path.points.size { is_covered(ship.report, now, path, tick, bottom, result) }
   }
 
   claim every stop in result {
-    stop.uncertainty == ship.track.uncertainty
-      or any path in paths { stop.uncertainty == path.uncertainty }
+    stop.uncertainty == ship.track.uncertainty or any path in paths { stop.uncertainty == path.uncertainty }
   }
 
+  age = max(now - ship.report.taken, 0).ceil_div(tick_seconds)
   draft = ship.report.vessel.draft
   var stops = List<Track>()
   var reckoned = Reckoning(ship.report, ship.report.taken)
-  for _ in ship.report.taken..now by tick_seconds {
+  for tick in 0..age {
     at = reckoned.voyage.position()
-    if may_touch(at, ship.track.uncertainty, draft, bottom) {
+    if may_touch(at, fix_error + tick, draft, bottom) {
       stops.push(waiting(Track { ..ship.track, points: [at] }, 0))
     }
 
@@ -49,21 +50,19 @@ pub fn strandings(ship: Contact, paths: [Track], now: Int, bottom: Seabed) -> Li
 
   for path in paths {
     for tick in path.first_leg..path.points.size {
-      if may_touch(path.points[tick], path.uncertainty + tick, draft, bottom) {
-        stops.push(waiting(path, tick))
-      }
+      if may_touch(path.points[tick], fix_error + age + tick, draft, bottom) { stops.push(waiting(path, tick)) }
     }
   }
 
   stops
 }
 
-// She floats everywhere within her doubt at this tick, or else one of the stops is there.
-pub spec fn is_covered(path: Track, tick: Int, draft: Int, bottom: Seabed, stops: [Track]) -> Bool {
-  is_deep_around(bottom, path.points[tick], path.points[tick], path.uncertainty + tick, draft + 1)
-    or any stop in stops { waits_at(stop, path, tick) }
+// She floats everywhere near her place at this tick, or else one of the stops is there.
+pub spec fn is_covered(report: Report, now: Int, path: Track, tick: Int, bottom: Seabed, stops: [Track]) -> Bool {
+  (at, margin) = (path.points[tick], 40 + age_in_ticks(report, now) + tick)
+  is_deep_around(bottom, at, at, margin, report.vessel.draft + 1) or any stop in stops { waits_at(stop, path, tick) }
 }
 
-fn may_touch(at: Point, doubt: Int, draft: Int, bottom: Seabed) -> Bool {
-  not bottom.has_room(at, at, doubt, draft + 1)
+fn may_touch(at: Point, margin: Int, draft: Int, bottom: Seabed) -> Bool {
+  not bottom.has_room(at, at, margin, draft + 1)
 }

@@ -147,3 +147,7 @@ test "a ship isn't taken to stop at a rock that she floats over" {
   barge.vessel.draft = 50
   expect attempt(90, [barge], rock: (5050, 5400)).ships() == [6]
 }
+
+test "a silent ship isn't taken to stop at a rock that only her patch reaches" {
+  expect attempt(90, [crossing(-300)], rock: (5350, 5400)).is_clear()
+}

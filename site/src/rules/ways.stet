@@ -27,7 +27,7 @@ pub fn Ways.new(ship: Contact, now: Int, bottom: Seabed) -> Ways {
 
   // If she has taken advice, she stops wherever her expected track may put her aground.
   claim ship.report.voyage.orders.is_empty() or every tick in 0..ship.track.points.size {
-    is_covered(ship.track, tick, ship.report.vessel.draft, bottom, result.all.map(way => way.track))
+    is_covered(ship.report, now, ship.track, tick, bottom, result.all.map(way => way.track))
   }
 
   var tracks: List<Track> = [ship.track]
