@@ -47,7 +47,7 @@ The rules are in site/src/rules/, which knows nothing of the page or of the simu
 - Only tested: That she and her patch are drawn.
 
 **An advisory is never shown as clear if its track makes another conflict.**
-- Proved: A track has her place at each tick for the full 20 minutes, unless she's reckoned to arrive sooner. A trial has every charted ship, with a way for each of her unanswered advisories, for each side that she's sailed off to, and for a silent ship's wait at the end of her route. An advisory counts as unanswered until a report has been taken since it was due to start. If the verdict is "Clear", each such way of hers is 500 m plus both ships' uncertainty from each of theirs, even between plotted points. The compiler checks that the page's traffic is always a watch's own.
+- Proved: A track has her place at each tick for the full 20 minutes, unless she's reckoned to arrive sooner. A trial has every charted ship, as having taken none, each and all of her unanswered advisories. It has her way toward each side wherever that leaves or outlasts her track, and a silent ship's wait at the end of her route. An advisory counts as unanswered until a report has been taken since it was due to start. If the verdict is "Clear", each such way of hers is 500 m plus both ships' uncertainty from each of theirs, even between plotted points. The compiler checks that the page's traffic is always a watch's own.
 - Proved in part: A ship that has taken advice gets a way that stops at each place where her expected track may put her aground. That trials go on to use those, and the stops off that track or before the present, are only tested.
 - Only tested: That the real ships keep to one of those ways, and so really stay 500 m apart. That no needless way is added, and that a safe pass isn't taken for a conflict.
 
@@ -63,6 +63,6 @@ The simulation and the replay's findings are only tested. One test plays each wa
 
 ## The code
 
-In site/src/, rules/ is what the console knows and predicts, world/ is the strait and its real ships, state/ has the page's vars, and chart/ and panels/ have the views.
+In site/src/, rules/ is what the console knows and predicts, world/ is the strait and its real ships, state/ has the page's vars, and chart/ and panels/ have the views. proofs/found/ keeps the proofs that took `stet prove` a long search.
 
 The page uses Stet's look, icons, data_table, zoomable, dialog, toasts and shortcuts. It leaves out extra/panes, since the chart has a fixed shape and the panels stack on a phone, and tooltips, since a ship's details are on her card, where a finger can reach them too. The radio log and the replay's lanes aren't data tables, since one is a log and the other a drawing.
