@@ -28,11 +28,14 @@ pub fn waiting(path: Track, tick: Int) -> Track {
 // shoal from anywhere, and she'd be stopped all along the strait.
 pub fn strandings(ship: Contact, paths: [Track], now: Int, bottom: Seabed) -> List<Track> {
   claim every path in paths {
-    every tick in path.first_leg..path.points.size { is_covered(ship.report, now, path, tick, bottom, result) }
+    every tick in path.first_leg..path.points.size {
+      is_covered(ship.report, now, path, tick, bottom, result)
+    }
   }
 
   claim every stop in result {
-    stop.uncertainty == ship.track.uncertainty or any path in paths { stop.uncertainty == path.uncertainty }
+    stop.uncertainty == ship.track.uncertainty
+      or any path in paths { stop.uncertainty == path.uncertainty }
   }
 
   age = max(now - ship.report.taken, 0).ceil_div(tick_seconds)
@@ -50,7 +53,9 @@ pub fn strandings(ship: Contact, paths: [Track], now: Int, bottom: Seabed) -> Li
 
   for path in paths {
     for tick in path.first_leg..path.points.size {
-      if may_touch(path.points[tick], fix_error + age + tick, draft, bottom) { stops.push(waiting(path, tick)) }
+      if may_touch(path.points[tick], fix_error + age + tick, draft, bottom) {
+        stops.push(waiting(path, tick))
+      }
     }
   }
 
@@ -58,9 +63,17 @@ pub fn strandings(ship: Contact, paths: [Track], now: Int, bottom: Seabed) -> Li
 }
 
 // She floats everywhere near her place at this tick, or else one of the stops is there.
-pub spec fn is_covered(report: Report, now: Int, path: Track, tick: Int, bottom: Seabed, stops: [Track]) -> Bool {
+pub spec fn is_covered(
+  report: Report,
+  now: Int,
+  path: Track,
+  tick: Int,
+  bottom: Seabed,
+  stops: [Track],
+) -> Bool {
   (at, margin) = (path.points[tick], 40 + age_in_ticks(report, now) + tick)
-  is_deep_around(bottom, at, at, margin, report.vessel.draft + 1) or any stop in stops { waits_at(stop, path, tick) }
+  is_deep_around(bottom, at, at, margin, report.vessel.draft + 1)
+    or any stop in stops { waits_at(stop, path, tick) }
 }
 
 fn may_touch(at: Point, margin: Int, draft: Int, bottom: Seabed) -> Bool {
