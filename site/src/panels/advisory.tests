@@ -264,3 +264,18 @@ test "a pass with a ship that isn't on her expected track says so" {
     "Still 460 m from Nordlys in 15 min 40 s, if that ship stops or turns.",
   ]
 }
+
+// Hanse Trader is aground on The Sisters, but is reckoned to have crossed them into deep water.
+test "an advisory isn't clear for a ship that may have gone aground since her report" {
+  tab = trying("Forenoon", 300, "Hanse Trader", -60, 17)
+  for step in ["7 min", "Send anyway", "Send it", "Skip to replay"] { tab.click(step) }
+  expect tab.has_text(css(".aground"), "Hanse Trader went aground at 09:14:")
+  tab.type("Replay time", "920")
+  tab.click("Take over from here")
+  tab.press_in("Hanse Trader on the chart", "enter")
+  tab.click("Try an advisory")
+  expect verdict_on(tab)[..2]
+    == ["Not clear: too shallow", "She needs 12.4 m of water, and may have less now."]
+  expect tab.count(css(".fan .tone-clear")) == 0
+  expect tab.texts(css(".shoal-warning")) == ["Hanse Trader may be short of water now."]
+}
