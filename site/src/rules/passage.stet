@@ -3,6 +3,7 @@ import ./geometry { Point }
 import ./outlook { Contact }
 import ./reckoning { Reckoning, age_in_ticks, has_arrived_by, is_back_by, place_at, sides }
 import ./seabed { Seabed, is_deep_around }
+import ./stops { has_stayed_afloat }
 import ./track { Track, horizon_ticks }
 import ./voyage { tick_seconds }
 
@@ -62,6 +63,7 @@ pub fn Passage.new(ship: Contact, now: Int, bottom: Seabed) -> Passage {
       and is_deep_along(bottom, result.points, margin, needed)
       and is_whole_way(ship, now, sides[0], result.points)
       and is_deep_every_way(ship, now, bottom, margin, needed)
+      and has_stayed_afloat(ship.report, now, bottom)
   }
 
   shoal = first_shoal(ship.track, ship.report.vessel.depth_needed(), bottom)

@@ -2,7 +2,7 @@
 import ./geometry { Point }
 import ./outlook { Contact }
 import ./plot { Report, fix_error }
-import ./reckoning { Reckoning, age_in_ticks }
+import ./reckoning { Reckoning, age_in_ticks, voyage_after }
 import ./seabed { Seabed, is_deep_around }
 import ./track { Track, horizon_ticks }
 import ./voyage { tick_seconds }
@@ -74,6 +74,14 @@ pub spec fn is_covered(
   (at, margin) = (path.points[tick], 40 + age_in_ticks(report, now) + tick)
   is_deep_around(bottom, at, at, margin, report.vessel.draft + 1)
     or any stop in stops { waits_at(stop, path, tick) }
+}
+
+// From her report until now, she has floated within 40 m of her way, and a meter more each tick.
+pub spec fn has_stayed_afloat(report: Report, now: Int, bottom: Seabed) -> Bool {
+  every tick in 0..age_in_ticks(report, now) {
+    voyage_after(report, none, tick)?.position() is some(at)
+      and is_deep_around(bottom, at, at, 40 + tick, report.vessel.draft + 1)
+  }
 }
 
 fn may_touch(at: Point, margin: Int, draft: Int, bottom: Seabed) -> Bool {

@@ -3,6 +3,7 @@ import ./outlook { Contact, Encounter, reckon, risk_of }
 import ./passage { Passage, is_deep_along, is_deep_every_way }
 import ./plot { Report, is_obeying }
 import ./seabed { Seabed }
+import ./stops { has_stayed_afloat }
 import ./track { Track, is_track_of, keep_clear, makes_no_close_pass, no_conflict_no_close_pass }
 import ./traffic { Traffic, has_every_plan, plans_of }
 import ./voyage { Advice, Order }
@@ -167,15 +168,16 @@ spec fn is_clear_plan(plan: Report, traffic: Traffic, bottom: Seabed) -> Bool {
   any ways: Ways { are_clear_ways(ways, plan, traffic, bottom) }
 }
 
-// Sailing by this plan, she keeps clear of all the traffic, whichever way she goes. She also has 2
-// m under her keel, within her uncertainty and 50 m more, until she's back on her route or has
-// arrived.
+// Sailing by this plan, she keeps clear of all the traffic, whichever way she goes. She's still
+// afloat, and has 2 m under her keel, within her uncertainty and 50 m more, until she's back on her
+// route or has arrived.
 spec fn are_clear_ways(ways: Ways, plan: Report, traffic: Traffic, bottom: Seabed) -> Bool {
   ship = ways.all[0]
   (margin, needed) = (ship.track.uncertainty + 50, plan.vessel.draft + 20)
   identical(ship.report, plan)
     and ways.now == traffic.known.now
     and (every way in ways.all { keeps_clear_of_all(way.track, plan.vessel.id, traffic.plans) })
+    and has_stayed_afloat(plan, ways.now, bottom)
     and is_deep_along(bottom, ship.track.points, margin, needed)
     and is_deep_every_way(ship, ways.now, bottom, margin, needed)
 }

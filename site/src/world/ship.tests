@@ -40,7 +40,7 @@ fn grounds(take afloat: Ship, plan: Script, advice: Advice, sent: Int) -> Bool {
   false
 }
 
-// The turns that are called clear and put her aground. There's no traffic, which could only hide
+// The turns that are called clear and leave her aground. There's no traffic, which could only hide
 // one.
 fn false_greens(
   scenario: Scenario,
@@ -52,8 +52,7 @@ fn false_greens(
   plan = scenario.scripts()[contact.id()]
   afloat = standing.ships.first_where(it => it.vessel.id == contact.id()) else return []
 
-  // Nothing is promised of a ship that's aground already, or that changes her plan unannounced.
-  if afloat.voyage.is_aground() { return [] }
+  // Nothing is promised of a ship that changes her plan unannounced.
   if plan.detour is some(detour) and contact.report.taken <= detour.at { return [] }
   alone = Traffic(plot_of([contact.report], now: standing.now()), [], strait.bottom)
   List.filled_by(37, i => i * 5 - 90).filter(turn => {
