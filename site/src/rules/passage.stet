@@ -1,9 +1,10 @@
-// Whether a ship has enough water, from now until she's back on her route or surely at its end.
+// Whether a ship has enough water, from her report until she's back on her route or surely at its
+// end.
 import ./geometry { Point }
 import ./outlook { Contact }
 import ./reckoning { Reckoning, age_in_ticks, has_arrived_by, is_back_by, place_at, sides }
 import ./seabed { Seabed, is_deep_around }
-import ./stops { has_stayed_afloat }
+import ./stops { has_stayed_afloat, touches_since }
 import ./track { Track, horizon_ticks }
 import ./voyage { tick_seconds }
 
@@ -11,7 +12,8 @@ import ./voyage { tick_seconds }
 const shoal_margin = 50
 
 // There's a point for each tick from now, along the way that she's reckoned to go, or else along a
-// way that she may go and that ends at a shoal. `shoal` is the first leg that's too near one.
+// way that she may go and that ends at a shoal. `shoal` is the first leg that's too near one. If
+// she may be aground already, its one leg leads back to that place.
 pub type Passage { pub readonly points: List<Point>, pub readonly shoal: Int? }
   // The points always reach the place that's too shallow.
   claim if @shoal is some(leg) { 0 <= leg < @points.size - 1 }
@@ -64,6 +66,11 @@ pub fn Passage.new(ship: Contact, now: Int, bottom: Seabed) -> Passage {
       and is_whole_way(ship, now, sides[0], result.points)
       and is_deep_every_way(ship, now, bottom, margin, needed)
       and has_stayed_afloat(ship.report, now, bottom)
+  }
+
+  // She's reckoned to sail on over a bank, but a real ship stops there.
+  if touches_since(ship.report, now, bottom).first() is some(astern) {
+    return Passage { points: [ship.position(), astern], shoal: 0 }
   }
 
   shoal = first_shoal(ship.track, ship.report.vessel.depth_needed(), bottom)

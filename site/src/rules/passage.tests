@@ -27,3 +27,11 @@ test "her route isn't judged once she's back on it and 20 minutes have passed" {
   expect tow(course: none, rock: Point { x: 4000, y: 5000 }).shoal is not none
   expect tow(course: none, rock: Point { x: 9000, y: 5000 }).shoal is none
 }
+
+// In five minutes she has come from x = 1000 to 2852. She draws 10 m, and the rock has 5 over it.
+test "a rock that she's reckoned to have passed counts only if she may have touched it" {
+  ferry = reckon(sailing(1, :ferry, (1000, 5000), (18000, 5000), 12), 300)
+  way = Passage(ferry, 300, sea_with_rock(1550, 5050))
+  expect way.shoal == 0 and way.points == [Point { x: 2852, y: 5000 }, Point { x: 1494, y: 5000 }]
+  expect Passage(ferry, 300, sea_with_rock(1550, 5150)).shoal is none
+}

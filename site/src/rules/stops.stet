@@ -40,17 +40,8 @@ pub fn strandings(ship: Contact, paths: [Track], now: Int, bottom: Seabed) -> Li
 
   age = max(now - ship.report.taken, 0).ceil_div(tick_seconds)
   draft = ship.report.vessel.draft
-  var stops = List<Track>()
-  var reckoned = Reckoning(ship.report, ship.report.taken)
-  for tick in 0..age {
-    at = reckoned.voyage.position()
-    if may_touch(at, fix_error + tick, draft, bottom) {
-      stops.push(waiting(Track { ..ship.track, points: [at] }, 0))
-    }
-
-    reckoned.sail_on()
-  }
-
+  var stops = touches_since(ship.report, now, bottom)
+    .map(at => waiting(Track { ..ship.track, points: [at] }, 0))
   for path in paths {
     for tick in path.first_leg..path.points.size {
       if may_touch(path.points[tick], fix_error + age + tick, draft, bottom) {
@@ -74,6 +65,20 @@ pub spec fn is_covered(
   (at, margin) = (path.points[tick], 40 + age_in_ticks(report, now) + tick)
   is_deep_around(bottom, at, at, margin, report.vessel.draft + 1)
     or any stop in stops { waits_at(stop, path, tick) }
+}
+
+// The places where she may have gone aground since her report, earliest first.
+pub fn touches_since(report: Report, now: Int, bottom: Seabed) -> List<Point> {
+  claim if result.is_empty() { has_stayed_afloat(report, now, bottom) }
+
+  var places = List<Point>(), reckoned = Reckoning(report, report.taken)
+  for tick in 0..max(now - report.taken, 0).ceil_div(tick_seconds) {
+    at = reckoned.voyage.position()
+    if may_touch(at, fix_error + tick, report.vessel.draft, bottom) { places.push(at) }
+    reckoned.sail_on()
+  }
+
+  places
 }
 
 // From her report until now, she has floated within 40 m of her way, and a meter more each tick.
