@@ -1,4 +1,4 @@
-import test_tabs { css, open_tab }
+import test_tabs { BrowserTab, css, open_tab }
 
 with test_tabs
 
@@ -45,4 +45,28 @@ test "a grounding is in the debrief" {
   expect tab.has_text(css(".aground"), "Nordlys went aground at 09:")
   tab.type("Replay time", "1800")
   expect tab.texts(css(".shoal-warning")) == ["Nordlys is aground."]
+}
+
+// She comes within 500 m of Sanderling as she turns, and again when she has gone aground.
+fn after_turning_baltic_wren() -> BrowserTab {
+  tab = open_tab("/")
+  for step in ["New watch", "Ferry hour", "Skip to replay"] { tab.click(step) }
+  tab.type("Replay time", "330")
+  tab.click("Take over from here")
+  tab.press_in("Baltic Wren on the chart", "enter")
+  tab.click("Try an advisory")
+  tab.type("Turn", "70")
+  tab.type("Speed", "19")
+  for step in ["Send anyway", "Send it", "Skip to replay"] { tab.click(step) }
+  expect tab.texts(css(".aground")) == ["Baltic Wren went aground at 17:13:40."]
+  tab.click("4. Sanderling · Baltic Wren 450 m at 17:14:20")
+  tab
+}
+
+test "a pass with a ship that's bound for a bank is warned of, and was foreseeable" {
+  tab = after_turning_baltic_wren()
+  tab.type("Replay time", "780")
+  expect tab.has_text(css(".shoal-warning"), "Baltic Wren may be short of water")
+  expect tab.has_text(css(".encounters tbody"), "Possible Sanderling · Baltic Wren")
+  expect tab.has_text(css(".story"), "Foreseeable from")
 }
