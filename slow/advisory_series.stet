@@ -83,7 +83,7 @@ fn stand_watch(seed: Int) -> Tally {
   var tally = Tally {}, dice = random.new(seed), standing = Watch(scripts), calls = ""
   while not standing.is_over() {
     (now, traffic, paths) = (standing.now(), standing.traffic(), real_paths(scripts, copy standing))
-    free = Outlook(standing.known).contacts
+    free = standing.outlook().contacts
       .filter(ship => ship.is_under_way() and not standing.is_waiting_on(ship.id()))
 
     if not free.is_empty() {

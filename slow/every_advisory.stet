@@ -30,7 +30,7 @@ fn grounds(take afloat: Ship, plan: Script, advice: Advice, sent: Int) -> Bool {
 
 fn try_all(scripts: [Script], moment: Watch) -> Tally {
   var tally = Tally {}
-  for contact in Outlook(moment.known).contacts {
+  for contact in moment.outlook().contacts {
     plan = scripts[contact.id()]
     afloat = moment.ships.first_where(it => it.vessel.id == contact.id()) else continue
 

@@ -188,7 +188,7 @@ fn steering(ship: Contact, turn: Int, knots: Int) -> Advice {
 }
 
 fn named(standing: Watch, name: Str) -> Contact {
-  Outlook(standing.known).contacts.first_where(ship => ship.report.vessel.name == name)
+  standing.outlook().contacts.first_where(ship => ship.report.vessel.name == name)
     else panic("{name} is on the chart")
 }
 

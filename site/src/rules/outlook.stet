@@ -1,8 +1,10 @@
-// What the console expects to happen, which it works out from a Plot and nothing else.
+// What the console expects to happen, which it works out from a Plot and the seabed alone.
 import ./geometry { Point }
 import ./plot { Plot, Report }
+import ./seabed { Seabed }
 import ./track { Pass, Track, closest_pass, is_track_of, keep_clear, safe_distance }
 import ./vessel { Vessel }
+import ./ways { Ways, stops_aground }
 
 // A pass that's safe is still listed if it's nearer than this many meters.
 const notable_distance = 1300
@@ -64,14 +66,18 @@ fn Encounter.is_worth_listing(self) -> Bool {
 pub type Outlook {
   pub readonly now: Int,
   pub readonly contacts: List<Contact>,
+  // These are the ways that each of the contacts may go.
+  ships: List<Ways>,
   pub readonly encounters: List<Encounter>,
 }
   claim every contact in @contacts { contact.report.received <= @now }
 
-pub fn Outlook.new(known: Plot) -> Outlook {
+pub fn Outlook.new(known: Plot, bottom: Seabed) -> Outlook {
   claim result.now == known.now
   claim identical(result.contacts, known.contacts().map(report => reckon(report, known.now)))
-  claim identical(result.encounters, ranked_encounters(result.contacts))
+  claim identical(result.ships.map(ways => ways.all[0]), result.contacts)
+  claim every ways in result.ships { ways.now == known.now and stops_aground(ways, bottom) }
+  claim identical(result.encounters, ranked_encounters(result.ships))
 
   // Every ship that hasn't reported her arrival is there, with the track and patch of her last
   // report.
@@ -82,7 +88,8 @@ pub fn Outlook.new(known: Plot) -> Outlook {
   }
 
   contacts = known.contacts().map(report => reckon(report, known.now))
-  Outlook { now: known.now, encounters: ranked_encounters(contacts), contacts }
+  ships = contacts.map(contact => Ways(contact, known.now, bottom))
+  Outlook { now: known.now, encounters: ranked_encounters(ships), contacts, ships }
 }
 
 pub fn reckon(report: Report, now: Int) -> Contact {
@@ -91,25 +98,25 @@ pub fn reckon(report: Report, now: Int) -> Contact {
   Contact { report, track: Track(report, now) }
 }
 
-fn ranked_encounters(contacts: [Contact]) -> List<Encounter> {
-  // No conflict is left off the list.
-  claim every j in 0..contacts.size {
-    every i in 0..j { is_covered(contacts[i], contacts[j], result) }
+fn ranked_encounters(ships: [Ways]) -> List<Encounter> {
+  // No conflict is left off the list, whichever way each ship goes.
+  claim every j in 0..ships.size {
+    every i in 0..j { is_covered(ships[i], ships[j], result) }
   }
 
   claim every i in 1..result.size { result[i - 1].rank() <= result[i].rank() }
 
   var found = List<Encounter>()
-  for j in 0..contacts.size {
+  for j in 0..ships.size {
     for i in 0..j {
       invariant every b in 0..j {
-        every a in 0..b { is_covered(contacts[a], contacts[b], found) }
+        every a in 0..b { is_covered(ships[a], ships[b], found) }
       }
 
       // This ship is covered against each one before `i`.
-      invariant every a in 0..i { is_covered(contacts[a], contacts[j], found) }
+      invariant every a in 0..i { is_covered(ships[a], ships[j], found) }
 
-      encounter = Encounter(contacts[i], contacts[j])
+      encounter = Encounter(ships[i].all[0], ships[j].all[0])
       if encounter.is_worth_listing() { found.push(encounter) }
     }
   }
@@ -118,9 +125,15 @@ fn ranked_encounters(contacts: [Contact]) -> List<Encounter> {
   found
 }
 
-spec fn is_covered(a: Contact, b: Contact, listed: [Encounter]) -> Bool {
-  keep_clear(a.track, b.track) or any encounter in listed {
-    encounter.pair() == (a.id(), b.id()) and encounter.pass.is_conflict()
+spec fn is_covered(a: Ways, b: Ways, listed: [Encounter]) -> Bool {
+  keep_clear_every_way(a, b) or any encounter in listed {
+    encounter.pair() == (a.all[0].id(), b.all[0].id()) and encounter.pass.is_conflict()
+  }
+}
+
+spec fn keep_clear_every_way(a: Ways, b: Ways) -> Bool {
+  every first in a.all {
+    every second in b.all { keep_clear(first.track, second.track) }
   }
 }
 

@@ -1,4 +1,4 @@
-import ./samples { plot_of, sailing }
+import ./samples { plot_of, sailing, sea_with_rock }
 
 // A ship that meets ship 0 on the opposite course. They close by 741 meters a minute.
 fn meeting(id: Int, ahead: Int, aside: Int) -> Report {
@@ -6,7 +6,10 @@ fn meeting(id: Int, ahead: Int, aside: Int) -> Report {
 }
 
 fn outlook_of(others: [Report]) -> Outlook {
-  Outlook(plot_of([sailing(0, :tanker, (0, 5000), (18000, 5000), 12)].list() + others.list()))
+  Outlook(
+    plot_of([sailing(0, :tanker, (0, 5000), (18000, 5000), 12)].list() + others.list()),
+    sea_with_rock(0, 0),
+  )
 }
 
 test "encounters are ranked by how close and how soon, with safe ones last" {
@@ -34,4 +37,4 @@ test "a pass at just the safe distance is possible, and a meter nearer is close"
   expect outlook_of([meeting(1, 3000, 499)]).risk_to(1) == :close
 }
 
-expect Outlook(plot_of([])).encounters.is_empty()
+expect Outlook(plot_of([]), sea_with_rock(0, 0)).encounters.is_empty()

@@ -24,11 +24,7 @@ pub type Ways { pub readonly now: Int, pub readonly all: List<Contact> }
 pub fn Ways.new(ship: Contact, now: Int, bottom: Seabed) -> Ways {
   proved require is_track_of(ship.track, ship.report, now)
   claim result.now == now and identical(result.all[0], ship)
-
-  // If she has taken advice, she stops wherever her expected track may put her aground.
-  claim ship.report.voyage.orders.is_empty() or every tick in 0..ship.track.points.size {
-    is_covered(ship.report, now, ship.track, tick, bottom, result.all.map(way => way.track))
-  }
+  claim stops_aground(result, bottom)
 
   var tracks: List<Track> = [ship.track]
   for i, side in sides {
@@ -52,6 +48,14 @@ pub fn Ways.new(ship: Contact, now: Int, bottom: Seabed) -> Ways {
   all = tracks.map(path => Contact { report: ship.report, track: path })
   prove identical(all.map(way => way.track), tracks)
   Ways { now, all }
+}
+
+// If she has taken advice, she stops wherever her expected track may put her aground.
+pub spec fn stops_aground(ways: Ways, bottom: Seabed) -> Bool {
+  ship = ways.all[0]
+  ship.report.voyage.orders.is_empty() or every tick in 0..ship.track.points.size {
+    is_covered(ship.report, ways.now, ship.track, tick, bottom, ways.all.map(way => way.track))
+  }
 }
 
 // A fork that never leaves her expected track has no leg to be judged, and so can be left out.

@@ -22,7 +22,7 @@ pub var is_running = false
 pub var pace = 30
 
 pub live shown = @moments[@cursor]
-pub live ahead = Outlook(@shown.known)
+pub live ahead = @shown.outlook()
 
 // The replay gives away where the ships really were, so it opens only once the watch is over.
 pub live is_replaying = @moments[@moments.size - 1].is_over()

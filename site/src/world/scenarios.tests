@@ -14,7 +14,7 @@ test "left alone, no ship goes aground or is warned of the shallows" {
   moments = left_alone(each(Scenario.forenoon, Scenario.ferry_hour, Scenario.fog))
   expect groundings(moments).is_empty()
   for i in 0..moments.size by 6 {
-    for contact in Outlook(moments[i].known).contacts {
+    for contact in moments[i].outlook().contacts {
       if contact.track.uncertainty > 200 { continue }
       shoal = first_shoal(contact.track, contact.report.vessel.depth_needed(), strait.bottom)
       expect (contact.report.vessel.name, shoal.map(leg => contact.track.points[leg])) is (_, none)
@@ -49,7 +49,7 @@ fn advise(edit standing: Watch, ahead: Outlook, id: Int) -> Bool {
 fn with_careful_officer(scenario: Scenario) -> List<Watch> {
   var standing = Watch(scenario.scripts()), moments = List<Watch>()
   while not standing.is_over() {
-    ahead = Outlook(standing.known)
+    ahead = standing.outlook()
     for encounter in ahead.encounters.filter(it => it.pass.is_conflict()) {
       (a, b) = encounter.pair()
       if standing.is_waiting_on(a) or standing.is_waiting_on(b) { continue }
@@ -91,7 +91,7 @@ test "a ship that's sent a clear advisory stays within the doubt of its track, a
 
 fn follow_if_clear(scenario: Scenario, sent: Int, pick: Int, turn: Int, knots: Int) {
   var standing = copy left_alone(scenario)[sent]
-  ahead = Outlook(standing.known)
+  ahead = standing.outlook()
   contact = ahead.contacts[pick % ahead.contacts.size]
   plan = scenario.scripts()[contact.id()]
   advice = Advice {

@@ -71,7 +71,7 @@ test "no clear turn puts any ship aground, however long she takes to get back" (
   set_time_limit(120s)
   var standing = Watch(scenario.scripts())
   standing.run_to(scenario, sent * tick_seconds)
-  for contact in Outlook(standing.known).contacts {
+  for contact in standing.outlook().contacts {
     turns = false_greens(scenario, standing, contact, speed_for(contact, speed), minutes)
     expect (contact.report.vessel.name, turns) is (_, [])
   }
@@ -96,7 +96,7 @@ test "no clear turn puts a ship aground near the end of her route, or after othe
     else panic("every ship appears")
   var standing = copy moments[max(last_seen - lead, 0)]
   for step in steps {
-    contact = Outlook(standing.known).contact(id) else return
+    contact = standing.outlook().contact(id) else return
     if not contact.is_under_way() { return }
     knots = speed_for(contact, step.speed)
     expect false_greens(scenario, standing, contact, knots, step.minutes) == []
@@ -113,7 +113,7 @@ fn is_false_green(scenario: Scenario, name: Str, calls: [(Int, Int, Int, Int)]) 
   var standing = Watch(scenario.scripts())
   for i, (time, turn, knots, minutes) in calls {
     standing.run_to(scenario, time)
-    contact = Outlook(standing.known).contacts.first_where(it => it.report.vessel.name == name)
+    contact = standing.outlook().contacts.first_where(it => it.report.vessel.name == name)
       else panic("{name} is on the chart")
     if i == calls.size - 1 {
       return false_greens(scenario, standing, contact, knots, minutes).has(turn)
@@ -216,7 +216,7 @@ fn close_calls_after(scenario: Scenario, calls: [(Int, Str, Int, Int, Int)]) -> 
   var standing = Watch(scenario.scripts())
   for i, (time, name, turn, knots, minutes) in calls {
     standing.run_to(scenario, time)
-    contact = Outlook(standing.known).contacts.first_where(it => it.report.vessel.name == name)
+    contact = standing.outlook().contacts.first_where(it => it.report.vessel.name == name)
       else panic("{name} is on the chart")
     if i == calls.size - 1 {
       return close_calls(scenario, standing, contact, knots, minutes)
@@ -269,7 +269,7 @@ test "no clear turn leads to a close pass, for a ship that's had a series of adv
   charted = standing.known.contacts()
   id = charted[pick % charted.size].vessel.id
   for step in steps {
-    contact = Outlook(standing.known).contact(id) else break
+    contact = standing.outlook().contact(id) else break
     knots = speed_for(contact, step.speed)
     expect close_calls(scenario, standing, contact, knots, step.minutes) == []
     standing.radio(contact.report.vessel, advice_for(contact, step.turn * 5, knots, step.minutes))
@@ -279,10 +279,51 @@ test "no clear turn leads to a close pass, for a ship that's had a series of adv
     )
   }
 
-  for contact in Outlook(standing.known).contacts {
+  for contact in standing.outlook().contacts {
     if standing.is_waiting_on(contact.id()) { continue }
     calls =
       close_calls(scenario, standing, contact, speed_for(contact, steps[0].speed), steps[0].minutes)
     expect (contact.report.vessel.name, calls) is (_, [])
+  }
+}
+
+// The pairs that will really make a close pass within 20 minutes, and aren't listed as a conflict.
+fn unlisted_passes(scenario: Scenario, standing: Watch) -> List<(Text, Text)> {
+  (ahead, paths) = (standing.outlook(), real_paths(scenario, standing))
+  var found = List<(Text, Text)>()
+  for a, hers in paths {
+    for b, theirs in paths {
+      if a >= b or not come_close(hers, theirs) { continue }
+      if ahead.encounters.any(it => it.involves(a) and it.involves(b) and it.pass.is_conflict()) {
+        continue
+      }
+
+      found.push((scenario.scripts()[a].name, scenario.scripts()[b].name))
+    }
+  }
+
+  found
+}
+
+test "once a ship has answered an advisory, every close pass that's coming is on the list" (
+  scenario: Scenario,
+  sent: Opening,
+  pick: u8,
+  speed: u8,
+  minutes: Minutes,
+) {
+  set_time_limit(120s)
+  var start = Watch(scenario.scripts())
+  start.run_to(scenario, sent * tick_seconds)
+  charted = start.outlook().contacts
+  contact = charted[pick % charted.size]
+  for turn in -90..=90 by 15 {
+    var standing = copy start
+    standing.radio(
+      contact.report.vessel,
+      advice_for(contact, turn, speed_for(contact, speed), minutes),
+    )
+    standing.run_to(scenario, standing.now() + contact.report.vessel.kind.delay)
+    expect (turn, unlisted_passes(scenario, standing)) is (_, [])
   }
 }

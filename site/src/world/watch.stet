@@ -1,4 +1,5 @@
 // One moment of a watch: the real ships, the reports on their way, and what the console knows.
+import ../rules/outlook { Outlook }
 import ../rules/plot { Plot, Report, keeps_every_ship }
 import ../rules/traffic { Traffic, Unanswered }
 import ../rules/vessel { Vessel }
@@ -89,6 +90,8 @@ pub fn Watch.radio(edit self, to: Vessel, advice: Advice?) {
 
   if not @is_waiting_on(to.id) { @calls.push(Call { to, sent: @now(), advice }) }
 }
+
+pub fn Watch.outlook(self) -> Outlook { Outlook(@known, strait.bottom) }
 
 // What an advisory is tried against. It comes from the console's plot and the officer's own calls.
 pub fn Watch.traffic(self) -> Traffic {
