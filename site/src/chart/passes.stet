@@ -5,8 +5,8 @@ import ../rules/seabed
 import ../words
 import ./contours { line_through }
 
-// Each conflict is drawn with the tracks that lead to it. The chosen ship's also have their
-// figures.
+// A conflict on two ships' expected tracks is drawn with those tracks. The chosen ship's conflicts
+// also have their figures.
 pub view Passes(ahead: Outlook, chosen: Contact?) {
   if chosen is some(contact) {
     <path class="track" d={line_through(contact.track.points)}/>
@@ -18,6 +18,7 @@ pub view Passes(ahead: Outlook, chosen: Contact?) {
       class.aside={chosen is not none and not is_hers}
     >
       for ship in ahead.contacts.filter(it => encounter.involves(it.id())) key ship.id() {
+        if not encounter.pass.is_expected { continue }
         <path class="approach" d={line_through(ship.track.points[..encounter.pass.leg + 1])}/>
       }
       <Meeting encounter={encounter} has_figures={is_hers}/>

@@ -67,6 +67,9 @@ test "a pass with a ship that's bound for a bank is warned of, and was foreseeab
   tab = after_turning_baltic_wren()
   tab.type("Replay time", "780")
   expect tab.has_text(css(".shoal-warning"), "Baltic Wren may be short of water")
-  expect tab.has_text(css(".encounters tbody"), "Possible Sanderling · Baltic Wren")
+  expect tab.texts(css(".encounters tr"))
+    .has("Possible Sanderling · Baltic Wren, if one stops or turns 340 m 1:40")
+  expect tab.count(css(".meeting.tone-possible")) == 1
+    and tab.count(css(".tone-possible .approach")) == 0
   expect tab.has_text(css(".story"), "Foreseeable from")
 }

@@ -9,13 +9,20 @@ import ../state/session
 import ../words
 import ../world/strait
 
-data Line { risk: Risk, first: Int, second: Int, distance: Int, seconds: Int }
+data Line { risk: Risk, first: Int, second: Int, distance: Int, seconds: Int, is_expected: Bool }
 Line is fields.Fields
 
 fn line_for(encounter: Encounter) -> Line {
   (first, second) = encounter.pair()
   pass = encounter.pass
-  Line { risk: risk_of(pass), first, second, distance: pass.distance, seconds: pass.seconds() }
+  Line {
+    risk: risk_of(pass),
+    first,
+    second,
+    distance: pass.distance,
+    seconds: pass.seconds(),
+    is_expected: pass.is_expected,
+  }
 }
 
 // The order is the console's ranking, so no column sorts.
@@ -46,7 +53,10 @@ pub view Encounters() {
       view cell(line, field) {
         match field {
           "risk" => <span class="risk tone-{line.risk.name}">{line.risk.label}</span>
-          "ships" => <span><ShipLink id={line.first}/>" · "<ShipLink id={line.second}/></span>
+          "ships" => <span>
+            <ShipLink id={line.first}/>" · "<ShipLink id={line.second}/>
+            if not line.is_expected { <span class="muted">", if one stops or turns"</span> }
+          </span>
           "distance" => "{words.meters(line.distance)}"
           else => "{words.countdown(line.seconds)}"
         }

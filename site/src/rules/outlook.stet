@@ -17,7 +17,8 @@ pub fn Contact.position(self) -> Point { @track.points[0] }
 pub fn Contact.course(self) -> Int { @track.course.round().to_int_clamped() }
 pub fn Contact.is_under_way(self) -> Bool { @track.points[0] != @track.points[1] }
 
-// A close pass is predicted, or is possible given the ships' uncertainty, or is neither.
+// A close pass is predicted, or is possible given the ships' uncertainty and the ways that they may
+// go, or is neither.
 pub table Risk | label: Str {
   close        | "Close"
   possible     | "Possible"
@@ -41,11 +42,54 @@ pub fn Encounter.new(a: Contact, b: Contact) -> Encounter {
   }
 }
 
+// A close pass that's expected comes first, and then the nearest conflict on any of their ways.
+pub fn worst_encounter(a: Ways, b: Ways) -> Encounter {
+  claim result.pair() == (a.all[0].id(), b.all[0].id())
+  claim result.pass.is_conflict() == not keep_clear_every_way(a, b)
+
+  expected = Encounter(a.all[0], b.all[0])
+  nearest = nearest_conflict(a, b) else return expected
+  if expected.pass.is_conflict()
+      and (risk_of(expected.pass) == :close or expected.pass.distance <= nearest.pass.distance) {
+    return expected
+  }
+
+  Encounter { ..nearest, pass: Pass { ..nearest.pass, is_expected: false } }
+}
+
+fn nearest_conflict(a: Ways, b: Ways) -> Encounter? {
+  claim (result is none) == keep_clear_every_way(a, b)
+  claim if result is some(found) {
+    found.pass.is_conflict() and found.pair() == (a.all[0].id(), b.all[0].id())
+  }
+
+  var nearest: Encounter? = none
+  for i, first in a.all {
+    invariant nearest is not none or every done in 0..i {
+      every way in b.all { keep_clear(a.all[done].track, way.track) }
+    }
+
+    for j, second in b.all {
+      invariant nearest is not none
+        or every done in 0..j { keep_clear(first.track, b.all[done].track) }
+
+      encounter = Encounter(first, second)
+      if not encounter.pass.is_conflict() { continue }
+      if nearest is some(known) and known.pass.distance <= encounter.pass.distance { continue }
+      nearest = encounter
+    }
+  }
+
+  nearest
+}
+
 pub fn Encounter.pair(self) -> (Int, Int) { (@first.id, @second.id) }
 pub fn Encounter.involves(self, ship: Int) -> Bool { @first.id == ship or @second.id == ship }
 
 pub fn risk_of(pass: Pass) -> Risk {
-  if pass.distance < safe_distance {
+  claim if pass.is_conflict() { result != :safe }
+
+  if pass.is_expected and pass.distance < safe_distance {
     :close
   } else if pass.is_conflict() {
     :possible
@@ -116,7 +160,7 @@ fn ranked_encounters(ships: [Ways]) -> List<Encounter> {
       // This ship is covered against each one before `i`.
       invariant every a in 0..i { is_covered(ships[a], ships[j], found) }
 
-      encounter = Encounter(ships[i].all[0], ships[j].all[0])
+      encounter = worst_encounter(ships[i], ships[j])
       if encounter.is_worth_listing() { found.push(encounter) }
     }
   }

@@ -1,4 +1,5 @@
 import ./samples { plot_of, sailing, sea_with_rock }
+import ./voyage { Advice, Order }
 
 // A ship that meets ship 0 on the opposite course. They close by 741 meters a minute.
 fn meeting(id: Int, ahead: Int, aside: Int) -> Report {
@@ -38,3 +39,16 @@ test "a pass at just the safe distance is possible, and a meter nearer is close"
 }
 
 expect Outlook(plot_of([]), sea_with_rock(0, 0)).encounters.is_empty()
+
+// She draws 10 m, and crosses ship 0's line long before ship 0 gets there. The rock has 5 m over
+// it.
+test "a pass with a ship that may stop aground is possible however near, and isn't expected" {
+  order = Order { advice: Advice { course: 180, knots: 12, minutes: 10 }, starts: 0 }
+  crossing = sailing(1, :tanker, (5050, 4165), (5050, 11000), 12).obeying([order])
+  known = plot_of([sailing(0, :tanker, (0, 5000), (18000, 5000), 12), crossing])
+  expect Outlook(known, sea_with_rock(0, 0)).encounters.is_empty()
+  ahead = Outlook(known, sea_with_rock(5050, 5400))
+  expect ahead.encounters.map(it => it.pass)
+    is [Pass { distance: 300..=400, leg: 81, is_expected: false, .. }]
+  expect ahead.risk_to(0) == :possible
+}

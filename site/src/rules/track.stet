@@ -56,7 +56,13 @@ pub fn Track.doubt(self, leg: Int) -> Int {
 
 // How two tracks pass. They're nearest, at `distance`, on `leg`. `room` is the least that they
 // could be apart at any time, given the doubt in both.
-pub data Pass { distance: Int, leg: Int, room: Int }
+pub data Pass {
+  distance: Int,
+  leg: Int,
+  room: Int,
+  // The list's pass isn't expected if it takes a ship to stop or to leave her expected track.
+  is_expected: Bool = true,
+}
 
 pub fn Pass.seconds(self) -> Int { @leg * tick_seconds }
 pub fn Pass.is_conflict(self) -> Bool { @room < safe_distance }

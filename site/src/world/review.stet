@@ -1,9 +1,11 @@
 // Looking back over a watch: the close passes that really happened, and when each was foreseeable.
 import ../rules/geometry { Point, miss_distance }
-import ../rules/outlook { Risk, risk_of }
-import ../rules/plot { Plot }
-import ../rules/track { Pass, Track, closest_pass, horizon_ticks, safe_distance }
+import ../rules/outlook { Risk, reckon, risk_of, worst_encounter }
+import ../rules/plot { Plot, Report }
+import ../rules/track { Pass, horizon_ticks, safe_distance }
 import ../rules/vessel { Vessel }
+import ../rules/ways { Ways }
+import ./strait
 import ./watch { Watch }
 
 // The ships came within the safe distance in the tick after `began`, and were nearest in the tick
@@ -102,21 +104,29 @@ fn investigate(pass: ClosePass, moments: [Watch]) -> Finding {
 
 fn predict(known: Plot, pass: ClosePass) -> Pass? {
   (a, b) = (try known.contact(pass.first.id), try known.contact(pass.second.id))
-  closest_pass(Track(a, known.now), Track(b, known.now))
+  listed_pass(a, b, known.now)
+}
+
+// What the list of encounters makes of two reports.
+fn listed_pass(a: Report, b: Report, now: Int) -> Pass {
+  worst_encounter(
+    Ways(reckon(a, now), now, strait.bottom),
+    Ways(reckon(b, now), now, strait.bottom),
+  ).pass
 }
 
 // Why `after` warns of the pass, when `before` didn't a tick earlier.
 fn cause_of(before: Plot, after: Plot, pass: ClosePass) -> Cause {
   a = before.contact(pass.first.id) else return :first_report(pass.first)
   b = before.contact(pass.second.id) else return :first_report(pass.second)
-  without_news = closest_pass(Track(a, after.now), Track(b, after.now))
+  without_news = listed_pass(a, b, after.now)
   if without_news.leg == horizon_ticks - 1 and predict(after, pass)?.leg == without_news.leg {
     return :horizon
   }
 
   if without_news.is_conflict() { return :uncertainty }
   new_a = after.contact(pass.first.id) else a
-  is_from_a = closest_pass(Track(new_a, after.now), Track(b, after.now)).is_conflict()
+  is_from_a = listed_pass(new_a, b, after.now).is_conflict()
   (stale, fresh) = if is_from_a { (a, new_a) } else { (b, after.contact(pass.second.id) else b) }
   if fresh.voyage.orders.size > stale.voyage.orders.size { return :advisory(fresh.vessel) }
   :new_report(fresh.vessel, gap: fresh.taken - stale.taken)
