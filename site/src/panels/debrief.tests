@@ -73,3 +73,10 @@ test "a pass with a ship that's bound for a bank is warned of, and was foreseeab
     and tab.count(css(".tone-possible .approach")) == 0
   expect tab.has_text(css(".story"), "Foreseeable from")
 }
+
+// Their first pass was on the list from the start, and lasted until 17:10:50.
+test "two ships' second close pass isn't dated from the warning of their first" {
+  expect after_turning_baltic_wren().texts(css(".story")) == [
+    "Foreseeable from 17:10:50, 3 min 30 s before they were too close. They hadn't drawn clear since their last close pass.",
+  ]
+}
