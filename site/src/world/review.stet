@@ -83,7 +83,21 @@ pub data Warning { time: Int, cause: Cause }
 pub data Finding { pass: ClosePass, forecasts: List<Forecast>, warning: Warning? }
 
 pub fn findings(moments: [Watch]) -> List<Finding> {
+  claim result.map(finding => finding.pass) == close_passes(moments)
+  claim every finding in result { has_own_warning(finding, close_passes(moments)) }
+
   close_passes(moments).map(pass => investigate(pass, moments))
+}
+
+// Its warning came before it began, and after any earlier close pass of the same two ships.
+spec fn has_own_warning(finding: Finding, passes: [ClosePass]) -> Bool {
+  if finding.warning is some(warning) {
+    warning.time <= finding.pass.began and every other in passes {
+      other.pair() != finding.pass.pair()
+        or other.ended > finding.pass.began
+        or other.ended <= warning.time
+    }
+  }
 }
 
 // This goes by what the console knew at each moment, and never by hindsight.
