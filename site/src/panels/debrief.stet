@@ -74,6 +74,7 @@ fn story(finding: Finding) -> Text {
 fn reason(cause: Cause) -> Text {
   match cause {
     :handover => "It was on the list when you came on watch."
+    :earlier_pass => "They hadn't drawn clear since their last close pass."
     :first_report(vessel) => "That's when {vessel.name} first reported."
     :new_report(vessel, gap) =>
       "It showed when {vessel.name} reported, after a gap of {words.span(gap)}."

@@ -66,6 +66,7 @@ fn close_in_tick(before: Watch, after: Watch) -> List<ClosePass> {
 // What first let the console see a pass coming.
 pub type Cause =
   | handover
+  | earlier_pass
   | first_report(Vessel)
   | new_report(Vessel, gap: Int)
   | advisory(Vessel)
@@ -86,7 +87,8 @@ pub fn findings(moments: [Watch]) -> List<Finding> {
   claim result.map(finding => finding.pass) == close_passes(moments)
   claim every finding in result { has_own_warning(finding, close_passes(moments)) }
 
-  close_passes(moments).map(pass => investigate(pass, moments))
+  passes = close_passes(moments)
+  passes.map(pass => investigate(pass, passes, moments))
 }
 
 // Its warning came before it began, and after any earlier close pass of the same two ships.
@@ -101,19 +103,32 @@ spec fn has_own_warning(finding: Finding, passes: [ClosePass]) -> Bool {
 }
 
 // This goes by what the console knew at each moment, and never by hindsight.
-fn investigate(pass: ClosePass, moments: [Watch]) -> Finding {
-  before = moments[..moments.partition_point(moment => moment.now() <= pass.began)]
-  forecasts =
-    before.map(moment => Forecast { time: moment.now(), pass: predict(moment.known, pass) })
+fn investigate(pass: ClosePass, passes: [ClosePass], moments: [Watch]) -> Finding {
+  claim result.pass == pass and has_own_warning(result, passes)
+
+  // Until the same ships' last close pass was over, the console's warning was of that one.
+  since = passes
+    .filter(other => other.pair() == pass.pair() and other.ended <= pass.began)
+    .map(other => other.ended)
+    .max()
+  before = moments.filter_map(moment => if (since else 0) <= moment.now() <= pass.began {
+    moment.known
+  } else {
+    none
+  })
+
+  forecasts = before.map(known => Forecast { time: known.now, pass: predict(known, pass) })
   first = forecasts.find_last_where(it => it.risk() == :safe).map(i => i + 1) else 0
   if first == forecasts.size { return Finding { pass, forecasts, warning: none } }
-  cause = if first == 0 {
+  cause = if first > 0 {
+    cause_of(before[first - 1], before[first], pass)
+  } else if since is none {
     Cause.handover
   } else {
-    cause_of(before[first - 1].known, before[first].known, pass)
+    Cause.earlier_pass
   }
 
-  Finding { pass, forecasts, warning: Warning { time: before[first].now(), cause } }
+  Finding { pass, forecasts, warning: Warning { time: before[first].now, cause } }
 }
 
 fn predict(known: Plot, pass: ClosePass) -> Pass? {
