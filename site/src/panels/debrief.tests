@@ -47,17 +47,23 @@ test "a grounding is in the debrief" {
   expect tab.texts(css(".shoal-warning")) == ["Nordlys is aground."]
 }
 
-// She comes within 500 m of Sanderling as she turns, and again when she has gone aground.
-fn after_turning_baltic_wren() -> BrowserTab {
+// The replay of a Ferry hour in which this advisory to Baltic Wren was the only call.
+fn replay_after(seconds: Int, turn: Int, knots: Int, duration: Str) -> BrowserTab {
   tab = open_tab("/")
   for step in ["New watch", "Ferry hour", "Skip to replay"] { tab.click(step) }
-  tab.type("Replay time", "330")
+  tab.type("Replay time", "{seconds}")
   tab.click("Take over from here")
   tab.press_in("Baltic Wren on the chart", "enter")
   tab.click("Try an advisory")
-  tab.type("Turn", "70")
-  tab.type("Speed", "19")
-  for step in ["Send anyway", "Send it", "Skip to replay"] { tab.click(step) }
+  tab.type("Turn", "{turn}")
+  tab.type("Speed", "{knots}")
+  for step in [duration, "Send anyway", "Send it", "Skip to replay"] { tab.click(step) }
+  tab
+}
+
+// She comes within 500 m of Sanderling as she turns, and again when she has gone aground.
+fn after_turning_baltic_wren() -> BrowserTab {
+  tab = replay_after(330, 70, 19, "7 min")
   expect tab.texts(css(".aground")) == ["Baltic Wren went aground at 17:13:40."]
   tab.click("4. Sanderling · Baltic Wren 450 m at 17:14:20")
   tab
@@ -78,5 +84,25 @@ test "a pass with a ship that's bound for a bank is warned of, and was foreseeab
 test "two ships' second close pass isn't dated from the warning of their first" {
   expect after_turning_baltic_wren().texts(css(".story")) == [
     "Foreseeable from 17:10:50, 3 min 30 s before they were too close. They hadn't drawn clear since their last close pass.",
+  ]
+}
+
+// Baltic Wren is sped up until she overtakes Thalassa. She answers after 80 seconds.
+test "a pass that an advisory set up is put down to it, though it was nearest 20 minutes ahead" {
+  tab = replay_after(460, 0, 19, "10 min")
+  tab.click(css(".finding .title", showing: "Thalassa · Baltic Wren"))
+  expect tab.texts(css(".story")) == [
+    "Foreseeable from 17:09:00, 18 min before they were too close. That's when Baltic Wren took your advisory.",
+  ]
+}
+
+test "a pass that's under 8 minutes off isn't said to have just come within 20" {
+  tab = open_tab("/")
+  for step in ["New watch", "Fog", "Skip to replay", "5. Samson · Valparaiso 190 m at 03:21:20"] {
+    tab.click(step)
+  }
+
+  expect tab.texts(css(".story")) == [
+    "Foreseeable from 03:11:50, 7 min 40 s before they were too close. By then the reports were too old to rule it out.",
   ]
 }
