@@ -119,3 +119,60 @@ test "a ship that rejoins her route near a bend or its end stays within the doub
   follow_if_clear(:forenoon, 33, 1, -95, 2)
   for turn in -90..=90 by 15 { follow_if_clear(:forenoon, 11, 7, turn, 18) }
 }
+
+// The findings whose reason isn't borne out by the real pass, or by the same watch without the
+// call.
+fn wrong_reasons(
+  scenario: Scenario,
+  sent: Int,
+  pick: Int,
+  turn: Int,
+  knots: Int,
+) -> List<(Text, Text)> {
+  unattended = left_alone(scenario)
+  var standing = copy unattended[sent]
+  charted = standing.outlook().contacts
+  (vessel, course) =
+    (charted[pick % charted.size].report.vessel, charted[pick % charted.size].course())
+  advice = Advice {
+    course: if turn == 0 { none } else { some((course + turn).floor_mod(360)) },
+    knots: 2 + knots % (vessel.kind.top_knots - 1),
+    minutes: 10,
+  }
+
+  standing.radio(vessel, advice)
+  moments = unattended[..sent].list() + standing.play_out(scenario.scripts())
+  answered = if moments[180].calls[0].is_answered {
+    some(sent * 10 + vessel.kind.delay)
+  } else {
+    none
+  }
+
+  findings(moments).filter_map(finding => {
+    (pass, warning) = (finding.pass, try finding.warning)
+    changed = if pass.first == vessel or pass.second == vessel { answered } else { none }
+    is_listed_anyway = unattended[warning.time / 10].outlook().encounters.any(
+      it => it.involves(pass.first.id) and it.involves(pass.second.id) and it.pass.is_conflict()
+    )
+    is_right = match warning.cause {
+      :advisory(taker) => taker == vessel and changed == warning.time
+      :earlier_pass | :first_report(_) => true
+      _ if changed == warning.time and not is_listed_anyway => false
+      :horizon => (changed else -1) >= warning.time or pass.began - warning.time >= 1190
+      else => true
+    }
+
+    if is_right { none } else { (pass.first.name, pass.second.name) }
+  })
+}
+
+test "the replay blames an advisory for just the warnings that it raised, and its horizon only for a distant pass" (
+  scenario: Scenario,
+  sent: Tick,
+  pick: u8,
+  turn: i8,
+  knots: u8,
+) {
+  set_time_limit(120s)
+  expect wrong_reasons(scenario, sent, pick, turn, knots) == []
+}
