@@ -148,17 +148,32 @@ fn listed_pass(a: Report, b: Report, now: Int) -> Pass {
 fn cause_of(before: Plot, after: Plot, pass: ClosePass) -> Cause {
   a = before.contact(pass.first.id) else return :first_report(pass.first)
   b = before.contact(pass.second.id) else return :first_report(pass.second)
+  (new_a, new_b) = (after.contact(pass.first.id) else a, after.contact(pass.second.id) else b)
+  if is_down_to_advice(a, new_a, new_b, after.now) { return :advisory(pass.first) }
+  if is_down_to_advice(b, new_b, new_a, after.now) { return :advisory(pass.second) }
+
   without_news = listed_pass(a, b, after.now)
-  if without_news.leg == horizon_ticks - 1 and predict(after, pass)?.leg == without_news.leg {
-    return :horizon
+  if without_news.is_conflict() {
+    // A silent ship's patch raises a warning at the horizon too, wherever the real pass will be.
+    is_silent = a.is_stale(after.now) or b.is_stale(after.now)
+    return if without_news.leg == horizon_ticks - 1 and not is_silent {
+      :horizon
+    } else {
+      :uncertainty
+    }
   }
 
-  if without_news.is_conflict() { return :uncertainty }
-  new_a = after.contact(pass.first.id) else a
   is_from_a = listed_pass(new_a, b, after.now).is_conflict()
-  (stale, fresh) = if is_from_a { (a, new_a) } else { (b, after.contact(pass.second.id) else b) }
-  if fresh.voyage.orders.size > stale.voyage.orders.size { return :advisory(fresh.vessel) }
+  (stale, fresh) = if is_from_a { (a, new_a) } else { (b, new_b) }
   :new_report(fresh.vessel, gap: fresh.taken - stale.taken)
+}
+
+// She has taken an advisory since her `last` report, and there would be no warning without it.
+fn is_down_to_advice(last: Report, latest: Report, other: Report, now: Int) -> Bool {
+  if latest.voyage.orders.size <= last.voyage.orders.size { return false }
+  var unadvised = latest
+  unadvised.voyage.orders = last.voyage.orders
+  not listed_pass(unadvised, other, now).is_conflict()
 }
 
 pub data Grounding { vessel: Vessel, time: Int }

@@ -154,10 +154,17 @@ fn wrong_reasons(
     is_listed_anyway = unattended[warning.time / 10].outlook().encounters.any(
       it => it.involves(pass.first.id) and it.involves(pass.second.id) and it.pass.is_conflict()
     )
+
+    // A ship that changes her plan unannounced can bring a pass nearer, or give it away as she
+    // answers.
+    surprises = [pass.first, pass.second].filter(it => scenario.scripts()[it.id].detour is not none)
+    known = moments[warning.time / 10].known
     is_right = match warning.cause {
       :advisory(taker) => taker == vessel and changed == warning.time
       :earlier_pass | :first_report(_) => true
+      :new_report(sender, _) if surprises.has(sender) => true
       _ if changed == warning.time and not is_listed_anyway => false
+      :horizon if surprises.any(it => known.contact(it.id)?.is_stale(known.now) == false) => true
       :horizon => (changed else -1) >= warning.time or pass.began - warning.time >= 1190
       else => true
     }
@@ -175,4 +182,9 @@ test "the replay blames an advisory for just the warnings that it raised, and it
 ) {
   set_time_limit(120s)
   expect wrong_reasons(scenario, sent, pick, turn, knots) == []
+}
+
+// The old reports would have warned at this tick too, but the fresh ones wouldn't have.
+test "an advisory that's taken just as a pass reaches the horizon is still blamed for it" {
+  expect wrong_reasons(:ferry_hour, 24, 72, -31, 3) == []
 }
