@@ -106,3 +106,15 @@ test "a pass that's under 8 minutes off isn't said to have just come within 20" 
     "Foreseeable from 03:11:50, 7 min 40 s before they were too close. By then the reports were too old to rule it out.",
   ]
 }
+
+test "a ship that's aground keeps her heading, however old her report is" {
+  tab = after_turning_baltic_wren()
+  tab.press_in("Baltic Wren on the chart", "enter")
+  var courses = Set<Text>()
+  for seconds in 1200..=1300 by 10 {
+    tab.type("Replay time", "{seconds}")
+    courses.add(tab.texts(css(".facts dd"))[0])
+  }
+
+  expect courses.size == 1
+}
