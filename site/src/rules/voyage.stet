@@ -63,6 +63,9 @@ pub fn Voyage.is_aground(self) -> Bool { @cruising_knots == 0 }
 // Sails for the one tick that begins at `now`. Whether a ship that only clips the end of her route
 // arrives there is luck, and `is_unlucky` has her miss it.
 pub fn Voyage.sail(edit self, kind: Kind, now: Int, is_unlucky: Bool = false) {
+  // A ship that's aground or gone doesn't move, turn or get any farther along her route.
+  claim if old @cruising_knots == 0 or old @route.size < 2 { identical(self, old self) }
+
   if @has_arrived() { return }
   seconds = F64(tick_seconds)
   advice = @advice_at(now)
