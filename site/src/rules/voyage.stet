@@ -66,7 +66,7 @@ pub fn Voyage.sail(edit self, kind: Kind, now: Int, is_unlucky: Bool = false) {
   // A ship that's aground or gone doesn't move, turn or get any farther along her route.
   claim if old @cruising_knots == 0 or old @route.size < 2 { identical(self, old self) }
 
-  if @has_arrived() { return }
+  if @has_arrived() or @is_aground() { return }
   seconds = F64(tick_seconds)
   advice = @advice_at(now)
   wanted_course = if advice?.course is some(course) { F64(course) } else { @course_for_route() }
