@@ -10,6 +10,7 @@ import ./panels/legend { Legend }
 import ./panels/radio { Radio }
 import ./panels/ship_card { ShipCard }
 import ./panels/timeline { Timeline }
+import ./rules/outlook { Outlook }
 import ./rules/plot { Plot }
 import ./rules/traffic { Traffic }
 import ./state/commands
@@ -21,7 +22,8 @@ import ./world/watch { Watch }
 // A plain toast can't be taken down, so it would outlive the watch that raised it.
 claim never uses toasts.show
 
-// Every trial is against a watch's own traffic.
+// Every trial is against a watch's own traffic, and every list is of a watch's own plot.
+claim never uses Outlook.new except [Watch.outlook]
 claim never uses Traffic.new except [Watch.traffic]
 
 // The console learns of a real ship only as a watch ticks, so the page can't hand it a report

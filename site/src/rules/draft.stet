@@ -29,9 +29,12 @@ pub fn Draft.turn_choices(self, ship: Contact, traffic: Traffic, bottom: Seabed)
       and tried.is_clear() == (choice.verdict == :clear)
   }
 
+  // A slider's colors are laid out by position, so one that was missing would shift the rest.
+  claim result.size == 37 and every i, choice in result { choice.setting == 5 * i - 90 }
+
   var choices = List<Choice>()
   for turn in -widest_turn..=widest_turn by turn_step {
-    tried = Draft { ..self, turn }.try_on(ship, traffic, bottom) else continue
+    tried = Draft { ..self, turn }.try_on(ship, traffic, bottom) else panic("she's on the chart")
     choices.push(Choice { setting: turn, verdict: tried.verdict() })
   }
 
@@ -44,9 +47,12 @@ pub fn Draft.speed_choices(self, ship: Contact, traffic: Traffic, bottom: Seabed
       and tried.is_clear() == (choice.verdict == :clear)
   }
 
+  claim result.size == ship.report.vessel.kind.top_knots - 1
+  claim every i, choice in result { choice.setting == i + 2 }
+
   var choices = List<Choice>()
   for knots in least_knots..=ship.report.vessel.kind.top_knots {
-    tried = Draft { ..self, knots }.try_on(ship, traffic, bottom) else continue
+    tried = Draft { ..self, knots }.try_on(ship, traffic, bottom) else panic("she's on the chart")
     choices.push(Choice { setting: knots, verdict: tried.verdict() })
   }
 

@@ -3,7 +3,7 @@ import ./outlook { reckon }
 import ./plot { Plot, Report, is_obeying }
 import ./seabed { Seabed }
 import ./voyage { Order }
-import ./ways { Ways }
+import ./ways { Ways, stops_aground }
 
 // An advisory that was sent, and that the ship may or may not be following.
 pub data Unanswered { ship: Int, order: Order }
@@ -23,6 +23,7 @@ pub type Traffic {
 
 pub fn Traffic.new(take known: Plot, take unanswered: List<Unanswered>, bottom: Seabed) -> Traffic {
   claim identical(result.known, old known) and identical(result.unanswered, old unanswered)
+  claim every ways in result.plans { stops_aground(ways, bottom) }
 
   reports = known.contacts().flat_map(report => plans_of(report, unanswered, []))
   prove every report in known.contacts() { has_every_plan(reports, report, unanswered, []) }

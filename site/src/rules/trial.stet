@@ -7,7 +7,7 @@ import ./stops { has_stayed_afloat }
 import ./track { Track, is_track_of, keep_clear, makes_no_close_pass, no_conflict_no_close_pass }
 import ./traffic { Traffic, has_every_plan, plans_of }
 import ./voyage { Advice, Order }
-import ./ways { Ways }
+import ./ways { Ways, stops_aground }
 
 part proofs/trial
 
@@ -176,6 +176,7 @@ spec fn are_clear_ways(ways: Ways, plan: Report, traffic: Traffic, bottom: Seabe
   (margin, needed) = (ship.track.uncertainty + 50, plan.vessel.draft + 20)
   identical(ship.report, plan)
     and ways.now == traffic.known.now
+    and stops_aground(ways, bottom)
     and (every way in ways.all { keeps_clear_of_all(way.track, plan.vessel.id, traffic.plans) })
     and has_stayed_afloat(plan, ways.now, bottom)
     and is_deep_along(bottom, ship.track.points, margin, needed)
