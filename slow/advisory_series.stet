@@ -1,7 +1,7 @@
 // Stands thousands of watches with an officer who sends advisories at random, clear or not, and
 // often to the same ship. At each stop it tries many more on the real ships, and fails if one
-// that's clear leads to a close pass within 20 minutes. It takes several minutes, even when
-// optimized:
+// that's clear leads to a close pass within 20 minutes, or if a close pass that's coming isn't
+// listed. It takes several minutes, even when optimized:
 //
 //     stet build slow/advisory_series.stet && tmp/advisory_series
 import parallel
@@ -77,14 +77,40 @@ fn come_close(a: [Point], b: [Point]) -> Bool {
   false
 }
 
+// The list doesn't go by an advisory until it's answered.
+fn unlisted_passes(
+  standing: Watch,
+  ahead: Outlook,
+  paths: Map<Int, List<Point>>,
+) -> List<(Int, Int)> {
+  var found = List<(Int, Int)>()
+  for a, hers in paths {
+    for b, theirs in paths {
+      if a >= b or standing.is_waiting_on(a) or standing.is_waiting_on(b) { continue }
+      is_listed =
+        ahead.encounters.any(it => it.involves(a) and it.involves(b) and it.pass.is_conflict())
+      if come_close(hers, theirs) and not is_listed { found.push((a, b)) }
+    }
+  }
+
+  found
+}
+
 fn stand_watch(seed: Int) -> Tally {
   scenario = Scenario.all[seed % 3]
   scripts = scenario.scripts()
   var tally = Tally {}, dice = random.new(seed), standing = Watch(scripts), calls = ""
   while not standing.is_over() {
     (now, traffic, paths) = (standing.now(), standing.traffic(), real_paths(scripts, copy standing))
-    free = standing.outlook().contacts
-      .filter(ship => ship.is_under_way() and not standing.is_waiting_on(ship.id()))
+    ahead = standing.outlook()
+    for (a, b) in unlisted_passes(standing, ahead, paths) {
+      tally.close_passes.push(
+        "{scenario.name}: {calls}at {now}, {scripts[a].name} and {scripts[b].name} aren't listed"
+      )
+    }
+
+    free =
+      ahead.contacts.filter(ship => ship.is_under_way() and not standing.is_waiting_on(ship.id()))
 
     if not free.is_empty() {
       for _ in 0..tries_at_each_stop {

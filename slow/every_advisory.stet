@@ -1,6 +1,7 @@
 // Tries every advisory that the page offers, on every ship at every moment of each watch, as the
 // first call of that watch. It follows the real ship to the end of her route, and fails if one that
-// has enough water puts her aground. It takes several minutes, even when optimized:
+// has enough water leaves her under 2 m below the keel. It takes several minutes, even when
+// optimized:
 //
 //     stet build slow/every_advisory.stet && tmp/every_advisory
 import parallel
@@ -15,17 +16,19 @@ import ../site/src/world/ship { Ship }
 import ../site/src/world/strait
 import ../site/src/world/watch { Watch }
 
-data Tally { clear: Int = 0, groundings: List<Text> = [] }
+data Tally { clear: Int = 0, shallows: List<Text> = [] }
 
-fn grounds(take afloat: Ship, plan: Script, advice: Advice, sent: Int) -> Bool {
+fn runs_short(take afloat: Ship, plan: Script, advice: Advice, sent: Int) -> Bool {
   afloat.voyage.orders.push(Order(advice, plan.kind, sent))
   var now = sent
-  while not afloat.voyage.has_arrived() and not afloat.voyage.is_aground() {
+  while not afloat.voyage.has_arrived() {
+    at = afloat.voyage.position()
+    if strait.bottom.depth_at(at.x, at.y) < plan.draft + 20 { return true }
     afloat.sail(plan, now)
     now += tick_seconds
   }
 
-  not afloat.voyage.has_arrived()
+  false
 }
 
 fn try_all(scripts: [Script], moment: Watch) -> Tally {
@@ -37,7 +40,7 @@ fn try_all(scripts: [Script], moment: Watch) -> Tally {
     // Nothing is promised of a ship that changes her plan unannounced.
     if plan.detour is some(detour) and contact.report.taken <= detour.at { continue }
 
-    // Other ships could only hide a grounding.
+    // Other ships could only hide a shoal.
     var known = Plot(moment.now())
     known.receive(contact.report)
     alone = Traffic(known, [], strait.bottom)
@@ -49,8 +52,8 @@ fn try_all(scripts: [Script], moment: Watch) -> Tally {
           if Trial(alone, contact.id(), advice, strait.bottom)?.is_clear() != true { continue }
 
           tally.clear += 1
-          if grounds(copy afloat, plan, advice, moment.now()) {
-            tally.groundings.push(
+          if runs_short(copy afloat, plan, advice, moment.now()) {
+            tally.shallows.push(
               "{plan.name} at {moment.now()} s: {turn}°, {knots} kn, {minutes} min"
             )
           }
@@ -67,12 +70,12 @@ fn main() -> u8 {
   for scenario in Scenario.all {
     moments = Watch(scenario.scripts()).play_out(scenario.scripts())
     tallies = parallel.map(moments, moment => try_all(scenario.scripts(), moment))
-    groundings = tallies.flat_map(tally => tally.groundings)
+    shallows = tallies.flat_map(tally => tally.shallows)
     Console.print(
-      "{scenario.title}: {tallies.sum(tally => tally.clear)} clear, {groundings.size} aground"
+      "{scenario.title}: {tallies.sum(tally => tally.clear)} clear, {shallows.size} short of water"
     )
-    for grounding in groundings { Console.print("  {grounding}") }
-    has_failed = has_failed or not groundings.is_empty()
+    for advisory in shallows { Console.print("  {advisory}") }
+    has_failed = has_failed or not shallows.is_empty()
   }
 
   if has_failed { 1 } else { 0 }
