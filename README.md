@@ -13,7 +13,7 @@ A vessel traffic console for an invented strait. You stand a half-hour watch, an
 1. **Choose a ship** from the ranked encounters, or on the chart, which pans and zooms.
 2. **Try an advisory.** The clock is held meanwhile. Each turn and speed is colored by the verdict that it would get, on the sliders and in a fan ahead of the ship.
 3. **Send it, and run the clock.** A ferry responds in 30 seconds and a tanker in two minutes, and some ships never answer. She holds the advisory for the time that you chose, and then rejoins her route. You can also ask a silent ship for her position.
-4. **Look at the replay.** It shows when each close pass became foreseeable and why, and where silent ships really were. You can take over again from any moment.
+4. **Look at the replay.** It shows when each close pass became foreseeable and why, and where silent ships really were. You can take over again from any moment, which drops the calls that you made after it.
 
 "New watch" offers three watches, each of which plays the same way every time. P runs or pauses, N goes to the next ship in a conflict, and Escape backs out. Nothing is saved, so a reload starts over.
 
@@ -21,26 +21,26 @@ A vessel traffic console for an invented strait. You stand a half-hour watch, an
 
 - A **close pass** is under 500 m. A **conflict** is a pass that could be close, once both ships' uncertainty is taken off.
 - **Passes** are judged 20 minutes ahead, along the route in a ship's last report. "Clear" says nothing about later passes, or about ships that haven't reported yet.
-- The list of encounters and the replay go by each ship's expected track, until she's due to arrive. An advisory is tried on **every way** that she and each other ship may go, so it can be refused for a pass that isn't listed:
-  - A ship that hasn't answered may have taken none of her unanswered advisories, any one of them, or all. That goes for the ship being advised too, and for her depth as well.
+- Passes are judged on **every way** that each ship may go. A conflict that takes one of them to leave her expected track is listed as "Possible", however near it is, and raises no alert.
   - A ship may be late, or just miss her harbor and sail on, as below.
   - A ship that's been silent for over two minutes may be at the end of her route at any time after she's due there.
   - A ship that has taken advice may go aground and stop, or may have since her report.
-- **Depth** is judged over those 20 minutes and then over the rest of the advisory, however long it takes and even after the watch ends: until she's back on her route, in harbor or surely off the chart. She's back once she's within 50 m and 10° of her route. The warning "may be short of water" looks as far ahead.
+- The list and the replay go by an advisory only once it's answered. In a trial, a ship may have taken none of her **unanswered advisories**, any one of them, or all, but not just some of them. So a trial can be refused for a pass that isn't listed. That goes for the ship being advised too, and for her depth as well.
+- **Depth** is judged over those 20 minutes and then over the rest of the advisory, however long it takes and even after the watch ends: until she's back on her route, in harbor or surely off the chart. She's back once she's within 50 m and 10° of her route. The warning "may be short of water" looks as far ahead. If she may have touched bottom since her report, she's short of water "now", and no advisory is clear until she reports again.
 - A few meters can decide whether a ship leaves the chart or makes her harbor, and which way she turns back. So she's also sailed off to the north, south, east and west, by 40 m and 6 m more for each minute since her report. One that only clips a harbor is taken to miss it. If one of them goes another way and finds a shoal or another ship, the advisory isn't clear, and that way is drawn too.
 - An advisory that leaves an existing conflict in place isn't clear either. One that isn't clear can still be sent, after a question.
 - Water is **too shallow** if it leaves under 2 m below the keel, anywhere within her uncertainty and 50 m more. After 20 minutes, that margin widens by 6 m a minute. Past the chart's edge, the depth is taken to be the edge's.
-- A patch of uncertainty is an estimate. A ship that changes her plan in silence can be outside it, as happens in the fog, and "Clear" promises nothing for her.
+- A patch of uncertainty is an estimate. A ship that changes her plan in silence can be outside it, as happens in the fog, and "Clear" promises nothing for her. So can one that has gone aground or missed her harbor, until she reports it.
 - An **alert** announces a new close pass, or a call that got no answer, for five seconds. Starting a watch, opening the replay and taking over each clear them all. They keep to the room below the chart, and scroll if there are more than fit.
-- A pass was **foreseeable** from the start of the warning that then stood unbroken until the ships were too close.
+- A pass was **foreseeable** from the start of the warning that then stood unbroken until the ships were too close. A warning is of two ships, so it still stands if an advisory only moves their pass. If they pass twice, the second warning starts no earlier than the end of the first pass.
 
 ## The rules, and how they're kept
 
 The rules are in site/src/rules/, which knows nothing of the page or of the simulated ships in world/. The proofs cover calls that return, so they don't rule out a panic from an overflow. They all stop at two places: how a ship moves in one tick, including whether she has then arrived or is back on her route, and what a view draws. Those are only tested. No rule is left to a check at run time.
 
 **Warnings use only reports already received.**
-- Proved: The console never holds a report before it's received, and a tick misses none of those that it's given and that have come. Its encounters are worked out from the reports that it holds. Every conflict among their expected tracks is listed, in order of rank. The compiler checks that the page takes a real ship's report, or delivers one, only as a watch ticks.
-- Only tested: That the rank weighs closeness and time sensibly, and the distance and time that are shown. That the page shows the right moment of the watch, and clears its alerts when that watch changes.
+- Proved: The console never holds a report before it's received, and a tick misses none of those that it's given and that have come. Its encounters are worked out from the reports that it holds. Every conflict on any of their ways is listed, in order of rank, and its risk is never "Safe". The compiler checks that the page takes a real ship's report, or delivers one, only as a watch ticks.
+- Only tested: That every real close pass is listed in time. That the rank weighs closeness and time sensibly, and the distance, time and choice of "Close" or "Possible" that are shown. That the page shows the right moment of the watch, and clears its alerts when that watch changes.
 
 **A silent ship stays on the chart, and her uncertainty never shrinks until she reports.**
 - Proved: No tick of a watch forgets a ship. Unless a newer report has come, it keeps her last one and doesn't shrink her uncertainty. She's among the ships to draw, with that report's track and patch, until she reports her arrival.
@@ -48,18 +48,22 @@ The rules are in site/src/rules/, which knows nothing of the page or of the simu
 
 **An advisory is never shown as clear if its track makes another conflict.**
 - Proved: A track has her place at each tick for the full 20 minutes, unless she's reckoned to arrive sooner. A trial has every charted ship, as having taken none, each and all of her unanswered advisories. It has her way toward each side wherever that leaves or outlasts her track, and a silent ship's wait at the end of her route. An advisory counts as unanswered until a report has been taken since it was due to start. If the verdict is "Clear", each such way of hers is 500 m plus both ships' uncertainty from each of theirs, even between plotted points. The compiler checks that the page's traffic is always a watch's own.
-- Proved in part: A ship that has taken advice gets a way that stops at each place where her expected track may put her aground. That trials go on to use those, and the stops off that track or before the present, are only tested.
+- Proved in part: A ship that has taken advice gets a way that stops at each place where her expected track may put her aground. Trials and the list have those ways. The stops off that track or before the present are only tested.
 - Only tested: That the real ships keep to one of those ways, and so really stay 500 m apart. That no needless way is added, and that a safe pass isn't taken for a conflict.
 
 **Nor if its track crosses water too shallow.**
-- Proved: If the verdict is "Clear", her track has 2 m under the keel everywhere within her present uncertainty, and 50 m more. So has a way toward each side, which goes on until she has arrived, or until 20 minutes have passed and she's back on her route. That holds for each of her unanswered advisories too. A place that's found too shallow is on the way that's kept for drawing.
-- Only tested: That the real ship stays afloat. She may be off a way by her uncertainty and a margin that grows, which is more than the depth is proved for. That a whole way through deep water isn't refused, which is proved only for a single leg.
+- Proved: If the verdict is "Clear", her track has 2 m under the keel everywhere within her present uncertainty, and 50 m more. So has a way toward each side, which goes on until she has arrived, or until 20 minutes have passed and she's back on her route. Nor has her expected way since her report come within 40 m of grounding her, and 6 m more for each minute. That all holds for each of her unanswered advisories too. A place that's found too shallow is on the way that's kept for drawing.
+- Only tested: That the real ship is afloat, and stays so. She may be off a way by her uncertainty and a margin that grows, which is more than the depth is proved for. That a whole way through deep water isn't refused, which is proved only for a single leg.
 
 **Showing the verdict.**
-- Proved: A verdict's label is "Clear" only if its trial is clear. A setting of a slider or the fan is marked clear exactly when its own trial is.
+- Proved: A verdict's label is "Clear" only if its trial is clear. Each setting of a slider or the fan has a mark, in order, which is clear exactly when its own trial is.
 - Only tested: That the page draws those, in the words, the button, the track, the fan and both sliders. That it asks before sending an advisory that isn't clear.
 
-The simulation and the replay's findings are only tested. One test plays each watch with nothing but clear advisories, and ends with no close pass. Others send generated series of advisories, clear or not, and check that a real ship who then follows a clear one makes no close pass for 20 minutes, and stays afloat to the end of her route. slow/every_advisory.stet checks that she stays afloat for every advisory that can be the first call of a watch. Close passes and series are only sampled, and slow/advisory_series.stet tries about 1.8 million clear advisories for passes.
+**The replay shows when each close pass became foreseeable.**
+- Proved: Each close pass that's found has a finding. Its warning is no later than the pass, and no earlier than the end of the same ships' last one.
+- Only tested: Finding the close passes, the time of each warning within those limits, whether there was one, and the reason that's given.
+
+The simulation is only tested. One test plays each watch with nothing but clear advisories, and ends with no close pass. Others send generated series of advisories, clear or not, and check that a real ship who then follows a clear one makes no close pass for 20 minutes, and stays afloat to the end of her route. slow/every_advisory.stet checks that she keeps 2 m under her keel for every advisory that can be the first call of a watch. Close passes and series are only sampled, and slow/advisory_series.stet tries about 1.8 million clear advisories for passes, and checks the list as it goes.
 
 ## The code
 
