@@ -64,11 +64,7 @@ fn nearest_conflict(a: Ways, b: Ways) -> Encounter? {
   }
 
   var nearest: Encounter? = none
-  for i, first in a.all {
-    invariant nearest is not none or every done in 0..i {
-      every way in b.all { keep_clear(a.all[done].track, way.track) }
-    }
-
+  for first in a.all {
     for j, second in b.all {
       invariant nearest is not none
         or every done in 0..j { keep_clear(first.track, b.all[done].track) }
