@@ -30,7 +30,7 @@ A vessel traffic console for an invented strait. You stand a half-hour watch, an
 - A few meters can decide whether a ship leaves the chart or makes her harbor, and which way she turns back. So she's also sailed off to the north, south, east and west, by 40 m and 6 m more for each minute since her report. One that only clips a harbor is taken to miss it. If one of them goes another way and finds a shoal or another ship, the advisory isn't clear, and that way is drawn too.
 - An advisory that leaves an existing conflict in place isn't clear either. One that isn't clear can still be sent, after a question.
 - Water is **too shallow** if it leaves under 2 m below the keel, anywhere within her uncertainty and 50 m more. After 20 minutes, that margin widens by 6 m a minute. Past the chart's edge, the depth is taken to be the edge's.
-- A patch of uncertainty is an estimate. A ship that changes her plan in silence can be outside it, as happens in the fog, and "Clear" promises nothing for her. So can one that has gone aground or missed her harbor, until she reports it.
+- A patch of uncertainty is an estimate. A ship that changes her plan in silence can be outside it, as happens in the fog, and "Clear" promises nothing for her. One that has gone aground or missed her harbor can be outside it too, until she reports.
 - An **alert** announces a new close pass, or a call that got no answer, for five seconds. Starting a watch, opening the replay and taking over each clear them all. They keep to the room below the chart, and scroll if there are more than fit.
 - A pass was **foreseeable** from the start of the warning that then stood unbroken until the ships were too close. A warning is of two ships, so it still stands if an advisory only moves their pass. If they pass twice, the second warning starts no earlier than the end of the first pass.
 
