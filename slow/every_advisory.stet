@@ -5,7 +5,6 @@
 //
 //     stet build slow/every_advisory.stet && tmp/every_advisory
 import parallel
-import ../site/src/rules/outlook { Outlook }
 import ../site/src/rules/plot { Plot }
 import ../site/src/rules/traffic { Traffic }
 import ../site/src/rules/trial { Trial }

@@ -1,5 +1,4 @@
 import test_tabs { BrowserTab, css, open_tab, wait }
-import ../rules/outlook { Outlook }
 import ../rules/traffic { Traffic }
 import ../rules/voyage { Advice }
 import ../world/scenarios { Scenario }

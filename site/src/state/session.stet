@@ -1,5 +1,5 @@
 // The watch that's being stood or replayed, and its clock.
-import ../rules/outlook { Encounter, Outlook, risk_of }
+import ../rules/outlook { Encounter, risk_of }
 import ../rules/vessel { Vessel }
 import ../rules/voyage { Advice, tick_seconds }
 import ../words

@@ -2,7 +2,7 @@
 // These follow the real ships, even after the watch is over, so they don't depend on how far the
 // console looks.
 import ../rules/geometry { Point, miss_distance }
-import ../rules/outlook { Contact, Outlook }
+import ../rules/outlook { Contact }
 import ../rules/samples { plot_of }
 import ../rules/traffic { Traffic }
 import ../rules/trial { Trial }
