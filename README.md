@@ -17,6 +17,26 @@ A vessel traffic console for an invented strait. You stand a half-hour watch, an
 
 "New watch" offers three watches, each of which plays the same way every time. P runs or pauses, N goes to the next ship in a conflict, and Escape backs out. Nothing is saved, so a reload starts over.
 
+## Numbered watches and worked answers
+
+A **numbered watch** is a level and a whole number from 1 to 999, and is always the same. Any other number is refused, with the reason.
+
+| Level | Ships | Close passes if left alone | Also |
+|-|-|-|-|
+| Light | 7–9 | 2–3 | All answer, and none goes silent. |
+| Busy | 11–14 | 4–7 | At least two never answer. |
+| Murky | 8–10 | 3–5 | At least three go silent for five minutes or more, and one changes her plan meanwhile. |
+
+- Left alone, no ship grounds, no close pass begins in the first five minutes, and each is foreseeable at least three minutes before it begins.
+- Names are unique within a watch. Neither a name nor the briefing says who will be silent or won't answer.
+- The **address** names the watch, as in `?watch=busy-417` or `?watch=ferry-hour`, and opening or reloading it starts that watch afresh. One that names no real watch opens Forenoon, and says why.
+
+Every replay has a switch to the **worked answer**, which is the same half hour with no close pass and no grounding.
+
+- Its officer has only the reports received, the radio log, position requests and the settings that the page offers.
+- Each advisory goes to a ship in a listed conflict, and is "Clear" when sent. A ship that has failed to answer gets no further advisory.
+- Switching keeps the time shown, and loses nothing of your watch. Taking over the worked answer asks first, since it replaces your watch, and its calls up to that moment become yours.
+
 ## Choices where the brief is silent
 
 - A **close pass** is under 500 m. A **conflict** is a pass that could be close, once both ships' uncertainty is taken off.
@@ -28,10 +48,12 @@ A vessel traffic console for an invented strait. You stand a half-hour watch, an
 - The list and the replay go by an advisory only once it's answered. In a trial, a ship may have taken none of her **unanswered advisories**, any one of them, or all, but not just some of them. So a trial can be refused for a pass that isn't listed. That goes for the ship being advised too, and for her depth as well.
 - **Depth** is judged over those 20 minutes and then over the rest of the advisory, however long it takes and even after the watch ends: until she's back on her route, in harbor or surely off the chart. She's back once she's within 50 m and 10° of her route. The warning "may be short of water" looks as far ahead. If she may have touched bottom since her report, she's short of water "now", and no advisory is clear until she reports again.
 - A few meters can decide whether a ship leaves the chart or makes her harbor, and which way she turns back. So she's also sailed off to the north, south, east and west, by 40 m and 6 m more for each minute since her report. One that only clips a harbor is taken to miss it. If one of them goes another way and finds a shoal or another ship, the advisory isn't clear, and that way is drawn too.
+- A verdict that speaks of another way that she may go says why she may, and that way is drawn unlike her expected track.
 - An advisory that leaves an existing conflict in place isn't clear either. One that isn't clear can still be sent, after a question.
 - Water is **too shallow** if it leaves under 2 m below the keel, anywhere within her uncertainty and 50 m more. After 20 minutes, that margin widens by 6 m a minute. Past the chart's edge, the depth is taken to be the edge's.
 - A patch of uncertainty is an estimate. A ship that changes her plan in silence can be outside it, as happens in the fog, and "Clear" promises nothing for her. One that has gone aground or missed her harbor can be outside it too, until she reports.
 - An **alert** announces a new close pass, or a call that got no answer, for five seconds. Starting a watch, opening the replay and taking over each clear them all. They keep to the room below the chart, and scroll if there are more than fit.
+- A number stays on the same line as its unit, and "Too shallow" keeps off the chart's place names.
 - A pass was **foreseeable** from the start of the warning that then stood unbroken until the ships were too close. A warning is of two ships, so it still stands if an advisory only moves their pass. If they pass twice, the second warning starts no earlier than the end of the first pass.
 
 ## The rules, and how they're kept
