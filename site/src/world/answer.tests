@@ -1,54 +1,6 @@
-import ../rules/draft { Draft }
 import ../rules/voyage { Advice }
-import ./call { Call }
-import ./review { close_passes, groundings }
 import ./scenarios { Scenario }
-import ./strait
-
-// Stands the watch again as a trainee would, making the answer's calls through the page's settings.
-// It gives what was wrong with the first call that a trainee couldn't have made, or with the end.
-pub fn fault_in(worked: Answer, scripts: [Script]) -> Text? {
-  var standing = Watch(scripts)
-  for Decision { call, conflict } in worked.decisions {
-    while standing.now() < call.sent { standing.tick(scripts) }
-    if objection(call, conflict.pair(), standing) is some(why) {
-      return "{call.to.name} at {call.sent} s: {why}"
-    }
-
-    standing.radio(call.to, call.advice)
-  }
-
-  while not standing.is_over() { standing.tick(scripts) }
-  if worked.moments.size != 181 or worked.moments[180] != standing { return "it ends differently" }
-  if not close_passes(worked.moments).is_empty() { return "there's a close pass" }
-  if groundings(worked.moments).is_empty() { none } else { "a ship grounds" }
-}
-
-fn objection(call: Call, pair: (Int, Int), standing: Watch) -> Text? {
-  (ahead, id) = (standing.outlook(), call.to.id)
-  ship = ahead.contact(id) else return "she isn't on the chart"
-  if not ahead.encounters.any(
-    it => it.pair() == pair and it.involves(id) and it.pass.is_conflict()
-  ) {
-    return "she isn't in that conflict"
-  }
-
-  if standing.calls.any(made => made.to.id == id and not made.is_answered) {
-    return "she hasn't answered"
-  }
-
-  advice = try call.advice
-  turn = advice.course.map(course => (course - ship.course() + 180).floor_mod(360) - 180) else 0
-  is_on_sliders = turn.abs() <= 90 and turn % 5 == 0 and 2 <= advice.knots <= call.to.kind.top_knots
-  if not is_on_sliders or advice.minutes is not (4 | 7 | 10) { return "it isn't offered" }
-  settings = Draft { turn, knots: advice.knots, minutes: advice.minutes }
-  tried = settings.try_on(ship, standing.traffic(), strait.bottom)
-  if tried?.advice == advice and tried?.verdict().label == "Clear" {
-    none
-  } else {
-    "it isn't clear"
-  }
-}
+import ./vetting { fault_in }
 
 test "each named watch has a worked answer that a trainee could have given" {
   scripts = each(Scenario.forenoon, Scenario.ferry_hour, Scenario.fog).scripts()

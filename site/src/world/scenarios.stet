@@ -17,24 +17,24 @@ pub fn Scenario.scripts(self) -> List<Script> {
   }
 }
 
-fn through(points: [(Int, Int)]) -> List<Point> { points.map(((x, y)) => Point { x, y }) }
+pub fn through(points: [(Int, Int)]) -> List<Point> { points.map(((x, y)) => Point { x, y }) }
 
 pub const eastbound = through([(0, 7000), (9000, 6000), (18000, 6500)])
 pub const westbound = through([(18000, 4800), (9000, 4300), (0, 5300)])
 pub const to_kettle = through([(6200, 1600), (5600, 9500)])
 pub const to_dunlin = through([(12500, 1600), (15400, 9600)])
-const to_marram = to_dunlin.reversed()
+pub const to_marram = to_dunlin.reversed()
 
 // This leaves from another berth, so that a ferry that's running late isn't met head on.
 pub const to_ansel = through([(4500, 9400), (6200, 1600)])
 
 // Tows keep to the outer side of their lane.
-const slow_eastbound = through([(0, 7200), (9000, 6200), (18000, 6700)])
-const slow_westbound = through([(18000, 4600), (9000, 4100), (0, 5100)])
+pub const slow_eastbound = through([(0, 7200), (9000, 6200), (18000, 6700)])
+pub const slow_westbound = through([(18000, 4600), (9000, 4100), (0, 5100)])
 
 // No route doubles back, since nobody could predict which way a ship would turn to do that.
 const south_grounds = through([(9700, 7900), (11000, 8900), (13600, 8900)])
-const west_grounds = through([(4600, 8900), (2500, 8400), (0, 8700)])
+pub const west_grounds = through([(4600, 8900), (2500, 8400), (0, 8700)])
 
 const forenoon: List<Script> = [
   Script("Aldebaran", :tanker, 148, eastbound, 12, -390),

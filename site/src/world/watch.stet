@@ -78,6 +78,8 @@ pub fn Watch.is_waiting_on(self, id: Int) -> Bool {
   @calls.any(made => made.to.id == id and made.status(@now()) == :waiting)
 }
 
+pub fn Watch.advisories_sent(self) -> Int { @calls.count(made => made.advice is not none) }
+
 // A ship takes one call at a time, so this does nothing while the last is waiting for its answer.
 pub fn Watch.radio(edit self, to: Vessel, advice: Advice?) {
   claim identical(@known, old @known)
