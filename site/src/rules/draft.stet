@@ -18,9 +18,13 @@ pub const least_knots = 2
 // What the verdict would be with one of the draft's settings changed.
 pub data Choice { key setting: Int, verdict: Verdict }
 
-pub fn Draft.try_on(self, ship: Contact, traffic: Traffic, bottom: Seabed) -> Trial? {
+pub fn Draft.advice_to(self, ship: Contact) -> Advice {
   course = if @turn == 0 { none } else { some((ship.course() + @turn).floor_mod(360)) }
-  Trial(traffic, ship.id(), Advice { course, knots: @knots, minutes: @minutes }, bottom)
+  Advice { course, knots: @knots, minutes: @minutes }
+}
+
+pub fn Draft.try_on(self, ship: Contact, traffic: Traffic, bottom: Seabed) -> Trial? {
+  Trial(traffic, ship.id(), @advice_to(ship), bottom)
 }
 
 pub fn Draft.turn_choices(self, ship: Contact, traffic: Traffic, bottom: Seabed) -> List<Choice> {

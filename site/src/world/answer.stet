@@ -4,7 +4,7 @@ import ./script { Script }
 import ./watch { Watch }
 
 // She looks at the console this often.
-const look_seconds = 30
+pub const look_seconds = 30
 
 // `moments` has the watch at each tick, with the calls that were made at that tick.
 pub data Answer { moments: List<Watch>, decisions: List<Decision> }

@@ -2,8 +2,9 @@
 // of the real ships or their scripts.
 import ../rules/draft { Draft, durations, least_knots }
 import ../rules/outlook { Contact, Encounter, Outlook, risk_of }
+import ../rules/track { Track, closest_pass }
 import ../rules/traffic { Traffic }
-import ../rules/voyage { Advice }
+import ../rules/voyage { Advice, Order }
 import ./call { Call }
 import ./strait
 
@@ -21,6 +22,13 @@ pub data Decision { call: Call, conflict: Encounter }
 
 pub fn has_work(ahead: Outlook, log: [Call]) -> Bool {
   ahead.encounters.any(encounter => is_pressing(encounter, log, ahead.now))
+}
+
+// The conflicts that she would search the sliders for.
+pub fn count_to_advise(ahead: Outlook, log: [Call]) -> Int {
+  ahead.encounters.count(
+    it => is_pressing(it, log, ahead.now) and it.pass.distance < comfortable_distance
+  )
 }
 
 // She deals with the first conflict on the list that she can do something about.
@@ -134,6 +142,7 @@ fn gentlest_clear(ships: [Contact], callable: [Int], traffic: Traffic) -> (Int, 
 
   options.sort_by(option => upset(option.settings, ships[option.ship]))
   for Option { ship, settings } in options {
+    if is_hopeless(settings, ships[ship], ships, traffic.known.now) { continue }
     tried = settings.try_on(ships[ship], traffic, strait.bottom) else panic("she's on the chart")
     if tried.is_clear() {
       prove gives_clear(settings, tried.advice, ships[ship], traffic)
@@ -142,6 +151,14 @@ fn gentlest_clear(ships: [Contact], callable: [Int], traffic: Traffic) -> (Int, 
   }
 
   none
+}
+
+// Most settings leave a conflict between expected tracks, which is far quicker to find than a
+// verdict.
+fn is_hopeless(settings: Draft, ship: Contact, ships: [Contact], now: Int) -> Bool {
+  order = Order(settings.advice_to(ship), ship.report.vessel.kind, now)
+  path = Track(ship.report.obeying([order]), now)
+  ships.any(other => other.id() != ship.id() and closest_pass(path, other.track).is_conflict())
 }
 
 // Trying every setting would take too long, so these are a spread of them.

@@ -2,7 +2,7 @@
 // never runs this. It chose the deals, and the tests and slow/ check them by it.
 import ../rules/draft { Draft }
 import ../rules/voyage { tick_seconds }
-import ./answer { Answer }
+import ./answer { Answer, look_seconds }
 import ./call { Call }
 import ./dealer { Level }
 import ./officer { Decision }
@@ -50,7 +50,15 @@ pub fn flaw_in(level: Level, scripts: [Script]) -> Text? {
     return "its answer takes too many advisories"
   }
 
+  // Each search that finds nothing tries every setting, and dozens would be slow to open on a
+  // phone.
+  if fruitless_searches(worked) > 6 { return "its officer is stumped too often" }
   fault_in(worked, scripts)
+}
+
+fn fruitless_searches(worked: Answer) -> Int {
+  looks = worked.moments.filter(moment => moment.now() % look_seconds == 0 and not moment.is_over())
+  looks.sum(moment => officer.count_to_advise(moment.outlook(), moment.calls))
 }
 
 // The console takes it that every route has enough water. The margin is a trial's, for a fresh fix.
