@@ -10,12 +10,14 @@ import ../site/src/rules/geometry { Point, miss_distance }
 import ../site/src/rules/outlook { Contact, Outlook }
 import ../site/src/rules/trial { Trial }
 import ../site/src/rules/voyage { Advice, Order, tick_seconds }
+import ../site/src/world/dealer { Level }
 import ../site/src/world/scenarios { Scenario }
 import ../site/src/world/script { Script }
 import ../site/src/world/ship { Ship }
 import ../site/src/world/strait
 import ../site/src/world/watch { Watch }
 
+// The named watches are stood this many times in all, and then as many numbered ones once each.
 const watches = 1500
 const tries_at_each_stop = 200
 
@@ -97,7 +99,12 @@ fn unlisted_passes(
 }
 
 fn stand_watch(seed: Int) -> Tally {
-  scenario = Scenario.all[seed % 3]
+  scenario = if seed < watches {
+    scenarios.named[seed % 3]
+  } else {
+    Scenario.numbered(Level.all[seed % 3], (seed - watches) / 3 + 1)
+  }
+
   scripts = scenario.scripts()
   var tally = Tally {}, dice = random.new(seed), standing = Watch(scripts), calls = ""
   while not standing.is_over() {
@@ -105,7 +112,7 @@ fn stand_watch(seed: Int) -> Tally {
     ahead = standing.outlook()
     for (a, b) in unlisted_passes(standing, ahead, paths) {
       tally.close_passes.push(
-        "{scenario.name}: {calls}at {now}, {scripts[a].name} and {scripts[b].name} aren't listed"
+        "{scenario.title()}: {calls}at {now}, {scripts[a].name} and {scripts[b].name} aren't listed"
       )
     }
 
@@ -124,7 +131,7 @@ fn stand_watch(seed: Int) -> Tally {
         for other, path in paths {
           if other == id or not come_close(hers, path) { continue }
           tally.close_passes.push(
-            "{scenario.name}: {calls}{pick.text(now)} meets {scripts[other].name}"
+            "{scenario.title()}: {calls}{pick.text(now)} meets {scripts[other].name}"
           )
         }
       }
@@ -145,7 +152,7 @@ fn stand_watch(seed: Int) -> Tally {
 }
 
 fn main() -> u8 {
-  tallies = parallel.map(List.filled_by(watches, seed => seed), seed => stand_watch(seed))
+  tallies = parallel.map(List.filled_by(watches * 2, seed => seed), seed => stand_watch(seed))
   close_passes = tallies.flat_map(tally => tally.close_passes)
   Console.print("{tallies.sum(tally => tally.clear)} clear, {close_passes.size} close passes")
   for pass in close_passes.sorted_by(pass => pass.size) { Console.print("  {pass}") }

@@ -1,7 +1,7 @@
-// Tries every advisory that the page offers, on every ship at every moment of each watch, as the
-// first call of that watch. It follows the real ship to the end of her route, and fails if one that
-// has enough water leaves her under 2 m below the keel. It takes several minutes, even when
-// optimized:
+// Tries every advisory that the page offers, on every ship at every moment of each named watch and
+// one of each level, as the first call of that watch. It follows the real ship to the end of her
+// route, and fails if one that has enough water leaves her under 2 m below the keel. It takes
+// several minutes, even when optimized:
 //
 //     stet build slow/every_advisory.stet && tmp/every_advisory
 import parallel
@@ -9,6 +9,7 @@ import ../site/src/rules/plot { Plot }
 import ../site/src/rules/traffic { Traffic }
 import ../site/src/rules/trial { Trial }
 import ../site/src/rules/voyage { Advice, Order, tick_seconds }
+import ../site/src/world/dealer { Level }
 import ../site/src/world/scenarios { Scenario }
 import ../site/src/world/script { Script }
 import ../site/src/world/ship { Ship }
@@ -66,12 +67,12 @@ fn try_all(scripts: [Script], moment: Watch) -> Tally {
 
 fn main() -> u8 {
   var has_failed = false
-  for scenario in Scenario.all {
+  for scenario in scenarios.named.list() + Level.all.map(level => Scenario.numbered(level, 417)) {
     moments = Watch(scenario.scripts()).play_out(scenario.scripts())
     tallies = parallel.map(moments, moment => try_all(scenario.scripts(), moment))
     shallows = tallies.flat_map(tally => tally.shallows)
     Console.print(
-      "{scenario.title}: {tallies.sum(tally => tally.clear)} clear, {shallows.size} short of water"
+      "{scenario.title()}: {tallies.sum(tally => tally.clear)} clear, {shallows.size} short of water"
     )
     for advisory in shallows { Console.print("  {advisory}") }
     has_failed = has_failed or not shallows.is_empty()

@@ -213,7 +213,7 @@ test "the page shows the verdict that the rules give, in every place that it sho
 
   var standing = copy Watch(scenario.scripts()).play_out(scenario.scripts())[now / 10]
   (earlier, ship) = (named(standing, first), named(standing, name))
-  tab = trying(scenario.title, now, first, first_turn, 2)
+  tab = trying(scenario.title(), now, first, first_turn, 2)
   for step in ["Send advisory", "Send anyway", "Send it"] {
     if tab.is_visible(step) { tab.click(step) }
   }

@@ -21,18 +21,18 @@ pub view WatchPicker() {
       <div class="stack">
         <h2>"Choose a watch"</h2>
         <p class="muted">"It replaces the one that you're on, and its replay."</p>
-        for scenario in Scenario.all {
+        for scenario in scenarios.named key scenario.title() {
           <button
             class="plain scenario"
-            aria-label={scenario.title}
+            aria-label={scenario.title()}
             on.click={
               session.start(scenario)
               @is_open = false
             }
           >
-            <b>{scenario.title}</b>
-            <small>"{scenario.hour.zero_pad(2)}:00 · {scenario.scripts().size} ships"</small>
-            <span>{scenario.briefing}</span>
+            <b>{scenario.title()}</b>
+            <small>"{scenario.hour().zero_pad(2)}:00 · {scenario.scripts().size} ships"</small>
+            <span>{scenario.briefing()}</span>
           </button>
         }
         <button class="ghost" on.click={@is_open = false}>"Stay on this one"</button>

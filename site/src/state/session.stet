@@ -114,4 +114,4 @@ pub fn take_over() {
 }
 
 pub fn set_pace(chosen: Int) { @pace = chosen }
-pub fn time_of_day(seconds: Int) -> Text { words.clock(@scenario.hour, seconds) }
+pub fn time_of_day(seconds: Int) -> Text { words.clock(@scenario.hour(), seconds) }

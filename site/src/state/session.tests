@@ -83,7 +83,7 @@ test "after any two moves, an alert shows only if the clock has just run on sinc
         tab.type("Replay time", "{tick * tick_seconds}")
         tab.click("Take over from here")
       }
-      :start(chosen) => begin(tab, chosen.title)
+      :start(chosen) => begin(tab, chosen.title())
     }
 
     if move != :run or tab.is_visible("Replay time") { expect tab.count(css(".toast")) == 0 }

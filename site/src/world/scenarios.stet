@@ -1,12 +1,38 @@
 // The watches that can be stood.
 import ../rules/geometry { Point }
+import ./dealer { Level, Number, deal, last_number }
 import ./script { Detour, Script }
 
-// `hour` is the time of day at which the watch begins.
-pub table Scenario | title: Str   | hour: Int | briefing: Str {
-  forenoon         | "Forenoon"   | 9         | "Light traffic and good reports. A tanker and a ferry want the same water."
-  ferry_hour       | "Ferry hour" | 17        | "Both ferry lines cut across full lanes. The obvious turn may find another ship."
-  fog              | "Fog"        | 3         | "Transponders drop out, and not every ship is where you last left her."
+pub type Scenario = forenoon | ferry_hour | fog | numbered(Level, Number)
+
+pub const named = [Scenario.forenoon, Scenario.ferry_hour, Scenario.fog]
+
+pub fn Scenario.title(self) -> Text {
+  match self {
+    :forenoon => "Forenoon"
+    :ferry_hour => "Ferry hour"
+    :fog => "Fog"
+    :numbered(level, number) => "{level.title} {number}"
+  }
+}
+
+// The time of day at which the watch begins.
+pub fn Scenario.hour(self) -> Int {
+  match self {
+    :forenoon => 9
+    :ferry_hour => 17
+    :fog => 3
+    :numbered(level, _) => level.hour
+  }
+}
+
+pub fn Scenario.briefing(self) -> Text {
+  match self {
+    :forenoon => "Light traffic and good reports. A tanker and a ferry want the same water."
+    :ferry_hour => "Both ferry lines cut across full lanes. The obvious turn may find another ship."
+    :fog => "Transponders drop out, and not every ship is where you last left her."
+    :numbered(level, _) => level.briefing
+  }
 }
 
 pub fn Scenario.scripts(self) -> List<Script> {
@@ -14,8 +40,17 @@ pub fn Scenario.scripts(self) -> List<Script> {
     :forenoon => forenoon
     :ferry_hour => ferry_hour
     :fog => fog
+    :numbered(level, number) =>
+      deal(level, number, fit_attempts[Int(level) * last_number + number - 1])
   }
 }
+
+// For each level and number, the first deal that was fit. Finding one takes too long for a page, so
+// slow/choose_deals.stet did that.
+const deals: Str = embed "deals.txt"
+const fit_attempts = deals.words().list().map(word => word.to_int() else panic("not a number"))
+
+expect fit_attempts.size == Level.all.size * last_number
 
 pub fn through(points: [(Int, Int)]) -> List<Point> { points.map(((x, y)) => Point { x, y }) }
 

@@ -4,6 +4,7 @@ import ../rules/trial { Trial }
 import ../rules/voyage { Advice }
 import ./review { close_passes, findings, groundings }
 import ./strait
+import ./vetting { flaw_in }
 import ./watch { Watch }
 
 fn left_alone(scenario: Scenario) -> List<Watch> {
@@ -23,7 +24,52 @@ test "left alone, no ship goes aground or is warned of the shallows" {
 }
 
 test "left alone, each watch has its close passes" {
-  expect Scenario.all.map(scenario => close_passes(left_alone(scenario)).size) == [3, 7, 5]
+  expect named.map(scenario => close_passes(left_alone(scenario)).size) == [3, 7, 5]
+}
+
+test "the first and last watches of each level fit it, and have a worked answer" {
+  (level, number) = (each(Level.light, Level.busy, Level.murky), each(1, 417, 999))
+  expect flaw_in(level, Scenario.numbered(level, number).scripts()) is none
+}
+
+// slow/every_watch.stet tries them all.
+test "a numbered watch fits its level, and has a worked answer" (level: Level, number: Number) {
+  set_time_limit(120s)
+  expect flaw_in(level, Scenario.numbered(level, number).scripts()) is none
+}
+
+fn every_watch(level: Level) -> List<List<Script>> {
+  List.filled_by(last_number, i => Scenario.numbered(level, i + 1).scripts())
+}
+
+test "no two numbered watches have the same ships, or the same timing" {
+  all = Level.all.flat_map(every_watch)
+  expect Set.of(all.map(scripts => scripts.map(plan => plan.name).sorted())).size == 2997
+  expect Set.of(all.map(scripts => scripts.map(plan => plan.enters).sorted())).size == 2997
+}
+
+// If this fails, links that have been handed out lead to other watches than they did.
+test "the numbered watches are the ones that were first dealt" {
+  plans = Level.all.flat_map(every_watch).flat_map(scripts => scripts)
+  expect plans.sum(plan => plan.name.size * plan.enters + plan.knots * plan.route[0].y + plan.draft)
+    == 1_906_391_429
+  expect plans.sum(plan => (plan.silence?.1 else 0) + (plan.detour?.points[0].x else 0))
+    == 12_264_147
+  expect plans.sum(plan => if plan.answers_radio { 0 } else { plan.draft }) == 199_756
+}
+
+test "every name is sometimes a troublesome ship's, and mostly not" {
+  var counts = Map<Text, (Int, Int)>()
+  for scripts in every_watch(each(Level.busy, Level.murky)) {
+    for plan in scripts {
+      edit count = counts.get_or_insert(plan.name, (0, 0))
+      count.1 += 1
+      if not plan.answers_radio or plan.silence is not none { count.0 += 1 }
+    }
+  }
+
+  expect counts.size == 64
+  for name, (troubled, all) in counts { expect (name, 100 * troubled / all) is (_, 8..=55) }
 }
 
 // Sends the gentlest clear advisory that there is for the ship, and says whether there was one.
@@ -67,7 +113,7 @@ fn with_careful_officer(scenario: Scenario) -> List<Watch> {
 
 test "an officer who sends only clear advisories prevents close passes, and grounds nobody" {
   set_time_limit(120s)
-  played = Scenario.all.map(with_careful_officer)
+  played = named.map(with_careful_officer)
   expect played.all(moments => groundings(moments).is_empty())
   expect played.map(moments => close_passes(moments).size) == [0, 0, 0]
 }
