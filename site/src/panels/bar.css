@@ -10,7 +10,9 @@ header {
   border-bottom: 1px solid var(--rule);
 }
 
-h1 { display: flex; align-items: center; gap: 0.5rem; margin: 0 0.75rem 0 0; font: 1.2rem var(--font-chart); }
+hgroup { display: flex; align-items: center; gap: 0.6rem; margin: 0 0.75rem 0 0; white-space: nowrap; }
+h1 { display: flex; align-items: center; gap: 0.5rem; margin: 0; font: 1.2rem var(--font-chart); }
+.watch-title { margin: 0; color: var(--faint); font-size: 0.9rem; }
 .clock { display: grid; gap: 2px; }
 .clock strong { font: 600 1.2rem/1.1 ui-monospace, monospace; }
 .clock progress { width: 0; min-width: 100%; height: 3px; }
@@ -18,6 +20,6 @@ h1 { display: flex; align-items: center; gap: 0.5rem; margin: 0 0.75rem 0 0; fon
 .spacer { flex: 1; }
 
 @media (width < 56rem) {
-  h1 { flex: 1 0 55%; margin: 0; }
+  hgroup { flex: 1 0 55%; margin: 0; }
   .spacer { display: none; }
 }

@@ -7,7 +7,11 @@ import ./watch_picker { WatchPicker }
 
 pub view Bar() {
   <header>
-    <h1><Icon name={icons.radar}/>"Skerrow Traffic"</h1>
+    <title>"{session.scenario.title()} · Skerrow Traffic"</title>
+    <hgroup>
+      <h1><Icon name={icons.radar}/>"Skerrow Traffic"</h1>
+      <p class="watch-title">{session.scenario.title()}</p>
+    </hgroup>
     <div class="clock">
       <strong role="timer">{session.time_of_day(session.shown.now())}</strong>
       <progress
