@@ -55,6 +55,7 @@ body { background: var(--night); color: var(--ink); font-variant-numeric: tabula
 .panel h2 { margin: 0; color: var(--faint); font-size: 0.72rem; letter-spacing: 0.1em; text-transform: uppercase; }
 .panel p { margin: 0; }
 .sidebar > * + * { border-top: 1px solid var(--rule); }
+.link-note { margin: 0; padding: 0.6rem 1rem; color: var(--possible); font-size: 0.82rem; overflow-wrap: anywhere; }
 
 .under {
   grid-area: under;

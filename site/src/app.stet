@@ -43,6 +43,7 @@ view Page() {
     <Bar/>
     <Chart/>
     <div class="sidebar">
+      if session.note is some(note) { <p class="link-note" role="alert">{note}</p> }
       if session.is_replaying { <Debrief/> }
       <Encounters/>
       if desk.contact is some(contact) {

@@ -1,8 +1,10 @@
 // The watch that's being stood or replayed, and its clock.
+import router
 import ../rules/outlook { Encounter, risk_of }
 import ../rules/vessel { Vessel }
 import ../rules/voyage { Advice, tick_seconds }
 import ../words
+import ../world/naming
 import ../world/review { Finding }
 import ../world/scenarios { Scenario }
 import ../world/watch { Watch }
@@ -12,10 +14,15 @@ import ./desk
 // How many times faster than life the clock can run.
 pub const paces = [10, 30, 90]
 
-pub var scenario = Scenario.forenoon
+// The watch, and why it isn't the one that the address asked for, if it isn't.
+data Choice { scenario: Scenario, note: Text? = none }
+
+var choice = linked(router.query("watch"))
+pub live scenario = @choice.scenario
+pub live note = @choice.note
 
 // The watch as it was at each tick so far, which the replay goes back through.
-pub var moments: List<Watch> = [Watch(Scenario.forenoon.scripts())]
+pub var moments: List<Watch> = [Watch(@choice.scenario.scripts())]
 var cursor = 0
 
 pub var is_running = false
@@ -77,8 +84,21 @@ pub fn radio(to: Vessel, advice: Advice?) {
 pub fn start(chosen: Scenario) {
   desk.close()
   break_off()
-  (@scenario, @cursor) = (chosen, 0)
+  (@choice, @cursor) = (Choice { scenario: chosen }, 0)
   @moments = [Watch(chosen.scripts())]
+
+  // The last watch is gone, so there's nothing for Back to return to.
+  router.replace("?watch={naming.link_name(chosen)}")
+}
+
+fn linked(asked: Text?) -> Choice {
+  name = asked else return Choice { scenario: :forenoon }
+  found = naming.read_link(name) catch why {
+    why_not = "There's no watch called “{name}”, so this is Forenoon. {why.reason}"
+    return Choice { scenario: :forenoon, note: why_not }
+  }
+
+  Choice { scenario: found }
 }
 
 // An alert belongs to the run of the clock that raised it, and may be false of any other.

@@ -132,3 +132,54 @@ test "no alert covers the chart or the bar, in any window and however far it's s
     }
   }
 }
+
+// The ships on the chart at the start, and then each close pass of the unattended watch.
+fn gist_of(tab: BrowserTab) -> List<Text> {
+  ships = tab.texts(css(".ship .name"))
+  tab.click("Skip to replay")
+  ships + tab.texts(css(".finding .title"))
+}
+
+test "the address names the watch, and gives the same one in a new tab" {
+  tab = open_tab("/")
+  for step in ["New watch", "Busy"] { tab.click(step) }
+  tab.type("Number", "417")
+  tab.click("Start")
+  expect tab.address() == "/?watch=busy-417"
+  gist = gist_of(tab)
+  expect gist_of(open_tab("/?watch=busy-417")) == gist
+  expect gist_of(open_tab("/?watch=busy-418")) != gist
+  expect gist_of(open_tab("/?watch=murky-417")) != gist
+  begin(tab, "Ferry hour")
+  expect tab.address() == "/?watch=ferry-hour"
+}
+
+test "a reload starts the same watch afresh" {
+  tab = open_tab("/?watch=fog")
+  expect tab.texts(css(".watch-title, [role=timer], .link-note")) == ["Fog", "03:00:00"]
+  for step in ["Sanderling", "Ask her position", "Run"] { tab.click(step) }
+  wait(1100ms)
+  expect tab.texts(css("[role=timer], .call time")) == ["03:00:30", "03:00:00"]
+  tab.reload()
+  expect tab.texts(css(".watch-title, [role=timer], .call")) == ["Fog", "03:00:00"]
+}
+
+test "an address that names no real watch opens Forenoon, and says why until another is started" {
+  (name, reason) = each(
+    ("busy-1000", "The numbers only go from 1 to 999."),
+    (
+      "storm-3",
+      "A link names forenoon, ferry-hour or fog, or light, busy or murky and a number, as in busy-417.",
+    ),
+  )
+  tab = open_tab("/?watch={name}")
+  expect tab.texts(css(".watch-title, [role=timer], .link-note"))
+    == ["Forenoon", "09:00:00", "There's no watch called “{name}”, so this is Forenoon. {reason}"]
+  begin(tab, "Forenoon")
+  expect tab.count(css(".link-note")) == 0 and tab.address() == "/?watch=forenoon"
+}
+
+test "the plain address opens Forenoon, with no note" {
+  tab = open_tab("/")
+  expect tab.texts(css(".watch-title, .link-note")) == ["Forenoon"] and tab.address() == "/"
+}
