@@ -66,6 +66,9 @@ body { background: var(--night); color: var(--ink); font-variant-numeric: tabula
   border-top: 1px solid var(--rule);
 }
 
+.replaying .under { grid-template-columns: minmax(0, 5fr) minmax(0, 3fr); }
+.replaying .under > :last-child { border-left: 1px solid var(--rule); }
+
 /* Alerts keep to the room that the bar and the chart leave, and scroll if there are more than fit.
    The widget sets its own max-height inline. The first here is for a browser with no anchors. */
 .toasts {
@@ -93,5 +96,6 @@ body { background: var(--night); color: var(--ink); font-variant-numeric: tabula
   .replaying .sidebar { order: 1; }
   .sidebar { border-left: none; }
   .under { display: block; height: auto; }
+  .replaying .under > :last-child { max-height: 9rem; border-top: 1px solid var(--rule); border-left: none; }
   .toasts { --toasts-inset: auto 0 0 0; }
 }

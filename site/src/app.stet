@@ -32,6 +32,9 @@ claim never uses Plot.new except [Watch.new]
 claim never uses Plot.receive except [Watch.tick]
 claim never uses Ship.report except [Watch.tick]
 
+// The worked answer replaces your watch only once you've said yes.
+claim before session.take_over_answer() { dialog.confirm returned true }
+
 view Page() {
   var listener = shortcuts.Listener()
 
@@ -53,7 +56,7 @@ view Page() {
       }
     </div>
     <div class="under">
-      if session.is_replaying { <Timeline/> } else { <Radio/><Legend/> }
+      if session.is_replaying { <Timeline/><Radio/> } else { <Radio/><Legend/> }
     </div>
     <dialog.ConfirmDialog/>
     <toasts.ToastList/>

@@ -1,5 +1,6 @@
 // The bar along the top, with the clock and its controls.
 import icons { Icon }
+import widgets/dialog
 import ../state/desk
 import ../state/session
 import ../world/watch { watch_seconds }
@@ -39,7 +40,7 @@ pub view Bar() {
     }
     <span class="spacer"></span>
     if session.is_replaying {
-      <button disabled={session.shown.is_over()} on.click={session.take_over()}>
+      <button disabled={session.shown.is_over()} on.click={await take_over()}>
         <Icon name={icons.undo_2}/>"Take over from here"
       </button>
     } else {
@@ -49,4 +50,22 @@ pub view Bar() {
     }
     <WatchPicker/>
   </header>
+}
+
+fn take_over() {
+  if session.answer is none {
+    session.take_over()
+    return
+  }
+
+  // The replay mustn't run on from the time that the question is about.
+  session.pause()
+  is_sure = await dialog.confirm(
+    "Take over the worked answer at {session.time_of_day(session.shown.now())}?",
+    detail: "It replaces your watch, and its calls up to then become yours.",
+    accept: "Take over",
+    decline: "Keep my watch",
+    is_destructive: true,
+  )
+  if is_sure { session.take_over_answer() }
 }

@@ -8,7 +8,7 @@ import ./forecast_graph { ForecastGraph }
 
 pub view Debrief() {
   var opened = 0
-  live aground = groundings(session.moments)
+  live aground = groundings(session.replayed)
   live unattended = passes_if_left_alone(session.scenario)
   live is_clean = session.findings.is_empty() and @aground.is_empty()
 

@@ -8,7 +8,11 @@ pub view Radio() {
     <h2>"Radio, channel 12"</h2>
     if session.shown.calls.is_empty() {
       <p class="muted">
-        "You haven't called anyone. An advisory changes a prediction only once the ship answers."
+        if session.answer is none {
+          "You haven't called anyone. An advisory changes a prediction only once the ship answers."
+        } else {
+          "The worked answer hasn't called anyone yet."
+        }
       </p>
     }
     <div class="calls" role="log" tabindex="0" aria-label="Calls">

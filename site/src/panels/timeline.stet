@@ -10,12 +10,26 @@ pub view Timeline() {
   <section class="panel timeline" aria-label="Timeline">
     <header>
       <h2>"Replay"</h2>
-      <p class="key">
-        <span><i class="band tone-possible"></i>"Possible"</span>
-        <span><i class="band tone-close"></i>"Predicted"</span>
-        <span><i class="called"></i>"Your call"</span>
-        <span><i class="passed"></i>"Close pass"</span>
-      </p>
+      <div class="segmented" role="group" aria-label="Replay of">
+        <button class="small" aria-pressed={session.answer is none} on.click={session.show_own()}>
+          "Your watch"
+        </button>
+        <button
+          class="small"
+          aria-pressed={session.answer is not none}
+          on.click={session.show_answer()}
+        >
+          "Worked answer"
+        </button>
+      </div>
+      if session.answer is none {
+        <p class="key">
+          <span><i class="band tone-possible"></i>"Possible"</span>
+          <span><i class="band tone-close"></i>"Predicted"</span>
+          <span><i class="called"></i>"Your call"</span>
+          <span><i class="passed"></i>"Close pass"</span>
+        </p>
+      }
     </header>
     <div class="line">
       <span class="muted">{session.time_of_day(session.shown.now())}</span>
@@ -37,7 +51,7 @@ pub view Timeline() {
 
 view Lane(finding: Finding) {
   live pass = finding.pass
-  live calls = session.moments[session.moments.size - 1].calls.filter(
+  live calls = session.replayed[session.replayed.size - 1].calls.filter(
     made => made.to == @pass.first or made.to == @pass.second
   )
 

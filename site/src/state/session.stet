@@ -4,6 +4,7 @@ import ../rules/outlook { Encounter, risk_of }
 import ../rules/vessel { Vessel }
 import ../rules/voyage { Advice, tick_seconds }
 import ../words
+import ../world/answer { Answer }
 import ../world/naming
 import ../world/review { Finding }
 import ../world/scenarios { Scenario }
@@ -21,19 +22,27 @@ var choice = linked(router.query("watch"))
 pub live scenario = @choice.scenario
 pub live note = @choice.note
 
-// The watch as it was at each tick so far, which the replay goes back through.
+// Your watch as it was at each tick so far, which the replay goes back through.
 pub var moments: List<Watch> = [Watch(@choice.scenario.scripts())]
 var cursor = 0
+
+// The worked answer is stood when it's first asked for, and kept until another watch starts.
+var worked: Answer? = none
+var is_answer_chosen = false
 
 pub var is_running = false
 pub var pace = 30
 
-pub live shown = @moments[@cursor]
+// This is none unless the replay is showing it in place of your watch.
+pub live answer = if @is_answer_chosen { @worked } else { none }
+
+pub live shown = if @answer is some(answer) { answer.moments[@cursor] } else { @moments[@cursor] }
 pub live ahead = @shown.outlook()
 
 // The replay gives away where the ships really were, so it opens only once the watch is over.
 pub live is_replaying = @moments[@moments.size - 1].is_over()
-pub live findings = if @is_replaying { review.findings(@moments) } else { List<Finding>() }
+pub live replayed = if @answer is some(answer) { answer.moments } else { @moments }
+pub live findings = if @is_replaying { review.findings(@replayed) } else { List<Finding>() }
 
 pub live tick_time = 1s * tick_seconds / @pace
 pub live is_ticking = @is_running and desk.draft is none
@@ -86,6 +95,7 @@ pub fn start(chosen: Scenario) {
   break_off()
   (@choice, @cursor) = (Choice { scenario: chosen }, 0)
   @moments = [Watch(chosen.scripts())]
+  (@worked, @is_answer_chosen) = (none, false)
 
   // The last watch is gone, so there's nothing for Back to return to.
   router.replace("?watch={naming.link_name(chosen)}")
@@ -127,10 +137,25 @@ pub fn skip_to_replay() {
   break_off()
 }
 
-// Goes back on watch at the time that the replay is showing.
+pub fn show_answer() {
+  if not @is_replaying { return }
+  if @worked is none { @worked = Answer(@scenario.scripts()) }
+  @is_answer_chosen = true
+}
+
+pub fn show_own() { @is_answer_chosen = false }
+
+// Goes back on your watch at the time that the replay is showing.
 pub fn take_over() {
+  show_own()
   @moments.truncate(@cursor + 1)
   break_off()
+}
+
+// The same, but the worked answer becomes your watch first.
+pub fn take_over_answer() {
+  @moments = (@answer else return).moments
+  take_over()
 }
 
 pub fn set_pace(chosen: Int) { @pace = chosen }
