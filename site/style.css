@@ -66,7 +66,7 @@ body { background: var(--night); color: var(--ink); font-variant-numeric: tabula
   border-top: 1px solid var(--rule);
 }
 
-.replaying .under { grid-template-columns: minmax(0, 5fr) minmax(0, 3fr); }
+.replaying .under { grid-template-columns: minmax(0, 2fr) minmax(0, 1fr); height: clamp(12rem, 27dvh, 14rem); }
 .replaying .under > :last-child { border-left: 1px solid var(--rule); }
 
 /* Alerts keep to the room that the bar and the chart leave, and scroll if there are more than fit.
@@ -95,7 +95,9 @@ body { background: var(--night); color: var(--ink); font-variant-numeric: tabula
   .console { display: flex; flex-direction: column; height: auto; }
   .replaying .sidebar { order: 1; }
   .sidebar { border-left: none; }
-  .under { display: block; height: auto; }
-  .replaying .under > :last-child { max-height: 9rem; border-top: 1px solid var(--rule); border-left: none; }
+  .under, .replaying .under { display: block; height: auto; }
+
+  /* The log's height is fixed, so that the debrief's buttons stay put as the time changes. */
+  .replaying .under > :last-child { height: 8rem; border-block: 1px solid var(--rule); border-left: none; }
   .toasts { --toasts-inset: auto 0 0 0; }
 }

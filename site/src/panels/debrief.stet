@@ -5,6 +5,7 @@ import ../world/review { Cause, Finding, close_passes, groundings }
 import ../world/scenarios { Scenario }
 import ../world/watch { Watch }
 import ./forecast_graph { ForecastGraph }
+import ./worked_calls { WorkedCalls }
 
 pub view Debrief() {
   var opened = 0
@@ -23,6 +24,7 @@ pub view Debrief() {
       </h3>
       <p class="muted">"With nobody on watch, there would have been {@unattended} close passes."</p>
     </hgroup>
+    if session.answer is some(answer) { <WorkedCalls answer={answer}/> }
     for grounding in @aground key grounding.vessel.id {
       <p class="aground">
         "{grounding.vessel.name} went aground at {session.time_of_day(grounding.time)}."

@@ -29,7 +29,7 @@ pub view Radio() {
   </section>
 }
 
-fn request(made: Call) -> Text {
+pub fn request(made: Call) -> Text {
   advice = made.advice else return "{made.to.name}, say your position."
   steering = if advice.course is some(course) {
     "steer {words.course(course)}"
