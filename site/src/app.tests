@@ -1,4 +1,4 @@
-import test_tabs { css, open_tab, wait }
+import test_tabs { BrowserTab, css, open_tab, wait }
 
 with test_tabs
 
@@ -108,6 +108,37 @@ test "the watch, an advisory and the replay all fit a phone" {
   for step in ["Kittiwake", "Try an advisory", "Skip to replay"] {
     tab.click(step)
     expect not tab.overflows_horizontally(css("html"))
+  }
+}
+
+// Each figure on the screen that has an ordinary space before its unit.
+fn loose_figures(tab: BrowserTab) -> List<Text> {
+  var screen = tab.screen()
+  for mark in ["\n", "[", "]", ".", ","] { screen = screen.replace(mark, " ") }
+  words = screen.split(' ').list()
+  List.filled_by(words.size - 1, i => i).filter_map(i => {
+    unit = words[i + 1]
+    is_unit = ["m", "km", "s", "min", "minutes", "kn", "knots"].has(unit)
+    if is_unit and words[i].bytes.last()?.is_digit() == true { "{words[i]} {unit}" } else { none }
+  })
+}
+
+test "no line can break between a number and its unit" {
+  tab = open_tab("/?watch=ferry-hour")
+  expect loose_figures(tab) == []
+  tab.click("Goliath on the chart")
+  expect loose_figures(tab) == []
+  for step in ["Try an advisory", "10 min"] { tab.click(step) }
+  tab.type("Turn", "80")
+  expect tab.screen().contains("20\u{a0}min\u{a0}10\u{a0}s")
+
+  // These are buttons, which never wrap.
+  expect loose_figures(tab) == ["4 min", "7 min", "10 min"]
+  tab.type("Turn", "35")
+  expect loose_figures(tab) == ["4 min", "7 min", "10 min"]
+  for step in ["Send advisory", "Skip to replay", "Worked answer"] {
+    tab.click(step)
+    expect loose_figures(tab) == []
   }
 }
 

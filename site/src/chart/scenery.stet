@@ -37,7 +37,7 @@ pub view Scenery() {
     <Routes/>
     <Names/>
     <path class="scale" d="M500 10560v100h2000v-100m-1000 0v100"/>
-    <text class="place" x="2950" y="10680">"2 km"</text>
+    <text class="place" x="2950" y="10680">"2\u{a0}km"</text>
   </g>
 }
 

@@ -12,6 +12,7 @@ input::-moz-range-track { background: none; }
 input::-webkit-slider-thumb { appearance: none; width: 10px; height: 24px; margin: 0; border: 2px solid var(--night); border-radius: 5px; background: white; }
 input::-moz-range-thumb { width: 6px; height: 20px; border: 2px solid var(--night); border-radius: 5px; background: white; }
 .setting { display: flex; align-items: center; justify-content: space-between; color: var(--faint); font-weight: 400; }
+.setting button { white-space: nowrap; }
 .setting b { color: var(--ink); font-weight: 600; }
 
 .verdict {

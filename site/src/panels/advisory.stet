@@ -25,7 +25,7 @@ pub view Advisory(contact: Contact, draft: Draft, tried: Trial) {
     />
   </label>
   <label>
-    <span class="setting">"Speed"<b>"{draft.knots} kn"</b></span>
+    <span class="setting">"Speed"<b>"{draft.knots}\u{a0}kn"</b></span>
     <Strip choices={desk.speeds}/>
     <input
       type="range"
@@ -96,7 +96,7 @@ view Verdict(contact: Contact, tried: Trial) {
     <strong>{tried.verdict().label}</strong>
     <ul>
       if tried.is_clear() {
-        <li>"She keeps clear of every charted ship for 20 minutes."</li>
+        <li>"She keeps clear of every charted ship for 20\u{a0}minutes."</li>
         <li>
           "She has at least {@needed} of water until she's back on her route, in harbor or off the chart."
         </li>

@@ -19,7 +19,7 @@ fn verdict_on(tab: BrowserTab) -> List<Text> { tab.texts(css(".verdict strong, .
 test "a ship's card gives her last report, and how far out it may be" {
   tab = open_tab("/")
   tab.click("Girl Morag on the chart")
-  expect tab.is_visible("Trawler · draws 3.8 m · responds in 40 s")
+  expect tab.texts(css(".ship-card hgroup p")) == ["Trawler · draws 3.8 m · responds in 40 s"]
   expect tab.texts(css(".facts dd")) == ["128°", "4.0 kn", "3 min 20 s", "±380 m"]
 }
 

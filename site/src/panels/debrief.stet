@@ -22,7 +22,9 @@ pub view Debrief() {
           {session.findings.size.with_noun("close pass", "close passes")}
         }
       </h3>
-      <p class="muted">"With nobody on watch, there would have been {@unattended} close passes."</p>
+      <p class="muted">
+        "With nobody on watch, there would have been {@unattended}\u{a0}close passes."
+      </p>
     </hgroup>
     if session.answer is some(answer) { <WorkedCalls answer={answer}/> }
     for grounding in @aground key grounding.vessel.id {
@@ -81,7 +83,7 @@ fn reason(cause: Cause) -> Text {
     :new_report(vessel, gap) =>
       "It showed when {vessel.name} reported, after a gap of {words.span(gap)}."
     :advisory(vessel) => "That's when {vessel.name} took your advisory."
-    :horizon => "That's when it came within the console's 20 minutes."
+    :horizon => "That's when it came within the console's 20\u{a0}minutes."
     :uncertainty => "By then the reports were too old to rule it out."
   }
 }

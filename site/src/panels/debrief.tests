@@ -30,7 +30,7 @@ test "a clear advisory takes its close pass out of the debrief" {
   tab.click("Send advisory")
   tab.click("Skip to replay")
   expect tab.texts(css(".finding b")) == ["1. Samson · Hanse Trader", "2. Corvina · Sanderling"]
-  expect tab.is_visible("With nobody on watch, there would have been 3 close passes.")
+  expect tab.is_visible("With nobody on watch, there would have been 3\u{a0}close passes.")
 }
 
 test "a grounding is in the debrief" {
@@ -65,7 +65,7 @@ fn replay_after(seconds: Int, turn: Int, knots: Int, duration: Str) -> BrowserTa
 fn after_turning_baltic_wren() -> BrowserTab {
   tab = replay_after(330, 70, 19, "7 min")
   expect tab.texts(css(".aground")) == ["Baltic Wren went aground at 17:13:40."]
-  tab.click("4. Sanderling · Baltic Wren 450 m at 17:14:20")
+  tab.click("4. Sanderling · Baltic Wren 450\u{a0}m at 17:14:20")
   tab
 }
 
@@ -98,7 +98,12 @@ test "a pass that an advisory set up is put down to it, though it was nearest 20
 
 test "a pass that's under 8 minutes off isn't said to have just come within 20" {
   tab = open_tab("/")
-  for step in ["New watch", "Fog", "Skip to replay", "5. Samson · Valparaiso 190 m at 03:21:20"] {
+  for step in [
+    "New watch",
+    "Fog",
+    "Skip to replay",
+    "5. Samson · Valparaiso 190\u{a0}m at 03:21:20",
+  ] {
     tab.click(step)
   }
 

@@ -40,7 +40,7 @@ pub view Encounters() {
 
   <section class="panel encounters" aria-label="Encounters">
     <header>
-      <h2>"Next 20 minutes"</h2>
+      <h2>"Next 20\u{a0}minutes"</h2>
       <span class="muted" role="status">{@conflicts.with_noun("conflict")}</span>
     </header>
     for contact in session.ahead.contacts key contact.id() { <ShoalWarning contact={contact}/> }

@@ -29,7 +29,7 @@ pub view ForecastGraph(finding: Finding) {
           d="M{left} {y_of(meters)}H{right}"
         />
         <text x={left - 5} y={y_of(meters) + 3} text-anchor="end">
-          if meters == meters_at_top { "2 km +" } else { {words.meters(meters)} }
+          if meters == meters_at_top { "2\u{a0}km +" } else { {words.meters(meters)} }
         </text>
       }
       if finding.warning is some(warning) {

@@ -14,11 +14,11 @@ pub view Legend() {
           {kind.label}
         </li>
       }
-      <li><i class="tone-close"></i>"Will pass within 500 m"</li>
+      <li><i class="tone-close"></i>"Will pass within 500\u{a0}m"</li>
       <li><i class="tone-possible"></i>"Could, given uncertainty"</li>
       <li><i class="tone-shoal"></i>"Too shallow for her"</li>
       <li><i class="tone-clear"></i>"A clear advisory"</li>
-      <li><i class="tone-safe line"></i>"Her next 3 minutes"</li>
+      <li><i class="tone-safe line"></i>"Her next 3\u{a0}minutes"</li>
     </ul>
   </section>
 }

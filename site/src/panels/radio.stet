@@ -37,7 +37,7 @@ pub fn request(made: Call) -> Text {
     "follow your route"
   }
 
-  "{made.to.name}, {steering} at {advice.knots} knots for {advice.minutes} minutes."
+  "{made.to.name}, {steering} at {advice.knots}\u{a0}knots for {advice.minutes}\u{a0}minutes."
 }
 
 fn reply(made: Call, now: Int) -> Text {

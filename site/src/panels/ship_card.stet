@@ -33,7 +33,7 @@ pub view ShipCard(contact: Contact) {
 view Facts(contact: Contact) {
   <dl class="facts">
     <div><dt>"Course"</dt><dd>{words.course(contact.course())}</dd></div>
-    <div><dt>"Last speed"</dt><dd>"{contact.report.voyage.knots.to_fixed(1)} kn"</dd></div>
+    <div><dt>"Last speed"</dt><dd>"{contact.report.voyage.knots.to_fixed(1)}\u{a0}kn"</dd></div>
     <div><dt>"Report age"</dt><dd>{words.span(session.ahead.now - contact.report.taken)}</dd></div>
     <div><dt>"Position"</dt><dd>{words.give_or_take(contact.track.uncertainty)}</dd></div>
   </dl>

@@ -31,7 +31,7 @@ pub view WatchPicker() {
         for scenario in scenarios.named key scenario.title() {
           <button class="plain scenario" aria-label={scenario.title()} on.click={start(scenario)}>
             <b>{scenario.title()}</b>
-            <small>"{scenario.hour().zero_pad(2)}:00 · {scenario.scripts().size} ships"</small>
+            <small>"{scenario.hour().zero_pad(2)}:00 · {scenario.scripts().size}\u{a0}ships"</small>
             <span>{scenario.briefing()}</span>
           </button>
         }
@@ -60,7 +60,7 @@ view NumberedWatch(on.choose: Scenario) {
   <form aria-label="A numbered watch" on.submit={submit()}>
     <header>
       <b>"A numbered watch"</b>
-      <small>"{@level.hour.zero_pad(2)}:00 · {@level.ships.0}–{@level.ships.1} ships"</small>
+      <small>"{@level.hour.zero_pad(2)}:00 · {@level.ships.0}–{@level.ships.1}\u{a0}ships"</small>
     </header>
     <div class="segmented" role="group" aria-label="Level">
       for level in Level.all {

@@ -8,11 +8,10 @@ import ./radio
 
 pub view WorkedCalls(answer: Answer) {
   live end = answer.moments[answer.moments.size - 1]
+  live sent = @end.advisories_sent().with_noun("advisory", "advisories")
   live yours = session.moments[session.moments.size - 1].advisories_sent()
 
-  <p class="comparison">
-    "The worked answer sent {@end.advisories_sent().with_noun("advisory", "advisories")}, and you sent {@yours}."
-  </p>
+  <p class="comparison">"The worked answer sent {words.unbroken(@sent)}, and you sent {@yours}."</p>
   <ol aria-label="The worked answer's calls">
     for i, decision in answer.decisions key i {
       <WorkedCall decision={decision} is_ignored={@end.calls[i].status(@end.now()) == :unanswered}/>
