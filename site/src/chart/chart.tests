@@ -78,3 +78,24 @@ test "a track that may not leave the chart is drawn on along its side, to the sh
     is some(0..=20)
   expect mark.x >= 0 and mark.distance_to(Point { x: -37, y: 2236 }) < 400
 }
+
+test "Too shallow is written clear of every place name, in a window of any size" {
+  set_time_limit(120s)
+  (watch, ship, turns) = each(
+    ("ferry-hour", "Goliath", [80, 85, 90]),
+    ("forenoon", "Nordlys", [60, 75, 90]),
+    ("forenoon", "Hanse Trader", [40, 55, 70]),
+  )
+  tab = open_tab("/?watch={watch}")
+  tab.press_in("{ship} on the chart", "enter")
+  for step in ["Try an advisory", "10 min"] { tab.click(step) }
+  for (width, height) in [(1440, 900), (1920, 1200), (390, 800)] {
+    tab.resize(width, height)
+    for turn in turns {
+      tab.type("Turn", "{turn}")
+      caption = tab.bounding_box(css(".caption", text: "Too shallow"))
+      covered = tab.bounding_boxes(css(".place, .water")).count(name => name.overlaps(caption))
+      expect (width, turn, covered) is (_, _, 0)
+    }
+  }
+}

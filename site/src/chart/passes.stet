@@ -1,9 +1,8 @@
 // Predicted tracks, and the places where ships will pass.
-import ../rules/geometry { Point }
 import ../rules/outlook { Contact, Encounter, Outlook, risk_of }
-import ../rules/seabed
 import ../words
 import ./contours { line_through }
+import ./lettering { Spot, beside }
 
 // A conflict on two ships' expected tracks is drawn with those tracks. The chosen ship's conflicts
 // also have their figures.
@@ -34,23 +33,15 @@ pub view Meeting(encounter: Encounter, has_figures: Bool) {
     <circle class="ring" cx={@at.x} cy={@at.y} r={max(encounter.pass.distance / 2, 250)}/>
     if has_figures {
       <Caption
-        at={@at}
+        spot={beside(@at)}
         text="{words.meters(encounter.pass.distance)} · {words.countdown(encounter.pass.seconds())}"
       />
     }
   </g>
 }
 
-pub view Caption(at: Point, text: Str) {
-  is_at_right = at.x > seabed.width - 2500
-
-  <text
-    class="caption"
-    x={at.x}
-    y={at.y - 240}
-    dx={if is_at_right { -240 } else { 240 }}
-    text-anchor={if is_at_right { "end" } else { "start" }}
-  >
+pub view Caption(spot: Spot, text: Str) {
+  <text class="caption" x={spot.x} y={spot.y} text-anchor={if spot.runs_west { "end" } else { "start" }}>
     {text}
   </text>
 }

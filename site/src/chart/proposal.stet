@@ -2,6 +2,7 @@
 import ../rules/trial { Trial }
 import ../world/strait
 import ./contours { line_through, outline }
+import ./lettering { clear_of_names }
 import ./passes { Caption, Meeting }
 
 // Hatches the water that's too shallow for a ship that needs this depth.
@@ -22,6 +23,8 @@ pub view Shallows(needed: Int) {
 
 const shore = outline(strait.bottom, 0)
 
+const too_shallow = "Too shallow"
+
 pub view Proposal(tried: Trial) {
   // The passage mostly runs over the track, but it forks where she may go another way.
   live line = line_through(tried.track.points)
@@ -36,7 +39,7 @@ pub view Proposal(tried: Trial) {
       at = tried.passage.points[leg + 1]
       <g class="tone-shoal">
         <path class="grounding" d="M{at.x} {at.y}m-130-130l260 260m0-260l-260 260"/>
-        <Caption at={at} text="Too shallow"/>
+        <Caption spot={clear_of_names(at, too_shallow)} text={too_shallow}/>
       </g>
     }
   </g>

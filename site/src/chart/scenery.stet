@@ -3,6 +3,7 @@ import ../rules/seabed
 import ../world/scenarios
 import ../world/strait
 import ./contours { line_through, outline }
+import ./lettering
 
 const bands =
   [350, 250, 150, 100, 50, 0, -60, -140, -240].map(depth => outline(strait.bottom, depth))
@@ -37,7 +38,6 @@ pub view Scenery() {
     <Routes/>
     <Names/>
     <path class="scale" d="M500 10560v100h2000v-100m-1000 0v100"/>
-    <text class="place" x="2950" y="10680">"2\u{a0}km"</text>
   </g>
 }
 
@@ -61,13 +61,7 @@ view Names() {
     class="pier"
     d="M6250 850l-25 420M5560 10300l15-450M4400 10150l50-450M12300 850l110 430M15620 10400l-120-480"
   />
-  <text class="place" x="6250" y="620">"Port Ansel"</text>
-  <text class="place" x="12300" y="620">"Marram"</text>
-  <text class="place" x="5000" y="10680">"Kettle Quay"</text>
-  <text class="place" x="15000" y="10750">"Dunlin"</text>
-  <text class="place" x="9800" y="1800">"Skerrow Head"</text>
-  <text class="place" x="8400" y="9400">"Long Ness"</text>
-  <text class="place" x="15700" y="2820">"The Calf"</text>
-  <text class="water" x="3100" y="3420">"Widow Bank"</text>
-  <text class="water" x="12000" y="7820">"The Sisters"</text>
+  for name in lettering.names {
+    <text class={if name.is_water { "water" } else { "place" }} x={name.x} y={name.y}>{name.text}</text>
+  }
 }
