@@ -5,7 +5,7 @@ import ./session
 
 pub type Action = toggle_clock | next_ship | back_out
 
-pub const all: List<shortcuts.Command<Action>> = [
+pub live all: List<shortcuts.Command<Action>> = [
   shortcuts.Command { id: Action.toggle_clock, label: "Run or pause", keys: "p" },
   shortcuts.Command { id: Action.next_ship, label: "Next ship in a conflict", keys: "n" },
   shortcuts.Command { id: Action.back_out, label: "Discard, or put a ship aside", keys: "escape" },
