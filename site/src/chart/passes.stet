@@ -41,7 +41,12 @@ pub view Meeting(encounter: Encounter, has_figures: Bool) {
 }
 
 pub view Caption(spot: Spot, text: Str) {
-  <text class="caption" x={spot.x} y={spot.y} text-anchor={if spot.runs_west { "end" } else { "start" }}>
+  <text
+    class="caption"
+    x={spot.x}
+    y={spot.y}
+    text-anchor={if spot.runs_west { "end" } else { "start" }}
+  >
     {text}
   </text>
 }

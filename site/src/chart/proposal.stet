@@ -1,4 +1,5 @@
 // The advisory that's being tried.
+import ../rules/track { Track }
 import ../rules/trial { Trial }
 import ../world/strait
 import ./contours { line_through, outline }
@@ -26,14 +27,17 @@ const shore = outline(strait.bottom, 0)
 const too_shallow = "Too shallow"
 
 pub view Proposal(tried: Trial) {
-  // The passage mostly runs over the track, but it forks where she may go another way.
-  live line = line_through(tried.track.points)
-    + (tried.other_way.map(way => line_through(way.points)) else "")
-    + line_through(tried.passage.points)
+  // The passage mostly runs on over the track, or over the other way if that's an unanswered
+  // advisory's.
+  live passage = line_through(tried.passage.points)
+  live line = line_through(tried.track.points) + if tried.taken.is_empty() { @passage } else { "" }
 
   <g class="proposal tone-{tried.verdict().name}">
     <path class="swath" d={@line} stroke-width={tried.track.uncertainty * 2}/>
     <path class="projected" d={@line}/>
+    if tried.other_way is some(way) {
+      <OtherWay way={way} onward={if tried.taken.is_empty() { "" } else { @passage }}/>
+    }
     for i, conflict in tried.conflicts key i { <Meeting encounter={conflict} has_figures={true}/> }
     if tried.passage.shoal is some(leg) {
       at = tried.passage.points[leg + 1]
@@ -43,4 +47,12 @@ pub view Proposal(tried: Trial) {
       </g>
     }
   </g>
+}
+
+// A way on which she stops lies along her track, so the place where she stops is boxed.
+view OtherWay(way: Track, onward: Str) {
+  <path class="other-way" d={line_through(way.points) + onward}/>
+  if way.departure is some(:grounds | :lingers) and way.points.last() is some(at) {
+    <path class="other-way stop" d="M{at.x - 170} {at.y - 170}h340v340h-340z"/>
+  }
 }

@@ -62,6 +62,8 @@ view Names() {
     d="M6250 850l-25 420M5560 10300l15-450M4400 10150l50-450M12300 850l110 430M15620 10400l-120-480"
   />
   for name in lettering.names {
-    <text class={if name.is_water { "water" } else { "place" }} x={name.x} y={name.y}>{name.text}</text>
+    <text class={if name.is_water { "water" } else { "place" }} x={name.x} y={name.y}>
+      {name.text}
+    </text>
   }
 }

@@ -3,8 +3,9 @@ import icons { Icon }
 import widgets/dialog
 import ../rules/draft { Choice, Draft, durations, least_knots, turn_step, widest_turn }
 import ../rules/outlook { Contact, Encounter, risk_of }
+import ../rules/track { Departure, Track }
 import ../rules/trial { Trial }
-import ../rules/voyage { tick_seconds }
+import ../rules/voyage { Order, tick_seconds }
 import ../state/desk
 import ../state/session
 import ../words
@@ -105,7 +106,11 @@ view Verdict(contact: Contact, tried: Trial) {
         <li>"She needs {@needed} of water, and may have less {words.when(leg * tick_seconds)}."</li>
       }
       for i, conflict in tried.conflicts key i { <li>{conflict_words(conflict)}</li> }
-      if tried.other_way is not none { <li>"That's on another way that she may go."</li> }
+      if tried.other_way is some(way) {
+        <li>
+          "That's on another way that she may go, drawn dashed. {why_she_may(way, tried.taken, contact)}"
+        </li>
+      }
     </ul>
   </div>
 }
@@ -120,4 +125,24 @@ fn conflict_words(conflict: Encounter) -> Text {
   expected_at = session.ahead.contact(other)?.track.points.get(conflict.pass.leg)
   proviso = if expected_at == conflict.second_at { "" } else { ", if that ship stops or turns" }
   "{opening} {words.meters(conflict.pass.distance)} from {conflict.second.name} {words.when(conflict.pass.seconds())}{doubt}{proviso}."
+}
+
+fn why_she_may(way: Track, taken: [Order], contact: Contact) -> Text {
+  var reasons = List<Text>()
+  if taken is [order] {
+    sent = session.time_of_day(order.starts - contact.report.vessel.kind.delay)
+    reasons.push("She may have taken your unanswered advisory of {sent}.")
+  } else if not taken.is_empty() {
+    reasons.push("She may have taken every one of your unanswered advisories.")
+  }
+
+  if way.departure is some(departure) { reasons.push(departure_words(departure)) }
+  reasons.join(" ")
+}
+
+table departure_words(departure: Departure) -> Str {
+  :veers    => "A few meters could decide which way she turns for her route."
+  :sails_on => "She may be late at the end of her route, or just miss it and sail on."
+  :grounds  => "She may go aground, and stop there."
+  :lingers  => "She's silent, so she may still be at the end of her route."
 }

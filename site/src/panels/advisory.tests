@@ -102,6 +102,11 @@ fn trying(watch: Str, seconds: Int, ship: Str, turn: Int, knots: Int) -> Browser
   tab = open_tab("/")
   tab.click("New watch")
   tab.click(watch)
+  try_at(tab, seconds, ship, turn, knots)
+  tab
+}
+
+fn try_at(tab: BrowserTab, seconds: Int, ship: Str, turn: Int, knots: Int) {
   tab.click("Skip to replay")
   tab.type("Replay time", "{seconds}")
   tab.click("Take over from here")
@@ -110,7 +115,6 @@ fn trying(watch: Str, seconds: Int, ship: Str, turn: Int, knots: Int) -> Browser
   tab.type("Turn", "{turn}")
   tab.type("Speed", "{knots}")
   tab.click("10 min")
-  tab
 }
 
 test "a hard turn isn't clear if the way back crosses a bank, though that's over 20 minutes off" {
@@ -175,10 +179,56 @@ test "an advisory isn't clear if an earlier one that she never answered would sp
   tab.click("Try an advisory")
   tab.type("Turn", "-15")
   expect verdict_on(tab)[0] == "Not clear: close pass"
-  expect verdict_on(tab).last() == "That's on another way that she may go."
+  expect tab.texts(css("[role=timer]")) == ["03:02:30"]
+  for duration in ["7 min", "10 min"] {
+    tab.click(duration)
+    expect verdict_on(tab)[0] == "Not clear: close pass"
+    expect verdict_on(tab).last()
+      == "That's on another way that she may go, drawn dashed. She may have taken your unanswered advisory of 03:00:00."
+  }
 
-  // Her track, that other way and its passage are all drawn.
-  expect tab.attribute(css(".projected"), "d")?.count("M") == 3
+  // Her track, that other way and its passage are all drawn, and only the track is solid.
+  expect tab.attribute(css(".projected"), "d")?.count("M") == 1
+  expect tab.attribute(css(".other-way"), "d")?.count("M") == 2
+}
+
+test "a verdict about another way says why she may go it, and the chart draws it apart" {
+  (watch, seconds, ship, turn, knots, why, stops) = each(
+    (
+      "ferry-hour",
+      1080,
+      "Thalassa",
+      -20,
+      12,
+      "She may be late at the end of her route, or just miss it and sail on.",
+      0,
+    ),
+    (
+      "murky-11",
+      0,
+      "Belle Isle",
+      20,
+      11,
+      "A few meters could decide which way she turns for her route.",
+      0,
+    ),
+    (
+      "murky-10",
+      240,
+      "Meridian",
+      0,
+      13,
+      "She's silent, so she may still be at the end of her route.",
+      1,
+    ),
+  )
+
+  tab = open_tab("/?watch={watch}")
+  try_at(tab, seconds, ship, turn, knots)
+  expect verdict_on(tab).last() == "That's on another way that she may go, drawn dashed. {why}"
+  expect tab.count(css(".other-way")) == 1 + stops and tab.count(css(".stop")) == stops
+  tab.click("Discard")
+  expect tab.count(css(".other-way")) == 0
 }
 
 fn steering(ship: Contact, turn: Int, knots: Int) -> Advice {

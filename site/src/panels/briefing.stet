@@ -6,7 +6,9 @@ import ../state/session
 pub view Briefing() {
   <section class="panel briefing" aria-label="Briefing">
     <h3>"{session.scenario.title()}: you have the watch"</h3>
-    <p>"{session.scenario.briefing()} For half an hour, keep every ship 500\u{a0}m from every other."</p>
+    <p>
+      "{session.scenario.briefing()} For half an hour, keep every ship 500\u{a0}m from every other."
+    </p>
     <ol>
       <li><b>"Choose a ship"</b>" in a conflict, from the list or the chart."</li>
       <li>

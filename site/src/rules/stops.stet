@@ -4,7 +4,7 @@ import ./outlook { Contact }
 import ./plot { Report, fix_error }
 import ./reckoning { Reckoning, age_in_ticks, voyage_after }
 import ./seabed { Seabed, is_deep_around }
-import ./track { Track, horizon_ticks }
+import ./track { Departure, Track, horizon_ticks }
 import ./voyage { tick_seconds }
 
 // `stop` forks from `path` at this tick, and stays put until the 20 minutes are up.
@@ -15,12 +15,12 @@ pub spec fn waits_at(stop: Track, path: Track, tick: Int) -> Bool {
     and every later in tick..121 { stop.points[later] == path.points[tick] }
 }
 
-pub fn waiting(path: Track, tick: Int) -> Track {
+pub fn waiting(path: Track, tick: Int, departure: Departure) -> Track {
   require 0 <= tick < path.points.size
   claim waits_at(result, path, tick) and result.uncertainty == path.uncertainty
 
   points = List.filled_by(horizon_ticks + 1, later => path.points[min(later, tick)])
-  Track { ..path, points, first_leg: tick }
+  Track { ..path, points, first_leg: tick, departure }
 }
 
 // There's one for each place where she may go aground on these paths, or may have since her report.
@@ -41,11 +41,11 @@ pub fn strandings(ship: Contact, paths: [Track], now: Int, bottom: Seabed) -> Li
   age = max(now - ship.report.taken, 0).ceil_div(tick_seconds)
   draft = ship.report.vessel.draft
   var stops = touches_since(ship.report, now, bottom)
-    .map(at => waiting(Track { ..ship.track, points: [at] }, 0))
+    .map(at => waiting(Track { ..ship.track, points: [at] }, 0, :grounds))
   for path in paths {
     for tick in path.first_leg..path.points.size {
       if may_touch(path.points[tick], fix_error + age + tick, draft, bottom) {
-        stops.push(waiting(path, tick))
+        stops.push(waiting(path, tick, :grounds))
       }
     }
   }

@@ -10,6 +10,9 @@ pub const horizon_ticks = 120
 // Ships that come within this many meters of each other have made a close pass.
 pub const safe_distance = 500
 
+// Why a ship may leave the track that's expected of her plan.
+pub type Departure = veers | sails_on | grounds | lingers
+
 // There's a point for each tick from now, until the horizon or the ship's arrival. `course` and
 // `uncertainty` are those at the first point.
 pub data Track {
@@ -20,6 +23,7 @@ pub data Track {
   // A track that forks from another is judged from this leg on, since the other has those before
   // it.
   first_leg: Size = 0,
+  departure: Departure? = none,
 }
 
 // It has her place at each tick for the full 20 minutes, unless she's reckoned to arrive sooner.

@@ -19,6 +19,8 @@ pub type Trial {
   // If that's clear but another way that she may go isn't, the conflicts and passage are that
   // way's.
   pub readonly other_way: Track? = none,
+  // These are the unanswered advisories that she has taken on that other way.
+  pub readonly taken: List<Order> = [],
   pub readonly conflicts: List<Encounter>,
   // Passes are judged along a track, and depth along this, which may go on for much longer.
   pub readonly passage: Passage,
@@ -109,7 +111,13 @@ pub fn Trial.new(traffic: Traffic, ship: Int, advice: Advice, bottom: Seabed) ->
 
     other = judge(plans[i], advice, traffic, bottom)
     if not other.is_clear() {
-      return Trial { ..other, track: expected.track, other_way: other.other_way else other.track }
+      orders = plans[i].voyage.orders
+      return Trial {
+        ..other,
+        track: expected.track,
+        other_way: other.other_way else other.track,
+        taken: orders[report.voyage.orders.size..orders.size - 1],
+      }
     }
   }
 

@@ -79,6 +79,7 @@ test "her own unanswered advisory counts both as taken and as not taken" {
   expect recall([at_anchor(1000, 7000)], []).is_clear()
   turned = recall([at_anchor(1000, 7000)], south)
   expect turned.ships() == [4] and turned.other_way?.points[0].y == 6595
+  expect turned.taken == [south[0].order] and turned.other_way?.departure is none
   expect turned.track.points[0] == Point { x: 1852, y: 5000 }
   expect recall([at_anchor(2500, 4200)], south).ships() == [4]
   expect recall([at_anchor(2500, 4200)], south).other_way is none
@@ -95,6 +96,7 @@ test "a ship that has answered neither of two advisories may have taken both" {
   expect recall([], [first], rock: (600, 7000)).is_clear()
   expect recall([], [second], rock: (600, 7000)).is_clear()
   expect recall([], [first, second], rock: (600, 7000)).verdict() == :shoal
+  expect recall([], [first, second], rock: (600, 7000)).taken == [first.order, second.order]
 }
 
 test "a ship that's in the way whether she turns or not is listed once, at her nearest" {
@@ -123,6 +125,7 @@ test "a silent ship that's advised may herself be late in harbor" {
   traffic = Traffic(plot_of([ferry(), bound_for_harbor(-130)]), [], sea_with_rock(0, 0))
   tried = Trial(traffic, 5, Advice { course: none, knots: 6, minutes: 4 }, sea_with_rock(0, 0))
   expect tried?.ships() == [1] and tried?.other_way?.points.size == 121
+  expect tried?.other_way?.departure == :lingers and tried?.taken.size == 0
 }
 
 // She draws 10 m, and crosses the ferry's line long before the ferry gets there. She's at y = 5400

@@ -4,7 +4,7 @@ import ./outlook { Contact }
 import ./reckoning { Reckoning, age_in_ticks, has_arrived_by, place_at, sides }
 import ./seabed { Seabed }
 import ./stops { is_covered, strandings, waiting, waits_at }
-import ./track { Track, horizon_ticks, is_track_of }
+import ./track { Departure, Track, horizon_ticks, is_track_of }
 
 // The first is the way that she's expected to go, and the others each fork from it.
 pub type Ways { pub readonly now: Int, pub readonly all: List<Contact> }
@@ -43,7 +43,9 @@ pub fn Ways.new(ship: Contact, now: Int, bottom: Seabed) -> Ways {
 
   // Nobody can tell when a silent ship arrives, so she may be at the end of her route at any time.
   last = ship.track.points.size - 1
-  if ship.report.is_stale(now) and last < horizon_ticks { tracks.push(waiting(ship.track, last)) }
+  if ship.report.is_stale(now) and last < horizon_ticks {
+    tracks.push(waiting(ship.track, last, :lingers))
+  }
 
   all = tracks.map(path => Contact { report: ship.report, track: path })
   prove identical(all.map(way => way.track), tracks)
@@ -106,10 +108,15 @@ fn stray(ship: Contact, now: Int, side: Point) -> Track {
       fork.first_leg += 1
     } else {
       fork.points.push(at)
+      fork.departure = departure_at(fork.first_leg, known)
     }
 
     if reckoned.voyage.has_arrived() { break }
   }
 
   fork
+}
+
+fn departure_at(leg: Int, expected: [Point]) -> Departure {
+  if leg == expected.size - 1 { :sails_on } else { :veers }
 }
