@@ -42,7 +42,15 @@ pub live ahead = @shown.outlook()
 // The replay gives away where the ships really were, so it opens only once the watch is over.
 pub live is_replaying = @moments[@moments.size - 1].is_over()
 pub live replayed = if @answer is some(answer) { answer.moments } else { @moments }
-pub live findings = if @is_replaying { review.findings(@replayed) } else { List<Finding>() }
+
+pub live findings = if @answer is some(answer) {
+  review.findings(answer.moments)
+} else {
+  @own_findings
+}
+
+// These are slow to work out, so they're kept while the worked answer is shown.
+live own_findings = if @is_replaying { review.findings(@moments) } else { List<Finding>() }
 
 pub live tick_time = 1s * tick_seconds / @pace
 pub live is_ticking = @is_running and desk.draft is none
