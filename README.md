@@ -7,6 +7,7 @@ A vessel traffic console for an invented strait. You stand a half-hour watch, an
     stet prove
     stet build slow/every_advisory.stet && tmp/every_advisory      # each takes a few minutes
     stet build slow/advisory_series.stet && tmp/advisory_series
+    stet build slow/every_watch.stet && tmp/every_watch
 
 ## Using it
 
@@ -14,8 +15,9 @@ A vessel traffic console for an invented strait. You stand a half-hour watch, an
 2. **Try an advisory.** The clock is held meanwhile. Each turn and speed is colored by the verdict that it would get, on the sliders and in a fan ahead of the ship.
 3. **Send it, and run the clock.** A ferry responds in 30 seconds and a tanker in two minutes, and some ships never answer. She holds the advisory for the time that you chose, and then rejoins her route. You can also ask a silent ship for her position.
 4. **Look at the replay.** It shows when each close pass became foreseeable and why, and where silent ships really were. You can take over again from any moment, which drops the calls that you made after it.
+5. **Switch to the worked answer,** to see the same half hour stood well. Its debrief lists each call and the conflict that it was for.
 
-"New watch" offers three watches, each of which plays the same way every time. P runs or pauses, N goes to the next ship in a conflict, and Escape backs out. Nothing is saved, so a reload starts over.
+"New watch" offers three named watches and 2,997 numbered ones, each of which plays the same way every time. P runs or pauses, N goes to the next ship in a conflict, and Escape backs out. Nothing is saved, so a reload starts the same watch over.
 
 ## Numbered watches and worked answers
 
@@ -28,13 +30,14 @@ A **numbered watch** is a level and a whole number from 1 to 999, and is always 
 | Murky | 8–10 | 3–5 | At least three go silent for five minutes or more, and one changes her plan meanwhile. |
 
 - Left alone, no ship grounds, no close pass begins in the first five minutes, and each is foreseeable at least three minutes before it begins.
-- Names are unique within a watch. Neither a name nor the briefing says who will be silent or won't answer.
-- The **address** names the watch, as in `?watch=busy-417` or `?watch=ferry-hour`, and opening or reloading it starts that watch afresh. One that names no real watch opens Forenoon, and says why.
+- Names are unique within a watch. Neither a name nor the briefing says who will be silent or won't answer. At least half of the ships are on the chart at the start. Nobody goes silent in a Busy watch, and everyone answers in a Murky one.
+- The **address** names the watch, as in `?watch=busy-417` or `?watch=ferry-hour`, and opening or reloading it starts that watch afresh. One that names no real watch opens Forenoon, and says why. Capitals and leading zeros don't matter. Choosing a watch replaces the address, so Back doesn't return to the last one.
 
 Every replay has a switch to the **worked answer**, which is the same half hour with no close pass and no grounding.
 
 - Its officer has only the reports received, the radio log, position requests and the settings that the page offers.
 - Each advisory goes to a ship in a listed conflict, and is "Clear" when sent. A ship that has failed to answer gets no further advisory.
+- She looks at the list every 30 seconds, and acts on a close pass within 12 minutes or a possible one within 6. She asks a silent ship for her position first. If the pass is under 650 m, she sends the gentlest clear advisory of a spread of settings, to either ship. It's a good answer, and not the best: you may do it with fewer advisories, and she also deals with passes that would come after the watch.
 - Switching keeps the time shown, and loses nothing of your watch. Taking over the worked answer asks first, since it replaces your watch, and its calls up to that moment become yours.
 
 ## Choices where the brief is silent
@@ -48,7 +51,7 @@ Every replay has a switch to the **worked answer**, which is the same half hour 
 - The list and the replay go by an advisory only once it's answered. In a trial, a ship may have taken none of her **unanswered advisories**, any one of them, or all, but not just some of them. So a trial can be refused for a pass that isn't listed. That goes for the ship being advised too, and for her depth as well.
 - **Depth** is judged over those 20 minutes and then over the rest of the advisory, however long it takes and even after the watch ends: until she's back on her route, in harbor or surely off the chart. She's back once she's within 50 m and 10° of her route. The warning "may be short of water" looks as far ahead. If she may have touched bottom since her report, she's short of water "now", and no advisory is clear until she reports again.
 - A few meters can decide whether a ship leaves the chart or makes her harbor, and which way she turns back. So she's also sailed off to the north, south, east and west, by 40 m and 6 m more for each minute since her report. One that only clips a harbor is taken to miss it. If one of them goes another way and finds a shoal or another ship, the advisory isn't clear, and that way is drawn too.
-- A verdict that speaks of another way that she may go says why she may, and that way is drawn unlike her expected track.
+- A verdict that speaks of **another way** that she may go says why she may, and that way is drawn dashed in white, with a box where she may stop.
 - An advisory that leaves an existing conflict in place isn't clear either. One that isn't clear can still be sent, after a question.
 - Water is **too shallow** if it leaves under 2 m below the keel, anywhere within her uncertainty and 50 m more. After 20 minutes, that margin widens by 6 m a minute. Past the chart's edge, the depth is taken to be the edge's.
 - A patch of uncertainty is an estimate. A ship that changes her plan in silence can be outside it, as happens in the fog, and "Clear" promises nothing for her. One that has gone aground or missed her harbor can be outside it too, until she reports.
@@ -79,16 +82,27 @@ The rules are in site/src/rules/, which knows nothing of the page or of the simu
 
 **Showing the verdict.**
 - Proved: A verdict's label is "Clear" only if its trial is clear. Each setting of a slider or the fan has a mark, in order, which is clear exactly when its own trial is.
-- Only tested: That the page draws those, in the words, the button, the track, the fan and both sliders. That it asks before sending an advisory that isn't clear.
+- Only tested: The reason that's given for another way. That the page draws those marks, in the words, the button, the track, the fan and both sliders. That it asks before sending an advisory that isn't clear.
 
 **The replay shows when each close pass became foreseeable.**
 - Proved: Each close pass that's found has a finding. Its warning is no later than the pass, and no earlier than the end of the same ships' last one.
 - Only tested: Finding the close passes, the time of each warning within those limits, whether there was one, and the reason that's given.
 
-The simulation is only tested. One test plays each watch with nothing but clear advisories, and ends with no close pass. Others send generated series of advisories, clear or not, and check that a real ship who then follows a clear one makes no close pass for 20 minutes, and stays afloat to the end of her route. slow/every_advisory.stet checks that she keeps 2 m under her keel for every advisory that can be the first call of a watch. Close passes and series are only sampled, and slow/advisory_series.stet tries about 1.8 million clear advisories for passes, and checks the list as it goes.
+**The worked answer is one that a trainee could have given.**
+- Proved: Each call that the officer decides on goes to a ship in a listed conflict, who has answered every earlier call. An advisory has settings that the page offers, and its trial is clear on the console as it then stands, with any calls that she has just made. Her next call depends only on the reports held and the radio log: two watches that agree on those get the same one. The compiler checks that the answer makes no call in any other way. It replaces your watch only after you've said yes.
+- Only tested: That nothing but the clock decides when she looks. What the switch, the debrief and taking over show and keep.
+
+**Every watch has a worked answer with no close pass and no grounding, and a numbered one fits its level.**
+- Only tested, but for every watch. A number has many random deals, and site/src/world/deals.txt has the first that passed vetting.stet. That plays the watch unattended, and then makes the answer's calls again as a trainee would. `stet test` vets the named watches' answers and a sample of the numbered watches, and slow/every_watch.stet vets all 2,997.
+- So **run slow/every_watch.stet after any change to the rules, the officer or the ships.** A change to the dealer changes the watch behind every link, and a test notices that.
+- Here a watch opens in about 0.2 s, and the slowest worked answer in 0.5 s. With the processor at a quarter of its speed, that one takes about 2 s.
+
+The proofs of the brief's three rules hold for any ships, and so in every numbered watch.
+
+The simulation is only tested. One test plays each named watch with nothing but clear advisories, and ends with no close pass. Others send generated series of advisories, clear or not, and check that a real ship who then follows a clear one makes no close pass for 20 minutes, and stays afloat to the end of her route. slow/every_advisory.stet checks that she keeps 2 m under her keel for every advisory that can be the first call of a named watch, or of one watch of each level. Close passes and series are only sampled, and slow/advisory_series.stet tries about 3.8 million clear advisories for passes, in the named watches and 1,500 numbered ones, and checks the list as it goes.
 
 ## The code
 
-In site/src/, rules/ is what the console knows and predicts, world/ is the strait and its real ships, state/ has the page's vars, and chart/ and panels/ have the views. proofs/found/ keeps the proofs that took `stet prove` a long search.
+In site/src/, rules/ is what the console knows and predicts, world/ is the strait, its real ships, the watches and the worked answer's officer, state/ has the page's vars, and chart/ and panels/ have the views. proofs/found/ keeps the proofs that took `stet prove` a long search.
 
-The page uses Stet's look, icons, data_table, zoomable, dialog, toasts and shortcuts. It leaves out extra/panes, since the chart has a fixed shape and the panels stack on a phone, and tooltips, since a ship's details are on her card, where a finger can reach them too. The radio log and the replay's lanes aren't data tables, since one is a log and the other a drawing.
+The page uses Stet's look, icons, data_table, zoomable, dialog, toasts and shortcuts. It leaves out extra/panes, since the chart has a fixed shape and the panels stack on a phone, and tooltips, since a ship's details are on her card, where a finger can reach them too. The radio log, the worked answer's calls and the replay's lanes aren't data tables, since two are logs and the other a drawing. The replay's switch isn't widgets/tabs, since it changes the whole console and not one panel.
