@@ -17,7 +17,21 @@ A vessel traffic console for an invented strait. You stand a half-hour watch, an
 4. **Look at the replay.** It shows when each close pass became foreseeable and why, and where silent ships really were. You can take over again from any moment, which drops the calls that you made after it.
 5. **Switch to the worked answer,** to see the same half hour stood well. Its debrief lists each call and the conflict that it was for.
 
-"New watch" offers three named watches and 2,997 numbered ones, each of which plays the same way every time. P runs or pauses, N goes to the next ship in a conflict, and Escape backs out. Nothing is saved, so a reload starts the same watch over.
+"New watch" offers three named watches and 2,997 numbered ones, each of which plays the same way every time. P runs or pauses, N goes to the next ship in a conflict, H hides routine traffic, and Escape backs out. Nothing is saved, so a reload starts the same watch over.
+
+## Hiding routine traffic
+
+The switch "Hide routine traffic", above the chart, leaves out the ships that are in no conflict and need nothing from you, and counts them. It changes only what the chart draws. It's off when the page opens, isn't in the address, and stays as set through a new watch, the replay, the worked answer and taking over.
+
+These ships are never hidden, going by the watch and the time that are shown:
+
+- One in a listed conflict. A "Safe" row is no conflict, and its names still choose their ships.
+- The chosen ship, and every ship while an advisory is being tried.
+- One whose answer you're waiting for, or who has answered an advisory that hasn't run out. A later advisory that she answers replaces the earlier one.
+- One that's aground, or "may be short of water".
+- **One that's silent,** with no report for over two minutes. The ticket doesn't list her, but the brief says that a silent ship stays on the chart.
+
+A hidden ship's symbol, name, line and patch all go, and so does her "really here" in the replay.
 
 ## Numbered watches and worked answers
 
@@ -56,7 +70,7 @@ Every replay has a switch to the **worked answer**, which is the same half hour 
 - Water is **too shallow** if it leaves under 2 m below the keel, anywhere within her uncertainty and 50 m more. After 20 minutes, that margin widens by 6 m a minute. Past the chart's edge, the depth is taken to be the edge's.
 - A patch of uncertainty is an estimate. A ship that changes her plan in silence can be outside it, as happens in the fog, and "Clear" promises nothing for her. One that has gone aground or missed her harbor can be outside it too, until she reports.
 - An **alert** announces a new close pass, or a call that got no answer, for five seconds. Starting a watch, opening the replay and taking over each clear them all. They keep to the room below the chart, and scroll if there are more than fit.
-- A number stays on the same line as its unit, and "Too shallow" keeps off the chart's place names.
+- A number stays on the same line as its unit, and "Too shallow" keeps off the chart's place names. A pass's figures keep off ships' names wherever there's room near the pass.
 - A pass was **foreseeable** from the start of the warning that then stood unbroken until the ships were too close. A warning is of two ships, so it still stands if an advisory only moves their pass. If they pass twice, the second warning starts no earlier than the end of the first pass.
 
 ## The rules, and how they're kept
