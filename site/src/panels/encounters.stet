@@ -2,7 +2,7 @@
 import fields
 import extra/data_table
 import ../rules/outlook { Contact, Encounter, Risk, risk_of }
-import ../rules/passage { Passage }
+import ../rules/passage { shoal_ahead }
 import ../rules/voyage { tick_seconds }
 import ../state/desk
 import ../state/session
@@ -66,12 +66,10 @@ pub view Encounters() {
   </section>
 }
 
-// Every route has enough water, so only a ship that has taken advice is checked.
 view ShoalWarning(contact: Contact) {
   if contact.report.voyage.is_aground() {
     <p class="shoal-warning"><ShipLink id={contact.id()}/>" is aground."</p>
-  } else if not contact.report.voyage.orders.is_empty() {
-    leg = Passage(contact, session.ahead.now, strait.bottom).shoal else return
+  } else if shoal_ahead(contact, session.ahead.now, strait.bottom) is some(leg) {
     <p class="shoal-warning">
       <ShipLink id={contact.id()}/>" may be short of water {words.when(leg * tick_seconds)}."
     </p>

@@ -86,6 +86,12 @@ pub fn Passage.new(ship: Contact, now: Int, bottom: Seabed) -> Passage {
   reckoned
 }
 
+// The leg on which she may be short of water. Every route has enough, so only a ship that has taken
+// advice is checked.
+pub fn shoal_ahead(ship: Contact, now: Int, bottom: Seabed) -> Int? {
+  if ship.report.voyage.orders.is_empty() { none } else { Passage(ship, now, bottom).shoal }
+}
+
 // Sails her toward `side`. The `known` points are deep, and stand for her until she parts from them
 // or outlasts them.
 fn follow(ship: Contact, now: Int, side: Point, known: [Point], bottom: Seabed) -> Passage {
