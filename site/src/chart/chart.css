@@ -1,4 +1,5 @@
-.chart { grid-area: chart; anchor-name: --chart; position: relative; min-height: 0; min-width: 0; container-type: size; }
+.chart { grid-area: chart; anchor-name: --chart; display: grid; grid-template: auto minmax(0, 1fr) / minmax(0, 1fr); min-height: 0; min-width: 0; }
+.picture { position: relative; container-type: size; }
 
 /* Symbols and lettering stay about the same size on screen, whatever the window and the zoom. */
 svg {
@@ -12,5 +13,6 @@ svg {
 @container (width < 600px) or (height < 360px) { svg { --meters-a-pixel: 36; } }
 
 @media (width < 56rem) {
-  .chart { height: min(61vw, 55dvh); position: sticky; top: 0; z-index: 5; background: var(--night); }
+  .chart { position: sticky; top: 0; z-index: 5; background: var(--night); }
+  .picture { height: min(61vw, 55dvh); }
 }

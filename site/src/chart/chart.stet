@@ -2,10 +2,12 @@
 import extra/zoomable { Zoom, Zoomable }
 import ../rules/seabed
 import ../state/desk
+import ../state/hiding
 import ../state/session
 import ./fan { Fan }
 import ./passes { Passes }
 import ./proposal { Proposal, Shallows }
+import ./routine_switch { RoutineSwitch }
 import ./scenery { Scenery }
 import ./ships { Ships }
 import ./truth { Truth }
@@ -17,24 +19,27 @@ pub view Chart() {
   live glide = if session.is_ticking { session.tick_time } else { 0s }
 
   <section class="chart" aria-label="Chart">
-    <Zoomable
-      label="Chart of Skerrow Strait"
-      zoom={edit @zoom}
-      most={4.0}
-      fills={true}
-      wheel_zooms={true}
-    >
-      <svg
-        viewBox="0 0 {seabed.width} {seabed.height}"
-        width="1800"
-        height="1100"
-        style.--zoom={@zoom.scale}
-        style.--glide="{@glide.ms()}ms"
+    <RoutineSwitch/>
+    <div class="picture">
+      <Zoomable
+        label="Chart of Skerrow Strait"
+        zoom={edit @zoom}
+        most={4.0}
+        fills={true}
+        wheel_zooms={true}
       >
-        <clipPath id="chart-edge"><rect width={seabed.width} height={seabed.height}/></clipPath>
-        <g clip-path="url(#chart-edge)"><Layers/></g>
-      </svg>
-    </Zoomable>
+        <svg
+          viewBox="0 0 {seabed.width} {seabed.height}"
+          width="1800"
+          height="1100"
+          style.--zoom={@zoom.scale}
+          style.--glide="{@glide.ms()}ms"
+        >
+          <clipPath id="chart-edge"><rect width={seabed.width} height={seabed.height}/></clipPath>
+          <g clip-path="url(#chart-edge)"><Layers/></g>
+        </svg>
+      </Zoomable>
+    </div>
   </section>
 }
 
@@ -52,6 +57,6 @@ view Layers() {
   if desk.contact is some(contact) and desk.draft is some(draft) {
     <Fan contact={contact} draft={draft}/>
   }
-  if session.is_replaying { <Truth/> }
-  <Ships ahead={session.ahead}/>
+  if session.is_replaying { <Truth drawn={hiding.drawn}/> }
+  <Ships drawn={hiding.drawn} ahead={session.ahead}/>
 }

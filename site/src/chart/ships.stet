@@ -19,13 +19,13 @@ pub table hull(kind: Kind) -> Str {
   :trawler   => "M0-8L4.5 0L2.5 6H-2.5L-4.5 0Z"
 }
 
-pub view Ships(ahead: Outlook) {
-  for contact in ahead.contacts key contact.id() {
-    <Ship contact={contact} ahead={ahead}/>
+pub view Ships(drawn: [Contact], ahead: Outlook) {
+  for contact in drawn key contact.id() {
+    <Ship contact={contact} drawn={drawn} ahead={ahead}/>
   }
 }
 
-view Ship(contact: Contact, ahead: Outlook) {
+view Ship(contact: Contact, drawn: [Contact], ahead: Outlook) {
   live at = on_chart(contact.position())
   live report = contact.report
   live is_silent = @report.is_stale(ahead.now)
@@ -56,7 +56,7 @@ view Ship(contact: Contact, ahead: Outlook) {
           d={hull(@report.vessel.kind)}
           transform="rotate({contact.track.course.round()})"
         />
-        <text class="name" y={label_y(contact, ahead, @is_silent)} text-anchor={label_anchor(@at)}>
+        <text class="name" y={label_y(contact, drawn, @is_silent)} text-anchor={label_anchor(@at)}>
           {@report.vessel.name}
           if @is_silent {
             <tspan class="age" x="0" dy="12">
@@ -82,9 +82,9 @@ view LastFix(fix: Point, reckoned: Point) {
 }
 
 // A name goes above its ship, unless her nearest neighbor is close by on that side.
-fn label_y(contact: Contact, ahead: Outlook, has_two_lines: Bool) -> Int {
+fn label_y(contact: Contact, drawn: [Contact], has_two_lines: Bool) -> Int {
   at = contact.position()
-  others = ahead.contacts.filter(other => other.id() != contact.id()).map(other => other.position())
+  others = drawn.filter(other => other.id() != contact.id()).map(other => other.position())
   nearest = others.min_by(other => other.distance_to(at))
   if nearest is some(other) and other.distance_to(at) < 1500 and other.y < at.y { return 26 }
   if has_two_lines { -29 } else { -17 }

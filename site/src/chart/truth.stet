@@ -1,4 +1,6 @@
 // What only the replay shows: where the ships really were, and where they passed too close.
+import ../rules/geometry { Point }
+import ../rules/outlook { Contact }
 import ../state/session
 import ../world/ship { Ship }
 import ./contours { line_through }
@@ -7,18 +9,20 @@ import ./ships { hull }
 // A smaller error than this, in meters, would be hidden under the ship's own symbol.
 const visible_error = 150
 
-pub view Truth() {
+pub view Truth(drawn: [Contact]) {
   for i, finding in session.findings key i {
     <g transform="translate({finding.pass.at.x} {finding.pass.at.y})">
       <g class="site"><path d="M0-10L10 0L0 10L-10 0Z"/><text y="3.5">"{i + 1}"</text></g>
     </g>
   }
-  for afloat in session.shown.ships key afloat.vessel.id { <Ghost afloat={afloat}/> }
+  for afloat in session.shown.ships key afloat.vessel.id {
+    contact = drawn.first_where(it => it.id() == afloat.vessel.id) else continue
+    <Ghost afloat={afloat} charted={contact.position()}/>
+  }
 }
 
-view Ghost(afloat: Ship) {
+view Ghost(afloat: Ship, charted: Point) {
   at = afloat.voyage.position()
-  charted = session.ahead.contact(afloat.vessel.id)?.position() else return
 
   if charted.distance_to(at) < visible_error { return }
   <path class="error" d={line_through([charted, at])}/>

@@ -1,13 +1,15 @@
 // The keyboard's shortcuts.
 import widgets/shortcuts
 import ./desk
+import ./hiding
 import ./session
 
-pub type Action = toggle_clock | next_ship | back_out
+pub type Action = toggle_clock | next_ship | hide_routine | back_out
 
 pub live all: List<shortcuts.Command<Action>> = [
   shortcuts.Command { id: Action.toggle_clock, label: "Run or pause", keys: "p" },
   shortcuts.Command { id: Action.next_ship, label: "Next ship in a conflict", keys: "n" },
+  shortcuts.Command { id: Action.hide_routine, label: "Hide routine traffic", keys: "h" },
   shortcuts.Command { id: Action.back_out, label: "Discard, or put a ship aside", keys: "escape" },
 ]
 
@@ -15,6 +17,7 @@ pub fn run(chosen: Action) {
   match chosen {
     :toggle_clock => session.toggle_clock()
     :next_ship => choose_next()
+    :hide_routine => hiding.toggle()
     :back_out => if desk.draft is none { desk.close() } else { desk.discard() }
   }
 }

@@ -1,0 +1,140 @@
+import test_tabs { BrowserTab, css, open_tab, role, wait }
+
+with test_tabs
+
+const switch = role(:switch, "Hide routine traffic")
+
+fn hiding_in(watch: Str) -> BrowserTab {
+  tab = open_tab("/?watch={watch}")
+  tab.click(switch)
+  tab
+}
+
+fn count_on(tab: BrowserTab) -> Text { tab.texts(css(".hidden-count")).join("|") }
+fn names_on(tab: BrowserTab) -> List<Text> { tab.texts(css(".ship .name")).sorted() }
+fn draws(tab: BrowserTab, ship: Str) -> Bool { tab.is_visible("{ship} on the chart") }
+
+test "the switch hides the ships in no conflict and counts them, and H brings them back" {
+  tab = open_tab("/?watch=ferry-hour")
+  (all, list) = (names_on(tab), tab.texts(css(".encounters tr")))
+  expect all.size == 9 and count_on(tab) == "" and not tab.is_checked(switch)
+  tab.click(switch)
+  expect all.filter(name => not draws(tab, name)) == ["Providence", "Saga Pearl", "Thalassa"]
+  for part in [".symbol", ".name", ".leader", ".patch"] {
+    expect tab.count(css(".ship {part}")) == 6
+  }
+
+  expect count_on(tab) == "3 hidden" and tab.address() == "/?watch=ferry-hour"
+  expect tab.texts(css(".encounters tr")) == list and tab.is_visible("3 conflicts")
+  tab.press("h")
+  expect names_on(tab) == all and count_on(tab) == "" and not tab.is_checked(switch)
+  expect tab.has_text(css(".keys"), "Hide routine traffic")
+}
+
+test "the chosen ship stays until she's put aside, and the keys still work once she has gone" {
+  tab = open_tab("/?watch=ferry-hour")
+  tab.click("Thalassa on the chart")
+  tab.click(switch)
+  expect draws(tab, "Thalassa") and count_on(tab) == "2 hidden"
+  tab.press_in("Thalassa on the chart", "escape")
+  expect not draws(tab, "Thalassa") and count_on(tab) == "3 hidden"
+  tab.press("h")
+  expect draws(tab, "Thalassa")
+}
+
+test "every ship is drawn while an advisory is tried" {
+  tab = hiding_in("ferry-hour")
+  for step in ["Goliath", "Try an advisory", "10 min"] { tab.click(step) }
+  expect names_on(tab).size == 9 and count_on(tab) == "None hidden"
+  tab.type("Turn", "80")
+  tab.type("Speed", "6")
+  expect tab.texts(css(".verdict strong")) == ["Not clear: too shallow"]
+  tab.click("Discard")
+  expect count_on(tab) == "3 hidden"
+}
+
+// Runs the clock, a tick at a time, until it shows this time.
+fn run_to(tab: BrowserTab, time: Str) {
+  while tab.texts(css("[role=timer]"))[0] < time {
+    tab.press("p")
+    wait(400ms)
+    tab.press("p")
+  }
+
+  expect tab.texts(css("[role=timer]")) == [time]
+}
+
+test "an advised ship is drawn while her answer is awaited, and until her advisory runs out" {
+  tab = open_tab("/?watch=ferry-hour")
+  for step in ["Thalassa on the chart", "Try an advisory", "4 min"] { tab.click(step) }
+  tab.type("Speed", "12")
+  expect tab.is_visible("Follow her route") and tab.texts(css(".verdict strong")) == ["Clear"]
+  for step in ["Send advisory", "Put this ship aside"] { tab.click(step) }
+  tab.click(switch)
+  for time in ["17:01:50", "17:02:00", "17:05:50"] {
+    run_to(tab, time)
+    expect draws(tab, "Thalassa") and count_on(tab) == "2 hidden"
+  }
+
+  run_to(tab, "17:06:00")
+  expect not draws(tab, "Thalassa") and count_on(tab) == "3 hidden"
+}
+
+test "a ship that's asked for her position is drawn until she gives it" {
+  tab = open_tab("/?watch=ferry-hour")
+  for step in ["Thalassa on the chart", "Ask her position", "Put this ship aside"] {
+    tab.click(step)
+  }
+
+  tab.click(switch)
+  run_to(tab, "17:00:20")
+  expect draws(tab, "Thalassa")
+  run_to(tab, "17:00:30")
+  expect not draws(tab, "Thalassa")
+}
+
+test "the switch lasts through a new watch, the replay and taking over, but not a reload" {
+  tab = hiding_in("forenoon")
+  for step in ["New watch", "Busy"] { tab.click(step) }
+  tab.type("Number", "417")
+  tab.click("Start")
+  expect names_on(tab) == ["Juno", "Skua"] and count_on(tab) == "5 hidden"
+  tab.click("Skip to replay")
+  tab.type("Replay time", "410")
+  expect count_on(tab) == "6 hidden"
+  tab.type("Replay time", "420")
+  for step in ["Your watch", "Worked answer", "Take over from here", "Take over"] {
+    tab.click(step)
+    expect names_on(tab) == ["Curlew", "Halcyon", "Juno", "Resolute", "Skua"]
+    expect count_on(tab) == "4 hidden"
+  }
+
+  tab.reload()
+  expect not tab.is_checked(switch) and count_on(tab) == "" and names_on(tab).size == 7
+}
+
+test "the switch and its count are beside the chart, however far a phone is scrolled" {
+  tab = hiding_in("light-4")
+  expect names_on(tab) == [] and count_on(tab) == "4 hidden"
+  for (width, height) in [(390, 844), (320, 568), (844, 390), (1440, 900)] {
+    tab.resize(width, height)
+    for scroll in [2000.0, -2000.0] {
+      tab.scroll_by(css("html"), 0.0, scroll)
+      picture = tab.bounding_box(css(".picture"))
+      expect picture.y + picture.height <= F64(height)
+      for box in tab.bounding_boxes(css(".routine-switch > *")) {
+        expect box.y >= 0.0 and box.x + box.width <= F64(width) and not box.overlaps(picture)
+        expect not tab.bounding_boxes(css(".place, .water")).any(name => name.overlaps(box))
+      }
+    }
+  }
+}
+
+test "a silent ship stays on the chart, though she's in no conflict" {
+  tab = hiding_in("forenoon")
+  expect not tab.has_text(css(".encounters"), "Girl Morag")
+  expect draws(tab, "Girl Morag") and tab.attribute(css("[data-ship='6'] .patch"), "r") == "373"
+  tab.click("Run")
+  wait(20100ms)
+  expect not draws(tab, "Girl Morag")
+}
