@@ -138,3 +138,75 @@ test "a silent ship stays on the chart, though she's in no conflict" {
   wait(20100ms)
   expect not draws(tab, "Girl Morag")
 }
+
+// The ships that are named in the list's rows of this risk.
+fn listed(tab: BrowserTab, risk: Str) -> List<Text> {
+  tab.texts(css(".encounters tr:has(.tone-{risk}) .ship-link"))
+}
+
+fn panels_of(tab: BrowserTab) -> List<Text> { tab.texts(css(".sidebar, .under, .toast")) }
+
+test "all through a replay, no conflict or silent ship is hidden, and the panels don't change" {
+  set_time_limit(120s)
+  tab = open_tab("/?watch={each("ferry-hour", "fog", "busy-417")}")
+  for step in ["Skip to replay", each("Your watch", "Worked answer")] { tab.click(step) }
+  for seconds in 0..=1800 by 200 {
+    tab.type("Replay time", "{seconds}")
+    (panels, ships, silent) = (panels_of(tab), names_on(tab), tab.texts(css(".silent .name")))
+    tab.press("h")
+    expect panels_of(tab) == panels and tab.texts(css(".silent .name")) == silent
+    for ship in listed(tab, "close") + listed(tab, "possible") { expect draws(tab, ship) }
+    hidden = ships.size - names_on(tab).size
+    expect count_on(tab) == if hidden == 0 { "None hidden" } else { "{hidden} hidden" }
+    tab.press("h")
+  }
+}
+
+test "a running watch raises the same alerts with the switch on" {
+  var seen = List<List<Text>>()
+  for keys in [["p"].list(), ["h", "p"].list()] {
+    tab = open_tab("/?watch=fog")
+    tab.click("90×")
+    for key in keys { tab.press(key) }
+    wait(6950ms)
+    expect tab.count(css(".toast")) == 4
+    seen.push(panels_of(tab))
+    tab.close()
+  }
+
+  expect seen[0] == seen[1]
+}
+
+test "the replay goes by the watch that's shown, and a safe row's names choose hidden ships" {
+  tab = hiding_in("forenoon")
+  tab.click("Skip to replay")
+  tab.type("Replay time", "480")
+  expect draws(tab, "Aldebaran")
+  tab.click("Worked answer")
+  expect listed(tab, "safe").has("Aldebaran") and not draws(tab, "Aldebaran")
+  tab.click("Aldebaran")
+  expect draws(tab, "Aldebaran")
+}
+
+test "a ship is drawn while she may be short of water, and once she's aground" {
+  tab = open_tab("/")
+  tab.press_in("Nordlys on the chart", "enter")
+  for step in ["Try an advisory", "10 min"] { tab.click(step) }
+  tab.type("Turn", "90")
+  for step in ["Send anyway", "Send it", "Skip to replay"] { tab.click(step) }
+  tab.click(switch)
+  for (seconds, warning) in [(150, "may be short of water"), (1800, "is aground")] {
+    tab.type("Replay time", "{seconds}")
+    expect tab.has_text(css(".shoal-warning"), "Nordlys {warning}") and draws(tab, "Nordlys")
+  }
+}
+
+// Ingrid has changed her plan, but hasn't been quiet for long enough to count as silent.
+test "where a hidden ship really was isn't drawn either" {
+  tab = open_tab("/?watch=murky-72")
+  tab.click("Skip to replay")
+  tab.type("Replay time", "280")
+  ghosts = tab.count(css(".real"))
+  tab.click(switch)
+  expect not draws(tab, "Ingrid") and tab.count(css(".real")) == ghosts - 1
+}
