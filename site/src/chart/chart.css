@@ -1,7 +1,8 @@
 .chart { grid-area: chart; anchor-name: --chart; display: grid; grid-template: auto minmax(0, 1fr) / minmax(0, 1fr); min-height: 0; min-width: 0; }
 .picture { position: relative; container-type: size; }
 
-/* Symbols and lettering stay about the same size on screen, whatever the window and the zoom. */
+/* Symbols and lettering stay about the same size on screen, whatever the window and the zoom.
+   figures.stet and figures.css have these three sizes too. */
 svg {
   --meters-a-pixel: 15;
   --symbol-scale: calc(var(--meters-a-pixel) / var(--zoom));

@@ -1,10 +1,12 @@
 // The chart, which is drawn in meters.
 import extra/zoomable { Zoom, Zoomable }
+import ../rules/outlook { Encounter }
 import ../rules/seabed
 import ../state/desk
 import ../state/hiding
 import ../state/session
 import ./fan { Fan }
+import ./figures { Figures }
 import ./passes { Passes }
 import ./proposal { Proposal, Shallows }
 import ./routine_switch { RoutineSwitch }
@@ -36,7 +38,7 @@ pub view Chart() {
           style.--glide="{@glide.ms()}ms"
         >
           <clipPath id="chart-edge"><rect width={seabed.width} height={seabed.height}/></clipPath>
-          <g clip-path="url(#chart-edge)"><Layers/></g>
+          <g clip-path="url(#chart-edge)"><Layers zoom={@zoom.scale}/></g>
         </svg>
       </Zoomable>
     </div>
@@ -44,7 +46,15 @@ pub view Chart() {
 }
 
 // These go from the bottom up.
-view Layers() {
+view Layers(zoom: F64) {
+  live figured = if desk.tried is some(tried) {
+    tried.conflicts
+  } else if desk.contact is some(contact) {
+    session.ahead.encounters.filter(it => it.pass.is_conflict() and it.involves(contact.id()))
+  } else {
+    List<Encounter>()
+  }
+
   <Scenery/>
   if desk.contact is some(contact) {
     <Shallows needed={contact.report.vessel.depth_needed()}/>
@@ -54,6 +64,7 @@ view Layers() {
   } else {
     <Passes ahead={session.ahead} chosen={desk.contact}/>
   }
+  <Figures passes={@figured} drawn={hiding.drawn} zoom={zoom}/>
   if desk.contact is some(contact) and desk.draft is some(draft) {
     <Fan contact={contact} draft={draft}/>
   }

@@ -2,6 +2,7 @@
 import ../rules/draft { Draft }
 import ../rules/outlook { Contact }
 import ../state/desk
+import ./lettering { Footprint }
 
 // Five degrees of a ring from 40 to 62 pixels, pointing up.
 const wedge = "M-1.74-39.96L-2.7-61.94H2.7L1.74-39.96Z"
@@ -23,4 +24,13 @@ pub view Fan(contact: Contact, draft: Draft) {
       }
     </g>
   </g>
+}
+
+// A square for each 20 degrees of the fan.
+pub fn footprints(contact: Contact) -> List<Footprint> {
+  List.filled_by(9, i => {
+    angle = F64(contact.course() + i * 20 - 80).to_radians()
+    (x, y) = ((51.0 * angle.sin()).to_int_clamped(), (-51.0 * angle.cos()).to_int_clamped())
+    Footprint { at: contact.position(), left: x - 11, right: x + 11, top: y - 11, bottom: y + 11 }
+  })
 }

@@ -21,11 +21,9 @@ pub const names: List<Name> = [
 // A caption's baseline starts at (x, y), or ends there if it runs west.
 pub data Spot { x: Int, y: Int, runs_west: Bool }
 
-const gap = 240
+pub const gap = 240
 
-pub fn beside(at: Point) -> Spot { spot_for(at, is_at_right(at), -gap) }
-
-fn is_at_right(at: Point) -> Bool { at.x > seabed.width - 2500 }
+pub fn is_at_right(at: Point) -> Bool { at.x > seabed.width - 2500 }
 
 fn spot_for(at: Point, runs_west: Bool, down: Int) -> Spot {
   Spot { x: at.x + if runs_west { -gap } else { gap }, y: at.y + down, runs_west }
@@ -74,4 +72,22 @@ fn Area.overlaps(self, other: Area) -> Bool {
   @left < other.right
     and other.left < @right
     and (@baseline - other.baseline).abs() < ascent + descent
+}
+
+// The room that a symbol or some lettering takes up, in pixels from a place on the chart.
+pub data Footprint { at: Point, left: Int, right: Int, top: Int, bottom: Int }
+
+pub fn square(at: Point, half: Int) -> Footprint {
+  Footprint { at, left: -half, right: half, top: -half, bottom: half }
+}
+
+pub fn Name.footprint(self) -> Footprint {
+  half = @text.char_count() * 3
+  Footprint { at: Point { x: @x, y: @y }, left: -half, right: half, top: -10, bottom: 3 }
+}
+
+pub fn Spot.footprint(self, text: Str) -> Footprint {
+  width = text.char_count() * 6
+  left = if @runs_west { -width } else { 0 }
+  Footprint { at: Point { x: @x, y: @y }, left, right: left + width, top: -11, bottom: 4 }
 }

@@ -9,6 +9,6 @@ test "anywhere on the chart or just off it, a caption finds a spot near its mark
 
 test "a caption moves only if it has to" {
   at = Point { x: 9000, y: 5000 }
-  expect clear_of_names(at, "Too shallow") == beside(at)
+  expect clear_of_names(at, "Too shallow") == Spot { x: 9240, y: 4760, runs_west: false }
   expect clear_of_names(Point { x: 11_000, y: 7900 }, "Too shallow").y > 8300
 }

@@ -3,12 +3,3 @@ path, circle { fill: none; stroke: var(--tone-color); stroke-width: calc(1.2 * v
 .approach { stroke-dasharray: calc(2 * var(--px)) calc(4 * var(--px)); opacity: 0.7; }
 .gap { stroke-width: calc(2.5 * var(--px)); stroke-linecap: round; }
 .aside { opacity: 0.4; }
-
-.caption {
-  fill: var(--tone-color);
-  font-size: calc(11 * var(--px));
-  stroke: var(--night);
-  stroke-width: calc(3 * var(--px));
-  paint-order: stroke;
-  pointer-events: none;
-}

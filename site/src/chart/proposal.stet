@@ -3,8 +3,9 @@ import ../rules/track { Track }
 import ../rules/trial { Trial }
 import ../world/strait
 import ./contours { line_through, outline }
-import ./lettering { clear_of_names }
-import ./passes { Caption, Meeting }
+import ./figures { Caption }
+import ./lettering { Footprint, clear_of_names }
+import ./passes { Meeting }
 
 // Hatches the water that's too shallow for a ship that needs this depth.
 pub view Shallows(needed: Int) {
@@ -38,7 +39,7 @@ pub view Proposal(tried: Trial) {
     if tried.other_way is some(way) {
       <OtherWay way={way} onward={if tried.taken.is_empty() { "" } else { @passage }}/>
     }
-    for i, conflict in tried.conflicts key i { <Meeting encounter={conflict} has_figures={true}/> }
+    for i, conflict in tried.conflicts key i { <Meeting encounter={conflict}/> }
     if tried.passage.shoal is some(leg) {
       at = tried.passage.points[leg + 1]
       <g class="tone-shoal">
@@ -47,6 +48,11 @@ pub view Proposal(tried: Trial) {
       </g>
     }
   </g>
+}
+
+pub fn footprints(tried: Trial) -> List<Footprint> {
+  leg = tried.passage.shoal else return []
+  [clear_of_names(tried.passage.points[leg + 1], too_shallow).footprint(too_shallow)]
 }
 
 // A way on which she stops lies along her track, so the place where she stops is boxed.

@@ -6,6 +6,7 @@ import ../rules/vessel { Kind }
 import ../state/desk
 import ../words
 import ./contours { line_through }
+import ./lettering { Footprint, square }
 
 // The line ahead of a ship shows her next three minutes.
 const leader_points = 19
@@ -93,4 +94,25 @@ fn label_y(contact: Contact, drawn: [Contact], has_two_lines: Bool) -> Int {
 // Near a side of the chart, a label runs inward.
 fn label_anchor(at: Point) -> Literal {
   if at.x < 1200 { "start" } else if at.x > seabed.width - 1200 { "end" } else { "middle" }
+}
+
+// Her symbol, and the line ahead of her.
+pub fn footprints(contact: Contact) -> List<Footprint> {
+  line = contact.track.points.first_items(leader_points).chunks(3).map(it => square(it[0], 3))
+  line + [square(on_chart(contact.position()), 12)]
+}
+
+// This takes in the line that says how long she has been silent, and errs on the wide side.
+pub fn name_footprint(contact: Contact, drawn: [Contact], now: Int) -> Footprint {
+  (at, is_silent) = (on_chart(contact.position()), contact.report.is_stale(now))
+  width = max(contact.report.vessel.name.char_count() * 15 / 2, if is_silent { 68 } else { 0 })
+  left = match label_anchor(at) {
+    "start" => 0
+    "end" => -width
+    else => -width / 2
+  }
+
+  y = label_y(contact, drawn, is_silent)
+  bottom = y + if is_silent { 16 } else { 4 }
+  Footprint { at, left: left - 3, right: left + width + 3, top: y - 13, bottom }
 }

@@ -4,6 +4,7 @@ import ../rules/outlook { Contact }
 import ../state/session
 import ../world/ship { Ship }
 import ./contours { line_through }
+import ./lettering { Footprint, square }
 import ./ships { hull }
 
 // A smaller error than this, in meters, would be hidden under the ship's own symbol.
@@ -32,4 +33,13 @@ view Ghost(afloat: Ship, charted: Point) {
       <text x="-14" y="4">"really here"</text>
     </g>
   </g>
+}
+
+pub fn footprints(drawn: [Contact]) -> List<Footprint> {
+  sites = session.findings.map(finding => square(finding.pass.at, 10))
+  sites + session.shown.ships.filter_map(afloat => {
+    (at, contact) = (afloat.voyage.position(), try drawn.first_where(it => it.id() == afloat.vessel.id))
+    if contact.position().distance_to(at) < visible_error { return none }
+    Footprint { at, left: -70, right: 12, top: -12, bottom: 12 }
+  })
 }
