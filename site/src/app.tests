@@ -8,6 +8,11 @@ test "the chart shows the strait" {
   expect tab.count(css(".lane")) == 2
 }
 
+test "the key's amber covers uncertainty, and a ship that stops or turns" {
+  expect open_tab("/").texts(css(".legend li:has(.tone-possible)"))
+    == ["Could, given uncertainty or if one stops or turns"]
+}
+
 test "the clock runs at the chosen pace, and stops when it's paused" {
   tab = open_tab("/")
   tab.click("Run")

@@ -15,7 +15,7 @@ pub view Legend() {
         </li>
       }
       <li><i class="tone-close"></i>"Will pass within 500\u{a0}m"</li>
-      <li><i class="tone-possible"></i>"Could, given uncertainty"</li>
+      <li><i class="tone-possible"></i>"Could, given uncertainty or if one stops or turns"</li>
       <li><i class="tone-shoal"></i>"Too shallow for her"</li>
       <li><i class="tone-clear"></i>"A clear advisory"</li>
       <li><i class="tone-safe line"></i>"Her next 3\u{a0}minutes"</li>
