@@ -70,7 +70,7 @@ Every replay has a switch to the **worked answer**, which is the same half hour 
 - Water is **too shallow** if it leaves under 2 m below the keel, anywhere within her uncertainty and 50 m more. After 20 minutes, that margin widens by 6 m a minute. Past the chart's edge, the depth is taken to be the edge's.
 - A patch of uncertainty is an estimate. A ship that changes her plan in silence can be outside it, as happens in the fog, and "Clear" promises nothing for her. One that has gone aground or missed her harbor can be outside it too, until she reports.
 - An **alert** announces a new close pass, or a call that got no answer, for five seconds. Starting a watch, opening the replay and taking over each clear them all. They keep to the room below the chart, and scroll if there are more than fit.
-- A number stays on the same line as its unit, and "Too shallow" keeps off the chart's place names. A pass's figures keep off ships' names wherever there's room near the pass.
+- A number stays on the same line as its unit, and "Too shallow" keeps off the chart's place names. A pass's figures keep off ships' names wherever there's room within about 50 pixels of the pass. Where it's easy, they also keep off each other, the ships' symbols, the fan and the place names.
 - A pass was **foreseeable** from the start of the warning that then stood unbroken until the ships were too close. A warning is of two ships, so it still stands if an advisory only moves their pass. If they pass twice, the second warning starts no earlier than the end of the first pass.
 
 ## The rules, and how they're kept
@@ -82,7 +82,7 @@ The rules are in site/src/rules/, which knows nothing of the page or of the simu
 - Only tested: That every real close pass is listed in time. That the rank weighs closeness and time sensibly, and the distance, time and choice of "Close" or "Possible" that are shown. That the page shows the right moment of the watch, and clears its alerts when that watch changes.
 
 **A silent ship stays on the chart, and her uncertainty never shrinks until she reports.**
-- Proved: No tick of a watch forgets a ship. Unless a newer report has come, it keeps her last one and doesn't shrink her uncertainty. She's among the ships to draw, with that report's track and patch, until she reports her arrival.
+- Proved: No tick of a watch forgets a ship. Unless a newer report has come, it keeps her last one and doesn't shrink her uncertainty. She's among the ships to draw, with that report's track and patch, until she reports her arrival. Hiding routine traffic never takes her out of them.
 - Only tested: That she and her patch are drawn.
 
 **An advisory is never shown as clear if its track makes another conflict.**
@@ -97,6 +97,10 @@ The rules are in site/src/rules/, which knows nothing of the page or of the simu
 **Showing the verdict.**
 - Proved: A verdict's label is "Clear" only if its trial is clear. Each setting of a slider or the fan has a mark, in order, which is clear exactly when its own trial is.
 - Only tested: The reason that's given for another way. That the page draws those marks, in the words, the button, the track, the fan and both sliders. That it asks before sending an advisory that isn't clear.
+
+**A ship in a listed conflict is never hidden, and the switch changes only what the chart draws.**
+- Proved: Hiding keeps both ships of every "Close" or "Possible" row, and every ship during a trial. It keeps just the ships that "Hiding routine traffic" lists, given who's chosen, who's awaited and who may be short of water.
+- Only tested: That the page gives it those three rightly, draws the ships that it keeps and counts the rest. That the list, the alerts, the verdicts and the debrief are the same with the switch on.
 
 **The replay shows when each close pass became foreseeable.**
 - Proved: Each close pass that's found has a finding. Its warning is no later than the pass, and no earlier than the end of the same ships' last one.

@@ -49,6 +49,10 @@ test "every ship is drawn while an advisory is tried" {
   tab.type("Turn", "80")
   tab.type("Speed", "6")
   expect tab.texts(css(".verdict strong")) == ["Not clear: too shallow"]
+  panels = panels_of(tab)
+  tab.press("h")
+  expect count_on(tab) == "" and panels_of(tab) == panels
+  tab.press("h")
   tab.click("Discard")
   expect count_on(tab) == "3 hidden"
 }
