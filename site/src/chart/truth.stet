@@ -38,7 +38,8 @@ view Ghost(afloat: Ship, charted: Point) {
 pub fn footprints(drawn: [Contact]) -> List<Footprint> {
   sites = session.findings.map(finding => square(finding.pass.at, 10))
   sites + session.shown.ships.filter_map(afloat => {
-    (at, contact) = (afloat.voyage.position(), try drawn.first_where(it => it.id() == afloat.vessel.id))
+    (at, contact) =
+      (afloat.voyage.position(), try drawn.first_where(it => it.id() == afloat.vessel.id))
     if contact.position().distance_to(at) < visible_error { return none }
     Footprint { at, left: -70, right: 12, top: -12, bottom: 12 }
   })

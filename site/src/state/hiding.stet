@@ -14,7 +14,9 @@ pub live drawn = if @is_on {
 
 live attention = Attention {
   chosen: desk.contact?.id(),
-  awaited: session.ahead.contacts.map(ship => ship.id()).filter(id => session.shown.is_waiting_on(id)),
+  awaited: session.ahead.contacts
+    .map(ship => ship.id())
+    .filter(id => session.shown.is_waiting_on(id)),
   is_trying: desk.draft is not none,
 }
 
