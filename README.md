@@ -75,40 +75,48 @@ Every replay has a switch to the **worked answer**, which is the same half hour 
 
 ## The rules, and how they're kept
 
-The rules are in site/src/rules/, which knows nothing of the page or of the simulated ships in world/. The proofs cover calls that return, so they don't rule out a panic from an overflow. They all stop at two places: how a ship moves in one tick, including whether she has then arrived or is back on her route, and what a view draws. Those are only tested. No rule is left to a check at run time.
+The rules are in site/src/rules/, which knows nothing of the page or of the simulated ships in world/. No rule is left to a check at run time. These limits apply to all the rules below:
+
+- **They're about the console's predictions, and not the real ships.** A "Clear" advisory can still end in a close pass or a grounding if a ship changes her plan in silence. It can also lead to a close pass with a ship that hasn't reported yet, or to one that's over 20 minutes off. The tests of clear advisories leave those cases out, and REVIEWS.md has an example of each.
+- Two things are only tested: what the page draws, and how a ship moves in one 10-second tick, including whether she has then arrived or is back on her route.
+- The proofs don't rule out a panic, such as from an overflow.
+
+A ship's **track** is where she's expected to go, and her **ways** are that track and the others that she may take. Her **side ways** are those sailed off to the north, south, east and west, or past a harbor that she only clips.
 
 **Warnings use only reports already received.**
-- Proved: The console never holds a report before it's received, and a tick misses none of those that it's given and that have come. Its encounters are worked out from the reports that it holds. Every conflict on any of their ways is listed, in order of rank, and its risk is never "Safe". The compiler checks that the page takes a real ship's report, or delivers one, only as a watch ticks.
-- Only tested: That every real close pass is listed in time. That the rank weighs closeness and time sensibly, and the distance, time and choice of "Close" or "Possible" that are shown. That the page shows the right moment of the watch, and clears its alerts when that watch changes.
+- Proved: The console never holds a report before it's received, and misses none that has been delivered to it. The list is worked out from the reports that it holds. Any two ships that have a conflict, on any of their ways, get a row that isn't "Safe", and the rows are in order of rank. The compiler checks that reports are made and delivered only as the watch's clock ticks.
+- Not kept: That each of their passes is shown. Two ships get one row, for their nearest pass, so a close pass that comes sooner can be missing. REVIEWS.md has this as a bug.
+- Only tested: That the ships of a real close pass are listed in time. That the rank weighs closeness and time sensibly, and the distance, time and choice of "Close" or "Possible" that are shown. That the page shows the right moment of the watch, and clears its alerts when that watch changes.
 
 **A silent ship stays on the chart, and her uncertainty never shrinks until she reports.**
 - Proved: No tick of a watch forgets a ship. Unless a newer report has come, it keeps her last one and doesn't shrink her uncertainty. She's among the ships to draw, with that report's track and patch, until she reports her arrival. Hiding routine traffic never takes her out of them.
 - Only tested: That she and her patch are drawn.
 
 **An advisory is never shown as clear if its track makes another conflict.**
-- Proved: A track has her place at each tick for the full 20 minutes, unless she's reckoned to arrive sooner. A trial has every charted ship, as having taken none, each and all of her unanswered advisories. It has her way toward each side wherever that leaves or outlasts her track, and a silent ship's wait at the end of her route. An advisory counts as unanswered until a report has been taken since it was due to start. If the verdict is "Clear", each such way of hers is 500 m plus both ships' uncertainty from each of theirs, even between plotted points. The compiler checks that the page's traffic is always a watch's own.
-- Proved in part: A ship that has taken advice gets a way that stops at each place where her expected track may put her aground. Trials and the list have those ways. The stops off that track or before the present are only tested.
+- Proved: If the verdict is "Clear", each of her ways keeps clear of each way of every charted ship, for 20 minutes or until one of them is reckoned to arrive. That means 500 m plus both ships' present uncertainty, even between plotted points. The compiler checks that the ships in a trial always come from a watch.
+- Proved: Those ways include each ship's track, her side ways where they leave her uncertainty or outlast her track, and a silent ship's wait at the end of her route. Each ship is tried as having taken none of her unanswered advisories, each one, and all. An advisory counts as unanswered until the console has a report taken since it was due to start.
+- Proved in part: A ship that has taken advice also gets a way that stops at each place where she may go aground. That's proved for places ahead on her track, and only tested for those off it or behind her.
 - Only tested: That the real ships keep to one of those ways, and so really stay 500 m apart. That no needless way is added, and that a safe pass isn't taken for a conflict.
 
 **Nor if its track crosses water too shallow.**
-- Proved: If the verdict is "Clear", her track has 2 m under the keel everywhere within her present uncertainty, and 50 m more. So has a way toward each side, which goes on until she has arrived, or until 20 minutes have passed and she's back on her route. Nor has her expected way since her report come within 40 m of grounding her, and 6 m more for each minute. That all holds for each of her unanswered advisories too. A place that's found too shallow is on the way that's kept for drawing.
-- Only tested: That the real ship is afloat, and stays so. She may be off a way by her uncertainty and a margin that grows, which is more than the depth is proved for. That a whole way through deep water isn't refused, which is proved only for a single leg.
+- Proved: If the verdict is "Clear", her track has 2 m under the keel everywhere within her present uncertainty, and 50 m more. So have her side ways, until she has arrived, or until 20 minutes have passed and she's back on her route. Since her report, her track has also missed any place where she'd ground, by 40 m and 6 m more for each minute. That all holds whether she has taken none of her unanswered advisories, any one, or all. A place that's found too shallow is on the way that's kept for drawing.
+- Only tested: That the real ship is afloat, and stays so, since she may be farther off those ways than the depth is proved for. That a way through deep water isn't refused, which is proved only for a single tick's run. The warning "may be short of water".
 
 **Showing the verdict.**
 - Proved: A verdict's label is "Clear" only if its trial is clear. Each setting of a slider or the fan has a mark, in order, which is clear exactly when its own trial is.
-- Only tested: The reason that's given for another way. That the page draws those marks, in the words, the button, the track, the fan and both sliders. That it asks before sending an advisory that isn't clear.
+- Only tested: The reason that's given for another way. That the page draws those marks, in the words, the button, the track, the fan and both sliders. That the advisory that's sent is the one that was tried, and that the clock is held meanwhile. That the page asks before sending one that isn't clear.
 
 **A ship in a listed conflict is never hidden, and the switch changes only what the chart draws.**
-- Proved: Hiding keeps both ships of every "Close" or "Possible" row, and every ship during a trial. It keeps just the ships that "Hiding routine traffic" lists, given who's chosen, who's awaited and who may be short of water.
-- Only tested: That the page gives it those three rightly, draws the ships that it keeps and counts the rest. That the list, the alerts, the verdicts and the debrief are the same with the switch on.
+- Proved: Hiding keeps both ships of every "Close" or "Possible" row, and every ship during a trial. It keeps just the ships that "Hiding routine traffic" lists.
+- Only tested: Working out who's chosen, awaited or short of water, and whether a trial is open. That the page draws the ships that are kept, and counts the rest. That the list, the alerts, the verdicts and the debrief are the same with the switch on.
 
 **The replay shows when each close pass became foreseeable.**
 - Proved: Each close pass that's found has a finding. Its warning is no later than the pass, and no earlier than the end of the same ships' last one.
 - Only tested: Finding the close passes, the time of each warning within those limits, whether there was one, and the reason that's given.
 
 **The worked answer is one that a trainee could have given.**
-- Proved: Each call that the officer decides on goes to a ship in a listed conflict, who has answered every earlier call. An advisory has settings that the page offers, and its trial is clear on the console as it then stands, with any calls that she has just made. Her next call depends only on the reports held and the radio log: two watches that agree on those get the same one. The compiler checks that the answer makes no call in any other way. It replaces your watch only after you've said yes.
-- Only tested: That nothing but the clock decides when she looks. What the switch, the debrief and taking over show and keep.
+- Proved: Each call that the officer decides on goes to a ship in a listed conflict, who has answered every earlier call. An advisory has settings that the page offers, and its trial is clear on the console as it then stands, with any calls that she has just made. Her next call depends only on the reports held and the radio log: two watches that agree on those get the same one. The compiler checks that the answer makes no call in any other way. Taking over the worked answer happens only after you've said yes.
+- Only tested: That nothing but the clock decides when she looks. That switching to the worked answer loses nothing of your watch, and what the debrief and taking over show and keep.
 
 **Every watch has a worked answer with no close pass and no grounding, and a numbered one fits its level.**
 - Only tested, but for every watch. A number has many random deals, and site/src/world/deals.txt has the first that passed vetting.stet. That plays the watch unattended, and then makes the answer's calls again as a trainee would. `stet test` vets the named watches' answers and a sample of the numbered watches, and slow/every_watch.stet vets all 2,997.
@@ -117,7 +125,7 @@ The rules are in site/src/rules/, which knows nothing of the page or of the simu
 
 The proofs of the brief's three rules hold for any ships, and so in every numbered watch.
 
-The simulation is only tested. One test plays each named watch with nothing but clear advisories, and ends with no close pass. Others send generated series of advisories, clear or not, and check that a real ship who then follows a clear one makes no close pass for 20 minutes, and stays afloat to the end of her route. slow/every_advisory.stet checks that she keeps 2 m under her keel for every advisory that can be the first call of a named watch, or of one watch of each level. Close passes and series are only sampled, and slow/advisory_series.stet tries about 3.8 million clear advisories for passes, in the named watches and 1,500 numbered ones, and checks the list as it goes.
+The simulation is only tested. One test plays each named watch with nothing but clear advisories, and ends with no close pass. Others send generated series of advisories, clear or not, and check that a real ship who then follows a clear one makes no close pass with a charted ship for 20 minutes, and stays afloat to the end of her route. slow/every_advisory.stet checks that she keeps 2 m under her keel for every advisory that can be the first call of a named watch, or of one watch of each level. Close passes and series are only sampled, and slow/advisory_series.stet tries about 3.8 million clear advisories for passes, in the named watches and 1,500 numbered ones, and checks the list as it goes.
 
 ## The code
 
