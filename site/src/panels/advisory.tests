@@ -4,6 +4,7 @@ import ../rules/voyage { Advice }
 import ../world/scenarios { Scenario }
 import ../world/strait
 import ../world/watch { Watch }
+import ./steps { try_at }
 
 with test_tabs
 
@@ -104,17 +105,6 @@ fn trying(watch: Str, seconds: Int, ship: Str, turn: Int, knots: Int) -> Browser
   tab.click(watch)
   try_at(tab, seconds, ship, turn, knots)
   tab
-}
-
-fn try_at(tab: BrowserTab, seconds: Int, ship: Str, turn: Int, knots: Int) {
-  tab.click("Skip to replay")
-  tab.type("Replay time", "{seconds}")
-  tab.click("Take over from here")
-  tab.press_in("{ship} on the chart", "enter")
-  tab.click("Try an advisory")
-  tab.type("Turn", "{turn}")
-  tab.type("Speed", "{knots}")
-  tab.click("10 min")
 }
 
 test "a hard turn isn't clear if the way back crosses a bank, though that's over 20 minutes off" {

@@ -1,0 +1,27 @@
+import test_tabs { css }
+import ./steps { replay_of }
+
+with test_tabs
+
+// They pass at 230 m at 16:07:40, and far nearer at 16:26:50.
+test "two ships that will pass close twice are listed, ranked and drawn by the first pass" {
+  tab = replay_of("busy-485", 0, "Lodestar", -10, 3, 7)
+  tab.type("Replay time", "250")
+  tab.click("Take over from here")
+  rows = css(".encounters tbody tr")
+  expect tab.texts(rows)[0] == "Close Freyja · Lodestar, and again later 230 m 3:30"
+  expect tab.texts(rows).count(row => row.contains("Freyja · Lodestar")) == 1
+  tab.press_in("Lodestar on the chart", "enter")
+  expect tab.texts(css(".figures")).has("230 m · 3:30")
+
+  // They really pass at (6010, 6183), and the second time over 6 km east of there.
+  ring = css(".conflict:first-of-type .ring")
+  expect tab.attribute(ring, "cx")?.to_int() is some(5900..=6100)
+  expect tab.attribute(ring, "cy")?.to_int() is some(6100..=6300)
+
+  tab.click("Skip to replay")
+  tab.type("Replay time", "460")
+  expect tab.texts(rows).has("Close Freyja · Lodestar, and again later 230 m now")
+  tab.type("Replay time", "600")
+  expect tab.texts(rows).has("Close Freyja · Lodestar 10 m 16:50")
+}
