@@ -2,7 +2,10 @@
 import ./geometry { Point }
 import ./plot { Plot, Report }
 import ./seabed { Seabed }
-import ./track { Pass, Track, closest_pass, is_track_of, keep_clear, safe_distance }
+import ./track {
+  Pass, Track, closest_pass, come_close, is_first_close_pass, is_track_of, keep_clear,
+  safe_distance,
+}
 import ./vessel { Vessel }
 import ./ways { Ways, stops_aground }
 
@@ -46,6 +49,9 @@ pub fn Encounter.new(a: Contact, b: Contact) -> Encounter {
 pub fn worst_encounter(a: Ways, b: Ways) -> Encounter {
   claim result.pair() == (a.all[0].id(), b.all[0].id())
   claim result.pass.is_conflict() == not keep_clear_every_way(a, b)
+  claim if come_close(a.all[0].track, b.all[0].track) {
+    is_first_close_encounter(result, a.all[0], b.all[0])
+  }
 
   expected = Encounter(a.all[0], b.all[0])
   nearest = nearest_conflict(a, b) else return expected
@@ -139,7 +145,8 @@ pub fn reckon(report: Report, now: Int) -> Contact {
 }
 
 fn ranked_encounters(ships: [Ways]) -> List<Encounter> {
-  // No conflict is left off the list, whichever way each ship goes.
+  // No conflict is left off the list, whichever way each ship goes, and nor is the next close pass
+  // of any two ships' expected tracks.
   claim every j in 0..ships.size {
     every i in 0..j { is_covered(ships[i], ships[j], result) }
   }
@@ -166,9 +173,23 @@ fn ranked_encounters(ships: [Ways]) -> List<Encounter> {
 }
 
 spec fn is_covered(a: Ways, b: Ways, listed: [Encounter]) -> Bool {
+  (first, second) = (a.all[0], b.all[0])
   keep_clear_every_way(a, b) or any encounter in listed {
-    encounter.pair() == (a.all[0].id(), b.all[0].id()) and encounter.pass.is_conflict()
+    encounter.pair() == (first.id(), second.id())
+      and encounter.pass.is_conflict()
+      and if come_close(first.track, second.track) {
+        is_first_close_encounter(encounter, first, second)
+      }
   }
+}
+
+// It's shown as "Close", with the distance, time and place of their first close pass.
+pub spec fn is_first_close_encounter(encounter: Encounter, a: Contact, b: Contact) -> Bool {
+  pass = encounter.pass
+  risk_of(pass) == :close
+    and is_first_close_pass(pass, a.track, b.track)
+    and encounter.first_at == a.track.points[pass.leg]
+    and encounter.second_at == b.track.points[pass.leg]
 }
 
 spec fn keep_clear_every_way(a: Ways, b: Ways) -> Bool {

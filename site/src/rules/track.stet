@@ -1,5 +1,5 @@
 // Where a ship is expected to go, and how near two ships' tracks come.
-import ./geometry { Point, is_beyond, is_beyond_less, miss_distance }
+import ./geometry { Point, is_beyond, is_beyond_less, is_near, miss_distance }
 import ./plot { Report, patch_radius }
 import ./reckoning { Reckoning, has_arrived_by, place_at }
 import ./voyage { tick_seconds }
@@ -138,4 +138,31 @@ pub fn closest_pass(a: Track, b: Track) -> Pass {
   }
 
   pass
+}
+
+pub spec fn come_close(a: Track, b: Track) -> Bool {
+  any leg in max(a.first_leg, b.first_leg)..min(a.points.size, b.points.size) - 1 {
+    gap_on(a, b, leg) < 500
+  }
+}
+
+// They're within 500 m, and no close pass of theirs has ended before. They come no nearer until
+// they're 500 m apart again.
+pub spec fn is_first_close_pass(pass: Pass, a: Track, b: Track) -> Bool {
+  (from, to) = (max(a.first_leg, b.first_leg), min(a.points.size, b.points.size) - 1)
+  from <= pass.leg < to
+    and pass.distance == gap_on(a, b, pass.leg)
+    and pass.distance < 500
+    and (every leg in from..pass.leg {
+      gap_on(a, b, leg) >= 500 or stay_close(a, b, leg, pass.leg)
+    })
+    and (every leg in from..pass.leg { pass.distance < gap_on(a, b, leg) })
+    and every leg in pass.leg..to {
+      if stay_close(a, b, pass.leg, leg) { pass.distance <= gap_on(a, b, leg) }
+    }
+}
+
+// They're under 500 m apart at each tick between these two legs.
+spec fn stay_close(a: Track, b: Track, earlier: Int, later: Int) -> Bool {
+  every tick in earlier + 1..=later { is_near(a.points[tick], b.points[tick], 499) }
 }
