@@ -57,6 +57,7 @@ Every replay has a switch to the **worked answer**, which is the same half hour 
 ## Choices where the brief is silent
 
 - A **close pass** is under 500 m. A **conflict** is a pass that could be close, once both ships' uncertainty is taken off.
+- Two ships have **one row**. If their expected tracks come within 500 m more than once, the row, its rank, the chart's ring and figures, and the debrief's graph are for the first of those passes. A pass ends when they're 500 m apart again, and its time is when they're nearest. While another follows, the row adds ", and again later".
 - **Passes** are judged 20 minutes ahead, along the route in a ship's last report. "Clear" says nothing about later passes, or about ships that haven't reported yet.
 - Passes are judged on **every way** that each ship may go. A conflict that takes one of them to leave her expected track is listed as "Possible", however near it is, and raises no alert.
   - A ship may be late, or just miss her harbor and sail on, as below.
@@ -84,9 +85,8 @@ The rules are in site/src/rules/, which knows nothing of the page or of the simu
 A ship's **track** is where she's expected to go, and her **ways** are that track and the others that she may take. Her **side ways** are those sailed off to the north, south, east and west, or past a harbor that she only clips.
 
 **Warnings use only reports already received.**
-- Proved: The console never holds a report before it's received, and misses none that has been delivered to it. The list is worked out from the reports that it holds. Any two ships that have a conflict, on any of their ways, get a row that isn't "Safe", and the rows are in order of rank. The compiler checks that reports are made and delivered only as the watch's clock ticks.
-- Not kept: That each of their passes is shown. Two ships get one row, for their nearest pass, so a close pass that comes sooner can be missing. REVIEWS.md has this as a bug.
-- Only tested: That the ships of a real close pass are listed in time. That the rank weighs closeness and time sensibly, and the distance, time and choice of "Close" or "Possible" that are shown. That the page shows the right moment of the watch, and clears its alerts when that watch changes.
+- Proved: The console never holds a report before it's received, and misses none that has been delivered to it. The list is worked out from the reports that it holds. Any two ships that have a conflict, on any of their ways, get a row that isn't "Safe", and the rows are in order of rank. If their expected tracks come within 500 m, they get a "Close" row with the distance, time and place of the first such pass, which is marked as repeated just if another follows. The compiler checks that reports are made and delivered only as the watch's clock ticks.
+- Only tested: That the ships of a real close pass are listed in time. That the rank weighs closeness and time sensibly, and that two ships have no second row. The distance and time of the other rows, and that none of those is "Close". That the ships come as near as is worked out, since the proofs show just that they come no nearer. That the page shows the right moment of the watch, and clears its alerts when that watch changes.
 
 **A silent ship stays on the chart, and her uncertainty never shrinks until she reports.**
 - Proved: No tick of a watch forgets a ship. Unless a newer report has come, it keeps her last one and doesn't shrink her uncertainty. She's among the ships to draw, with that report's track and patch, until she reports her arrival. Hiding routine traffic never takes her out of them.

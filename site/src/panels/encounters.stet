@@ -9,7 +9,16 @@ import ../state/session
 import ../words
 import ../world/strait
 
-data Line { risk: Risk, first: Int, second: Int, distance: Int, seconds: Int, is_expected: Bool }
+data Line {
+  risk: Risk,
+  first: Int,
+  second: Int,
+  distance: Int,
+  seconds: Int,
+  is_expected: Bool,
+  is_repeated: Bool,
+}
+
 Line is fields.Fields
 
 fn line_for(encounter: Encounter) -> Line {
@@ -22,6 +31,7 @@ fn line_for(encounter: Encounter) -> Line {
     distance: pass.distance,
     seconds: pass.seconds(),
     is_expected: pass.is_expected,
+    is_repeated: pass.is_repeated,
   }
 }
 
@@ -56,6 +66,7 @@ pub view Encounters() {
           "ships" => <span>
             <ShipLink id={line.first}/>" · "<ShipLink id={line.second}/>
             if not line.is_expected { <span class="muted">", if one stops or turns"</span> }
+            if line.is_repeated { <span class="muted">", and again later"</span> }
           </span>
           "distance" => "{words.meters(line.distance)}"
           else => "{words.countdown(line.seconds)}"

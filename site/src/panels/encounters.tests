@@ -12,10 +12,10 @@ test "two ships that will pass close twice are listed, ranked and drawn by the f
   expect tab.texts(rows)[0] == "Close Freyja · Lodestar, and again later 230 m 3:30"
   expect tab.texts(rows).count(row => row.contains("Freyja · Lodestar")) == 1
   tab.press_in("Lodestar on the chart", "enter")
-  expect tab.texts(css(".figures")).has("230 m · 3:30")
+  expect tab.texts(css(".figures")) == ["230 m · 3:30"]
 
   // They really pass at (6010, 6183), and the second time over 6 km east of there.
-  ring = css(".conflict:first-of-type .ring")
+  ring = css(".conflict:not(.aside) .ring")
   expect tab.attribute(ring, "cx")?.to_int() is some(5900..=6100)
   expect tab.attribute(ring, "cy")?.to_int() is some(6100..=6300)
 

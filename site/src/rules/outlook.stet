@@ -3,8 +3,8 @@ import ./geometry { Point }
 import ./plot { Plot, Report }
 import ./seabed { Seabed }
 import ./track {
-  Pass, Track, closest_pass, come_close, is_first_close_pass, is_track_of, keep_clear,
-  safe_distance,
+  Pass, Track, closest_pass, come_close, first_close_pass, is_first_close_pass, is_track_of,
+  keep_clear, safe_distance,
 }
 import ./vessel { Vessel }
 import ./ways { Ways, stops_aground }
@@ -35,7 +35,20 @@ pub fn Encounter.new(a: Contact, b: Contact) -> Encounter {
   claim result.pair() == (a.id(), b.id())
   claim result.pass.is_conflict() == not keep_clear(a.track, b.track)
 
-  pass = closest_pass(a.track, b.track)
+  encounter_at(closest_pass(a.track, b.track), a, b)
+}
+
+// This is none if their tracks never come within the safe distance.
+pub fn first_close_encounter(a: Contact, b: Contact) -> Encounter? {
+  claim (result is not none) == come_close(a.track, b.track)
+  claim if result is some(found) {
+    found.pair() == (a.id(), b.id()) and is_first_close_encounter(found, a, b)
+  }
+
+  encounter_at(try first_close_pass(a.track, b.track), a, b)
+}
+
+fn encounter_at(pass: Pass, a: Contact, b: Contact) -> Encounter {
   Encounter {
     first: a.report.vessel,
     second: b.report.vessel,
@@ -45,7 +58,7 @@ pub fn Encounter.new(a: Contact, b: Contact) -> Encounter {
   }
 }
 
-// A close pass that's expected comes first, and then the nearest conflict on any of their ways.
+// The next close pass that's expected, or else the nearest conflict on any of their ways.
 pub fn worst_encounter(a: Ways, b: Ways) -> Encounter {
   claim result.pair() == (a.all[0].id(), b.all[0].id())
   claim result.pass.is_conflict() == not keep_clear_every_way(a, b)
@@ -54,9 +67,13 @@ pub fn worst_encounter(a: Ways, b: Ways) -> Encounter {
   }
 
   expected = Encounter(a.all[0], b.all[0])
+  if expected.pass.distance < safe_distance
+      and first_close_encounter(a.all[0], b.all[0]) is some(next) {
+    return next
+  }
+
   nearest = nearest_conflict(a, b) else return expected
-  if expected.pass.is_conflict()
-      and (risk_of(expected.pass) == :close or expected.pass.distance <= nearest.pass.distance) {
+  if expected.pass.is_conflict() and expected.pass.distance <= nearest.pass.distance {
     return expected
   }
 

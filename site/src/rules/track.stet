@@ -59,13 +59,15 @@ pub fn Track.doubt(self, leg: Int) -> Int {
 }
 
 // How two tracks pass. They're nearest, at `distance`, on `leg`. `room` is the least that they
-// could be apart at any time, given the doubt in both.
+// could be apart, given the doubt in both.
 pub data Pass {
   distance: Int,
   leg: Int,
   room: Int,
   // The list's pass isn't expected if it takes a ship to stop or to leave her expected track.
   is_expected: Bool = true,
+  // This is the first of their close passes, and another follows it.
+  is_repeated: Bool = false,
 }
 
 pub fn Pass.seconds(self) -> Int { @leg * tick_seconds }
@@ -130,14 +132,48 @@ pub fn closest_pass(a: Track, b: Track) -> Pass {
     result.distance <= gap_on(a, b, leg)
   }
 
+  closest_on(a, b, max(a.first_leg, b.first_leg), min(a.points.size, b.points.size) - 1)
+}
+
+// This looks only at the legs in `from..to`.
+fn closest_on(a: Track, b: Track, from: Int, to: Int) -> Pass {
+  proved require from >= 0 and to < min(a.points.size, b.points.size)
+  claim result.is_expected and not result.is_repeated
+  claim result.is_conflict()
+    == any leg in from..to { gap_on(a, b, leg) < 500 + a.doubt(leg) + b.doubt(leg) }
+  claim every leg in from..to { result.distance <= gap_on(a, b, leg) }
+  claim if result.distance < 500 {
+    from <= result.leg < to
+      and result.distance == gap_on(a, b, result.leg)
+      and every leg in from..result.leg { result.distance < gap_on(a, b, leg) }
+  }
+
   var pass = Pass { distance: Int.max_value(), leg: 0, room: Int.max_value() }
-  for leg in max(a.first_leg, b.first_leg)..min(a.points.size, b.points.size) - 1 {
+  for leg in from..to {
     gap = gap_on(a, b, leg)
     if gap < pass.distance { (pass.distance, pass.leg) = (gap, leg) }
     pass.room = min(pass.room, gap - a.doubt(leg) - b.doubt(leg))
   }
 
   pass
+}
+
+// This is none if they never come within the safe distance.
+pub fn first_close_pass(a: Track, b: Track) -> Pass? {
+  claim (result is not none) == come_close(a, b)
+  claim if result is some(pass) { pass.is_expected and is_first_close_pass(pass, a, b) }
+  claim if result is some(pass) and a.uncertainty >= 0 and b.uncertainty >= 0 { pass.is_conflict() }
+
+  (from, to) = (max(a.first_leg, b.first_leg), min(a.points.size, b.points.size) - 1)
+  var start: Int = from
+  while start < to and gap_on(a, b, start) >= safe_distance { start += 1 }
+  if start >= to { return none }
+
+  // Two ships are farthest apart at one end of a leg, so a pass can only end at a tick.
+  var end = start + 1
+  while end < to and a.points[end].distance_to(b.points[end]) < safe_distance { end += 1 }
+  if closest_on(a, b, end, to).distance >= safe_distance { return closest_on(a, b, from, to) }
+  Pass { ..closest_on(a, b, from, end), is_repeated: true }
 }
 
 pub spec fn come_close(a: Track, b: Track) -> Bool {
@@ -147,7 +183,7 @@ pub spec fn come_close(a: Track, b: Track) -> Bool {
 }
 
 // They're within 500 m, and no close pass of theirs has ended before. They come no nearer until
-// they're 500 m apart again.
+// they're 500 m apart again, and it's repeated if they come within 500 m after that.
 pub spec fn is_first_close_pass(pass: Pass, a: Track, b: Track) -> Bool {
   (from, to) = (max(a.first_leg, b.first_leg), min(a.points.size, b.points.size) - 1)
   from <= pass.leg < to
@@ -157,8 +193,11 @@ pub spec fn is_first_close_pass(pass: Pass, a: Track, b: Track) -> Bool {
       gap_on(a, b, leg) >= 500 or stay_close(a, b, leg, pass.leg)
     })
     and (every leg in from..pass.leg { pass.distance < gap_on(a, b, leg) })
-    and every leg in pass.leg..to {
+    and (every leg in pass.leg..to {
       if stay_close(a, b, pass.leg, leg) { pass.distance <= gap_on(a, b, leg) }
+    })
+    and pass.is_repeated == any leg in pass.leg..to {
+      gap_on(a, b, leg) < 500 and not stay_close(a, b, pass.leg, leg)
     }
 }
 

@@ -33,3 +33,29 @@ test "a track ends early only where the ship arrives" {
   path = Track(sailing(1, :tanker, (0, 5000), (4000, 5000), 12), 0)
   expect path.points.size == 61 and path.points.last() == Point { x: 3704, y: 5000 }
 }
+
+// One ship lies still, and the other is this many meters east of her at each tick.
+fn first_pass_at(gaps: [Int]) -> Pass? {
+  points = gaps.map(x => Point { x, y: 0 })
+  moving = Track { ship: 1, points, course: 0.0, uncertainty: 0 }
+  first_close_pass(moving, Track { ..moving, points: gaps.map(_ => Point { x: 0, y: 0 }) })
+}
+
+test "a close pass lasts until they're 500 m apart again, and is timed at its nearest" {
+  expect first_pass_at([900, 500, 900]) is none
+  expect first_pass_at([900, 400, 499, 100, 900])
+    is some(Pass { distance: 100, leg: 2, is_repeated: false, .. })
+  expect first_pass_at([900, 450, 400, 500, 100, 900])
+    is some(Pass { distance: 400, leg: 1, is_repeated: true, .. })
+}
+
+test "a pass that's nearly over is still the first, and one that's only near doesn't repeat it" {
+  expect first_pass_at([499, 900, 100])
+    is some(Pass { distance: 499, leg: 0, is_repeated: true, .. })
+  expect first_pass_at([499, 900, 500]) is some(Pass { distance: 499, is_repeated: false, .. })
+}
+
+// The debrief's graph is shaded down to this.
+test "the first of two passes has its own room" {
+  expect first_pass_at([900, 400, 900, 900, 0])?.room == 396
+}
