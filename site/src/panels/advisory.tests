@@ -318,3 +318,38 @@ test "an advisory isn't clear for a ship that may have gone aground since her re
   expect tab.count(css(".fan .tone-clear")) == 0
   expect tab.texts(css(".shoal-warning")) == ["Hanse Trader may be short of water now."]
 }
+
+// Goliath passes at 150 m too, but not for 19 minutes.
+test "a verdict gives the first of two close passes with a ship, and says that another follows" {
+  tab = open_tab("/?watch=ferry-hour")
+  try_at(tab, 520, "Mistral", 25, 3)
+  expect verdict_on(tab)[0] == "Not clear: too shallow"
+  expect verdict_on(tab)[2..] == [
+    "Still 350 m from Goliath in 4 min 40 s, and again later.",
+    "New: 380 m from Cape Orange in 17 min 50 s.",
+  ]
+  expect tab.texts(css(".figures")) == ["350 m · 4:40", "380 m · 17:50"]
+}
+
+// It would be 300 m, in 17 min 50 s, if Deneb stopped or turned.
+test "a verdict gives close passes that are sure with no if, though another way comes nearer" {
+  tab = open_tab("/?watch=light-375")
+  try_at(tab, 0, "Fulmar", 25, 2, minutes: 4)
+  expect verdict_on(tab)
+    == ["Not clear: close pass", "Still 480 m from Deneb in 3 min 40 s, and again later."]
+}
+
+test "a verdict's if goes just when the ship's expected track comes within 500 m" {
+  tab = open_tab("/?watch=ferry-hour")
+  try_at(tab, 990, "Baltic Wren", 0, 19, minutes: 7)
+  expect verdict_on(tab) == [
+    "Not clear: close pass",
+    "New: 430 m from Thalassa in 19 min.",
+    "Still 530 m from Guillemot in 9 min 10 s, too near for their uncertainty.",
+  ]
+  tab.type("Speed", "18")
+  expect verdict_on(tab)[..2] == [
+    "Not clear: close pass",
+    "New: 470 m from Thalassa in 19 min 20 s, if that ship stops or turns.",
+  ]
+}
