@@ -1,10 +1,13 @@
 // Trying an advisory before it's sent.
 import ./outlook { Contact, Encounter, reckon, risk_of }
 import ./passage { Passage, is_deep_along, is_deep_every_way }
-import ./plot { Report, is_obeying }
+import ./plot { Plot, Report, is_obeying }
 import ./seabed { Seabed }
 import ./stops { has_stayed_afloat }
-import ./track { Track, is_track_of, keep_clear, makes_no_close_pass, no_conflict_no_close_pass }
+import ./track {
+  Track, come_close, is_first_close_pass, is_track_of, keep_clear, makes_no_close_pass,
+  no_conflict_no_close_pass,
+}
 import ./traffic { Traffic, has_every_plan, plans_of }
 import ./voyage { Advice, Order }
 import ./ways { Ways, stops_aground }
@@ -84,6 +87,17 @@ pub fn Trial.new(traffic: Traffic, ship: Int, advice: Advice, bottom: Seabed) ->
   // It's refused only for a shoal, or for a conflict with another ship.
   claim if result is some(tried) and tried.passage.shoal is none {
     tried.is_clear() == keeps_clear_of_all(tried.other_way else tried.track, ship, traffic.plans)
+  }
+
+  // A close pass with a ship's expected track is never hidden by a later one, or by another way.
+  claim if result is some(tried) {
+    gives_sure_passes(tried.conflicts, tried.other_way else tried.track, ship, traffic.known)
+  }
+
+  // The heading still goes by every way that the other ships may go.
+  claim if result is some(tried) and tried.passage.shoal is none {
+    (tried.verdict() == :close)
+      == comes_close_to_any(tried.other_way else tried.track, ship, traffic.plans)
   }
 
   // The harms: on a clear track she makes no close pass with any charted ship, and never touches
@@ -195,6 +209,30 @@ spec fn keeps_clear_of_all(path: Track, ship: Int, plans: [Ways]) -> Bool {
   every ways in plans {
     every other in ways.all {
       other.report.vessel.id == ship or keep_clear(path, other.track)
+    }
+  }
+}
+
+spec fn comes_close_to_any(path: Track, ship: Int, plans: [Ways]) -> Bool {
+  any ways in plans {
+    any other in ways.all {
+      other.report.vessel.id != ship and come_close(path, other.track)
+    }
+  }
+}
+
+// If `path` comes within 500 m of a ship's expected track, her conflict is the first such pass, and
+// has her on that track.
+spec fn gives_sure_passes(conflicts: [Encounter], path: Track, ship: Int, known: Plot) -> Bool {
+  every id, report in known.latest {
+    expected = reckon(report, known.now).track
+    if id != ship and report.voyage.route.size >= 2 and come_close(path, expected) {
+      (any conflict in conflicts { conflict.second.id == id }) and every conflict in conflicts {
+        if conflict.second.id == id {
+          is_first_close_pass(conflict.pass, path, expected)
+            and conflict.second_at == expected.points[conflict.pass.leg]
+        }
+      }
     }
   }
 }
