@@ -66,6 +66,7 @@ Every replay has a switch to the **worked answer**, which is the same half hour 
 - The list and the replay go by an advisory only once it's answered. In a trial, a ship may have taken none of her **unanswered advisories**, any one of them, or all, but not just some of them. So a trial can be refused for a pass that isn't listed. That goes for the ship being advised too, and for her depth as well.
 - **Depth** is judged over those 20 minutes and then over the rest of the advisory, however long it takes and even after the watch ends: until she's back on her route, in harbor or surely off the chart. She's back once she's within 50 m and 10° of her route. The warning "may be short of water" looks as far ahead. If she may have touched bottom since her report, she's short of water "now", and no advisory is clear until she reports again.
 - A few meters can decide whether a ship leaves the chart or makes her harbor, and which way she turns back. So she's also sailed off to the north, south, east and west, by 40 m and 6 m more for each minute since her report. One that only clips a harbor is taken to miss it. If one of them goes another way and finds a shoal or another ship, the advisory isn't clear, and that way is drawn too.
+- A verdict has **one line for each ship** in conflict. If the way that the verdict is about comes within 500 m of that ship's expected track, the line gives the first such pass, with no "if", and adds ", and again later" as a row does. Otherwise it gives the nearest conflict on any of that ship's ways. The heading goes by all of those ways.
 - A verdict that speaks of **another way** that she may go says why she may, and that way is drawn dashed in white, with a box where she may stop.
 - An advisory that leaves an existing conflict in place isn't clear either. One that isn't clear can still be sent, after a question.
 - Water is **too shallow** if it leaves under 2 m below the keel, anywhere within her uncertainty and 50 m more. After 20 minutes, that margin widens by 6 m a minute. Past the chart's edge, the depth is taken to be the edge's.
@@ -104,7 +105,8 @@ A ship's **track** is where she's expected to go, and her **ways** are that trac
 
 **Showing the verdict.**
 - Proved: A verdict's label is "Clear" only if its trial is clear. Each setting of a slider or the fan has a mark, in order, which is clear exactly when its own trial is.
-- Only tested: The reason that's given for another way. That the page draws those marks, in the words, the button, the track, the fan and both sliders. That the advisory that's sent is the one that was tried, and that the clock is held meanwhile. That the page asks before sending one that isn't clear.
+- Proved: If the way that a verdict is about comes within 500 m of a ship's expected track, the verdict has the first such pass, with that ship on her track. Unless the water is too shallow, its heading is "close pass" just when that way comes within 500 m of any way of another ship.
+- Only tested: The wording of each line, including its "if", and the figures of the other lines. The reason that's given for another way. That the page draws those marks, in the words, the button, the track, the fan and both sliders. That the advisory that's sent is the one that was tried, and that the clock is held meanwhile. That the page asks before sending one that isn't clear.
 
 **A ship in a listed conflict is never hidden, and the switch changes only what the chart draws.**
 - Proved: Hiding keeps both ships of every "Close" or "Possible" row, and every ship during a trial. It keeps just the ships that "Hiding routine traffic" lists.

@@ -124,7 +124,8 @@ fn conflict_words(conflict: Encounter) -> Text {
   doubt = if risk_of(conflict.pass) == :possible { ", too near for their uncertainty" } else { "" }
   expected_at = session.ahead.contact(other)?.track.points.get(conflict.pass.leg)
   proviso = if expected_at == conflict.second_at { "" } else { ", if that ship stops or turns" }
-  "{opening} {words.meters(conflict.pass.distance)} from {conflict.second.name} {words.when(conflict.pass.seconds())}{doubt}{proviso}."
+  again = if conflict.pass.is_repeated { ", and again later" } else { "" }
+  "{opening} {words.meters(conflict.pass.distance)} from {conflict.second.name} {words.when(conflict.pass.seconds())}{doubt}{proviso}{again}."
 }
 
 fn why_she_may(way: Track, taken: [Order], contact: Contact) -> Text {

@@ -34,6 +34,7 @@ pub data Encounter { first: Vessel, second: Vessel, pass: Pass, first_at: Point,
 pub fn Encounter.new(a: Contact, b: Contact) -> Encounter {
   claim result.pair() == (a.id(), b.id())
   claim result.pass.is_conflict() == not keep_clear(a.track, b.track)
+  claim result.pass.is_expected and (result.pass.distance < 500) == come_close(a.track, b.track)
 
   encounter_at(closest_pass(a.track, b.track), a, b)
 }

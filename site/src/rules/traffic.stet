@@ -16,6 +16,9 @@ pub type Traffic {
   pub readonly plans: List<Ways>,
 }
   claim every ways in @plans { ways.now == @known.now }
+  claim every ways in @plans {
+    identical(ways.all[0], reckon(ways.all[0].report, @known.now))
+  }
   claim every _, report in @known.latest {
     report.voyage.route.size < 2
       or has_every_plan(@plans.map(ways => ways.all[0].report), report, @unanswered, [])

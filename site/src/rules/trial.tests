@@ -105,6 +105,15 @@ test "a ship that's in the way whether she turns or not is listed once, at her n
   expect turn.conflicts.map(conflict => conflict.pass.distance) == [0]
 }
 
+// If ship 2 has taken the advisory, she crosses the ferry's bow.
+test "a close pass with a ship's expected track comes before a nearer one that's unanswered" {
+  abeam = sailing(2, :tanker, (7400, 5400), (-9000, 5400), 12)
+  across = [Unanswered { ship: 2, order: Order(steer(278), :tanker, 0) }]
+  expect attempt(90, [abeam], unanswered: across).conflicts.map(it => it.pass.distance) == [400]
+  wide = sailing(2, :tanker, (7400, 5500), (-9000, 5500), 12)
+  expect attempt(90, [wide], unanswered: across).conflicts.map(it => it.pass.distance) is [0..=200]
+}
+
 // She's due in harbor 260 seconds after her report. The ferry passes 600 m off it, at 800 seconds.
 fn bound_for_harbor(taken: Int) -> Report {
   Report { ..sailing(5, :tow, (5000, 6400), (5000, 5300), 6), taken }
