@@ -15,6 +15,9 @@ fn advising(ship: Str) -> BrowserTab {
   tab
 }
 
+const caveat =
+  "This takes every ship to keep her plan, and can't allow for one that hasn't reported yet."
+
 fn verdict_on(tab: BrowserTab) -> List<Text> { tab.texts(css(".verdict strong, .verdict li")) }
 
 test "a ship's card gives her last report, and how far out it may be" {
@@ -352,4 +355,22 @@ test "a verdict's if goes just when the ship's expected track comes within 500 m
     "Not clear: close pass",
     "New: 470 m from Thalassa in 19 min 20 s, if that ship stops or turns.",
   ]
+}
+
+// Calypso has changed her plan in silence, and Pegasus would pass 50 m from her.
+test "a clear verdict says what it can't foresee, and fits the window with its button" {
+  tab = open_tab("/?watch=murky-499")
+  tab.resize(1440, 900)
+  try_at(tab, 230, "Pegasus", -30, 13, minutes: 7)
+  expect verdict_on(tab) == [
+    "Clear",
+    "She keeps clear of every charted ship for 20 minutes.",
+    "She has at least 12.0 m of water until she's back on her route, in harbor or off the chart.",
+    caveat,
+  ]
+  expect tab.bounding_box(css(".encounters")).y > 0.0
+  for part in [".verdict", ".ship-card .primary"] {
+    box = tab.bounding_box(css(part))
+    expect (part, box.y + box.height <= 900.0) is (_, true)
+  }
 }
