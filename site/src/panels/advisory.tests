@@ -1,6 +1,7 @@
 import test_tabs { BrowserTab, css, open_tab, wait }
 import ../rules/traffic { Traffic }
 import ../rules/voyage { Advice }
+import ../world/dealer { Level, Number }
 import ../world/scenarios { Scenario }
 import ../world/strait
 import ../world/watch { Watch }
@@ -372,5 +373,23 @@ test "a clear verdict says what it can't foresee, and fits the window with its b
   for part in [".verdict", ".ship-card .primary"] {
     box = tab.bounding_box(css(part))
     expect (part, box.y + box.height <= 900.0) is (_, true)
+  }
+}
+
+test "every verdict that's clear ends with what it takes for granted, and no other has that" (
+  level: Level,
+  number: Number,
+  pick: u8,
+) {
+  set_time_limit(120s)
+  charted = Watch(Scenario.numbered(level, number).scripts()).outlook().contacts
+  ships = charted.filter(ship => ship.is_under_way())
+  tab = open_tab("/?watch={level.name}-{number}")
+  tab.press_in("{ships[pick % ships.size].report.vessel.name} on the chart", "enter")
+  tab.click("Try an advisory")
+  for turn in -90..=90 by 30 {
+    tab.type("Turn", "{turn}")
+    lines = verdict_on(tab)
+    expect lines.find(caveat) == if lines[0] == "Clear" { some(lines.size - 1) } else { none }
   }
 }
