@@ -68,6 +68,7 @@ Every replay has a switch to the **worked answer**, which is the same half hour 
 - A few meters can decide whether a ship leaves the chart or makes her harbor, and which way she turns back. So she's also sailed off to the north, south, east and west, by 40 m and 6 m more for each minute since her report. One that only clips a harbor is taken to miss it. If one of them goes another way and finds a shoal or another ship, the advisory isn't clear, and that way is drawn too.
 - A verdict has **one line for each ship** in conflict. If the way that the verdict is about comes within 500 m of that ship's expected track, the line gives the first such pass, with no "if", and adds ", and again later" as a row does. Otherwise it gives the nearest conflict on any of that ship's ways. The heading goes by all of those ways.
 - A verdict that speaks of **another way** that she may go says why she may, and that way is drawn dashed in white, with a box where she may stop.
+- Every clear verdict ends with "This takes every ship to keep her plan, and can't allow for one that hasn't reported yet."
 - An advisory that leaves an existing conflict in place isn't clear either. One that isn't clear can still be sent, after a question.
 - Water is **too shallow** if it leaves under 2 m below the keel, anywhere within her uncertainty and 50 m more. After 20 minutes, that margin widens by 6 m a minute. Past the chart's edge, the depth is taken to be the edge's.
 - A patch of uncertainty is an estimate. A ship that changes her plan in silence can be outside it, as happens in the fog, and "Clear" promises nothing for her. One that has gone aground or missed her harbor can be outside it too, until she reports.

@@ -15,8 +15,9 @@ input::-moz-range-thumb { width: 6px; height: 20px; border: 2px solid var(--nigh
 .setting button { white-space: nowrap; }
 .setting b { color: var(--ink); font-weight: 600; }
 
+/* It always has room for a clear verdict, so that the buttons below stay put as a slider moves. */
 .verdict {
-  min-height: 6.3rem;
+  min-height: 8.55rem;
   padding: 0.55rem 0.75rem;
   border: 1px solid color-mix(in srgb, var(--tone-color) 45%, transparent);
   border-radius: var(--radius);

@@ -101,6 +101,9 @@ view Verdict(contact: Contact, tried: Trial) {
         <li>
           "She has at least {@needed} of water until she's back on her route, in harbor or off the chart."
         </li>
+        <li>
+          "This takes every ship to keep her plan, and can't allow for one that hasn't reported yet."
+        </li>
       }
       if tried.passage.shoal is some(leg) {
         <li>"She needs {@needed} of water, and may have less {words.when(leg * tick_seconds)}."</li>

@@ -134,6 +134,7 @@ test "a gentler turn is clear, and she stays afloat to the end of the watch" {
     "Clear",
     "She keeps clear of every charted ship for 20 minutes.",
     "She has at least 7.5 m of water until she's back on her route, in harbor or off the chart.",
+    caveat,
   ]
   tab.click("Send advisory")
   tab.click("Skip to replay")
@@ -374,6 +375,10 @@ test "a clear verdict says what it can't foresee, and fits the window with its b
     box = tab.bounding_box(css(part))
     expect (part, box.y + box.height <= 900.0) is (_, true)
   }
+
+  buttons = tab.bounding_box(css(".ship-card .row"))
+  tab.type("Turn", "0")
+  expect verdict_on(tab).size == 2 and tab.bounding_box(css(".ship-card .row")) == buttons
 }
 
 test "every verdict that's clear ends with what it takes for granted, and no other has that" (
