@@ -1,4 +1,5 @@
 import test_tabs { BrowserTab, css, open_tab }
+import ./steps { replay_of }
 
 with test_tabs
 
@@ -122,4 +123,29 @@ test "a ship that's aground keeps her heading, however old her report is" {
   }
 
   expect courses.size == 1
+}
+
+fn story_of(tab: BrowserTab, title: Str) -> Text {
+  tab.click(css(".finding .title", showing: title))
+  tab.texts(css(".story"))[0]
+}
+
+// Their row goes from "Safe, 660 m" to "Close, 400 m" as she answers.
+test "a pass that your advisory made isn't blamed on old reports" {
+  tab = replay_of("busy-570", 0, "Wayfarer", -65, 18, 4)
+  expect tab.texts(css(".finding .title")).has("1. Wayfarer · Lyra 400 m at 16:03:20")
+  expect story_of(tab, "Wayfarer · Lyra")
+    == "Foreseeable from 16:01:20, 1 min 20 s before they were too close. It became close at 16:01:20, when Wayfarer took your advisory."
+}
+
+test "a possible pass that your advisory made close isn't blamed on the console's 20 minutes" {
+  tab = replay_of("light-297", 480, "Ulysses", 10, 5, 7)
+  expect story_of(tab, "Rigel")
+    == "Foreseeable from 11:09:10, 7 min before they were too close. It became close at 11:09:20, when Ulysses took your advisory."
+}
+
+test "a possible pass that your advisory made close isn't blamed on the handover" {
+  tab = replay_of("busy-620", 0, "Ulysses", -65, 18, 10)
+  expect story_of(tab, "Altair · Ulysses")
+    == "Foreseeable from 16:00:00, 1 min 10 s before they were too close. It became close at 16:00:30, when Ulysses took your advisory."
 }
