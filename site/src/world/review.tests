@@ -1,4 +1,8 @@
+import ../rules/draft { Draft }
+import ../rules/outlook { Outlook }
+import ../rules/samples { plot_of }
 import ../rules/voyage { Advice }
+import ./scenarios { Scenario }
 import ./script { Detour, Script }
 
 fn ferry(name: Str, from: (Int, Int), to: (Int, Int), enters: Int = -30) -> Script {
@@ -70,4 +74,74 @@ test "a pass that an advisory set up is put down to the advisory" {
 test "a grounding is listed once" {
   scripts = [ferry("Lost", (9900, 5000), (9900, 0))]
   expect groundings(Watch(scripts).play_out(scripts)).map(it => it.vessel.name) == ["Lost"]
+}
+
+type Turn = Int where -18 <= it <= 18
+type Pause = Int where 0 <= it <= 20
+data Step { wait: Pause, pick: u8, turn: Turn, speed: u8 }
+type Steps = List<Step> where 3 <= it.size <= 10
+
+// Each advisory goes to a ship on the list, since those are the ones that make passes.
+fn meddled_with(scenario: Scenario, steps: [Step]) -> List<Watch> {
+  scripts = scenario.scripts()
+  var standing = Watch(scripts), moments = List<Watch>()
+  for step in steps {
+    for _ in 0..min(step.wait, 180 - moments.size) {
+      moments.push(standing)
+      standing.tick(scripts)
+    }
+
+    ahead = standing.outlook()
+    listed = ahead.contacts.filter(ship => ahead.encounters.any(it => it.involves(ship.id())))
+    if listed.is_empty() { continue }
+    ship = listed[step.pick % listed.size]
+    knots = 2 + step.speed % (ship.report.vessel.kind.top_knots - 1)
+    standing.radio(
+      ship.report.vessel,
+      Draft { turn: step.turn * 5, knots, minutes: 7 }.advice_to(ship),
+    )
+  }
+
+  moments + standing.play_out(scripts)
+}
+
+// Whether the two ships' row would read "Close", had these ships not taken their latest advisories.
+fn reads_close(known: Plot, pass: ClosePass, unadvised: [Vessel] = []) -> Bool {
+  var reports = known.contacts().filter(it => it.vessel == pass.first or it.vessel == pass.second)
+  for edit report in reports {
+    if unadvised.has(report.vessel) { _ = report.voyage.orders.pop() }
+  }
+
+  Outlook(plot_of(reports, now: known.now), strait.bottom).risk_to(pass.first.id) == :close
+}
+
+// The last time in the warning that the row turned "Close" for an advisory, and who may be named.
+fn last_made_close(moments: [Watch], pass: ClosePass, warning: Warning) -> (Int, List<Vessel>)? {
+  answered = moments[180].calls.filter(
+    made => made.is_answered and (made.to == pass.first or made.to == pass.second)
+  )
+  for time in reverse warning.time..=pass.began {
+    takers = answered.filter(made => made.answer_due() == time).map(made => made.to)
+    if takers.is_empty() { continue }
+    (before, known) = (moments[time / 10 - 1].known, moments[time / 10].known)
+    if reads_close(before, pass) or not reads_close(known, pass) { continue }
+    needed = takers.filter(taker => not reads_close(known, pass, unadvised: [taker]))
+    if not needed.is_empty() { return (time, needed) }
+    if not reads_close(known, pass, unadvised: takers) { return (time, takers) }
+  }
+
+  none
+}
+
+test "a pass is put down to the last advisory that turned its row Close" (
+  scenario: Scenario,
+  steps: Steps,
+) {
+  set_time_limit(120s)
+  moments = meddled_with(scenario, steps)
+  for finding in findings(moments) {
+    warning = finding.warning else continue
+    (time, takers) = last_made_close(moments, finding.pass, warning) else continue
+    expect warning.cause is :advisory(taker) and takers.has(taker) and warning.time == time
+  }
 }
