@@ -77,6 +77,8 @@ fn story(finding: Finding) -> Text {
 
 fn reason(cause: Cause) -> Text {
   match cause {
+    :made_close(vessel, time) =>
+      "It became close at {session.time_of_day(time)}, when {vessel.name} took your advisory."
     :handover => "It was on the list when you came on watch."
     :earlier_pass => "They hadn't drawn clear since their last close pass."
     :first_report(vessel) => "That's when {vessel.name} first reported."

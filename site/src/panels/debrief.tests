@@ -93,7 +93,7 @@ test "a pass that an advisory set up is put down to it, though it was nearest 20
   tab = replay_after(460, 0, 19, "10 min")
   tab.click(css(".finding .title", showing: "Thalassa · Baltic Wren"))
   expect tab.texts(css(".story")) == [
-    "Foreseeable from 17:09:00, 18 min before they were too close. That's when Baltic Wren took your advisory.",
+    "Foreseeable from 17:09:00, 18 min before they were too close. It became close at 17:09:00, when Baltic Wren took your advisory.",
   ]
 }
 

@@ -63,8 +63,9 @@ fn close_in_tick(before: Watch, after: Watch) -> List<ClosePass> {
   found
 }
 
-// What first let the console see a pass coming.
+// What first let the console see a pass coming, unless an advisory made it close, then or later.
 pub type Cause =
+  | made_close(Vessel, time: Int)
   | handover
   | earlier_pass
   | first_report(Vessel)
@@ -120,7 +121,10 @@ fn investigate(pass: ClosePass, passes: [ClosePass], moments: [Watch]) -> Findin
   forecasts = before.map(known => Forecast { time: known.now, pass: predict(known, pass) })
   first = forecasts.find_last_where(it => it.risk() == :safe).map(i => i + 1) else 0
   if first == forecasts.size { return Finding { pass, forecasts, warning: none } }
-  cause = if first > 0 {
+  time = before[first].now
+  cause = if last_made_close(pass, time, moments) is some(made) {
+    made
+  } else if first > 0 {
     cause_of(before[first - 1], before[first], pass)
   } else if since is none {
     Cause.handover
@@ -128,7 +132,44 @@ fn investigate(pass: ClosePass, passes: [ClosePass], moments: [Watch]) -> Findin
     Cause.earlier_pass
   }
 
-  Finding { pass, forecasts, warning: Warning { time: before[first].now, cause } }
+  Finding { pass, forecasts, warning: Warning { time, cause } }
+}
+
+// The last time, during a warning that began at `from`, that an advisory turned the pair "Close".
+fn last_made_close(pass: ClosePass, from: Int, moments: [Watch]) -> Cause? {
+  for i in reverse 1..moments.size {
+    (before, after) = (moments[i - 1].known, moments[i].known)
+    if from <= after.now <= pass.began and made_close_by(before, after, pass) is some(vessel) {
+      return :made_close(vessel, time: after.now)
+    }
+  }
+
+  none
+}
+
+// The pair turned "Close" in this tick, and wouldn't have if this ship hadn't taken an advisory.
+fn made_close_by(before: Plot, after: Plot, pass: ClosePass) -> Vessel? {
+  (a, b) = (try after.contact(pass.first.id), try after.contact(pass.second.id))
+  (plain_a, plain_b) = (without_new_advice(a, before), without_new_advice(b, before))
+  if plain_a is none and plain_b is none { return none }
+  if predict(before, pass).map(risk_of) == :close or not is_close(a, b, after.now) { return none }
+  if plain_a is some(plain) and not is_close(plain, b, after.now) { return pass.first }
+  if plain_b is some(plain) and not is_close(a, plain, after.now) { return pass.second }
+
+  // If both answered at once, either advisory alone may have been enough.
+  if is_close(try plain_a, try plain_b, after.now) { none } else { pass.first }
+}
+
+fn is_close(a: Report, b: Report, now: Int) -> Bool { risk_of(listed_pass(a, b, now)) == :close }
+
+// Her report as it would be without the advisory that she has taken since `before`, if there is
+// one.
+fn without_new_advice(latest: Report, before: Plot) -> Report? {
+  last = try before.contact(latest.vessel.id)
+  if latest.voyage.orders.size <= last.voyage.orders.size { return none }
+  var unadvised = latest
+  unadvised.voyage.orders = last.voyage.orders
+  unadvised
 }
 
 fn predict(known: Plot, pass: ClosePass) -> Pass? {
@@ -149,8 +190,8 @@ fn cause_of(before: Plot, after: Plot, pass: ClosePass) -> Cause {
   a = before.contact(pass.first.id) else return :first_report(pass.first)
   b = before.contact(pass.second.id) else return :first_report(pass.second)
   (new_a, new_b) = (after.contact(pass.first.id) else a, after.contact(pass.second.id) else b)
-  if is_down_to_advice(a, new_a, new_b, after.now) { return :advisory(pass.first) }
-  if is_down_to_advice(b, new_b, new_a, after.now) { return :advisory(pass.second) }
+  if is_down_to_advice(before, new_a, new_b, after.now) { return :advisory(pass.first) }
+  if is_down_to_advice(before, new_b, new_a, after.now) { return :advisory(pass.second) }
 
   without_news = listed_pass(a, b, after.now)
   if without_news.is_conflict() {
@@ -168,11 +209,9 @@ fn cause_of(before: Plot, after: Plot, pass: ClosePass) -> Cause {
   :new_report(fresh.vessel, gap: fresh.taken - stale.taken)
 }
 
-// She has taken an advisory since her `last` report, and there would be no warning without it.
-fn is_down_to_advice(last: Report, latest: Report, other: Report, now: Int) -> Bool {
-  if latest.voyage.orders.size <= last.voyage.orders.size { return false }
-  var unadvised = latest
-  unadvised.voyage.orders = last.voyage.orders
+// She has taken an advisory since `before`, and there would be no warning without it.
+fn is_down_to_advice(before: Plot, latest: Report, other: Report, now: Int) -> Bool {
+  unadvised = without_new_advice(latest, before) else return false
   not listed_pass(unadvised, other, now).is_conflict()
 }
 

@@ -68,7 +68,52 @@ test "if the ship stays silent, her growing uncertainty gives the warning" {
 test "a pass that an advisory set up is put down to the advisory" {
   found =
     only_finding([east(), west(6800, 6500)], advice: Advice { course: 120, knots: 12, minutes: 10 })
-  expect found.warning is some(Warning { time: 30, cause: :advisory(Vessel { id: 0, .. }) })
+  expect found.warning is some(Warning { time: 30, cause: :made_close(Vessel { id: 0, .. }, 30) })
+}
+
+// Each call is a ten-minute advisory at 12 knots, as (time, ship, course). A ferry answers in 30 s.
+fn warning_after(other: Script, calls: [(Int, Int, Int)]) -> Warning? {
+  scripts = [east(), other]
+  var standing = Watch(scripts), moments = List<Watch>()
+  for (time, ship, course) in calls {
+    while standing.now() < time {
+      moments.push(standing)
+      standing.tick(scripts)
+    }
+
+    standing.radio(copy standing.ships[ship].vessel, Advice { course, knots: 12, minutes: 10 })
+  }
+
+  [found] = findings(moments + standing.play_out(scripts)) else panic("there's one close pass")
+  found.warning
+}
+
+// Left alone, they're "Possible" at 600 m. A course of 095 makes them "Close", and 090 undoes that.
+test "the last advisory to turn a pair Close is named, and not one that found them so" {
+  expect warning_after(west(7800, 5600), [(0, 0, 95), (60, 0, 90), (120, 0, 98)])
+    is some(Warning { time: 0, cause: :made_close(Vessel { id: 0, .. }, 150) })
+  expect warning_after(west(7800, 5600), [(0, 0, 95), (60, 0, 98)])
+    is some(Warning { time: 0, cause: :made_close(Vessel { id: 0, .. }, 30) })
+  expect warning_after(west(7800, 5200), [(0, 0, 92)]) == Warning { time: 0, cause: :handover }
+}
+
+test "of two ships that answer at once, the one that made it close is named, or else the first" {
+  expect warning_after(west(7800, 5600), [(0, 0, 90), (0, 1, 275)])?.cause
+    is some(:made_close(Vessel { id: 1, .. }, 30))
+  expect warning_after(west(7800, 5600), [(0, 0, 95), (0, 1, 275)])?.cause
+    is some(:made_close(Vessel { id: 0, .. }, 30))
+}
+
+test "an advisory isn't blamed if its answer only gives away a turn that was made in silence" {
+  expect warning_after(Script { ..swerving(), silence: (90, 9000) }, [(300, 1, 295)])
+    is some(Warning { time: 330, cause: :new_report(Vessel { id: 1, .. }, _) })
+}
+
+test "an advisory that only made a pass possible is still what raised its warning" {
+  points: List<Point> = [Point { x: 5000, y: 5600 }, Point { x: 0, y: 5600 }]
+  nearing = Script { ..west(7800, 6000), detour: Detour { at: 200, points, knots: 12 } }
+  expect warning_after(nearing, [(0, 0, 97)])
+    is some(Warning { time: 30, cause: :advisory(Vessel { id: 0, .. }) })
 }
 
 test "a grounding is listed once" {
@@ -116,7 +161,7 @@ fn reads_close(known: Plot, pass: ClosePass, unadvised: [Vessel] = []) -> Bool {
 }
 
 // The last time in the warning that the row turned "Close" for an advisory, and who may be named.
-fn last_made_close(moments: [Watch], pass: ClosePass, warning: Warning) -> (Int, List<Vessel>)? {
+fn turned_close(moments: [Watch], pass: ClosePass, warning: Warning) -> (Int, List<Vessel>)? {
   answered = moments[180].calls.filter(
     made => made.is_answered and (made.to == pass.first or made.to == pass.second)
   )
@@ -133,7 +178,7 @@ fn last_made_close(moments: [Watch], pass: ClosePass, warning: Warning) -> (Int,
   none
 }
 
-test "a pass is put down to the last advisory that turned its row Close" (
+test "a pass is put down to the last advisory that turned its row Close, and only to such a one" (
   scenario: Scenario,
   steps: Steps,
 ) {
@@ -141,7 +186,10 @@ test "a pass is put down to the last advisory that turned its row Close" (
   moments = meddled_with(scenario, steps)
   for finding in findings(moments) {
     warning = finding.warning else continue
-    (time, takers) = last_made_close(moments, finding.pass, warning) else continue
-    expect warning.cause is :advisory(taker) and takers.has(taker) and warning.time == time
+    if turned_close(moments, finding.pass, warning) is some((when, takers)) {
+      expect warning.cause is :made_close(taker, time) and takers.has(taker) and time == when
+    } else {
+      expect warning.cause is not :made_close(_, _)
+    }
   }
 }

@@ -206,6 +206,7 @@ fn wrong_reasons(
     surprises = [pass.first, pass.second].filter(it => scenario.scripts()[it.id].detour is not none)
     known = moments[warning.time / 10].known
     is_right = match warning.cause {
+      :made_close(taker, time) => taker == vessel and changed == time and time >= warning.time
       :advisory(taker) => taker == vessel and changed == warning.time
       :earlier_pass | :first_report(_) => true
       :new_report(sender, _) if surprises.has(sender) => true
