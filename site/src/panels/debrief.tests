@@ -149,3 +149,13 @@ test "a possible pass that your advisory made close isn't blamed on the handover
   expect story_of(tab, "Altair · Ulysses")
     == "Foreseeable from 16:00:00, 1 min 10 s before they were too close. It became close at 16:00:30, when Ulysses took your advisory."
 }
+
+// They're 2,390 m apart at 16:16:40.
+test "ships that drew well clear between two close passes aren't said not to have" {
+  tab = replay_of("busy-157", 430, "Redshank", -90, 9, 4)
+  expect tab.texts(css(".finding .title"))
+    .any(it => it.ends_with("Capella · Redshank 260 m at 16:29:10"))
+  expect story_of(tab, "at 16:29:10")
+    == "Foreseeable from 16:10:10, 15 min 50 s before they were too close. That's when their last close pass ended."
+  expect story_of(tab, "at 16:08:30").ends_with("It was on the list when you came on watch.")
+}
