@@ -1,4 +1,9 @@
 import test_tabs { BrowserTab, css, open_tab }
+import ../rules/outlook { Outlook }
+import ../rules/samples { plot_of }
+import ../world/dealer { Level, Number }
+import ../world/review { ClosePass, findings }
+import ../world/strait
 import ./steps { replay_of }
 
 with test_tabs
@@ -158,4 +163,55 @@ test "ships that drew well clear between two close passes aren't said not to hav
   expect story_of(tab, "at 16:29:10")
     == "Foreseeable from 16:10:10, 15 min 50 s before they were too close. That's when their last close pass ended."
   expect story_of(tab, "at 16:08:30").ends_with("It was on the list when you came on watch.")
+}
+
+// Whether the record bears out these words, of a warning that began at `time`. Words that aren't
+// here are false, so a new reason has to come with its check.
+fn is_borne_out(told: Str, pass: ClosePass, time: Int, moments: [Watch]) -> Bool {
+  if time == 0 { return told == "It was on the list when you came on watch." }
+
+  (before, known) = (moments[time / 10 - 1].known, moments[time / 10].known)
+  for vessel in [pass.first, pass.second] {
+    (last, latest) = (before.contact(vessel.id), known.contact(vessel.id))
+    if told == "That's when {vessel.name} first reported." { return last is none }
+    gap = words.span((latest?.taken else 0) - (last?.taken else 0))
+    if told == "It showed when {vessel.name} reported, after a gap of {gap}." {
+      return last != latest
+    }
+  }
+
+  // Neither of the last two needs any news, so it would be a conflict on the old reports too.
+  unchanged = Outlook(plot_of(before.contacts(), now: time), strait.bottom).encounters.first_where(
+    it => it.involves(pass.first.id) and it.involves(pass.second.id) and it.pass.is_conflict()
+  )
+  match told {
+    "That's when their last close pass ended." =>
+      close_passes(moments).any(other => other.pair() == pass.pair() and other.ended == time)
+    "That's when it came within the console's 20\u{a0}minutes." => unchanged?.pass.seconds() == 1190
+    "By then the reports were too old to rule it out." => unchanged is not none
+    else => false
+  }
+}
+
+fn false_reasons(level: Level, number: Number) -> List<Text> {
+  scripts = Scenario.numbered(level, number).scripts()
+  moments = Watch(scripts).play_out(scripts)
+  findings(moments).filter_map(finding => {
+    warning = try finding.warning
+    told = reason(warning.cause)
+    if is_borne_out(told, finding.pass, warning.time, moments) { none } else { told }
+  })
+}
+
+test "every reason that the debrief gives for an unattended watch is true" (
+  level: Level,
+  number: Number,
+) {
+  set_time_limit(120s)
+  expect false_reasons(level, number) == []
+}
+
+// Few watches have one, so it's seldom drawn.
+test "the reason that the debrief gives for two ships' second close pass is true" {
+  expect false_reasons(:murky, 263) == []
 }
