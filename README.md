@@ -74,7 +74,7 @@ Every replay has a switch to the **worked answer**, which is the same half hour 
 - A patch of uncertainty is an estimate. A ship that changes her plan in silence can be outside it, as happens in the fog, and "Clear" promises nothing for her. One that has gone aground or missed her harbor can be outside it too, until she reports.
 - An **alert** announces a new close pass, or a call that got no answer, for five seconds. Starting a watch, opening the replay and taking over each clear them all. They keep to the room below the chart, and scroll if there are more than fit.
 - A number stays on the same line as its unit, and "Too shallow" keeps off the chart's place names. A pass's figures keep off ships' names wherever there's room within about 50 pixels of the pass. Where it's easy, they also keep off each other, the ships' symbols, the fan and the place names.
-- A pass was **foreseeable** from the start of the warning that then stood unbroken until the ships were too close. A warning is of two ships, so it still stands if an advisory only moves their pass. If they pass twice, the second warning starts no earlier than the end of the first pass.
+- A pass was **foreseeable** from the start of the warning that then stood unbroken until the ships were too close. A warning is of two ships, so it still stands if an advisory only moves their pass. If they pass twice, the second warning starts no earlier than the end of the first pass. If it starts just then, the reason is "That's when their last close pass ended."
 - If a pair turned "Close" during that warning as a ship answered **your advisory**, and wouldn't have without it, the reason reads "It became close at 16:01:20, when Wayfarer took your advisory." That replaces any other reason, and is for the last time that it happened. "Without it" still has the fresh position that she gave in her answer. If both ships answered at once, it names the one whose advisory it took, or the first of the pair if it took both or either would have done.
 
 ## The rules, and how they're kept

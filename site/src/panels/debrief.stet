@@ -80,7 +80,7 @@ fn reason(cause: Cause) -> Text {
     :made_close(vessel, time) =>
       "It became close at {session.time_of_day(time)}, when {vessel.name} took your advisory."
     :handover => "It was on the list when you came on watch."
-    :earlier_pass => "They hadn't drawn clear since their last close pass."
+    :earlier_pass => "That's when their last close pass ended."
     :first_report(vessel) => "That's when {vessel.name} first reported."
     :new_report(vessel, gap) =>
       "It showed when {vessel.name} reported, after a gap of {words.span(gap)}."

@@ -89,7 +89,7 @@ test "a pass with a ship that's bound for a bank is warned of, and was foreseeab
 // Their first pass was on the list from the start, and lasted until 17:10:50.
 test "two ships' second close pass isn't dated from the warning of their first" {
   expect after_turning_baltic_wren().texts(css(".story")) == [
-    "Foreseeable from 17:10:50, 3 min 30 s before they were too close. They hadn't drawn clear since their last close pass.",
+    "Foreseeable from 17:10:50, 3 min 30 s before they were too close. That's when their last close pass ended.",
   ]
 }
 
