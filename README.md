@@ -14,7 +14,7 @@ A vessel traffic console for an invented strait. You stand a half-hour watch, an
 1. **Choose a ship** from the ranked encounters, or on the chart, which pans and zooms.
 2. **Try an advisory.** The clock is held meanwhile. Each turn and speed is colored by the verdict that it would get, on the sliders and in a fan ahead of the ship.
 3. **Send it, and run the clock.** A ferry responds in 30 seconds and a tanker in two minutes, and some ships never answer. She holds the advisory for the time that you chose, and then rejoins her route. You can also ask a silent ship for her position.
-4. **Look at the replay.** It shows when each close pass became foreseeable and why, and where silent ships really were. You can take over again from any moment, which drops the calls that you made after it.
+4. **Look at the replay.** It shows when each close pass became foreseeable and why, and where silent ships really were. You can take over again from any moment. That asks nothing, drops the calls that you made after it, and keeps any made at that very time.
 5. **Switch to the worked answer,** to see the same half hour stood well. Its debrief lists each call and the conflict that it was for.
 
 "New watch" offers three named watches and 2,997 numbered ones, each of which plays the same way every time. P runs or pauses, N goes to the next ship in a conflict, H hides routine traffic, and Escape backs out. Nothing is saved, so a reload starts the same watch over.
@@ -29,7 +29,7 @@ These ships are never hidden, going by the watch and the time that are shown:
 - The chosen ship, and every ship while an advisory is being tried.
 - One whose answer you're waiting for, or who has answered an advisory that hasn't run out. A later advisory that she answers replaces the earlier one.
 - One that's aground, or "may be short of water".
-- **One that's silent,** with no report for over two minutes. The ticket doesn't list her, but the brief says that a silent ship stays on the chart.
+- **One that's silent,** with no report for over two minutes.
 
 A hidden ship's symbol, name, line and patch all go, and so does her "really here" in the replay.
 
@@ -58,7 +58,8 @@ Every replay has a switch to the **worked answer**, which is the same half hour 
 
 - A **close pass** is under 500 m. A **conflict** is a pass that could be close, once both ships' uncertainty is taken off.
 - Two ships have **one row**. If their expected tracks come within 500 m more than once, the row, its rank, the chart's ring and figures, and the debrief's graph are for the first of those passes. A pass ends when they're 500 m apart again, and its time is when they're nearest. While another follows, the row adds ", and again later".
-- **Passes** are judged 20 minutes ahead, along the route in a ship's last report. "Clear" says nothing about later passes, or about ships that haven't reported yet.
+- Any other row is for the ships' nearest pass. So a pass that's only possible can go unshown, where the same ships have a nearer one, or a close one.
+- **Passes** are judged 20 minutes ahead, along the route in a ship's last report. "Clear" says nothing about later passes, or about ships that haven't reported yet. A track near a harbor or a lane's entry, where one may appear, gets no special warning.
 - Passes are judged on **every way** that each ship may go. A conflict that takes one of them to leave her expected track is listed as "Possible", however near it is, and raises no alert.
   - A ship may be late, or just miss her harbor and sail on, as below.
   - A ship that's been silent for over two minutes may be at the end of her route at any time after she's due there.
@@ -72,7 +73,7 @@ Every replay has a switch to the **worked answer**, which is the same half hour 
 - An advisory that leaves an existing conflict in place isn't clear either. One that isn't clear can still be sent, after a question.
 - Water is **too shallow** if it leaves under 2 m below the keel, anywhere within her uncertainty and 50 m more. After 20 minutes, that margin widens by 6 m a minute. Past the chart's edge, the depth is taken to be the edge's.
 - A patch of uncertainty is an estimate. A ship that changes her plan in silence can be outside it, as happens in the fog, and "Clear" promises nothing for her. One that has gone aground or missed her harbor can be outside it too, until she reports.
-- An **alert** announces a new close pass, or a call that got no answer, for five seconds. Starting a watch, opening the replay and taking over each clear them all. They keep to the room below the chart, and scroll if there are more than fit.
+- An **alert** announces a close pass, or a call that got no answer, for five seconds. A pass is announced each time that its row turns "Close". So one near 500 m can be announced several times, and a second pass isn't if the row stays "Close". Starting a watch, opening the replay and taking over each clear all alerts. They keep to the room below the chart, and scroll if there are more than fit.
 - A number stays on the same line as its unit, and "Too shallow" keeps off the chart's place names. A pass's figures keep off ships' names wherever there's room within about 50 pixels of the pass. Where it's easy, they also keep off each other, the ships' symbols, the fan and the place names.
 - A pass was **foreseeable** from the start of the warning that then stood unbroken until the ships were too close. A warning is of two ships, so it still stands if an advisory only moves their pass. If they pass twice, the second warning starts no earlier than the end of the first pass. If it starts just then, the reason is "That's when their last close pass ended."
 - If a pair turned "Close" during that warning as a ship answered **your advisory**, and wouldn't have without it, the reason reads "It became close at 16:01:20, when Wayfarer took your advisory." That replaces any other reason, and is for the last time that it happened. "Without it" still has the fresh position that she gave in her answer. If both ships answered at once, it names the one whose advisory it took, or the first of the pair if it took both or either would have done.
@@ -108,7 +109,7 @@ A ship's **track** is where she's expected to go, and her **ways** are that trac
 **Showing the verdict.**
 - Proved: A verdict's label is "Clear" only if its trial is clear. Each setting of a slider or the fan has a mark, in order, which is clear exactly when its own trial is.
 - Proved: If the way that a verdict is about comes within 500 m of a ship's expected track, the verdict has the first such pass, with that ship on her track. Unless the water is too shallow, its heading is "close pass" just when that way comes within 500 m of any way of another ship.
-- Only tested: The wording of each line, including its "if", and the figures of the other lines. The reason that's given for another way. That the page draws those marks, in the words, the button, the track, the fan and both sliders. That the advisory that's sent is the one that was tried, and that the clock is held meanwhile. That the page asks before sending one that isn't clear.
+- Only tested: The wording of each line, including its "if" and a clear verdict's last sentence, and the figures of the other lines. The reason that's given for another way. That the page draws those marks, in the words, the button, the track, the fan and both sliders. That the advisory that's sent is the one that was tried, and that the clock is held meanwhile. That the page asks before sending one that isn't clear.
 
 **A ship in a listed conflict is never hidden, and the switch changes only what the chart draws.**
 - Proved: Hiding keeps both ships of every "Close" or "Possible" row, and every ship during a trial. It keeps just the ships that "Hiding routine traffic" lists.
@@ -116,7 +117,7 @@ A ship's **track** is where she's expected to go, and her **ways** are that trac
 
 **The replay shows when each close pass became foreseeable.**
 - Proved: Each close pass that's found has a finding. Its warning is no later than the pass, and no earlier than the end of the same ships' last one.
-- Only tested: Finding the close passes, the time of each warning within those limits, whether there was one, and the reason that's given.
+- Only tested: Finding the close passes, the time of each warning within those limits, whether there was one, and the reason that's given, including whether an advisory made the pass close.
 
 **The worked answer is one that a trainee could have given.**
 - Proved: Each call that the officer decides on goes to a ship in a listed conflict, who has answered every earlier call. An advisory has settings that the page offers, and its trial is clear on the console as it then stands, with any calls that she has just made. Her next call depends only on the reports held and the radio log: two watches that agree on those get the same one. The compiler checks that the answer makes no call in any other way. Taking over the worked answer happens only after you've said yes.
