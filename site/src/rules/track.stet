@@ -172,6 +172,10 @@ pub fn first_close_pass(a: Track, b: Track) -> Pass? {
   // Two ships are farthest apart at one end of a leg, so a pass can only end at a tick.
   var end = start + 1
   while end < to and a.points[end].distance_to(b.points[end]) < safe_distance { end += 1 }
+
+  // So their first close pass is on just the legs in `start..end`.
+  prove every leg in from..start { gap_on(a, b, leg) >= 500 }
+  prove stay_close(a, b, start, end - 1) and (end == to or not stay_close(a, b, end - 1, end))
   if closest_on(a, b, end, to).distance >= safe_distance { return closest_on(a, b, from, to) }
   Pass { ..closest_on(a, b, from, end), is_repeated: true }
 }
