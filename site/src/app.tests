@@ -1,4 +1,5 @@
 import test_tabs { BrowserTab, css, open_tab, wait }
+import ./steps { open_watch, time_on, try_advisory }
 
 with test_tabs
 
@@ -19,11 +20,11 @@ test "the clock runs at the chosen pace, and stops when it's paused" {
   wait(2100ms)
   tab.click("Pause")
   wait(5s)
-  expect tab.texts(css("[role=timer]")) == ["09:01:00"]
+  expect time_on(tab) == "09:01:00"
   tab.click("10×")
   tab.click("Run")
   wait(2100ms)
-  expect tab.texts(css("[role=timer]")) == ["09:01:20"]
+  expect time_on(tab) == "09:01:20"
 }
 
 test "a silent ship stays on the chart, and her patch grows until she reports" {
@@ -129,12 +130,11 @@ fn loose_figures(tab: BrowserTab) -> List<Text> {
 }
 
 test "no line can break between a number and its unit" {
-  tab = open_tab("/?watch=ferry-hour")
+  tab = open_watch("ferry-hour")
   expect loose_figures(tab) == []
   tab.click("Goliath on the chart")
   expect loose_figures(tab) == []
-  for step in ["Try an advisory", "10 min"] { tab.click(step) }
-  tab.type("Turn", "80")
+  try_advisory(tab, "Goliath", turn: 80, minutes: 10)
   expect tab.screen().contains("20\u{a0}min\u{a0}10\u{a0}s")
 
   // These are buttons, which never wrap.

@@ -1,5 +1,6 @@
 import test_tabs { BrowserTab, css, open_tab }
 import ../rules/geometry { Point }
+import ../steps { open_watch, take_over_at, try_advisory }
 import ../world/strait
 import ./contours { outline }
 
@@ -32,9 +33,7 @@ test "a silent ship is drawn where she's reckoned to be, apart from her last fix
 
 test "a southbound ferry's turn to starboard is drawn to the west, and then back to her harbor" {
   tab = open_tab("/")
-  tab.click("Kittiwake")
-  tab.click("Try an advisory")
-  tab.type("Turn", "40")
+  try_advisory(tab, "Kittiwake", turn: 40)
   expect drawn_at(tab, ".fan .current").x < drawn_at(tab, "[data-ship='1'] .patch").x - 500
 
   // Seven minutes at 15 knots on 224° is about 2,250 m west, from x = 6130.
@@ -50,12 +49,8 @@ test "the hatching covers the chosen ship's draft and two meters more" {
 }
 
 test "a track is drawn as far as its shoal, which here is at The Sisters and over 20 minutes off" {
-  tab = open_tab("/")
-  for step in ["New watch", "Ferry hour", "Goliath", "Try an advisory", "10 min"] {
-    tab.click(step)
-  }
-
-  tab.type("Turn", "80")
+  tab = open_watch("ferry-hour")
+  try_advisory(tab, "Goliath", turn: 80, minutes: 10)
   mark = drawn_at(tab, ".grounding")
   path = points_of(tab.attribute(css(".projected"), "d") else "")
   expect path.last()?.distance_to(mark) is some(0..=20)
@@ -63,14 +58,9 @@ test "a track is drawn as far as its shoal, which here is at The Sisters and ove
 }
 
 test "a track that may not leave the chart is drawn on along its side, to the shoal" {
-  tab = open_tab("/")
-  for step in ["New watch", "Ferry hour", "Skip to replay"] { tab.click(step) }
-  tab.type("Replay time", "420")
-  for step in ["Take over from here", "Saga Pearl on the chart", "Try an advisory", "10 min"] {
-    tab.click(step)
-  }
-
-  tab.type("Turn", "85")
+  tab = open_watch("ferry-hour")
+  take_over_at(tab, 420)
+  try_advisory(tab, "Saga Pearl", turn: 85, minutes: 10)
 
   // She would touch at (-37, 2236).
   mark = drawn_at(tab, ".grounding")
@@ -86,9 +76,8 @@ test "Too shallow is written clear of every place name, in a window of any size"
     ("forenoon", "Nordlys", [60, 75, 90]),
     ("forenoon", "Hanse Trader", [40, 55, 70]),
   )
-  tab = open_tab("/?watch={watch}")
-  tab.press_in("{ship} on the chart", "enter")
-  for step in ["Try an advisory", "10 min"] { tab.click(step) }
+  tab = open_watch(watch)
+  try_advisory(tab, ship, minutes: 10)
   for (width, height) in [(1440, 900), (1920, 1200), (390, 800)] {
     tab.resize(width, height)
     for turn in turns {

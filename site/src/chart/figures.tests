@@ -1,4 +1,5 @@
-import test_tabs { BrowserTab, css, open_tab, wait }
+import test_tabs { BrowserTab, css, wait }
+import ../steps { open_watch, send_unclear, time_on, try_advisory }
 
 with test_tabs
 
@@ -13,15 +14,14 @@ fn figures_on(tab: BrowserTab, selector: Str) -> Int {
 
 test "a trial's figures and the ships' names can all be read, at any size and zoom" {
   set_time_limit(120s)
-  tab = open_tab("/?watch=fog")
-  tab.press_in("Grey Petrel on the chart", "enter")
-  for step in ["Try an advisory", "10 min"] { tab.click(step) }
-  tab.type("Turn", "-60")
-  for step in ["Send anyway", "Send it", "Run"] { tab.click(step) }
+  tab = open_watch("fog")
+  try_advisory(tab, "Grey Petrel", turn: -60, minutes: 10)
+  send_unclear(tab)
+  tab.click("Run")
   wait(5100ms)
-  for step in ["Try an advisory", "10 min"] { tab.click(step) }
-  tab.type("Turn", "-15")
-  expect tab.texts(css("[role=timer], .figures")) == ["03:02:30", "680 m · 13:50", "310 m · 7:40"]
+  try_advisory(tab, "Grey Petrel", turn: -15, minutes: 10)
+  expect time_on(tab) == "03:02:30"
+  expect tab.texts(css(".figures")) == ["680 m · 13:50", "310 m · 7:40"]
   for (width, height) in windows {
     tab.resize(width, height)
     for step in ["Zoom in", "Zoom in", "Show all"] {
@@ -36,7 +36,7 @@ test "a trial's figures and the ships' names can all be read, at any size and zo
 
 test "a listed conflict's figures keep off every ship's name, all through a watch" {
   set_time_limit(120s)
-  tab = open_tab("/?watch={each("ferry-hour", "fog", "busy-999")}")
+  tab = open_watch(each("ferry-hour", "fog", "busy-999"))
   tab.click("Skip to replay")
   (width, height) = windows[each(0..3)]
   tab.resize(width, height)

@@ -1,11 +1,14 @@
 import test_tabs { BrowserTab, css, open_tab, role, wait }
+import ../steps {
+  begin_numbered, open_watch, replay_at, send_unclear, time_on, try_advisory, verdict_on,
+}
 
 with test_tabs
 
 const switch = role(:switch, "Hide routine traffic")
 
 fn hiding_in(watch: Str) -> BrowserTab {
-  tab = open_tab("/?watch={watch}")
+  tab = open_watch(watch)
   tab.click(switch)
   tab
 }
@@ -15,7 +18,7 @@ fn names_on(tab: BrowserTab) -> List<Text> { tab.texts(css(".ship .name")).sorte
 fn draws(tab: BrowserTab, ship: Str) -> Bool { tab.is_visible("{ship} on the chart") }
 
 test "the switch hides the ships in no conflict and counts them, and H brings them back" {
-  tab = open_tab("/?watch=ferry-hour")
+  tab = open_watch("ferry-hour")
   (all, list) = (names_on(tab), tab.texts(css(".encounters tr")))
   expect all.size == 9 and count_on(tab) == "" and not tab.is_checked(switch)
   tab.click(switch)
@@ -32,7 +35,7 @@ test "the switch hides the ships in no conflict and counts them, and H brings th
 }
 
 test "the chosen ship stays until she's put aside, and the keys still work once she has gone" {
-  tab = open_tab("/?watch=ferry-hour")
+  tab = open_watch("ferry-hour")
   tab.click("Thalassa on the chart")
   tab.click(switch)
   expect draws(tab, "Thalassa") and count_on(tab) == "2 hidden"
@@ -44,11 +47,11 @@ test "the chosen ship stays until she's put aside, and the keys still work once 
 
 test "every ship is drawn while an advisory is tried" {
   tab = hiding_in("ferry-hour")
-  for step in ["Goliath", "Try an advisory", "10 min"] { tab.click(step) }
+  try_advisory(tab, "Goliath", minutes: 10)
   expect names_on(tab).size == 9 and count_on(tab) == "None hidden"
   tab.type("Turn", "80")
   tab.type("Speed", "6")
-  expect tab.texts(css(".verdict strong")) == ["Not clear: too shallow"]
+  expect verdict_on(tab)[0] == "Not clear: too shallow"
   panels = panels_of(tab)
   tab.press("h")
   expect count_on(tab) == "" and panels_of(tab) == panels
@@ -59,20 +62,19 @@ test "every ship is drawn while an advisory is tried" {
 
 // Runs the clock, a tick at a time, until it shows this time.
 fn run_to(tab: BrowserTab, time: Str) {
-  while tab.texts(css("[role=timer]"))[0] < time {
+  while time_on(tab) < time {
     tab.press("p")
     wait(400ms)
     tab.press("p")
   }
 
-  expect tab.texts(css("[role=timer]")) == [time]
+  expect time_on(tab) == time
 }
 
 test "an advised ship is drawn while her answer is awaited, and until her advisory runs out" {
-  tab = open_tab("/?watch=ferry-hour")
-  for step in ["Thalassa on the chart", "Try an advisory", "4 min"] { tab.click(step) }
-  tab.type("Speed", "12")
-  expect tab.is_visible("Follow her route") and tab.texts(css(".verdict strong")) == ["Clear"]
+  tab = open_watch("ferry-hour")
+  try_advisory(tab, "Thalassa", knots: 12, minutes: 4)
+  expect tab.is_visible("Follow her route") and verdict_on(tab)[0] == "Clear"
   for step in ["Send advisory", "Put this ship aside"] { tab.click(step) }
   tab.click(switch)
   for time in ["17:01:50", "17:02:00", "17:05:50"] {
@@ -85,7 +87,7 @@ test "an advised ship is drawn while her answer is awaited, and until her adviso
 }
 
 test "a ship that's asked for her position is drawn until she gives it" {
-  tab = open_tab("/?watch=ferry-hour")
+  tab = open_watch("ferry-hour")
   for step in ["Thalassa on the chart", "Ask her position", "Put this ship aside"] {
     tab.click(step)
   }
@@ -99,12 +101,9 @@ test "a ship that's asked for her position is drawn until she gives it" {
 
 test "the switch lasts through a new watch, the replay and taking over, but not a reload" {
   tab = hiding_in("forenoon")
-  for step in ["New watch", "Busy"] { tab.click(step) }
-  tab.type("Number", "417")
-  tab.click("Start")
+  begin_numbered(tab, "Busy", "417")
   expect names_on(tab) == ["Juno", "Skua"] and count_on(tab) == "5 hidden"
-  tab.click("Skip to replay")
-  tab.type("Replay time", "410")
+  replay_at(tab, 410)
   expect count_on(tab) == "6 hidden"
   tab.type("Replay time", "420")
   for step in ["Your watch", "Worked answer", "Take over from here", "Take over"] {
@@ -152,7 +151,7 @@ fn panels_of(tab: BrowserTab) -> List<Text> { tab.texts(css(".sidebar, .under, .
 
 test "all through a replay, no conflict or silent ship is hidden, and the panels don't change" {
   set_time_limit(120s)
-  tab = open_tab("/?watch={each("ferry-hour", "fog", "busy-417")}")
+  tab = open_watch(each("ferry-hour", "fog", "busy-417"))
   for step in ["Skip to replay", each("Your watch", "Worked answer")] { tab.click(step) }
   for seconds in 0..=1800 by 200 {
     tab.type("Replay time", "{seconds}")
@@ -169,7 +168,7 @@ test "all through a replay, no conflict or silent ship is hidden, and the panels
 test "a running watch raises the same alerts with the switch on" {
   var seen = List<List<Text>>()
   for keys in [["p"].list(), ["h", "p"].list()] {
-    tab = open_tab("/?watch=fog")
+    tab = open_watch("fog")
     tab.click("90×")
     for key in keys { tab.press(key) }
     wait(6950ms)
@@ -183,8 +182,7 @@ test "a running watch raises the same alerts with the switch on" {
 
 test "the replay goes by the watch that's shown, and a safe row's names choose hidden ships" {
   tab = hiding_in("forenoon")
-  tab.click("Skip to replay")
-  tab.type("Replay time", "480")
+  replay_at(tab, 480)
   expect draws(tab, "Aldebaran")
   tab.click("Worked answer")
   expect listed(tab, "safe").has("Aldebaran") and not draws(tab, "Aldebaran")
@@ -194,10 +192,9 @@ test "the replay goes by the watch that's shown, and a safe row's names choose h
 
 test "a ship is drawn while she may be short of water, and once she's aground" {
   tab = open_tab("/")
-  tab.press_in("Nordlys on the chart", "enter")
-  for step in ["Try an advisory", "10 min"] { tab.click(step) }
-  tab.type("Turn", "90")
-  for step in ["Send anyway", "Send it", "Skip to replay"] { tab.click(step) }
+  try_advisory(tab, "Nordlys", turn: 90, minutes: 10)
+  send_unclear(tab)
+  tab.click("Skip to replay")
   tab.click(switch)
   for (seconds, warning) in [(150, "may be short of water"), (1800, "is aground")] {
     tab.type("Replay time", "{seconds}")
@@ -207,9 +204,8 @@ test "a ship is drawn while she may be short of water, and once she's aground" {
 
 // Ingrid has changed her plan, but hasn't been quiet for long enough to count as silent.
 test "where a hidden ship really was isn't drawn either" {
-  tab = open_tab("/?watch=murky-72")
-  tab.click("Skip to replay")
-  tab.type("Replay time", "280")
+  tab = open_watch("murky-72")
+  replay_at(tab, 280)
   ghosts = tab.count(css(".real"))
   tab.click(switch)
   expect not draws(tab, "Ingrid") and tab.count(css(".real")) == ghosts - 1

@@ -1,25 +1,20 @@
 import test_tabs { BrowserTab, css, open_tab, wait }
 import ../rules/traffic { Traffic }
 import ../rules/voyage { Advice }
+import ../steps {
+  open_watch, replay_at, replay_of, send_unclear, take_over_at, time_on, trial_of, try_advisory,
+  verdict_on,
+}
 import ../world/dealer { Level, Number }
+import ../world/naming { link_name }
 import ../world/scenarios { Scenario }
 import ../world/strait
 import ../world/watch { Watch }
-import ./steps { try_at }
 
 with test_tabs
 
-fn advising(ship: Str) -> BrowserTab {
-  tab = open_tab("/")
-  tab.click("{ship} on the chart")
-  tab.click("Try an advisory")
-  tab
-}
-
 const caveat =
   "This takes every ship to keep her plan, and can't allow for one that hasn't reported yet."
-
-fn verdict_on(tab: BrowserTab) -> List<Text> { tab.texts(css(".verdict strong, .verdict li")) }
 
 test "a ship's card gives her last report, and how far out it may be" {
   tab = open_tab("/")
@@ -29,7 +24,8 @@ test "a ship's card gives her last report, and how far out it may be" {
 }
 
 test "an advisory that changes nothing leaves the conflict, and slowing the ferry clears it" {
-  tab = advising("Kittiwake")
+  tab = open_tab("/")
+  try_advisory(tab, "Kittiwake")
   expect verdict_on(tab) == ["Not clear: close pass", "Still 130 m from Aldebaran in 8 min 50 s."]
   tab.type("Speed", "5")
   expect verdict_on(tab)[0] == "Clear" and tab.count(css(".proposal.tone-clear")) == 1
@@ -38,21 +34,18 @@ test "an advisory that changes nothing leaves the conflict, and slowing the ferr
 }
 
 test "a turn into another ship's path names the new conflict" {
-  tab = advising("Nordlys")
+  tab = open_tab("/")
+  try_advisory(tab, "Nordlys")
   expect verdict_on(tab)[0] == "Clear"
   tab.type("Turn", "-60")
   expect tab.is_visible("204°, 60° to port")
-  tab.click("Corvina on the chart")
-  tab.click("Try an advisory")
-  tab.type("Speed", "2")
-  tab.click("10 min")
+  try_advisory(tab, "Corvina", knots: 2, minutes: 10)
   expect verdict_on(tab).any(line => line.starts_with("New:") and line.contains("Aldebaran"))
 }
 
 test "a turn toward a bank isn't clear, and the chart shows where" {
-  tab = advising("Nordlys")
-  tab.type("Turn", "60")
-  tab.click("10 min")
+  tab = open_tab("/")
+  try_advisory(tab, "Nordlys", turn: 60, minutes: 10)
   expect verdict_on(tab)[0] == "Not clear: too shallow"
   expect verdict_on(tab)[1].starts_with("She needs 15.1 m of water")
   expect tab.count(css(".grounding")) == 1
@@ -61,18 +54,17 @@ test "a turn toward a bank isn't clear, and the chart shows where" {
 test "the clock is held while an advisory is tried, and goes on once it's discarded" {
   tab = open_tab("/")
   tab.click("Run")
-  tab.click("Kittiwake on the chart")
-  tab.click("Try an advisory")
+  try_advisory(tab, "Kittiwake")
   wait(5s)
-  expect tab.texts(css("[role=timer]")) == ["09:00:00"]
+  expect time_on(tab) == "09:00:00"
   tab.click("Discard")
   wait(1100ms)
-  expect tab.texts(css("[role=timer]")) == ["09:00:30"]
+  expect time_on(tab) == "09:00:30"
 }
 
 test "a draft survives a second click on its ship, but never passes to another" {
-  tab = advising("Kittiwake")
-  tab.type("Speed", "5")
+  tab = open_tab("/")
+  try_advisory(tab, "Kittiwake", knots: 5)
   tab.click("Kittiwake on the chart")
   expect tab.value("Speed") == "5"
   tab.click("Samson on the chart")
@@ -80,7 +72,8 @@ test "a draft survives a second click on its ship, but never passes to another" 
 }
 
 test "each wedge and each piece of a slider has the color of the verdict that it leads to" {
-  tab = advising("Kittiwake")
+  tab = open_tab("/")
+  try_advisory(tab, "Kittiwake")
   var seen = Set<Text>()
   for turn in -90..=90 by 15 {
     tone = ["clear", "possible", "close", "shoal"].first_where(
@@ -97,22 +90,14 @@ test "each wedge and each piece of a slider has the color of the verdict that it
 }
 
 test "a click on a wedge sets the turn" {
-  tab = advising("Kittiwake")
+  tab = open_tab("/")
+  try_advisory(tab, "Kittiwake")
   tab.click(css(".fan [data-turn='-5']"))
   expect tab.value("Turn") == "-5" and tab.is_visible("179°, 5° to port")
 }
 
-// Tries a ten-minute advisory, this many seconds into a watch in which no call has been made.
-fn trying(watch: Str, seconds: Int, ship: Str, turn: Int, knots: Int) -> BrowserTab {
-  tab = open_tab("/")
-  tab.click("New watch")
-  tab.click(watch)
-  try_at(tab, seconds, ship, turn, knots)
-  tab
-}
-
 test "a hard turn isn't clear if the way back crosses a bank, though that's over 20 minutes off" {
-  tab = trying("Ferry hour", 0, "Goliath", 80, 6)
+  tab = trial_of("ferry-hour", 0, "Goliath", 80, 6, 10)
   for turn in [80, 85, 90] {
     tab.type("Turn", "{turn}")
     expect verdict_on(tab)[0] == "Not clear: too shallow"
@@ -124,12 +109,12 @@ test "a hard turn isn't clear if the way back crosses a bank, though that's over
 
 test "the way back is judged for a ferry and a tanker too" {
   (watch, ship, turn, knots) =
-    each(("Ferry hour", "Sanderling", 90, 15), ("Fog", "Nordlys", -85, 11))
-  expect verdict_on(trying(watch, 0, ship, turn, knots))[0] == "Not clear: too shallow"
+    each(("ferry-hour", "Sanderling", 90, 15), ("fog", "Nordlys", -85, 11))
+  expect verdict_on(trial_of(watch, 0, ship, turn, knots, 10))[0] == "Not clear: too shallow"
 }
 
 test "a gentler turn is clear, and she stays afloat to the end of the watch" {
-  tab = trying("Ferry hour", 0, "Goliath", 35, 6)
+  tab = trial_of("ferry-hour", 0, "Goliath", 35, 6, 10)
   expect verdict_on(tab) == [
     "Clear",
     "She keeps clear of every charted ship for 20 minutes.",
@@ -137,17 +122,15 @@ test "a gentler turn is clear, and she stays afloat to the end of the watch" {
     caveat,
   ]
   tab.click("Send advisory")
-  tab.click("Skip to replay")
-  tab.type("Replay time", "1800")
+  replay_at(tab, 1800)
   expect tab.is_visible("Goliath on the chart") and tab.count(css(".shoal-warning")) == 0
 }
 
 // She answers after 90 seconds, with a fresh position that leaves her 75 m more room.
 test "the verdict and the warning both give the time of a bank that's over 20 minutes off" {
-  tab = trying("Ferry hour", 0, "Goliath", 90, 6)
+  tab = trial_of("ferry-hour", 0, "Goliath", 90, 6, 10)
   expect verdict_on(tab)[1] == "She needs 7.5 m of water, and may have less in 21 min 50 s."
-  tab.click("Send anyway")
-  tab.click("Send it")
+  send_unclear(tab)
   tab.click("Run")
   wait(3100ms)
   expect tab.texts(css(".shoal-warning")) == ["Goliath may be short of water in 21 min."]
@@ -155,26 +138,25 @@ test "the verdict and the warning both give the time of a bank that's over 20 mi
 
 test "a turn along the chart's side isn't clear, since she may not quite leave it" {
   (watch, seconds, ship, turn, knots) =
-    each(("Ferry hour", 420, "Saga Pearl", 85, 16), ("Forenoon", 300, "Nordlys", -90, 13))
-  expect verdict_on(trying(watch, seconds, ship, turn, knots))[0] == "Not clear: too shallow"
+    each(("ferry-hour", 420, "Saga Pearl", 85, 16), ("forenoon", 300, "Nordlys", -90, 13))
+  expect verdict_on(trial_of(watch, seconds, ship, turn, knots, 10))[0] == "Not clear: too shallow"
 }
 
 test "following her route out of the strait, or into harbor, is clear" {
   (ship, knots) = each(("Nordlys", 13), ("Kittiwake", 5))
-  tab = trying("Forenoon", 0, ship, 0, knots)
-  tab.click("7 min")
+  tab = trial_of("forenoon", 0, ship, 0, knots, 7)
   expect verdict_on(tab)[0] == "Clear"
 }
 
 // Grey Petrel's transponder is dead, so nothing says whether she took the first.
 test "an advisory isn't clear if an earlier one that she never answered would spoil it" {
-  tab = trying("Fog", 0, "Grey Petrel", -60, 14)
-  for step in ["Send anyway", "Send it", "Run"] { tab.click(step) }
+  tab = trial_of("fog", 0, "Grey Petrel", -60, 14, 10)
+  send_unclear(tab)
+  tab.click("Run")
   wait(5100ms)
-  tab.click("Try an advisory")
-  tab.type("Turn", "-15")
+  try_advisory(tab, "Grey Petrel", turn: -15)
   expect verdict_on(tab)[0] == "Not clear: close pass"
-  expect tab.texts(css("[role=timer]")) == ["03:02:30"]
+  expect time_on(tab) == "03:02:30"
   for duration in ["7 min", "10 min"] {
     tab.click(duration)
     expect verdict_on(tab)[0] == "Not clear: close pass"
@@ -218,8 +200,7 @@ test "a verdict about another way says why she may go it, and the chart draws it
     ),
   )
 
-  tab = open_tab("/?watch={watch}")
-  try_at(tab, seconds, ship, turn, knots)
+  tab = trial_of(watch, seconds, ship, turn, knots, 10)
   expect verdict_on(tab).last() == "That's on another way that she may go, drawn dashed. {why}"
   expect tab.count(css(".other-way")) == 1 + stops and tab.count(css(".stop")) == stops
   tab.click("Discard")
@@ -236,7 +217,7 @@ fn named(standing: Watch, name: Str) -> Contact {
     else panic("{name} is on the chart")
 }
 
-fn trial_of(traffic: Traffic, ship: Contact, turn: Int, knots: Int) -> Trial {
+fn trial_in(traffic: Traffic, ship: Contact, turn: Int, knots: Int) -> Trial {
   Trial(traffic, ship.id(), steering(ship, turn, knots), strait.bottom)
     else panic("she's on the chart")
 }
@@ -258,20 +239,16 @@ test "the page shows the verdict that the rules give, in every place that it sho
 
   var standing = copy Watch(scenario.scripts()).play_out(scenario.scripts())[now / 10]
   (earlier, ship) = (named(standing, first), named(standing, name))
-  tab = trying(scenario.title(), now, first, first_turn, 2)
+  tab = trial_of(link_name(scenario), now, first, first_turn, 2, 10)
   for step in ["Send advisory", "Send anyway", "Send it"] {
     if tab.is_visible(step) { tab.click(step) }
   }
 
   standing.radio(earlier.report.vessel, steering(earlier, first_turn, 2))
-  tab.press_in("{name} on the chart", "enter")
-  tab.click("Try an advisory")
-  tab.type("Turn", "{turn}")
-  tab.type("Speed", "{knots}")
-  tab.click("10 min")
+  try_advisory(tab, name, turn: turn, knots: knots, minutes: 10)
 
   traffic = standing.traffic()
-  tried = trial_of(traffic, ship, turn, knots)
+  tried = trial_in(traffic, ship, turn, knots)
   expect tried.verdict().name == verdict
   expect verdict_on(tab)[0] == tried.verdict().label
   expect tab.has_text(css(".verdict"), "She keeps clear") == tried.is_clear()
@@ -279,7 +256,7 @@ test "the page shows the verdict that the rules give, in every place that it sho
   expect has_tone(tab, ".ship-card", ".verdict", tried)
     and has_tone(tab, ".chart", ".proposal", tried)
   for other in -90..=90 by 5 {
-    turned = trial_of(traffic, ship, other, knots)
+    turned = trial_in(traffic, ship, other, knots)
     expect has_tone(tab, ".fan", "[data-turn='{other}']", turned)
     expect has_tone(tab, "label:first-of-type", "[data-setting='{other}']", turned)
   }
@@ -289,20 +266,18 @@ test "the page shows the verdict that the rules give, in every place that it sho
       tab,
       "label:last-of-type",
       "[data-setting='{other}']",
-      trial_of(traffic, ship, turn, other),
+      trial_in(traffic, ship, turn, other),
     )
   }
 }
 
 // Nordlys is reckoned to skirt The Calf and sail on, but would really go aground there.
 test "a pass with a ship that isn't on her expected track says so" {
-  tab = trying("Fog", 0, "Nordlys", 50, 14)
-  for step in ["7 min", "Send anyway", "Send it", "Run"] { tab.click(step) }
+  tab = trial_of("fog", 0, "Nordlys", 50, 14, 7)
+  send_unclear(tab)
+  tab.click("Run")
   wait(5700ms)
-  tab.press_in("Sanderling on the chart", "enter")
-  tab.click("Try an advisory")
-  tab.type("Turn", "70")
-  tab.type("Speed", "14")
+  try_advisory(tab, "Sanderling", turn: 70, knots: 14)
   expect verdict_on(tab) == [
     "Not clear: close pass",
     "Still 460 m from Nordlys in 15 min 40 s, if that ship stops or turns.",
@@ -311,13 +286,11 @@ test "a pass with a ship that isn't on her expected track says so" {
 
 // Hanse Trader is aground on The Sisters, but is reckoned to have crossed them into deep water.
 test "an advisory isn't clear for a ship that may have gone aground since her report" {
-  tab = trying("Forenoon", 300, "Hanse Trader", -60, 17)
-  for step in ["7 min", "Send anyway", "Send it", "Skip to replay"] { tab.click(step) }
+  tab = replay_of("forenoon", 300, "Hanse Trader", -60, 17, 7)
   expect tab.has_text(css(".aground"), "Hanse Trader went aground at 09:14:")
   tab.type("Replay time", "920")
   tab.click("Take over from here")
-  tab.press_in("Hanse Trader on the chart", "enter")
-  tab.click("Try an advisory")
+  try_advisory(tab, "Hanse Trader")
   expect verdict_on(tab)[..2]
     == ["Not clear: too shallow", "She needs 12.4 m of water, and may have less now."]
   expect tab.count(css(".fan .tone-clear")) == 0
@@ -326,8 +299,7 @@ test "an advisory isn't clear for a ship that may have gone aground since her re
 
 // Goliath passes at 150 m too, but not for 19 minutes.
 test "a verdict gives the first of two close passes with a ship, and says that another follows" {
-  tab = open_tab("/?watch=ferry-hour")
-  try_at(tab, 520, "Mistral", 25, 3)
+  tab = trial_of("ferry-hour", 520, "Mistral", 25, 3, 10)
   expect verdict_on(tab)[0] == "Not clear: too shallow"
   expect verdict_on(tab)[2..] == [
     "Still 350 m from Goliath in 4 min 40 s, and again later.",
@@ -338,15 +310,13 @@ test "a verdict gives the first of two close passes with a ship, and says that a
 
 // It would be 300 m, in 17 min 50 s, if Deneb stopped or turned.
 test "a verdict gives close passes that are sure with no if, though another way comes nearer" {
-  tab = open_tab("/?watch=light-375")
-  try_at(tab, 0, "Fulmar", 25, 2, minutes: 4)
+  tab = trial_of("light-375", 0, "Fulmar", 25, 2, 4)
   expect verdict_on(tab)
     == ["Not clear: close pass", "Still 480 m from Deneb in 3 min 40 s, and again later."]
 }
 
 test "a verdict's if goes just when the ship's expected track comes within 500 m" {
-  tab = open_tab("/?watch=ferry-hour")
-  try_at(tab, 990, "Baltic Wren", 0, 19, minutes: 7)
+  tab = trial_of("ferry-hour", 990, "Baltic Wren", 0, 19, 7)
   expect verdict_on(tab) == [
     "Not clear: close pass",
     "New: 430 m from Thalassa in 19 min.",
@@ -361,9 +331,10 @@ test "a verdict's if goes just when the ship's expected track comes within 500 m
 
 // Calypso has changed her plan in silence, and Pegasus would pass 50 m from her.
 test "a clear verdict says what it can't foresee, and fits the window with its button" {
-  tab = open_tab("/?watch=murky-499")
+  tab = open_watch("murky-499")
   tab.resize(1440, 900)
-  try_at(tab, 230, "Pegasus", -30, 13, minutes: 7)
+  take_over_at(tab, 230)
+  try_advisory(tab, "Pegasus", turn: -30, knots: 13, minutes: 7)
   expect verdict_on(tab) == [
     "Clear",
     "She keeps clear of every charted ship for 20 minutes.",
@@ -389,9 +360,8 @@ test "every verdict that's clear ends with what it takes for granted, and no oth
   set_time_limit(120s)
   charted = Watch(Scenario.numbered(level, number).scripts()).outlook().contacts
   ships = charted.filter(ship => ship.is_under_way())
-  tab = open_tab("/?watch={level.name}-{number}")
-  tab.press_in("{ships[pick % ships.size].report.vessel.name} on the chart", "enter")
-  tab.click("Try an advisory")
+  tab = open_watch("{level.name}-{number}")
+  try_advisory(tab, ships[pick % ships.size].report.vessel.name)
   for turn in -90..=90 by 30 {
     tab.type("Turn", "{turn}")
     lines = verdict_on(tab)

@@ -1,10 +1,10 @@
 import test_tabs { BrowserTab, css, open_tab }
 import ../rules/outlook { Outlook }
 import ../rules/samples { plot_of }
+import ../steps { choose, open_watch, replay_of, send_unclear, story_of, time_on, try_advisory }
 import ../world/dealer { Level, Number }
 import ../world/review { ClosePass, findings }
 import ../world/strait
-import ./steps { replay_of }
 
 with test_tabs
 
@@ -18,21 +18,19 @@ test "the debrief says when each close pass became foreseeable, and goes there" 
   expect tab.texts(css(".story")) == [
     "Foreseeable from 09:16:30, 6 min 40 s before they were too close. That's when Sanderling first reported.",
   ]
-  expect tab.texts(css("[role=timer]")) == ["09:16:30"]
+  expect time_on(tab) == "09:16:30"
 
   // The warning is 990 / 1390 of the way across, and a pass of 25 to 49 m is one step up.
   expect tab.attribute(css(".foreseen"), "d") == "M252 8V88"
   curve = tab.attribute(css(".predicted"), "d") else ""
   expect curve.starts_with("M252 ") and curve.ends_with("L336 87")
   tab.click("Go to the pass")
-  expect tab.texts(css("[role=timer]")) == ["09:24:00"]
+  expect time_on(tab) == "09:24:00"
 }
 
 test "a clear advisory takes its close pass out of the debrief" {
   tab = open_tab("/")
-  tab.click("Kittiwake")
-  tab.click("Try an advisory")
-  tab.type("Speed", "5")
+  try_advisory(tab, "Kittiwake", knots: 5)
   tab.click("Send advisory")
   tab.click("Skip to replay")
   expect tab.texts(css(".finding b")) == ["1. Samson · Hanse Trader", "2. Corvina · Sanderling"]
@@ -41,35 +39,17 @@ test "a clear advisory takes its close pass out of the debrief" {
 
 test "a grounding is in the debrief" {
   tab = open_tab("/")
-  tab.press_in("Nordlys on the chart", "enter")
-  tab.click("Try an advisory")
-  tab.type("Turn", "90")
-  tab.click("10 min")
-  tab.click("Send anyway")
-  tab.click("Send it")
+  try_advisory(tab, "Nordlys", turn: 90, minutes: 10)
+  send_unclear(tab)
   tab.click("Skip to replay")
   expect tab.has_text(css(".aground"), "Nordlys went aground at 09:")
   tab.type("Replay time", "1800")
   expect tab.texts(css(".shoal-warning")) == ["Nordlys is aground."]
 }
 
-// The replay of a Ferry hour in which this advisory to Baltic Wren was the only call.
-fn replay_after(seconds: Int, turn: Int, knots: Int, duration: Str) -> BrowserTab {
-  tab = open_tab("/")
-  for step in ["New watch", "Ferry hour", "Skip to replay"] { tab.click(step) }
-  tab.type("Replay time", "{seconds}")
-  tab.click("Take over from here")
-  tab.press_in("Baltic Wren on the chart", "enter")
-  tab.click("Try an advisory")
-  tab.type("Turn", "{turn}")
-  tab.type("Speed", "{knots}")
-  for step in [duration, "Send anyway", "Send it", "Skip to replay"] { tab.click(step) }
-  tab
-}
-
 // She comes within 500 m of Sanderling as she turns, and again when she has gone aground.
 fn after_turning_baltic_wren() -> BrowserTab {
-  tab = replay_after(330, 70, 19, "7 min")
+  tab = replay_of("ferry-hour", 330, "Baltic Wren", 70, 19, 7)
   expect tab.texts(css(".aground")) == ["Baltic Wren went aground at 17:13:40."]
   tab.click("4. Sanderling · Baltic Wren 450\u{a0}m at 17:14:20")
   tab
@@ -95,21 +75,14 @@ test "two ships' second close pass isn't dated from the warning of their first" 
 
 // Baltic Wren is sped up until she overtakes Thalassa. She answers after 80 seconds.
 test "a pass that an advisory set up is put down to it, though it was nearest 20 minutes ahead" {
-  tab = replay_after(460, 0, 19, "10 min")
-  tab.click(css(".finding .title", showing: "Thalassa · Baltic Wren"))
-  expect tab.texts(css(".story")) == [
-    "Foreseeable from 17:09:00, 18 min before they were too close. It became close at 17:09:00, when Baltic Wren took your advisory.",
-  ]
+  tab = replay_of("ferry-hour", 460, "Baltic Wren", 0, 19, 10)
+  expect story_of(tab, "Thalassa · Baltic Wren")
+    == "Foreseeable from 17:09:00, 18 min before they were too close. It became close at 17:09:00, when Baltic Wren took your advisory."
 }
 
 test "a pass that's under 8 minutes off isn't said to have just come within 20" {
-  tab = open_tab("/")
-  for step in [
-    "New watch",
-    "Fog",
-    "Skip to replay",
-    "5. Samson · Valparaiso 190\u{a0}m at 03:21:20",
-  ] {
+  tab = open_watch("fog")
+  for step in ["Skip to replay", "5. Samson · Valparaiso 190\u{a0}m at 03:21:20"] {
     tab.click(step)
   }
 
@@ -120,7 +93,7 @@ test "a pass that's under 8 minutes off isn't said to have just come within 20" 
 
 test "a ship that's aground keeps her heading, however old her report is" {
   tab = after_turning_baltic_wren()
-  tab.press_in("Baltic Wren on the chart", "enter")
+  choose(tab, "Baltic Wren")
   var courses = Set<Text>()
   for seconds in 1200..=1300 by 10 {
     tab.type("Replay time", "{seconds}")
@@ -128,11 +101,6 @@ test "a ship that's aground keeps her heading, however old her report is" {
   }
 
   expect courses.size == 1
-}
-
-fn story_of(tab: BrowserTab, title: Str) -> Text {
-  tab.click(css(".finding .title", showing: title))
-  tab.texts(css(".story"))[0]
 }
 
 // Their row goes from "Safe, 660 m" to "Close, 400 m" as she answers.

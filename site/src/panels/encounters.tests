@@ -1,5 +1,5 @@
 import test_tabs { css }
-import ./steps { replay_of }
+import ../steps { choose, replay_at, replay_of }
 
 with test_tabs
 
@@ -11,7 +11,7 @@ test "two ships that will pass close twice are listed, ranked and drawn by the f
   rows = css(".encounters tbody tr")
   expect tab.texts(rows)[0] == "Close Freyja · Lodestar, and again later 230 m 3:30"
   expect tab.texts(rows).count(row => row.contains("Freyja · Lodestar")) == 1
-  tab.press_in("Lodestar on the chart", "enter")
+  choose(tab, "Lodestar")
   expect tab.texts(css(".figures")) == ["230 m · 3:30"]
 
   // They really pass at (6010, 6183), and the second time over 6 km east of there.
@@ -19,8 +19,7 @@ test "two ships that will pass close twice are listed, ranked and drawn by the f
   expect tab.attribute(ring, "cx")?.to_int() is some(5900..=6100)
   expect tab.attribute(ring, "cy")?.to_int() is some(6100..=6300)
 
-  tab.click("Skip to replay")
-  tab.type("Replay time", "460")
+  replay_at(tab, 460)
   expect tab.texts(rows).has("Close Freyja · Lodestar, and again later 230 m now")
   tab.type("Replay time", "600")
   expect tab.texts(rows).has("Close Freyja · Lodestar 10 m 16:50")

@@ -1,4 +1,5 @@
 import test_tabs { BrowserTab, css, open_tab, wait }
+import ../steps { choose, send_unclear, try_advisory }
 
 with test_tabs
 
@@ -6,9 +7,7 @@ fn calls_in(tab: BrowserTab) -> List<Text> { tab.texts(css(".call > *")) }
 
 test "a conflict stays on the list after an advisory is sent, until the ship answers" {
   tab = open_tab("/")
-  tab.click("Kittiwake")
-  tab.click("Try an advisory")
-  tab.type("Speed", "5")
+  try_advisory(tab, "Kittiwake", knots: 5)
   tab.click("Send advisory")
   expect calls_in(tab)
     == ["09:00:00", "Kittiwake, follow your route at 5 knots for 7 minutes.", "Waiting…"]
@@ -23,14 +22,11 @@ test "a conflict stays on the list after an advisory is sent, until the ship ans
 
 test "an advisory that isn't clear is sent only after a second thought, and may get no answer" {
   tab = open_tab("/")
-  tab.press_in("Corvina on the chart", "enter")
-  tab.click("Try an advisory")
-  tab.type("Turn", "60")
+  try_advisory(tab, "Corvina", turn: 60)
   tab.click("Send anyway")
   tab.click("Keep trying")
   expect calls_in(tab).is_empty() and tab.value("Turn") == "60"
-  tab.click("Send anyway")
-  tab.click("Send it")
+  send_unclear(tab)
   tab.click("Run")
   wait(5100ms)
   expect calls_in(tab)
@@ -40,12 +36,8 @@ test "an advisory that isn't clear is sent only after a second thought, and may 
 
 test "a ship that's advised toward the shallows raises a warning" {
   tab = open_tab("/")
-  tab.press_in("Nordlys on the chart", "enter")
-  tab.click("Try an advisory")
-  tab.type("Turn", "60")
-  tab.click("10 min")
-  tab.click("Send anyway")
-  tab.click("Send it")
+  try_advisory(tab, "Nordlys", turn: 60, minutes: 10)
+  send_unclear(tab)
   expect tab.count(css(".shoal-warning")) == 0
   tab.click("Run")
   wait(4100ms)
@@ -54,7 +46,7 @@ test "a ship that's advised toward the shallows raises a warning" {
 
 test "asking a silent ship for her position shrinks her patch only when she answers" {
   tab = open_tab("/")
-  tab.press_in("Girl Morag on the chart", "enter")
+  choose(tab, "Girl Morag")
   tab.click("Ask her position")
   tab.click("Run")
   wait(800ms)
@@ -66,16 +58,10 @@ test "asking a silent ship for her position shrinks her patch only when she answ
 
 test "an advisory is tried against another that hasn't been answered yet" {
   tab = open_tab("/")
-  tab.click("Aldebaran")
-  tab.click("Try an advisory")
+  try_advisory(tab, "Aldebaran")
   expect not tab.has_text(css(".verdict"), "Corvina")
-  tab.press_in("Corvina on the chart", "enter")
-  tab.click("Try an advisory")
-  tab.type("Speed", "2")
-  tab.click("10 min")
-  tab.click("Send anyway")
-  tab.click("Send it")
-  tab.click("Aldebaran")
-  tab.click("Try an advisory")
+  try_advisory(tab, "Corvina", knots: 2, minutes: 10)
+  send_unclear(tab)
+  try_advisory(tab, "Aldebaran")
   expect tab.has_text(css(".verdict"), "Corvina")
 }

@@ -1,9 +1,8 @@
 import test_tabs { BrowserTab, css, open_tab, wait }
 import ../rules/geometry { Point }
+import ../steps { replay_at, take_over_at, time_on, try_advisory }
 
 with test_tabs
-
-fn time_on(tab: BrowserTab) -> Text { tab.texts(css("[role=timer]")).join("") }
 
 test "the replay opens when the watch ends, and runs again from its start" {
   tab = open_tab("/")
@@ -22,8 +21,7 @@ test "the replay opens when the watch ends, and runs again from its start" {
 
 test "the replay shows only the warnings that there were at the time" {
   tab = open_tab("/")
-  tab.click("Skip to replay")
-  tab.type("Replay time", "970")
+  replay_at(tab, 970)
   expect not tab.is_visible("Sanderling on the chart")
     and not tab.has_text(css(".encounters"), "Sanderling")
   tab.type("Replay time", "1010")
@@ -50,16 +48,13 @@ test "taking over keeps the calls that were made by then, and forgets the later 
   tab.click("Skip to replay")
   tab.click("Take over from here")
   expect time_on(tab) == "09:02:00" and tab.count(css(".call")) == 2
-  tab.click("Skip to replay")
-  tab.type("Replay time", "60")
-  tab.click("Take over from here")
+  take_over_at(tab, 60)
   expect time_on(tab) == "09:01:00" and tab.texts(css(".call time")) == ["09:00:00"]
 }
 
 test "a draft is dropped for the replay, in which no ship can be called" {
   tab = open_tab("/")
-  tab.click("Kittiwake")
-  tab.click("Try an advisory")
+  try_advisory(tab, "Kittiwake")
   tab.click("Skip to replay")
   tab.click("Kittiwake")
   expect tab.count(css(".verdict")) == 0 and not tab.is_visible("Try an advisory")
@@ -81,8 +76,7 @@ fn passes_on(tab: BrowserTab) -> List<Text> { tab.texts(css(".finding .title spa
 test "the switch comes with the replay, keeps the time, and loses nothing of your watch" {
   tab = open_tab("/")
   expect not tab.is_visible("Worked answer")
-  tab.click("Skip to replay")
-  tab.type("Replay time", "530")
+  replay_at(tab, 530)
   expect passes_on(tab) == own_passes and gap_on(tab) is some(0..=200)
   before = tab.screen()
 

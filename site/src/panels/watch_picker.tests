@@ -1,4 +1,5 @@
-import test_tabs { BrowserTab, css, open_tab, wait }
+import test_tabs { css, open_tab, wait }
+import ../steps { begin_named, begin_numbered, time_on, title_on }
 
 with test_tabs
 
@@ -9,10 +10,9 @@ test "a new watch starts with a stopped clock, no calls and no draft" {
   tab.click("Run")
   wait(2100ms)
   tab.click("Try an advisory")
-  tab.click("New watch")
-  tab.click("Ferry hour")
+  begin_named(tab, "Ferry hour")
   wait(2s)
-  expect tab.texts(css("[role=timer]")) == ["17:00:00"] and tab.count(css(".call, .verdict")) == 0
+  expect time_on(tab) == "17:00:00" and tab.count(css(".call, .verdict")) == 0
   expect tab.is_visible("Ferry hour: you have the watch")
     and tab.is_visible("Cape Orange on the chart")
 }
@@ -24,13 +24,12 @@ test "looking at the other watches costs no time on this one" {
   tab.click("New watch")
   wait(5s)
   tab.click("Stay on this one")
-  expect tab.texts(css("[role=timer]")) == ["09:01:00"]
+  expect time_on(tab) == "09:01:00"
 }
 
 test "in fog, a silent turn raises no warning, and only the replay shows where she really was" {
   tab = open_tab("/")
-  tab.click("New watch")
-  tab.click("Fog")
+  begin_named(tab, "Fog")
   tab.click("Run")
   wait(10100ms)
   meeting = css(".encounters tr", showing: "Okhotsk · Girl Morag")
@@ -42,20 +41,11 @@ test "in fog, a silent turn raises no warning, and only the replay shows where s
   expect tab.has_text(css(".story"), "It showed when Girl Morag reported, after a gap of")
 }
 
-fn ask_for(tab: BrowserTab, level: Str, number: Str) {
-  tab.click("New watch")
-  tab.click(level)
-  tab.type("Number", number)
-  tab.click("Start")
-}
-
-fn title_on(tab: BrowserTab) -> Text { tab.texts(css(".watch-title")).join("") }
-
 test "a numbered watch opens under its title, and left alone has its level's close passes" {
   (level, number, least, most) =
     each(("Light", 1, 2, 3), ("Busy", 417, 4, 7), ("Busy", 999, 4, 7), ("Murky", 999, 3, 5))
   tab = open_tab("/")
-  ask_for(tab, level, "{number}")
+  begin_numbered(tab, level, "{number}")
   expect title_on(tab) == "{level} {number}" and tab.title() == "{level} {number} · Skerrow Traffic"
   expect tab.is_visible("{level} {number}: you have the watch") and not tab.is_visible("Number")
   tab.click("Skip to replay")
@@ -100,7 +90,7 @@ test "a number can be picked for you, and the keyboard alone starts its watch" {
 test "the choice of watches fits a small phone" {
   tab = open_tab("/")
   tab.resize(320, 568)
-  ask_for(tab, "Murky", "abc")
+  begin_numbered(tab, "Murky", "abc")
   expect not tab.overflows_horizontally(css("dialog[open]"))
   tab.type("Number", "999")
   tab.click("Start")

@@ -1,9 +1,10 @@
-import test_tabs { BrowserTab, css, open_tab }
+import test_tabs { BrowserTab, css }
+import ../steps { open_watch, send_unclear, time_on, try_advisory }
 
 with test_tabs
 
 fn answer_to(watch: Str) -> BrowserTab {
-  tab = open_tab("/?watch={watch}")
+  tab = open_watch(watch)
   for step in ["Skip to replay", "Worked answer"] { tab.click(step) }
   tab
 }
@@ -24,20 +25,17 @@ test "the debrief lists each call with its time and its conflict, and goes there
   ]
 
   tab.press_in("Go to 09:16:30, Sanderling", "enter")
-  expect tab.texts(css("[role=timer]")) == ["09:16:30"] and tab.count(css(".call")) == 3
+  expect time_on(tab) == "09:16:30" and tab.count(css(".call")) == 3
   expect tab.texts(css(".encounters tr")).has("Close Corvina · Sanderling 60 m 7:30")
   tab.click("Your watch")
   expect tab.count(css(".worked-call, .comparison")) == 0
 }
 
 test "advisories are compared with yours, and a position request isn't one" {
-  tab = open_tab("/?watch=fog")
-  for step in [
-    "Nordlys", "Ask her position", "Sanderling", "Try an advisory", "Send anyway", "Send it",
-  ] {
-    tab.click(step)
-  }
-
+  tab = open_watch("fog")
+  for step in ["Nordlys", "Ask her position"] { tab.click(step) }
+  try_advisory(tab, "Sanderling")
+  send_unclear(tab)
   for step in ["Skip to replay", "Worked answer"] { tab.click(step) }
   expect tab.texts(css(".comparison")) == ["The worked answer sent 5 advisories, and you sent 1."]
   expect tab.count(css(".worked-call")) == 8
@@ -55,7 +53,7 @@ test "a numbered watch's worked answer is a clean watch on the page too" {
 }
 
 test "the worked answer fits a phone" {
-  tab = open_tab("/?watch=busy-417")
+  tab = open_watch("busy-417")
   tab.resize(each(320, 390), 800)
   for step in ["Skip to replay", "Worked answer", css(".worked-call:last-child button")] {
     tab.click(step)
@@ -63,5 +61,5 @@ test "the worked answer fits a phone" {
   }
 
   for step in ["Take over from here", "Take over"] { tab.click(step) }
-  expect tab.texts(css("[role=timer]")) == ["16:16:00"] and tab.count(css(".call")) == 6
+  expect time_on(tab) == "16:16:00" and tab.count(css(".call")) == 6
 }

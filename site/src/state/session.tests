@@ -1,22 +1,18 @@
 import test_tabs { BrowserTab, css, open_blank_tab, open_tab, wait }
+import ../steps { begin_named, begin_numbered, choose, take_over_at, time_on, title_on }
 
 with test_tabs
-
-fn begin(tab: BrowserTab, watch: Str) {
-  tab.click("New watch")
-  tab.click(watch)
-}
 
 fn with_four_alerts(has_touch: Bool = false) -> BrowserTab {
   tab = open_blank_tab()
   if has_touch { tab.add_touch_screen() }
   tab.visit("/")
-  begin(tab, "Fog")
+  begin_named(tab, "Fog")
   tab.click("90×")
   tab.click("Run")
   wait(6950ms)
   tab.click("Pause")
-  expect tab.texts(css("[role=timer]")) == ["03:10:20"] and tab.count(css(".toast")) == 4
+  expect time_on(tab) == "03:10:20" and tab.count(css(".toast")) == 4
   tab
 }
 
@@ -40,16 +36,14 @@ test "an alert goes when it's dismissed, or after five seconds" {
 
 test "starting a watch clears every alert" {
   tab = with_four_alerts()
-  begin(tab, "Forenoon")
+  begin_named(tab, "Forenoon")
   expect tab.count(css(".toast")) == 0 and not tab.screen().contains("Close pass ahead")
 }
 
 test "an alert doesn't outlast the end of the watch, when the replay opens by itself" {
   tab = open_tab("/")
-  tab.click("Skip to replay")
-  tab.type("Replay time", "1620")
-  tab.click("Take over from here")
-  tab.press_in("Corvina on the chart", "enter")
+  take_over_at(tab, 1620)
+  choose(tab, "Corvina")
   tab.click("Ask her position")
   tab.click("Run")
   wait(5100ms)
@@ -65,7 +59,7 @@ const moves: List<Move> = [:run, :open_replay, :take_over(0), :take_over(179), :
 test "after any two moves, an alert shows only if the clock has just run on since it was raised" {
   set_time_limit(120s)
   tab = open_tab("/")
-  begin(tab, "Fog")
+  begin_named(tab, "Fog")
   tab.click("90×")
   for move in [Move.take_over(41), :run, moves[each(0..5)], moves[each(0..5)]] {
     if move is :open_replay | :take_over(_) and not tab.is_visible("Replay time") {
@@ -83,7 +77,7 @@ test "after any two moves, an alert shows only if the clock has just run on sinc
         tab.type("Replay time", "{tick * tick_seconds}")
         tab.click("Take over from here")
       }
-      :start(chosen) => begin(tab, chosen.title())
+      :start(chosen) => begin_named(tab, chosen.title())
     }
 
     if move != :run or tab.is_visible("Replay time") { expect tab.count(css(".toast")) == 0 }
@@ -142,26 +136,24 @@ fn gist_of(tab: BrowserTab) -> List<Text> {
 
 test "the address names the watch, and gives the same one in a new tab" {
   tab = open_tab("/")
-  for step in ["New watch", "Busy"] { tab.click(step) }
-  tab.type("Number", "417")
-  tab.click("Start")
+  begin_numbered(tab, "Busy", "417")
   expect tab.address() == "/?watch=busy-417"
   gist = gist_of(tab)
   expect gist_of(open_tab("/?watch=busy-417")) == gist
   expect gist_of(open_tab("/?watch=busy-418")) != gist
   expect gist_of(open_tab("/?watch=murky-417")) != gist
-  begin(tab, "Ferry hour")
+  begin_named(tab, "Ferry hour")
   expect tab.address() == "/?watch=ferry-hour"
 }
 
 test "a reload starts the same watch afresh" {
   tab = open_tab("/?watch=fog")
-  expect tab.texts(css(".watch-title, [role=timer], .link-note")) == ["Fog", "03:00:00"]
+  expect (title_on(tab), time_on(tab), tab.count(css(".link-note"))) == ("Fog", "03:00:00", 0)
   for step in ["Sanderling", "Ask her position", "Run"] { tab.click(step) }
   wait(1100ms)
-  expect tab.texts(css("[role=timer], .call time")) == ["03:00:30", "03:00:00"]
+  expect time_on(tab) == "03:00:30" and tab.texts(css(".call time")) == ["03:00:00"]
   tab.reload()
-  expect tab.texts(css(".watch-title, [role=timer], .call")) == ["Fog", "03:00:00"]
+  expect (title_on(tab), time_on(tab), tab.count(css(".call"))) == ("Fog", "03:00:00", 0)
 }
 
 test "an address that names no real watch opens Forenoon, and says why until another is started" {
@@ -173,9 +165,10 @@ test "an address that names no real watch opens Forenoon, and says why until ano
     ),
   )
   tab = open_tab("/?watch={name}")
-  expect tab.texts(css(".watch-title, [role=timer], .link-note"))
-    == ["Forenoon", "09:00:00", "There's no watch called “{name}”, so this is Forenoon. {reason}"]
-  begin(tab, "Forenoon")
+  expect title_on(tab) == "Forenoon" and time_on(tab) == "09:00:00"
+  expect tab.texts(css(".link-note"))
+    == ["There's no watch called “{name}”, so this is Forenoon. {reason}"]
+  begin_named(tab, "Forenoon")
   expect tab.count(css(".link-note")) == 0 and tab.address() == "/?watch=forenoon"
 }
 
