@@ -1,5 +1,5 @@
 // The steps and readings that the page's tests share.
-import test_tabs { BrowserTab, css, open_tab }
+import test_tabs { BrowserTab, css, open_tab, wait }
 
 // `watch` is its name in an address, such as "busy-417".
 pub fn open_watch(watch: Str) -> BrowserTab { open_tab("/?watch={watch}") }
@@ -27,6 +27,17 @@ pub fn take_over_at(tab: BrowserTab, seconds: Int) {
   tab.click("Take over from here")
 }
 
+// Runs the clock, a tick at a time, until it shows this time.
+pub fn run_to(tab: BrowserTab, time: Str) {
+  while time_on(tab) < time {
+    tab.press("p")
+    wait(400ms)
+    tab.press("p")
+  }
+
+  expect time_on(tab) == time
+}
+
 // This uses the keyboard, since a click would miss a ship that's under another.
 pub fn choose(tab: BrowserTab, ship: Str) { tab.press_in("{ship} on the chart", "enter") }
 
@@ -49,6 +60,10 @@ pub fn try_advisory(
 pub fn send_unclear(tab: BrowserTab) {
   tab.click("Send anyway")
   tab.click("Send it")
+}
+
+pub fn send_clear_or_not(tab: BrowserTab) {
+  if tab.is_visible("Send advisory") { tab.click("Send advisory") } else { send_unclear(tab) }
 }
 
 // An advisory that's being tried, this many seconds into a watch in which no call has been made.

@@ -1,6 +1,6 @@
 import test_tabs { BrowserTab, css, open_tab, role, wait }
 import ../steps {
-  begin_numbered, open_watch, replay_at, send_unclear, time_on, try_advisory, verdict_on,
+  begin_numbered, open_watch, replay_at, run_to, send_unclear, try_advisory, verdict_on,
 }
 
 with test_tabs
@@ -58,17 +58,6 @@ test "every ship is drawn while an advisory is tried" {
   tab.press("h")
   tab.click("Discard")
   expect count_on(tab) == "3 hidden"
-}
-
-// Runs the clock, a tick at a time, until it shows this time.
-fn run_to(tab: BrowserTab, time: Str) {
-  while time_on(tab) < time {
-    tab.press("p")
-    wait(400ms)
-    tab.press("p")
-  }
-
-  expect time_on(tab) == time
 }
 
 test "an advised ship is drawn while her answer is awaited, and until her advisory runs out" {

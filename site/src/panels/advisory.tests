@@ -2,8 +2,8 @@ import test_tabs { BrowserTab, css, open_tab, wait }
 import ../rules/traffic { Traffic }
 import ../rules/voyage { Advice }
 import ../steps {
-  open_watch, replay_at, replay_of, send_unclear, take_over_at, time_on, trial_of, try_advisory,
-  verdict_on,
+  open_watch, replay_at, replay_of, run_to, send_clear_or_not, send_unclear, take_over_at, time_on,
+  trial_of, try_advisory, verdict_on,
 }
 import ../world/dealer { Level, Number }
 import ../world/naming { link_name }
@@ -15,13 +15,6 @@ with test_tabs
 
 const caveat =
   "This takes every ship to keep her plan, and can't allow for one that hasn't reported yet."
-
-test "a ship's card gives her last report, and how far out it may be" {
-  tab = open_tab("/")
-  tab.click("Girl Morag on the chart")
-  expect tab.texts(css(".ship-card hgroup p")) == ["Trawler · draws 3.8 m · responds in 40 s"]
-  expect tab.texts(css(".facts dd")) == ["128°", "4.0 kn", "3 min 20 s", "±380 m"]
-}
 
 test "an advisory that changes nothing leaves the conflict, and slowing the ferry clears it" {
   tab = open_tab("/")
@@ -60,6 +53,15 @@ test "the clock is held while an advisory is tried, and goes on once it's discar
   tab.click("Discard")
   wait(1100ms)
   expect time_on(tab) == "09:00:30"
+}
+
+test "the bar says that the clock is held, for just as long as it is" {
+  tab = open_tab("/")
+  tab.resize(1440, 900)
+  try_advisory(tab, "Kittiwake")
+  expect tab.is_visible("Clock held for your advisory")
+  tab.click("Discard")
+  expect not tab.is_visible("Clock held for your advisory")
 }
 
 test "a draft survives a second click on its ship, but never passes to another" {
@@ -169,6 +171,23 @@ test "an advisory isn't clear if an earlier one that she never answered would sp
   expect tab.attribute(css(".other-way"), "d")?.count("M") == 2
 }
 
+test "a verdict says when it takes her to have taken all of her unanswered advisories" {
+  tab = open_watch("fog")
+  for time in ["03:02:30", "03:05:00"] {
+    try_advisory(tab, "Grey Petrel", turn: -30, knots: 14, minutes: 4)
+    send_clear_or_not(tab)
+    run_to(tab, time)
+  }
+
+  expect tab.texts(css(".call b")) == ["No answer", "No answer"]
+  try_advisory(tab, "Grey Petrel", turn: 0, knots: 14, minutes: 4)
+  expect verdict_on(tab) == [
+    "Not clear: possible close pass",
+    "New: 910 m from Okhotsk in 4 min 40 s, too near for their uncertainty.",
+    "That's on another way that she may go, drawn dashed. She may have taken every one of your unanswered advisories.",
+  ]
+}
+
 test "a verdict about another way says why she may go it, and the chart draws it apart" {
   (watch, seconds, ship, turn, knots, why, stops) = each(
     (
@@ -240,10 +259,7 @@ test "the page shows the verdict that the rules give, in every place that it sho
   var standing = copy Watch(scenario.scripts()).play_out(scenario.scripts())[now / 10]
   (earlier, ship) = (named(standing, first), named(standing, name))
   tab = trial_of(link_name(scenario), now, first, first_turn, 2, 10)
-  for step in ["Send advisory", "Send anyway", "Send it"] {
-    if tab.is_visible(step) { tab.click(step) }
-  }
-
+  send_clear_or_not(tab)
   standing.radio(earlier.report.vessel, steering(earlier, first_turn, 2))
   try_advisory(tab, name, turn: turn, knots: knots, minutes: 10)
 

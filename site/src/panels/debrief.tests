@@ -1,7 +1,10 @@
 import test_tabs { BrowserTab, css, open_tab }
 import ../rules/outlook { Outlook }
 import ../rules/samples { plot_of }
-import ../steps { choose, open_watch, replay_of, send_unclear, story_of, time_on, try_advisory }
+import ../steps {
+  choose, open_watch, replay_of, send_unclear, story_of, time_on, trial_of, try_advisory,
+  verdict_on,
+}
 import ../world/dealer { Level, Number }
 import ../world/review { ClosePass, findings }
 import ../world/strait
@@ -121,6 +124,24 @@ test "a possible pass that your advisory made close isn't blamed on the handover
   tab = replay_of("busy-620", 0, "Ulysses", -65, 18, 10)
   expect story_of(tab, "Altair · Ulysses")
     == "Foreseeable from 16:00:00, 1 min 10 s before they were too close. It became close at 16:00:30, when Ulysses took your advisory."
+}
+
+test "an advisory that only made a pass possible is named as what began its warning" {
+  tab = trial_of("fog", 240, "Valparaiso", -5, 11, 10)
+  expect verdict_on(tab) == [
+    "Not clear: possible close pass",
+    "New: 760 m from Samson in 19 min 50 s, too near for their uncertainty.",
+  ]
+  send_unclear(tab)
+  tab.click("Skip to replay")
+  expect tab.texts(css(".finding .title"))
+    .any(it => it.ends_with("Samson · Valparaiso 230 m at 03:21:00"))
+  expect story_of(tab, "Samson · Valparaiso")
+    == "Foreseeable from 03:05:20, 14 min before they were too close. That's when Valparaiso took your advisory."
+  tab.click("Go to the pass")
+  expect time_on(tab) == "03:21:00"
+  tab.click("Go to the warning")
+  expect time_on(tab) == "03:05:20"
 }
 
 // They're 2,390 m apart at 16:16:40.

@@ -1,5 +1,5 @@
 import test_tabs { css }
-import ../steps { choose, replay_at, replay_of }
+import ../steps { choose, open_watch, replay_at, replay_of }
 
 with test_tabs
 
@@ -23,4 +23,9 @@ test "two ships that will pass close twice are listed, ranked and drawn by the f
   expect tab.texts(rows).has("Close Freyja · Lodestar, and again later 230 m now")
   tab.type("Replay time", "600")
   expect tab.texts(rows).has("Close Freyja · Lodestar 10 m 16:50")
+}
+
+test "an empty list says that no ships are closing" {
+  tab = open_watch("light-4")
+  expect tab.is_visible("0 conflicts") and tab.is_visible("No ships are closing on each other.")
 }

@@ -1,9 +1,18 @@
 import test_tabs { BrowserTab, css, open_tab, wait }
-import ../steps { choose, send_unclear, try_advisory }
+import ../steps { choose, open_watch, send_unclear, time_on, try_advisory }
 
 with test_tabs
 
 fn calls_in(tab: BrowserTab) -> List<Text> { tab.texts(css(".call > *")) }
+
+test "an empty log says that nobody has been called, by you or by the worked answer" {
+  tab = open_watch("light-4")
+  expect tab.texts(css(".radio p"))
+    == ["You haven't called anyone. An advisory changes a prediction only once the ship answers."]
+  for step in ["Skip to replay", "Worked answer"] { tab.click(step) }
+  expect time_on(tab) == "11:00:00"
+  expect tab.texts(css(".radio p")) == ["The worked answer hasn't called anyone yet."]
+}
 
 test "a conflict stays on the list after an advisory is sent, until the ship answers" {
   tab = open_tab("/")

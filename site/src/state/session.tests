@@ -172,6 +172,11 @@ test "an address that names no real watch opens Forenoon, and says why until ano
   expect tab.count(css(".link-note")) == 0 and tab.address() == "/?watch=forenoon"
 }
 
+test "capitals and leading zeros in an address don't matter" {
+  tab = open_tab("/?watch=BUSY-0417")
+  expect (title_on(tab), time_on(tab), tab.count(css(".link-note"))) == ("Busy 417", "16:00:00", 0)
+}
+
 test "the plain address opens Forenoon, with no note" {
   tab = open_tab("/")
   expect tab.texts(css(".watch-title, .link-note")) == ["Forenoon"] and tab.address() == "/"
