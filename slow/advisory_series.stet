@@ -6,14 +6,12 @@
 //     stet build slow/advisory_series.stet && tmp/advisory_series
 import parallel
 import random
-import ../site/src/rules/geometry { Point, miss_distance }
-import ../site/src/rules/outlook { Contact, Outlook }
+import ../site/src/rules/outlook { Contact }
 import ../site/src/rules/trial { Trial }
-import ../site/src/rules/voyage { Advice, Order, tick_seconds }
+import ../site/src/rules/voyage { Advice }
 import ../site/src/world/dealer { Level }
+import ../site/src/world/hindsight { advice_for, real_path, real_paths, ships_met, unlisted_passes }
 import ../site/src/world/scenarios { Scenario }
-import ../site/src/world/script { Script }
-import ../site/src/world/ship { Ship }
 import ../site/src/world/strait
 import ../site/src/world/watch { Watch }
 
@@ -31,71 +29,11 @@ fn Pick.new(ship: Contact, edit dice: random.Rng) -> Pick {
   Pick { ship, turn: dice.below(37) * 5 - 90, knots, minutes: 4 + 3 * dice.below(3) }
 }
 
-fn Pick.advice(self) -> Advice {
-  course = if @turn == 0 { none } else { some((@ship.course() + @turn).floor_mod(360)) }
-  Advice { course, knots: @knots, minutes: @minutes }
-}
+fn Pick.advice(self) -> Advice { advice_for(@ship, @turn, @knots, @minutes) }
 
 // This is how ship.tests writes a call.
 fn Pick.text(self, now: Int) -> Text {
   "({now}, \"{@ship.report.vessel.name}\", {@turn}, {@knots}, {@minutes})"
-}
-
-fn real_path(take afloat: Ship, plan: Script, advice: Advice, sent: Int) -> List<Point> {
-  afloat.voyage.orders.push(Order(advice, plan.kind, sent))
-  var points: List<Point> = []
-  while points.size <= 120 and not afloat.voyage.has_arrived() {
-    points.push(afloat.voyage.position())
-    afloat.sail(plan, sent + (points.size - 1) * tick_seconds)
-  }
-
-  points
-}
-
-// Nothing is promised of a ship that isn't charted, or that changes her plan unannounced.
-fn real_paths(scripts: [Script], take standing: Watch) -> Map<Int, List<Point>> {
-  var paths = Map<Int, List<Point>>()
-  for report in standing.known.contacts() {
-    if scripts[report.vessel.id].detour is some(detour) and report.taken <= detour.at { continue }
-    paths[report.vessel.id] = []
-  }
-
-  for _ in 0..=120 {
-    for afloat in standing.ships {
-      if edit paths.get(afloat.vessel.id) is some(path) { path.push(afloat.voyage.position()) }
-    }
-
-    standing.tick(scripts)
-  }
-
-  paths
-}
-
-fn come_close(a: [Point], b: [Point]) -> Bool {
-  for leg in 0..min(a.size, b.size) - 1 {
-    if miss_distance(a[leg].minus(b[leg]), a[leg + 1].minus(b[leg + 1])) < 500 { return true }
-  }
-
-  false
-}
-
-// The list doesn't go by an advisory until it's answered.
-fn unlisted_passes(
-  standing: Watch,
-  ahead: Outlook,
-  paths: Map<Int, List<Point>>,
-) -> List<(Int, Int)> {
-  var found = List<(Int, Int)>()
-  for a, hers in paths {
-    for b, theirs in paths {
-      if a >= b or standing.is_waiting_on(a) or standing.is_waiting_on(b) { continue }
-      is_listed =
-        ahead.encounters.any(it => it.involves(a) and it.involves(b) and it.pass.is_conflict())
-      if come_close(hers, theirs) and not is_listed { found.push((a, b)) }
-    }
-  }
-
-  found
 }
 
 fn stand_watch(seed: Int) -> Tally {
@@ -110,7 +48,9 @@ fn stand_watch(seed: Int) -> Tally {
   while not standing.is_over() {
     (now, traffic, paths) = (standing.now(), standing.traffic(), real_paths(scripts, copy standing))
     ahead = standing.outlook()
-    for (a, b) in unlisted_passes(standing, ahead, paths) {
+    for (a, b) in unlisted_passes(ahead, paths) {
+      // The list doesn't go by an advisory until it's answered.
+      if standing.is_waiting_on(a) or standing.is_waiting_on(b) { continue }
       tally.close_passes.push(
         "{scenario.title()}: {calls}at {now}, {scripts[a].name} and {scripts[b].name} aren't listed"
       )
@@ -128,8 +68,7 @@ fn stand_watch(seed: Int) -> Tally {
         if Trial(traffic, id, pick.advice(), strait.bottom)?.is_clear() != true { continue }
         tally.clear += 1
         hers = real_path(afloat, scripts[id], pick.advice(), now)
-        for other, path in paths {
-          if other == id or not come_close(hers, path) { continue }
+        for other in ships_met(id, hers, paths) {
           tally.close_passes.push(
             "{scenario.title()}: {calls}{pick.text(now)} meets {scripts[other].name}"
           )

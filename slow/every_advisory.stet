@@ -10,6 +10,7 @@ import ../site/src/rules/traffic { Traffic }
 import ../site/src/rules/trial { Trial }
 import ../site/src/rules/voyage { Advice, Order, tick_seconds }
 import ../site/src/world/dealer { Level }
+import ../site/src/world/hindsight { advice_for, keeps_her_plan }
 import ../site/src/world/scenarios { Scenario }
 import ../site/src/world/script { Script }
 import ../site/src/world/ship { Ship }
@@ -36,19 +37,16 @@ fn try_all(scripts: [Script], moment: Watch) -> Tally {
   for contact in moment.outlook().contacts {
     plan = scripts[contact.id()]
     afloat = moment.ships.first_where(it => it.vessel.id == contact.id()) else continue
-
-    // Nothing is promised of a ship that changes her plan unannounced.
-    if plan.detour is some(detour) and contact.report.taken <= detour.at { continue }
+    if not keeps_her_plan(plan, contact.report) { continue }
 
     // Other ships could only hide a shoal.
     var known = Plot(moment.now())
     known.receive(contact.report)
     alone = Traffic(known, [], strait.bottom)
     for turn in -90..=90 by 5 {
-      course = if turn == 0 { none } else { some((contact.course() + turn).floor_mod(360)) }
       for knots in 2..=plan.kind.top_knots {
         for minutes in [4, 7, 10] {
-          advice = Advice { course, knots, minutes }
+          advice = advice_for(contact, turn, knots, minutes)
           if Trial(alone, contact.id(), advice, strait.bottom)?.is_clear() != true { continue }
 
           tally.clear += 1

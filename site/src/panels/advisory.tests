@@ -1,12 +1,13 @@
 import test_tabs { BrowserTab, css, open_tab, wait }
 import ../rules/traffic { Traffic }
-import ../rules/voyage { Advice }
 import ../steps {
   open_watch, replay_at, replay_of, run_to, send_clear_or_not, send_unclear, take_over_at, time_on,
   trial_of, try_advisory, verdict_on,
 }
 import ../world/dealer { Level, Number }
+import ../world/hindsight { advice_for }
 import ../world/naming { link_name }
+import ../world/sample_watches { ship_named, watch_at }
 import ../world/scenarios { Scenario }
 import ../world/strait
 import ../world/watch { Watch }
@@ -226,18 +227,8 @@ test "a verdict about another way says why she may go it, and the chart draws it
   expect tab.count(css(".other-way")) == 0
 }
 
-fn steering(ship: Contact, turn: Int, knots: Int) -> Advice {
-  course = if turn == 0 { none } else { some((ship.course() + turn).floor_mod(360)) }
-  Advice { course, knots, minutes: 10 }
-}
-
-fn named(standing: Watch, name: Str) -> Contact {
-  standing.outlook().contacts.first_where(ship => ship.report.vessel.name == name)
-    else panic("{name} is on the chart")
-}
-
 fn trial_in(traffic: Traffic, ship: Contact, turn: Int, knots: Int) -> Trial {
-  Trial(traffic, ship.id(), steering(ship, turn, knots), strait.bottom)
+  Trial(traffic, ship.id(), advice_for(ship, turn, knots, 10), strait.bottom)
     else panic("she's on the chart")
 }
 
@@ -256,11 +247,11 @@ test "the page shows the verdict that the rules give, in every place that it sho
     (Scenario.fog, 1500, ("Nordlys", 20), ("Providence", 0, 5), "clear"),
   )
 
-  var standing = copy Watch(scenario.scripts()).play_out(scenario.scripts())[now / 10]
-  (earlier, ship) = (named(standing, first), named(standing, name))
+  var standing = watch_at(scenario, now)
+  (earlier, ship) = (ship_named(standing, first), ship_named(standing, name))
   tab = trial_of(link_name(scenario), now, first, first_turn, 2, 10)
   send_clear_or_not(tab)
-  standing.radio(earlier.report.vessel, steering(earlier, first_turn, 2))
+  standing.radio(earlier.report.vessel, advice_for(earlier, first_turn, 2, 10))
   try_advisory(tab, name, turn: turn, knots: knots, minutes: 10)
 
   traffic = standing.traffic()

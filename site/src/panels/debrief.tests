@@ -7,6 +7,7 @@ import ../steps {
 }
 import ../world/dealer { Level, Number }
 import ../world/review { ClosePass, findings }
+import ../world/sample_watches { left_alone }
 import ../world/strait
 
 with test_tabs
@@ -183,8 +184,7 @@ fn is_borne_out(told: Str, pass: ClosePass, time: Int, moments: [Watch]) -> Bool
 }
 
 fn false_reasons(level: Level, number: Number) -> List<Text> {
-  scripts = Scenario.numbered(level, number).scripts()
-  moments = Watch(scripts).play_out(scripts)
+  moments = left_alone(Scenario.numbered(level, number).scripts())
   findings(moments).filter_map(finding => {
     warning = try finding.warning
     told = reason(warning.cause)

@@ -1,14 +1,10 @@
-import ../rules/draft { Draft }
 import ../rules/outlook { Outlook }
 import ../rules/samples { plot_of }
 import ../rules/voyage { Advice }
+import ./hindsight { advice_for }
+import ./sample_watches { Turn, ferry, left_alone, speed_for }
 import ./scenarios { Scenario }
 import ./script { Detour, Script }
-
-fn ferry(name: Str, from: (Int, Int), to: (Int, Int), enters: Int = -30) -> Script {
-  route: List<Point> = [Point { x: from.0, y: from.1 }, Point { x: to.0, y: to.1 }]
-  Script { name, kind: :ferry, draft: 40, route, knots: 12, enters }
-}
 
 // These two close by 123.5 meters in a tick.
 fn east() -> Script { ferry("East", (0, 5000), (18000, 5000)) }
@@ -33,7 +29,7 @@ test "a pass that lasts several ticks counts once, at its nearest" {
 
 test "ships that pass at the safe distance make no close pass" {
   scripts = [east(), west(7800, 5500)]
-  expect findings(Watch(scripts).play_out(scripts)).is_empty()
+  expect findings(left_alone(scripts)).is_empty()
 }
 
 test "a distant pass is foreseeable once it's about twenty minutes off" {
@@ -118,10 +114,9 @@ test "an advisory that only made a pass possible is still what raised its warnin
 
 test "a grounding is listed once" {
   scripts = [ferry("Lost", (9900, 5000), (9900, 0))]
-  expect groundings(Watch(scripts).play_out(scripts)).map(it => it.vessel.name) == ["Lost"]
+  expect groundings(left_alone(scripts)).map(it => it.vessel.name) == ["Lost"]
 }
 
-type Turn = Int where -18 <= it <= 18
 type Pause = Int where 0 <= it <= 20
 data Step { wait: Pause, pick: u8, turn: Turn, speed: u8 }
 type Steps = List<Step> where 3 <= it.size <= 10
@@ -140,10 +135,9 @@ fn meddled_with(scenario: Scenario, steps: [Step]) -> List<Watch> {
     listed = ahead.contacts.filter(ship => ahead.encounters.any(it => it.involves(ship.id())))
     if listed.is_empty() { continue }
     ship = listed[step.pick % listed.size]
-    knots = 2 + step.speed % (ship.report.vessel.kind.top_knots - 1)
     standing.radio(
       ship.report.vessel,
-      Draft { turn: step.turn * 5, knots, minutes: 7 }.advice_to(ship),
+      advice_for(ship, step.turn * 5, speed_for(ship, step.speed), 7),
     )
   }
 

@@ -1,18 +1,15 @@
 import ../rules/outlook { Outlook }
 import ../rules/passage { first_shoal }
 import ../rules/trial { Trial }
-import ../rules/voyage { Advice }
+import ./hindsight { advice_for, lists_conflict }
 import ./review { close_passes, findings, groundings }
+import ./sample_watches { Opening, left_alone, speed_for, watch_at }
 import ./strait
 import ./vetting { flaw_in }
 import ./watch { Watch }
 
-fn left_alone(scenario: Scenario) -> List<Watch> {
-  Watch(scenario.scripts()).play_out(scenario.scripts())
-}
-
 test "left alone, no ship goes aground or is warned of the shallows" {
-  moments = left_alone(each(Scenario.forenoon, Scenario.ferry_hour, Scenario.fog))
+  moments = left_alone(each(Scenario.forenoon, Scenario.ferry_hour, Scenario.fog).scripts())
   expect groundings(moments).is_empty()
   for i in 0..moments.size by 6 {
     for contact in moments[i].outlook().contacts {
@@ -24,7 +21,7 @@ test "left alone, no ship goes aground or is warned of the shallows" {
 }
 
 test "left alone, each watch has its close passes" {
-  expect named.map(scenario => close_passes(left_alone(scenario)).size) == [3, 7, 5]
+  expect named.map(scenario => close_passes(left_alone(scenario.scripts())).size) == [3, 7, 5]
 }
 
 test "the first and last watches of each level fit it, and have a worked answer" {
@@ -80,8 +77,7 @@ fn advise(edit standing: Watch, ahead: Outlook, id: Int) -> Bool {
   cruising = contact.report.voyage.cruising_knots
   for turn in [0, 20, -20, 40, -40, 60, -60, 90, -90] {
     for knots in [cruising, cruising / 2, 2, contact.report.vessel.kind.top_knots] {
-      course = (contact.track.course.to_int_clamped() + turn).floor_mod(360)
-      advice = Advice { course: if turn == 0 { none } else { some(course) }, knots, minutes: 8 }
+      advice = advice_for(contact, turn, knots, 8)
       if Trial(traffic, id, advice, strait.bottom)?.is_clear() == true {
         standing.radio(contact.report.vessel, advice)
         return true
@@ -119,14 +115,12 @@ test "an officer who sends only clear advisories prevents close passes, and grou
 }
 
 test "close passes are in the order of their nearest moments, though a slow one begins earlier" {
-  expect close_passes(left_alone(:fog)).map(pass => pass.time) == [730, 740, 1020, 1230, 1280]
+  expect close_passes(left_alone(fog)).map(pass => pass.time) == [730, 740, 1020, 1230, 1280]
 }
-
-type Tick = Int where 0 <= it < 120
 
 test "a ship that's sent a clear advisory stays within the doubt of its track, and afloat" (
   scenario: Scenario,
-  sent: Tick,
+  sent: Opening,
   pick: u8,
   turn: i8,
   knots: u8,
@@ -136,16 +130,13 @@ test "a ship that's sent a clear advisory stays within the doubt of its track, a
 }
 
 fn follow_if_clear(scenario: Scenario, sent: Int, pick: Int, turn: Int, knots: Int) {
-  var standing = copy left_alone(scenario)[sent]
+  var standing = watch_at(scenario, sent * 10)
   ahead = standing.outlook()
   contact = ahead.contacts[pick % ahead.contacts.size]
   plan = scenario.scripts()[contact.id()]
-  advice = Advice {
-    course: (contact.course() + turn).floor_mod(360),
-    knots: 2 + knots % (plan.kind.top_knots - 1),
-    minutes: 10,
-  }
 
+  // No turn would have her follow her route, so a full circle has her hold her course.
+  advice = advice_for(contact, if turn == 0 { 360 } else { turn }, speed_for(contact, knots), 10)
   tried =
     Trial(standing.traffic(), contact.id(), advice, strait.bottom) else panic("she's on the chart")
 
@@ -175,18 +166,12 @@ fn wrong_reasons(
   turn: Int,
   knots: Int,
 ) -> List<(Text, Text)> {
-  unattended = left_alone(scenario)
+  unattended = left_alone(scenario.scripts())
   var standing = copy unattended[sent]
   charted = standing.outlook().contacts
-  (vessel, course) =
-    (charted[pick % charted.size].report.vessel, charted[pick % charted.size].course())
-  advice = Advice {
-    course: if turn == 0 { none } else { some((course + turn).floor_mod(360)) },
-    knots: 2 + knots % (vessel.kind.top_knots - 1),
-    minutes: 10,
-  }
-
-  standing.radio(vessel, advice)
+  ship = charted[pick % charted.size]
+  vessel = ship.report.vessel
+  standing.radio(vessel, advice_for(ship, turn, speed_for(ship, knots), 10))
   moments = unattended[..sent].list() + standing.play_out(scenario.scripts())
   answered = if moments[180].calls[0].is_answered {
     some(sent * 10 + vessel.kind.delay)
@@ -197,9 +182,8 @@ fn wrong_reasons(
   findings(moments).filter_map(finding => {
     (pass, warning) = (finding.pass, try finding.warning)
     changed = if pass.first == vessel or pass.second == vessel { answered } else { none }
-    is_listed_anyway = unattended[warning.time / 10].outlook().encounters.any(
-      it => it.involves(pass.first.id) and it.involves(pass.second.id) and it.pass.is_conflict()
-    )
+    is_listed_anyway =
+      lists_conflict(unattended[warning.time / 10].outlook(), pass.first.id, pass.second.id)
 
     // A ship that changes her plan unannounced can bring a pass nearer, or give it away as she
     // answers.
@@ -222,7 +206,7 @@ fn wrong_reasons(
 
 test "the replay blames an advisory for just the warnings that it raised, and its horizon only for a distant pass" (
   scenario: Scenario,
-  sent: Tick,
+  sent: Opening,
   pick: u8,
   turn: i8,
   knots: u8,

@@ -1,31 +1,23 @@
 // A ship that follows a clear advisory never goes aground, and makes no close pass for 20 minutes.
 // These follow the real ships, even after the watch is over, so they don't depend on how far the
 // console looks.
-import ../rules/geometry { Point, miss_distance }
 import ../rules/outlook { Contact }
 import ../rules/samples { plot_of }
 import ../rules/traffic { Traffic }
 import ../rules/trial { Trial }
 import ../rules/voyage { Advice, Order }
+import ./hindsight { advice_for, keeps_her_plan, real_path, real_paths, ships_met, unlisted_passes }
+import ./sample_watches { Opening, Turn, left_alone, run_until, ship_named, speed_for, watch_at }
 import ./scenarios { Scenario }
 import ./watch { Watch }
 
 type Tick = Int where 0 <= it < 180
 type Minutes = Int where it == 4 or it == 7 or it == 10
 
-fn Watch.run_to(edit self, scenario: Scenario, time: Int) {
-  while @now() < time { @tick(scenario.scripts()) }
-}
-
-fn advice_for(contact: Contact, turn: Int, knots: Int, minutes: Int) -> Advice {
-  course = if turn == 0 { none } else { some((contact.course() + turn).floor_mod(360)) }
-  Advice { course, knots, minutes }
-}
-
-// Any number, as a speed that the slider offers her.
-fn speed_for(contact: Contact, pick: Int) -> Int {
-  top = contact.report.vessel.kind.top_knots
-  top - pick % (top - 1)
+// Any number, as a speed that the slider offers her. Drawn numbers are mostly small, so this is
+// mostly fast, which takes her farthest.
+fn fast_speed_for(contact: Contact, pick: Int) -> Int {
+  contact.report.vessel.kind.top_knots + 2 - speed_for(contact, pick)
 }
 
 fn grounds(take afloat: Ship, plan: Script, advice: Advice, sent: Int) -> Bool {
@@ -51,9 +43,7 @@ fn false_greens(
 ) -> List<Int> {
   plan = scenario.scripts()[contact.id()]
   afloat = standing.ships.first_where(it => it.vessel.id == contact.id()) else return []
-
-  // Nothing is promised of a ship that changes her plan unannounced.
-  if plan.detour is some(detour) and contact.report.taken <= detour.at { return [] }
+  if not keeps_her_plan(plan, contact.report) { return [] }
   alone = Traffic(plot_of([contact.report], now: standing.now()), [], strait.bottom)
   List.filled_by(37, i => i * 5 - 90).filter(turn => {
     advice = advice_for(contact, turn, knots, minutes)
@@ -69,18 +59,23 @@ test "no clear turn puts any ship aground, however long she takes to get back" (
   minutes: Minutes,
 ) {
   set_time_limit(120s)
-  var standing = Watch(scenario.scripts())
-  standing.run_to(scenario, sent * tick_seconds)
+  standing = watch_at(scenario, sent * tick_seconds)
   for contact in standing.outlook().contacts {
-    turns = false_greens(scenario, standing, contact, speed_for(contact, speed), minutes)
+    turns = false_greens(scenario, standing, contact, fast_speed_for(contact, speed), minutes)
     expect (contact.report.vessel.name, turns) is (_, [])
   }
 }
 
-type Turn = Int where -18 <= it <= 18
 type Lead = Int where 0 <= it <= 60
 data Step { turn: Turn, speed: u8, minutes: Minutes, wait: Lead }
 type Steps = List<Step> where 1 <= it.size <= 4
+
+// Sends her the step's advisory, and runs on until its wait after her answer is due.
+fn take_step(edit standing: Watch, scenario: Scenario, contact: Contact, step: Step) {
+  (vessel, knots) = (contact.report.vessel, fast_speed_for(contact, step.speed))
+  standing.radio(vessel, advice_for(contact, step.turn * 5, knots, step.minutes))
+  run_until(edit standing, scenario, standing.now() + vessel.kind.delay + step.wait * tick_seconds)
+}
 
 // A few meters matter most as she nears a harbor or the chart's side, or is well off her route.
 test "no clear turn puts a ship aground near the end of her route, or after other advisories" (
@@ -90,7 +85,7 @@ test "no clear turn puts a ship aground near the end of her route, or after othe
   steps: Steps,
 ) {
   set_time_limit(120s)
-  moments = Watch(scenario.scripts()).play_out(scenario.scripts())
+  moments = left_alone(scenario.scripts())
   id = pick % scenario.scripts().size
   last_seen = moments.find_last_where(moment => moment.known.contact(id) is not none)
     else panic("every ship appears")
@@ -98,13 +93,9 @@ test "no clear turn puts a ship aground near the end of her route, or after othe
   for step in steps {
     contact = standing.outlook().contact(id) else return
     if not contact.is_under_way() { return }
-    knots = speed_for(contact, step.speed)
+    knots = fast_speed_for(contact, step.speed)
     expect false_greens(scenario, standing, contact, knots, step.minutes) == []
-    standing.radio(contact.report.vessel, advice_for(contact, step.turn * 5, knots, step.minutes))
-    standing.run_to(
-      scenario,
-      standing.now() + contact.report.vessel.kind.delay + step.wait * tick_seconds,
-    )
+    take_step(edit standing, scenario, contact, step)
   }
 }
 
@@ -112,9 +103,8 @@ test "no clear turn puts a ship aground near the end of her route, or after othe
 fn is_false_green(scenario: Scenario, name: Str, calls: [(Int, Int, Int, Int)]) -> Bool {
   var standing = Watch(scenario.scripts())
   for i, (time, turn, knots, minutes) in calls {
-    standing.run_to(scenario, time)
-    contact = standing.outlook().contacts.first_where(it => it.report.vessel.name == name)
-      else panic("{name} is on the chart")
+    run_until(edit standing, scenario, time)
+    contact = ship_named(standing, name)
     if i == calls.size - 1 {
       return false_greens(scenario, standing, contact, knots, minutes).has(turn)
     }
@@ -146,46 +136,6 @@ test "a turn isn't clear if she may cross the corner of her harbor between two t
   expect not is_false_green(:fog, "Kittiwake", [(1100, 15, 20, 4), (1530, -30, 18, 7)])
 }
 
-// Where she really is at each tick of the next 20 minutes, until she arrives.
-fn real_path(take afloat: Ship, plan: Script, advice: Advice, sent: Int) -> List<Point> {
-  afloat.voyage.orders.push(Order(advice, plan.kind, sent))
-  var points: List<Point> = []
-  while points.size <= 120 and not afloat.voyage.has_arrived() {
-    points.push(afloat.voyage.position())
-    afloat.sail(plan, sent + (points.size - 1) * tick_seconds)
-  }
-
-  points
-}
-
-// The same for each charted ship, if no more calls are made. Nothing is promised of one that
-// changes her plan unannounced.
-fn real_paths(scenario: Scenario, take standing: Watch) -> Map<Int, List<Point>> {
-  var paths = Map<Int, List<Point>>()
-  for report in standing.known.contacts() {
-    detour = scenario.scripts()[report.vessel.id].detour
-    if detour is none or report.taken > (detour?.at else 0) { paths[report.vessel.id] = [] }
-  }
-
-  for _ in 0..=120 {
-    for afloat in standing.ships {
-      if edit paths.get(afloat.vessel.id) is some(path) { path.push(afloat.voyage.position()) }
-    }
-
-    standing.tick(scenario.scripts())
-  }
-
-  paths
-}
-
-fn come_close(a: [Point], b: [Point]) -> Bool {
-  for leg in 0..min(a.size, b.size) - 1 {
-    if miss_distance(a[leg].minus(b[leg]), a[leg + 1].minus(b[leg + 1])) < 500 { return true }
-  }
-
-  false
-}
-
 // The turns that are called clear and lead to a close pass, each with the ship that she meets.
 fn close_calls(
   scenario: Scenario,
@@ -195,7 +145,7 @@ fn close_calls(
   minutes: Int,
 ) -> List<(Int, Text)> {
   (scripts, traffic, paths) =
-    (scenario.scripts(), standing.traffic(), real_paths(scenario, standing))
+    (scenario.scripts(), standing.traffic(), real_paths(scenario.scripts(), standing))
   afloat = standing.ships.first_where(it => it.vessel.id == contact.id()) else return []
   if not paths.has(contact.id()) { return [] }
   var found = List<(Int, Text)>()
@@ -203,9 +153,7 @@ fn close_calls(
     advice = advice_for(contact, turn, knots, minutes)
     if Trial(traffic, contact.id(), advice, strait.bottom)?.is_clear() != true { continue }
     hers = real_path(afloat, scripts[contact.id()], advice, standing.now())
-    for id, path in paths {
-      if id != contact.id() and come_close(hers, path) { found.push((turn, scripts[id].name)) }
-    }
+    for id in ships_met(contact.id(), hers, paths) { found.push((turn, scripts[id].name)) }
   }
 
   found
@@ -215,9 +163,8 @@ fn close_calls(
 fn close_calls_after(scenario: Scenario, calls: [(Int, Str, Int, Int, Int)]) -> List<(Int, Text)> {
   var standing = Watch(scenario.scripts())
   for i, (time, name, turn, knots, minutes) in calls {
-    standing.run_to(scenario, time)
-    contact = standing.outlook().contacts.first_where(it => it.report.vessel.name == name)
-      else panic("{name} is on the chart")
+    run_until(edit standing, scenario, time)
+    contact = ship_named(standing, name)
     if i == calls.size - 1 {
       return close_calls(scenario, standing, contact, knots, minutes)
     }
@@ -254,8 +201,6 @@ test "a turn isn't clear if it passes where another ship may go aground and stop
     == []
 }
 
-type Opening = Int where 0 <= it < 120
-
 // Each advisory is sent whether it's clear or not, so she may end up far off her route, or aground.
 test "no clear turn leads to a close pass, for a ship that's had a series of advisories or for any other" (
   scenario: Scenario,
@@ -264,45 +209,27 @@ test "no clear turn leads to a close pass, for a ship that's had a series of adv
   steps: Steps,
 ) {
   set_time_limit(120s)
-  var standing = Watch(scenario.scripts())
-  standing.run_to(scenario, opening * tick_seconds)
+  var standing = watch_at(scenario, opening * tick_seconds)
   charted = standing.known.contacts()
   id = charted[pick % charted.size].vessel.id
   for step in steps {
     contact = standing.outlook().contact(id) else break
-    knots = speed_for(contact, step.speed)
+    knots = fast_speed_for(contact, step.speed)
     expect close_calls(scenario, standing, contact, knots, step.minutes) == []
-    standing.radio(contact.report.vessel, advice_for(contact, step.turn * 5, knots, step.minutes))
-    standing.run_to(
-      scenario,
-      standing.now() + contact.report.vessel.kind.delay + step.wait * tick_seconds,
-    )
+    take_step(edit standing, scenario, contact, step)
   }
 
   for contact in standing.outlook().contacts {
     if standing.is_waiting_on(contact.id()) { continue }
-    calls =
-      close_calls(scenario, standing, contact, speed_for(contact, steps[0].speed), steps[0].minutes)
+    calls = close_calls(
+      scenario,
+      standing,
+      contact,
+      fast_speed_for(contact, steps[0].speed),
+      steps[0].minutes,
+    )
     expect (contact.report.vessel.name, calls) is (_, [])
   }
-}
-
-// The pairs that will really make a close pass within 20 minutes, and aren't listed as a conflict.
-fn unlisted_passes(scenario: Scenario, standing: Watch) -> List<(Text, Text)> {
-  (ahead, paths) = (standing.outlook(), real_paths(scenario, standing))
-  var found = List<(Text, Text)>()
-  for a, hers in paths {
-    for b, theirs in paths {
-      if a >= b or not come_close(hers, theirs) { continue }
-      if ahead.encounters.any(it => it.involves(a) and it.involves(b) and it.pass.is_conflict()) {
-        continue
-      }
-
-      found.push((scenario.scripts()[a].name, scenario.scripts()[b].name))
-    }
-  }
-
-  found
 }
 
 test "once a ship has answered an advisory, every close pass that's coming is on the list" (
@@ -313,17 +240,17 @@ test "once a ship has answered an advisory, every close pass that's coming is on
   minutes: Minutes,
 ) {
   set_time_limit(120s)
-  var start = Watch(scenario.scripts())
-  start.run_to(scenario, sent * tick_seconds)
+  start = watch_at(scenario, sent * tick_seconds)
   charted = start.outlook().contacts
   contact = charted[pick % charted.size]
   for turn in -90..=90 by 15 {
     var standing = copy start
     standing.radio(
       contact.report.vessel,
-      advice_for(contact, turn, speed_for(contact, speed), minutes),
+      advice_for(contact, turn, fast_speed_for(contact, speed), minutes),
     )
-    standing.run_to(scenario, standing.now() + contact.report.vessel.kind.delay)
-    expect (turn, unlisted_passes(scenario, standing)) is (_, [])
+    run_until(edit standing, scenario, standing.now() + contact.report.vessel.kind.delay)
+    paths = real_paths(scenario.scripts(), standing)
+    expect (turn, unlisted_passes(standing.outlook(), paths)) is (_, [])
   }
 }
