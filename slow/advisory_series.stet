@@ -31,7 +31,7 @@ fn Pick.new(ship: Contact, edit dice: random.Rng) -> Pick {
 
 fn Pick.advice(self) -> Advice { advice_for(@ship, @turn, @knots, @minutes) }
 
-// This is how ship.tests writes a call.
+// This is how clear_advisories.tests writes a call.
 fn Pick.text(self, now: Int) -> Text {
   "({now}, \"{@ship.report.vessel.name}\", {@turn}, {@knots}, {@minutes})"
 }

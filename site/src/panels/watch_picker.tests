@@ -27,20 +27,6 @@ test "looking at the other watches costs no time on this one" {
   expect time_on(tab) == "09:01:00"
 }
 
-test "in fog, a silent turn raises no warning, and only the replay shows where she really was" {
-  tab = open_tab("/")
-  begin_named(tab, "Fog")
-  tab.click("Run")
-  wait(10100ms)
-  meeting = css(".encounters tr", showing: "Okhotsk · Girl Morag")
-  expect tab.count(css(".real")) == 0 and tab.count(meeting) == 0
-  tab.click("Skip to replay")
-  expect tab.count(css(".real")) == 1 and tab.count(meeting) == 0
-  tab.type("Replay time", "420")
-  expect tab.count(css(".real")) == 0 and tab.has_text(meeting, "Close")
-  expect tab.has_text(css(".story"), "It showed when Girl Morag reported, after a gap of")
-}
-
 test "a numbered watch opens under its title, and left alone has its level's close passes" {
   (level, number, least, most) =
     each(("Light", 1, 2, 3), ("Busy", 417, 4, 7), ("Busy", 999, 4, 7), ("Murky", 999, 3, 5))

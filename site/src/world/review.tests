@@ -1,8 +1,8 @@
 import ../rules/outlook { Outlook }
 import ../rules/samples { plot_of }
 import ../rules/voyage { Advice }
-import ./hindsight { advice_for }
-import ./sample_watches { Turn, ferry, left_alone, speed_for }
+import ./hindsight { advice_for, lists_conflict }
+import ./sample_watches { Opening, Turn, ferry, left_alone, speed_for }
 import ./scenarios { Scenario }
 import ./script { Detour, Script }
 
@@ -25,6 +25,11 @@ test "a pass that lasts several ticks counts once, at its nearest" {
   found = only_finding([east(), west(7800, 5200)])
   expect (found.pass.began, found.pass.time, found.pass.distance) == (560, 600, 200)
   expect found.warning == Warning { time: 0, cause: :handover }
+}
+
+test "close passes are in the order of their nearest moments, though a slow one begins earlier" {
+  expect close_passes(left_alone(Scenario.fog.scripts())).map(pass => pass.time)
+    == [730, 740, 1020, 1230, 1280]
 }
 
 test "ships that pass at the safe distance make no close pass" {
@@ -186,4 +191,67 @@ test "a pass is put down to the last advisory that turned its row Close, and onl
       expect warning.cause is not :made_close(_, _)
     }
   }
+}
+
+// The findings whose reason isn't borne out by the real pass, or by the same watch without the
+// call.
+fn wrong_reasons(
+  scenario: Scenario,
+  sent: Int,
+  pick: Int,
+  turn: Int,
+  knots: Int,
+) -> List<(Text, Text)> {
+  unattended = left_alone(scenario.scripts())
+  var standing = copy unattended[sent]
+  charted = standing.outlook().contacts
+  ship = charted[pick % charted.size]
+  vessel = ship.report.vessel
+  standing.radio(vessel, advice_for(ship, turn, speed_for(ship, knots), 10))
+  moments = unattended[..sent].list() + standing.play_out(scenario.scripts())
+  answered = if moments[180].calls[0].is_answered {
+    some(sent * 10 + vessel.kind.delay)
+  } else {
+    none
+  }
+
+  findings(moments).filter_map(finding => {
+    (pass, warning) = (finding.pass, try finding.warning)
+    changed = if pass.first == vessel or pass.second == vessel { answered } else { none }
+    is_listed_anyway =
+      lists_conflict(unattended[warning.time / 10].outlook(), pass.first.id, pass.second.id)
+
+    // A ship that changes her plan unannounced can bring a pass nearer, or give it away as she
+    // answers.
+    surprises = [pass.first, pass.second].filter(it => scenario.scripts()[it.id].detour is not none)
+    known = moments[warning.time / 10].known
+    is_right = match warning.cause {
+      :made_close(taker, time) => taker == vessel and changed == time and time >= warning.time
+      :advisory(taker) => taker == vessel and changed == warning.time
+      :earlier_pass | :first_report(_) => true
+      :new_report(sender, _) if surprises.has(sender) => true
+      _ if changed == warning.time and not is_listed_anyway => false
+      :horizon if surprises.any(it => known.contact(it.id)?.is_stale(known.now) == false) => true
+      :horizon => (changed else -1) >= warning.time or pass.began - warning.time >= 1190
+      else => true
+    }
+
+    if is_right { none } else { (pass.first.name, pass.second.name) }
+  })
+}
+
+test "the replay blames an advisory for just the warnings that it raised, and its horizon only for a distant pass" (
+  scenario: Scenario,
+  sent: Opening,
+  pick: u8,
+  turn: i8,
+  knots: u8,
+) {
+  set_time_limit(120s)
+  expect wrong_reasons(scenario, sent, pick, turn, knots) == []
+}
+
+// The old reports would have warned at this tick too, but the fresh ones wouldn't have.
+test "an advisory that's taken just as a pass reaches the horizon is still blamed for it" {
+  expect wrong_reasons(:ferry_hour, 24, 72, -31, 3) == []
 }

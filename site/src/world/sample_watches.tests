@@ -11,6 +11,8 @@ pub type Opening = Int where 0 <= it < 120
 // A step of the Turn slider, which is five degrees.
 pub type Turn = Int where -18 <= it <= 18
 
+pub type Minutes = Int where it == 4 or it == 7 or it == 10
+
 // Every moment of a watch in which no call is made.
 pub fn left_alone(scripts: [Script]) -> List<Watch> { Watch(scripts).play_out(scripts) }
 
@@ -33,6 +35,12 @@ pub fn ship_named(standing: Watch, name: Str) -> Contact {
 // Any number, as a speed that the slider offers her.
 pub fn speed_for(ship: Contact, pick: Int) -> Int {
   2 + pick % (ship.report.vessel.kind.top_knots - 1)
+}
+
+// The same, but from her top speed down. Drawn numbers are mostly small, and a fast ship goes
+// farthest astray.
+pub fn fast_speed_for(ship: Contact, pick: Int) -> Int {
+  ship.report.vessel.kind.top_knots + 2 - speed_for(ship, pick)
 }
 
 // She makes 12 knots on one straight leg.

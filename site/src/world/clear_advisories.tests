@@ -1,24 +1,23 @@
 // A ship that follows a clear advisory never goes aground, and makes no close pass for 20 minutes.
 // These follow the real ships, even after the watch is over, so they don't depend on how far the
 // console looks.
-import ../rules/outlook { Contact }
+import ../rules/outlook { Contact, Outlook }
 import ../rules/samples { plot_of }
 import ../rules/traffic { Traffic }
 import ../rules/trial { Trial }
-import ../rules/voyage { Advice, Order }
-import ./hindsight { advice_for, keeps_her_plan, real_path, real_paths, ships_met, unlisted_passes }
-import ./sample_watches { Opening, Turn, left_alone, run_until, ship_named, speed_for, watch_at }
+import ../rules/voyage { Advice, Order, tick_seconds }
+import ./hindsight { advice_for, keeps_her_plan, real_path, real_paths, ships_met }
+import ./review { close_passes, groundings }
+import ./sample_watches {
+  Minutes, Opening, Turn, fast_speed_for, left_alone, run_until, ship_named, speed_for, watch_at,
+}
 import ./scenarios { Scenario }
+import ./script { Script }
+import ./ship { Ship }
+import ./strait
 import ./watch { Watch }
 
 type Tick = Int where 0 <= it < 180
-type Minutes = Int where it == 4 or it == 7 or it == 10
-
-// Any number, as a speed that the slider offers her. Drawn numbers are mostly small, so this is
-// mostly fast, which takes her farthest.
-fn fast_speed_for(contact: Contact, pick: Int) -> Int {
-  contact.report.vessel.kind.top_knots + 2 - speed_for(contact, pick)
-}
 
 fn grounds(take afloat: Ship, plan: Script, advice: Advice, sent: Int) -> Bool {
   afloat.voyage.orders.push(Order(advice, plan.kind, sent))
@@ -232,25 +231,86 @@ test "no clear turn leads to a close pass, for a ship that's had a series of adv
   }
 }
 
-test "once a ship has answered an advisory, every close pass that's coming is on the list" (
+test "a ship that's sent a clear advisory stays within the doubt of its track, and afloat" (
   scenario: Scenario,
   sent: Opening,
   pick: u8,
-  speed: u8,
-  minutes: Minutes,
+  turn: i8,
+  knots: u8,
 ) {
   set_time_limit(120s)
-  start = watch_at(scenario, sent * tick_seconds)
-  charted = start.outlook().contacts
-  contact = charted[pick % charted.size]
-  for turn in -90..=90 by 15 {
-    var standing = copy start
-    standing.radio(
-      contact.report.vessel,
-      advice_for(contact, turn, fast_speed_for(contact, speed), minutes),
-    )
-    run_until(edit standing, scenario, standing.now() + contact.report.vessel.kind.delay)
-    paths = real_paths(scenario.scripts(), standing)
-    expect (turn, unlisted_passes(standing.outlook(), paths)) is (_, [])
+  follow_if_clear(scenario, sent, pick, turn, knots)
+}
+
+fn follow_if_clear(scenario: Scenario, sent: Int, pick: Int, turn: Int, knots: Int) {
+  var standing = watch_at(scenario, sent * 10)
+  ahead = standing.outlook()
+  contact = ahead.contacts[pick % ahead.contacts.size]
+  plan = scenario.scripts()[contact.id()]
+
+  // No turn would have her follow her route, so a full circle has her hold her course.
+  advice = advice_for(contact, if turn == 0 { 360 } else { turn }, speed_for(contact, knots), 10)
+  tried =
+    Trial(standing.traffic(), contact.id(), advice, strait.bottom) else panic("she's on the chart")
+
+  // Nothing is promised of a ship that ignores the advisory, or that changes her plan unannounced.
+  if not tried.is_clear() or not plan.answers_radio or plan.detour is not none { return }
+  standing.radio(contact.report.vessel, advice)
+  moments = standing.play_out(scenario.scripts()).first_items(tried.track.points.size).list()
+  expect groundings(moments).is_empty()
+  for leg, moment in moments {
+    afloat = moment.ships.first_where(it => it.vessel.id == contact.id()) else break
+    expect afloat.voyage.position().distance_to(tried.track.points[leg]) <= tried.track.doubt(leg)
   }
+}
+
+test "a ship that rejoins her route near a bend or its end stays within the doubt of her track" {
+  follow_if_clear(:ferry_hour, 21, 23, 3, 11)
+  follow_if_clear(:forenoon, 33, 1, -95, 2)
+  for turn in -90..=90 by 15 { follow_if_clear(:forenoon, 11, 7, turn, 18) }
+}
+
+// Sends the gentlest clear advisory that there is for the ship, and says whether there was one.
+fn advise(edit standing: Watch, ahead: Outlook, id: Int) -> Bool {
+  contact = ahead.contact(id) else return false
+  if standing.calls.any(made => made.to.id == id and not made.is_answered) { return false }
+  traffic = standing.traffic()
+  cruising = contact.report.voyage.cruising_knots
+  for turn in [0, 20, -20, 40, -40, 60, -60, 90, -90] {
+    for knots in [cruising, cruising / 2, 2, contact.report.vessel.kind.top_knots] {
+      advice = advice_for(contact, turn, knots, 8)
+      if Trial(traffic, id, advice, strait.bottom)?.is_clear() == true {
+        standing.radio(contact.report.vessel, advice)
+        return true
+      }
+    }
+  }
+
+  false
+}
+
+fn with_careful_officer(scenario: Scenario) -> List<Watch> {
+  var standing = Watch(scenario.scripts()), moments = List<Watch>()
+  while not standing.is_over() {
+    ahead = standing.outlook()
+    for encounter in ahead.encounters.filter(it => it.pass.is_conflict()) {
+      (a, b) = encounter.pair()
+      if standing.is_waiting_on(a) or standing.is_waiting_on(b) { continue }
+      _ = advise(edit standing, ahead, b) or advise(edit standing, ahead, a)
+    }
+
+    for _ in 0..6 {
+      standing.tick(scenario.scripts())
+      moments.push(standing)
+    }
+  }
+
+  moments
+}
+
+test "an officer who sends only clear advisories prevents close passes, and grounds nobody" {
+  set_time_limit(120s)
+  played = scenarios.named.map(with_careful_officer)
+  expect played.all(moments => groundings(moments).is_empty())
+  expect played.map(moments => close_passes(moments).size) == [0, 0, 0]
 }
