@@ -1,6 +1,6 @@
 // The parts of the chart that never move.
 import ../rules/seabed
-import ../world/scenarios
+import ../world/routes
 import ../world/strait
 import ./contours { line_through, outline }
 import ./lettering
@@ -42,8 +42,8 @@ pub view Scenery() {
 }
 
 view Routes() {
-  <path class="lane" d={line_through(scenarios.eastbound)}/>
-  <path class="lane" d={line_through(scenarios.westbound)}/>
+  <path class="lane" d={line_through(routes.eastbound)}/>
+  <path class="lane" d={line_through(routes.westbound)}/>
   for (x, y, angle) in lane_arrows key angle {
     <path
       class="arrow"
@@ -51,7 +51,7 @@ view Routes() {
       d="M-450-80h550v-140l350 220-350 220v-140h-550z"
     />
   }
-  for i, route in [scenarios.to_kettle, scenarios.to_ansel, scenarios.to_dunlin] key i {
+  for i, route in [routes.to_kettle, routes.to_ansel, routes.to_dunlin] key i {
     <path class="ferry-line" d={line_through(route)}/>
   }
 }

@@ -7,7 +7,7 @@ import random { Rng }
 import ../rules/geometry { Point }
 import ../rules/vessel { Kind }
 import ../rules/voyage { Voyage, tick_seconds }
-import ./scenarios { through }
+import ./routes
 import ./script { Detour, Script }
 import ./watch { watch_seconds }
 
@@ -54,13 +54,6 @@ table knots_range(kind: Kind) -> (Int, Int) {
   :trawler   => (4, 8)
 }
 
-const trawling: List<List<Point>> = [
-  scenarios.west_grounds,
-  through([(12500, 1600), (10900, 3900), (9300, 7100), (7400, 7600), (5600, 9500)]),
-  through([(15400, 9600), (15200, 7600), (13400, 3600), (12500, 1600)]),
-  through([(6200, 1600), (7700, 3300), (6900, 7400), (4500, 9400)]),
-]
-
 // A number has many deals, of which scenarios.stet uses the first that was fit.
 pub fn deal(level: Level, number: Number, attempt: Int) -> List<Script> {
   var dice = random.stream(Int(level) * 1000 + number, attempt)
@@ -103,11 +96,10 @@ fn deal_ship(name: Str, edit dice: Rng) -> Script {
 
 fn deal_route(kind: Kind, edit dice: Rng) -> List<Point> {
   choices = match kind {
-    :tanker | :freighter => [scenarios.eastbound, scenarios.westbound].list()
-    :tow => [scenarios.slow_eastbound, scenarios.slow_westbound].list()
-    :ferry =>
-      [scenarios.to_kettle, scenarios.to_ansel, scenarios.to_dunlin, scenarios.to_marram].list()
-    :trawler => trawling
+    :tanker | :freighter => [routes.eastbound, routes.westbound].list()
+    :tow => [routes.slow_eastbound, routes.slow_westbound].list()
+    :ferry => [routes.to_kettle, routes.to_ansel, routes.to_dunlin, routes.to_marram].list()
+    :trawler => routes.trawling
   }
 
   route = choices[dice.below(choices.size)]

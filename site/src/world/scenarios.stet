@@ -1,6 +1,9 @@
 // The watches that can be stood.
-import ../rules/geometry { Point }
 import ./dealer { Level, Number, deal, last_number }
+import ./routes {
+  eastbound, slow_eastbound, slow_westbound, south_grounds, through, to_ansel, to_dunlin, to_kettle,
+  to_marram, west_grounds, westbound,
+}
 import ./script { Detour, Script }
 
 pub type Scenario = forenoon | ferry_hour | fog | numbered(Level, Number)
@@ -51,25 +54,6 @@ const deals: Str = embed "deals.txt"
 const fit_attempts = deals.words().list().map(word => word.to_int() else panic("not a number"))
 
 expect fit_attempts.size == Level.all.size * last_number
-
-pub fn through(points: [(Int, Int)]) -> List<Point> { points.map(((x, y)) => Point { x, y }) }
-
-pub const eastbound = through([(0, 7000), (9000, 6000), (18000, 6500)])
-pub const westbound = through([(18000, 4800), (9000, 4300), (0, 5300)])
-pub const to_kettle = through([(6200, 1600), (5600, 9500)])
-pub const to_dunlin = through([(12500, 1600), (15400, 9600)])
-pub const to_marram = to_dunlin.reversed()
-
-// This leaves from another berth, so that a ferry that's running late isn't met head on.
-pub const to_ansel = through([(4500, 9400), (6200, 1600)])
-
-// Tows keep to the outer side of their lane.
-pub const slow_eastbound = through([(0, 7200), (9000, 6200), (18000, 6700)])
-pub const slow_westbound = through([(18000, 4600), (9000, 4100), (0, 5100)])
-
-// No route doubles back, since nobody could predict which way a ship would turn to do that.
-const south_grounds = through([(9700, 7900), (11000, 8900), (13600, 8900)])
-pub const west_grounds = through([(4600, 8900), (2500, 8400), (0, 8700)])
 
 const forenoon: List<Script> = [
   Script("Aldebaran", :tanker, 148, eastbound, 12, -390),

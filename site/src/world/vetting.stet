@@ -12,7 +12,8 @@ import ./ship { Ship }
 import ./strait
 import ./watch { Watch, watch_seconds }
 
-// These are the ticket's figures, and not the dealer's.
+// The ships and unattended close passes that README.md promises of each level. They're written out
+// here, and not taken from the dealer, so that a slip in the dealer is found out.
 table has_counts(level: Level, ships: Int, passes: Int) -> Bool {
   :light | 7..=9   | 2..=3 => true
   :busy  | 11..=14 | 4..=7 => true
