@@ -6,7 +6,7 @@
 //     stet build slow/advisory_series.stet && tmp/advisory_series
 import parallel
 import random
-import ../site/src/rules/outlook { Contact }
+import ../site/src/rules/contact { Contact }
 import ../site/src/rules/trial { Trial }
 import ../site/src/rules/voyage { Advice }
 import ../site/src/world/dealer { Level }

@@ -1,6 +1,6 @@
 // A fan ahead of the ship, with a wedge for each turn in the color of its verdict.
+import ../rules/contact { Contact }
 import ../rules/draft { Draft }
-import ../rules/outlook { Contact }
 import ../state/desk
 import ./lettering { Footprint }
 

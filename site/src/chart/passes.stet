@@ -1,5 +1,6 @@
 // Predicted tracks, and the places where ships will pass.
-import ../rules/outlook { Contact, Encounter, Outlook, risk_of }
+import ../rules/contact { Contact }
+import ../rules/outlook { Encounter, Outlook, risk_of }
 import ./contours { line_through }
 
 // A conflict on two ships' expected tracks is drawn with those tracks.

@@ -1,6 +1,7 @@
 // The ships on the chart, where the console reckons that they are.
+import ../rules/contact { Contact }
 import ../rules/geometry { Point }
-import ../rules/outlook { Contact, Outlook }
+import ../rules/outlook { Outlook }
 import ../rules/seabed
 import ../rules/vessel { Kind }
 import ../state/desk

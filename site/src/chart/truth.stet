@@ -1,6 +1,6 @@
 // What only the replay shows: where the ships really were, and where they passed too close.
+import ../rules/contact { Contact }
 import ../rules/geometry { Point }
-import ../rules/outlook { Contact }
 import ../state/session
 import ../world/ship { Ship }
 import ./contours { line_through }

@@ -1,8 +1,9 @@
 // The controls for an advisory that's being tried, and its verdict.
 import icons { Icon }
 import widgets/dialog
+import ../rules/contact { Contact }
 import ../rules/draft { Choice, Draft, durations, least_knots, turn_step, widest_turn }
-import ../rules/outlook { Contact, Encounter, risk_of }
+import ../rules/outlook { Encounter, risk_of }
 import ../rules/track { Departure, Track }
 import ../rules/trial { Trial }
 import ../rules/voyage { Order, tick_seconds }

@@ -1,7 +1,8 @@
 // The ranked list of encounters.
 import fields
 import extra/data_table
-import ../rules/outlook { Contact, Encounter, Risk, risk_of }
+import ../rules/contact { Contact }
+import ../rules/outlook { Encounter, Risk, risk_of }
 import ../rules/passage { shoal_ahead }
 import ../rules/voyage { tick_seconds }
 import ../state/desk

@@ -1,6 +1,6 @@
 // What's known about the chosen ship, and what can be done about her.
 import icons { Icon }
-import ../rules/outlook { Contact }
+import ../rules/contact { Contact }
 import ../state/desk
 import ../state/session
 import ../words

@@ -1,5 +1,5 @@
 // An advisory as the sliders set it, and the verdict that each of their settings would get.
-import ./outlook { Contact }
+import ./contact { Contact }
 import ./seabed { Seabed }
 import ./traffic { Traffic }
 import ./trial { Trial, Verdict }

@@ -1,6 +1,7 @@
 // What the console expects to happen, which it works out from a Plot and the seabed alone.
+import ./contact { Contact, reckon }
 import ./geometry { Point }
-import ./plot { Plot, Report }
+import ./plot { Plot }
 import ./seabed { Seabed }
 import ./track {
   Pass, Track, closest_pass, come_close, first_close_pass, is_first_close_pass, is_track_of,
@@ -11,14 +12,6 @@ import ./ways { Ways, stops_aground }
 
 // A pass that's safe is still listed if it's nearer than this many meters.
 const notable_distance = 1300
-
-// A ship on the chart.
-pub data Contact { report: Report, track: Track }
-
-pub fn Contact.id(self) -> Int { @report.vessel.id }
-pub fn Contact.position(self) -> Point { @track.points[0] }
-pub fn Contact.course(self) -> Int { @track.course.round().to_int_clamped() }
-pub fn Contact.is_under_way(self) -> Bool { @track.points[0] != @track.points[1] }
 
 // A close pass is predicted, or is possible given the ships' uncertainty and the ways that they may
 // go, or is neither.
@@ -154,12 +147,6 @@ pub fn Outlook.new(known: Plot, bottom: Seabed) -> Outlook {
   contacts = known.contacts().map(report => reckon(report, known.now))
   ships = contacts.map(contact => Ways(contact, known.now, bottom))
   Outlook { now: known.now, encounters: ranked_encounters(ships), contacts, ships }
-}
-
-pub fn reckon(report: Report, now: Int) -> Contact {
-  claim identical(result.report, report) and is_track_of(result.track, report, now)
-
-  Contact { report, track: Track(report, now) }
 }
 
 fn ranked_encounters(ships: [Ways]) -> List<Encounter> {

@@ -1,3 +1,4 @@
+import ./plot { Report }
 import ./samples { plot_of, sailing, sea_with_rock }
 import ./voyage { Advice, Order }
 

@@ -1,7 +1,7 @@
 // Whether a ship has enough water, from her report until she's back on her route or surely at its
 // end.
+import ./contact { Contact }
 import ./geometry { Point }
-import ./outlook { Contact }
 import ./reckoning { Reckoning, age_in_ticks, has_arrived_by, is_back_by, place_at, sides }
 import ./seabed { Seabed, is_deep_around }
 import ./stops { has_stayed_afloat, touches_since }

@@ -1,5 +1,6 @@
 // Routine traffic, which is the ships that are in no conflict and need nothing from the officer.
-import ./outlook { Contact, Outlook, risk_of }
+import ./contact { Contact }
+import ./outlook { Outlook, risk_of }
 import ./passage { shoal_ahead }
 import ./seabed { Seabed }
 

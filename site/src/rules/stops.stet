@@ -1,6 +1,6 @@
 // The tracks of a ship that stops on her way, and stays there.
+import ./contact { Contact }
 import ./geometry { Point }
-import ./outlook { Contact }
 import ./plot { Report, fix_error }
 import ./reckoning { Reckoning, age_in_ticks, voyage_after }
 import ./seabed { Seabed, is_deep_around }

@@ -16,7 +16,6 @@ pub type Departure = veers | sails_on | grounds | lingers
 // There's a point for each tick from now, until the horizon or the ship's arrival. `course` and
 // `uncertainty` are those at the first point.
 pub data Track {
-  ship: Int,
   points: List<Point>,
   course: F64,
   uncertainty: Int,
@@ -29,8 +28,7 @@ pub data Track {
 // It has her place at each tick for the full 20 minutes, unless she's reckoned to arrive sooner.
 pub spec fn is_track_of(path: Track, report: Report, now: Int) -> Bool {
   last = path.points.size - 1
-  path.ship == report.vessel.id
-    and path.first_leg == 0
+  path.first_leg == 0
     and path.uncertainty == patch_radius(report, now)
     and (last == 120 or (1 <= last < 120 and has_arrived_by(report, now, none, last)))
     and every tick, point in path.points { place_at(report, now, none, tick) == point }
@@ -48,7 +46,7 @@ pub fn Track.new(report: Report, now: Int) -> Track {
     if reckoned.voyage.has_arrived() { break }
   }
 
-  Track { ship: report.vessel.id, points, course, uncertainty: report.uncertainty(now) }
+  Track { points, course, uncertainty: report.uncertainty(now) }
 }
 
 // A prediction gets a meter less sure with each tick. This is its doubt at the end of a leg.

@@ -37,7 +37,7 @@ test "a track ends early only where the ship arrives" {
 // One ship lies still, and the other is this many meters east of her at each tick.
 fn first_pass_at(gaps: [Int]) -> Pass? {
   points = gaps.map(x => Point { x, y: 0 })
-  moving = Track { ship: 1, points, course: 0.0, uncertainty: 0 }
+  moving = Track { points, course: 0.0, uncertainty: 0 }
   first_close_pass(moving, Track { ..moving, points: gaps.map(_ => Point { x: 0, y: 0 }) })
 }
 

@@ -1,5 +1,5 @@
 // Every track that an advisory has to keep clear of.
-import ./outlook { reckon }
+import ./contact { reckon }
 import ./plot { Plot, Report, is_obeying }
 import ./seabed { Seabed }
 import ./voyage { Order }

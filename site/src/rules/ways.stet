@@ -1,6 +1,6 @@
 // The ways that a ship may go in the next 20 minutes, if she keeps to one plan.
+import ./contact { Contact }
 import ./geometry { Point, is_near }
-import ./outlook { Contact }
 import ./reckoning { Reckoning, age_in_ticks, has_arrived_by, place_at, sides }
 import ./seabed { Seabed }
 import ./stops { is_covered, strandings, waiting, waits_at }

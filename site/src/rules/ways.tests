@@ -1,4 +1,4 @@
-import ./outlook { reckon }
+import ./contact { reckon }
 import ./samples { sailing, sea_with_rock }
 import ./voyage { Advice, Order }
 

@@ -1,7 +1,8 @@
 // A ship that follows a clear advisory never goes aground, and makes no close pass for 20 minutes.
 // These follow the real ships, even after the watch is over, so they don't depend on how far the
 // console looks.
-import ../rules/outlook { Contact, Outlook }
+import ../rules/contact { Contact }
+import ../rules/outlook { Outlook }
 import ../rules/samples { plot_of }
 import ../rules/traffic { Traffic }
 import ../rules/trial { Trial }

@@ -1,8 +1,9 @@
 // What really comes of an advisory, found by following the real ships. The page never runs this.
 // The tests and slow/ check the console by it, so it does its own sums, even where rules/ has some
 // that look the same.
+import ../rules/contact { Contact }
 import ../rules/geometry { Point, miss_distance }
-import ../rules/outlook { Contact, Outlook }
+import ../rules/outlook { Outlook }
 import ../rules/plot { Report }
 import ../rules/voyage { Advice, Order, tick_seconds }
 import ./script { Script }

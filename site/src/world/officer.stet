@@ -1,7 +1,8 @@
 // The officer of the worked answer. She's handed only what's on the console, and nothing here knows
 // of the real ships or their scripts.
+import ../rules/contact { Contact }
 import ../rules/draft { Draft, durations, least_knots }
-import ../rules/outlook { Contact, Encounter, Outlook, risk_of }
+import ../rules/outlook { Encounter, Outlook, risk_of }
 import ../rules/track { Track, closest_pass }
 import ../rules/traffic { Traffic }
 import ../rules/voyage { Advice, Order }

@@ -1,6 +1,7 @@
 // Looking back over a watch: the close passes that really happened, and when each was foreseeable.
+import ../rules/contact { reckon }
 import ../rules/geometry { Point, miss_distance }
-import ../rules/outlook { Risk, reckon, risk_of, worst_encounter }
+import ../rules/outlook { Risk, risk_of, worst_encounter }
 import ../rules/plot { Plot, Report }
 import ../rules/track { Pass, horizon_ticks, safe_distance }
 import ../rules/vessel { Vessel }

@@ -1,6 +1,6 @@
 // The watches, ships and drawn settings that the tests of whole watches share.
+import ../rules/contact { Contact }
 import ../rules/geometry { Point }
-import ../rules/outlook { Contact }
 import ./scenarios { Scenario }
 import ./script { Script }
 import ./watch { Watch }
