@@ -54,15 +54,15 @@ fn encounter_at(pass: Pass, a: Contact, b: Contact) -> Encounter {
 
 // The next close pass that's expected, or else the nearest conflict on any of their ways.
 pub fn worst_encounter(a: Ways, b: Ways) -> Encounter {
-  claim result.pair() == (a.all[0].id(), b.all[0].id())
+  claim result.pair() == (a.expected().id(), b.expected().id())
   claim result.pass.is_conflict() == not keep_clear_every_way(a, b)
-  claim if come_close(a.all[0].track, b.all[0].track) {
-    is_first_close_encounter(result, a.all[0], b.all[0])
+  claim if come_close(a.expected().track, b.expected().track) {
+    is_first_close_encounter(result, a.expected(), b.expected())
   }
 
-  expected = Encounter(a.all[0], b.all[0])
+  expected = Encounter(a.expected(), b.expected())
   if expected.pass.distance < safe_distance
-      and first_close_encounter(a.all[0], b.all[0]) is some(next) {
+      and first_close_encounter(a.expected(), b.expected()) is some(next) {
     return next
   }
 
@@ -77,7 +77,7 @@ pub fn worst_encounter(a: Ways, b: Ways) -> Encounter {
 fn nearest_conflict(a: Ways, b: Ways) -> Encounter? {
   claim (result is none) == keep_clear_every_way(a, b)
   claim if result is some(found) {
-    found.pass.is_conflict() and found.pair() == (a.all[0].id(), b.all[0].id())
+    found.pass.is_conflict() and found.pair() == (a.expected().id(), b.expected().id())
   }
 
   var nearest: Encounter? = none
@@ -132,7 +132,7 @@ pub type Outlook {
 pub fn Outlook.new(known: Plot, bottom: Seabed) -> Outlook {
   claim result.now == known.now
   claim identical(result.contacts, known.contacts().map(report => reckon(report, known.now)))
-  claim identical(result.ships.map(ways => ways.all[0]), result.contacts)
+  claim identical(result.ships.map(ways => ways.expected()), result.contacts)
   claim every ways in result.ships { ways.now == known.now and stops_aground(ways, bottom) }
   claim identical(result.encounters, ranked_encounters(result.ships))
 
@@ -153,7 +153,7 @@ fn ranked_encounters(ships: [Ways]) -> List<Encounter> {
   // No conflict is left off the list, whichever way each ship goes, and nor is the next close pass
   // of any two ships' expected tracks.
   claim every j in 0..ships.size {
-    every i in 0..j { is_covered(ships[i], ships[j], result) }
+    every i in 0..j { is_listed(ships[i], ships[j], result) }
   }
 
   claim every i in 1..result.size { result[i - 1].rank() <= result[i].rank() }
@@ -161,12 +161,13 @@ fn ranked_encounters(ships: [Ways]) -> List<Encounter> {
   var found = List<Encounter>()
   for j in 0..ships.size {
     for i in 0..j {
+      // Every conflict among the ships before `j` is listed.
       invariant every b in 0..j {
-        every a in 0..b { is_covered(ships[a], ships[b], found) }
+        every a in 0..b { is_listed(ships[a], ships[b], found) }
       }
 
-      // This ship is covered against each one before `i`.
-      invariant every a in 0..i { is_covered(ships[a], ships[j], found) }
+      // So is this ship's conflict with each one before `i`.
+      invariant every a in 0..i { is_listed(ships[a], ships[j], found) }
 
       encounter = worst_encounter(ships[i], ships[j])
       if encounter.is_worth_listing() { found.push(encounter) }
@@ -177,8 +178,8 @@ fn ranked_encounters(ships: [Ways]) -> List<Encounter> {
   found
 }
 
-spec fn is_covered(a: Ways, b: Ways, listed: [Encounter]) -> Bool {
-  (first, second) = (a.all[0], b.all[0])
+spec fn is_listed(a: Ways, b: Ways, listed: [Encounter]) -> Bool {
+  (first, second) = (a.expected(), b.expected())
   keep_clear_every_way(a, b) or any encounter in listed {
     encounter.pair() == (first.id(), second.id())
       and encounter.pass.is_conflict()

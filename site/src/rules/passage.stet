@@ -2,7 +2,9 @@
 // end.
 import ./contact { Contact }
 import ./geometry { Point }
-import ./reckoning { Reckoning, age_in_ticks, has_arrived_by, is_back_by, place_at, sides }
+import ./reckoning {
+  Reckoning, age_in_ticks, has_arrived_by, is_back_by, is_still_on, place_at, sides,
+}
 import ./seabed { Seabed, is_deep_around }
 import ./stops { has_stayed_afloat, touches_since }
 import ./track { Track, horizon_ticks }
@@ -30,12 +32,12 @@ pub spec fn is_deep_along(bottom: Seabed, points: [Point], margin: Int, needed: 
 pub spec fn is_whole_way(ship: Contact, now: Int, side: Point, points: [Point]) -> Bool {
   last = points.size - 1
   last >= 1
-    and keeps_up(ship, now, side, points)
+    and stays_near_her(ship, now, side, points)
     and (has_arrived_by(ship.report, now, side, last)
       or (last >= 120 and is_back_by(ship.report, now, side, last)))
 }
 
-spec fn keeps_up(ship: Contact, now: Int, side: Point, points: [Point]) -> Bool {
+spec fn stays_near_her(ship: Contact, now: Int, side: Point, points: [Point]) -> Bool {
   every tick in 1..points.size {
     place_at(ship.report, now, side, tick) is some(at)
       and (at == points[tick] or at.distance_to(points[tick]) <= ship.track.uncertainty + tick + 50)
@@ -75,11 +77,11 @@ pub fn Passage.new(ship: Contact, now: Int, bottom: Seabed) -> Passage {
 
   shoal = first_shoal(ship.track, ship.report.vessel.depth_needed(), bottom)
   if shoal is not none { return Passage { points: ship.track.points, shoal } }
-  reckoned = follow(ship, now, sides[0], ship.track.points, bottom)
+  reckoned = side_passage(ship, now, sides[0], ship.track.points, bottom)
   if reckoned.shoal is not none { return reckoned }
 
   for side in sides[1..] {
-    strayed = follow(ship, now, side, reckoned.points, bottom)
+    strayed = side_passage(ship, now, side, reckoned.points, bottom)
     if strayed.shoal is not none { return strayed }
   }
 
@@ -92,9 +94,11 @@ pub fn shoal_ahead(ship: Contact, now: Int, bottom: Seabed) -> Int? {
   if ship.report.voyage.orders.is_empty() { none } else { Passage(ship, now, bottom).shoal }
 }
 
-// Sails her toward `side`. The `known` points are deep, and stand for her until she parts from them
-// or outlasts them.
-fn follow(ship: Contact, now: Int, side: Point, known: [Point], bottom: Seabed) -> Passage {
+// Sails her toward `side`, to judge her depth. The `known` points are deep, and stand for her until
+// she parts from them or outlasts them. `side_way` in ways.stet, which judges her passes, parts at
+// her doubt and ends at 20 minutes. This parts `shoal_margin` farther out, since depth is judged
+// that much wider, and goes on until she's back on her route.
+fn side_passage(ship: Contact, now: Int, side: Point, known: [Point], bottom: Seabed) -> Passage {
   spec needed = ship.report.vessel.depth_needed()
   proved require is_deep_along(bottom, known, ship.track.uncertainty + 50, needed)
   claim if result.shoal is none {
@@ -111,15 +115,13 @@ fn follow(ship: Contact, now: Int, side: Point, known: [Point], bottom: Seabed) 
     invariant points.size >= 1 and is_deep_along(bottom, points, margin, needed)
     invariant has_parted
       or (points.size <= known.size and points[points.size - 1] == known[points.size - 1])
-    invariant keeps_up(ship, now, side, points)
+    invariant stays_near_her(ship, now, side, points)
     invariant reckoned.ticks == age_in_ticks(ship.report, now) + points.size - 1
 
     (leg, end) = (points.size - 1, points.size)
     reckoned.sail_on()
     at = reckoned.voyage.position()
-    has_parted = has_parted
-      or end >= known.size
-      or at.distance_to(known[end]) > ship.track.doubt(leg) + shoal_margin
+    has_parted = has_parted or not is_still_on(known, end, at, ship.track.doubt(leg) + shoal_margin)
     points.push(if has_parted { at } else { known[end] })
 
     // The margin widens past the horizon, so even a ship that never got back would end at a shore.

@@ -36,8 +36,15 @@ pub fn Reckoning.new(report: Report, now: Int, side: Point? = none) -> Reckoning
   claim result.ticks == age_in_ticks(report, now)
 
   var reckoned = Reckoning { report, side, ticks: 0, voyage: at_fix(report.voyage, side) }
-  for _ in 0..max(now - report.taken, 0).ceil_div(tick_seconds) { reckoned.sail_on() }
+  for _ in 0..ticks_since(report, now) { reckoned.sail_on() }
   reckoned
+}
+
+// The ticks that she has to be sailed for, from her report until `now`.
+pub fn ticks_since(report: Report, now: Int) -> Int {
+  claim result == age_in_ticks(report, now)
+
+  max(now - report.taken, 0).ceil_div(tick_seconds)
 }
 
 pub fn Reckoning.sail_on(edit self) {
@@ -55,6 +62,11 @@ fn at_fix(take voyage: Voyage, side: Point?) -> Voyage {
 fn sail_tick(edit voyage: Voyage, kind: Kind, time: Int, side: Point?) {
   voyage.sail(kind, time, is_unlucky: side is not none)
   if side is some(toward) { voyage.shift(toward, 1) }
+}
+
+// Whether the `known` points still stand for a ship that's been sailed to `at` by this tick.
+pub fn is_still_on(known: [Point], tick: Int, at: Point, within: Int) -> Bool {
+  tick < known.size and at.distance_to(known[tick]) <= within
 }
 
 // Where she is, this many ticks after `now`.

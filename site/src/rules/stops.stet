@@ -2,10 +2,9 @@
 import ./contact { Contact }
 import ./geometry { Point }
 import ./plot { Report, fix_error }
-import ./reckoning { Reckoning, age_in_ticks, voyage_after }
+import ./reckoning { Reckoning, age_in_ticks, ticks_since, voyage_after }
 import ./seabed { Seabed, is_deep_around }
 import ./track { Departure, Track, horizon_ticks }
-import ./voyage { tick_seconds }
 
 // `stop` forks from `path` at this tick, and stays put until the 20 minutes are up.
 pub spec fn waits_at(stop: Track, path: Track, tick: Int) -> Bool {
@@ -24,12 +23,12 @@ pub fn waiting(path: Track, tick: Int, departure: Departure) -> Track {
 }
 
 // There's one for each place where she may go aground on these paths, or may have since her report.
-// She's taken to be as far off them as a stray is. A silent ship's whole patch would reach some
+// She's taken to be as far off them as on a side way. A silent ship's whole patch would reach some
 // shoal from anywhere, and she'd be stopped all along the strait.
 pub fn strandings(ship: Contact, paths: [Track], now: Int, bottom: Seabed) -> List<Track> {
   claim every path in paths {
     every tick in path.first_leg..path.points.size {
-      is_covered(ship.report, now, path, tick, bottom, result)
+      floats_or_stops_at(ship.report, now, path, tick, bottom, result)
     }
   }
 
@@ -38,7 +37,7 @@ pub fn strandings(ship: Contact, paths: [Track], now: Int, bottom: Seabed) -> Li
       or any path in paths { stop.uncertainty == path.uncertainty }
   }
 
-  age = max(now - ship.report.taken, 0).ceil_div(tick_seconds)
+  age = ticks_since(ship.report, now)
   draft = ship.report.vessel.draft
   var stops = touches_since(ship.report, now, bottom)
     .map(at => waiting(Track { ..ship.track, points: [at] }, 0, :grounds))
@@ -54,7 +53,7 @@ pub fn strandings(ship: Contact, paths: [Track], now: Int, bottom: Seabed) -> Li
 }
 
 // She floats everywhere near her place at this tick, or else one of the stops is there.
-pub spec fn is_covered(
+pub spec fn floats_or_stops_at(
   report: Report,
   now: Int,
   path: Track,
@@ -72,7 +71,7 @@ pub fn touches_since(report: Report, now: Int, bottom: Seabed) -> List<Point> {
   claim if result.is_empty() { has_stayed_afloat(report, now, bottom) }
 
   var places = List<Point>(), reckoned = Reckoning(report, report.taken)
-  for tick in 0..max(now - report.taken, 0).ceil_div(tick_seconds) {
+  for tick in 0..ticks_since(report, now) {
     at = reckoned.voyage.position()
     if may_touch(at, fix_error + tick, report.vessel.draft, bottom) { places.push(at) }
     reckoned.sail_on()

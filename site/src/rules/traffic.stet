@@ -17,11 +17,11 @@ pub type Traffic {
 }
   claim every ways in @plans { ways.now == @known.now }
   claim every ways in @plans {
-    identical(ways.all[0], reckon(ways.all[0].report, @known.now))
+    identical(ways.expected(), reckon(ways.expected().report, @known.now))
   }
   claim every _, report in @known.latest {
     report.voyage.route.size < 2
-      or has_every_plan(@plans.map(ways => ways.all[0].report), report, @unanswered, [])
+      or has_every_plan(@plans.map(ways => ways.expected().report), report, @unanswered, [])
   }
 
 pub fn Traffic.new(take known: Plot, take unanswered: List<Unanswered>, bottom: Seabed) -> Traffic {

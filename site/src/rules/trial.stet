@@ -203,7 +203,7 @@ spec fn is_clear_plan(plan: Report, traffic: Traffic, bottom: Seabed) -> Bool {
 // afloat, and has 2 m under her keel, within her uncertainty and 50 m more, until she's back on her
 // route or has arrived.
 spec fn are_clear_ways(ways: Ways, plan: Report, traffic: Traffic, bottom: Seabed) -> Bool {
-  ship = ways.all[0]
+  ship = ways.expected()
   (margin, needed) = (ship.track.uncertainty + 50, plan.vessel.draft + 20)
   identical(ship.report, plan)
     and ways.now == traffic.known.now
@@ -250,7 +250,7 @@ spec fn is_sure_pass(conflict: Encounter, path: Track, expected: Track) -> Bool 
 // At no instant is `path` within 500 m of where this report has its ship going.
 spec fn misses(path: Track, report: Report, traffic: Traffic) -> Bool {
   any ways in traffic.plans {
-    other = ways.all[0].track
+    other = ways.expected().track
     is_track_of(other, report, traffic.known.now) and makes_no_close_pass(path, other)
   }
 }

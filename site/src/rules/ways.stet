@@ -1,29 +1,35 @@
-// The ways that a ship may go in the next 20 minutes, if she keeps to one plan.
+// The ways that a ship may go in the next 20 minutes, if she keeps to one plan. A way is one track
+// that she may take: the one that's expected of her, or one on which she strays from it or stops.
 import ./contact { Contact }
 import ./geometry { Point, is_near }
-import ./reckoning { Reckoning, age_in_ticks, has_arrived_by, place_at, sides }
+import ./reckoning { Reckoning, age_in_ticks, has_arrived_by, is_still_on, place_at, sides }
 import ./seabed { Seabed }
-import ./stops { is_covered, strandings, waiting, waits_at }
+import ./stops { floats_or_stops_at, strandings, waiting, waits_at }
 import ./track { Departure, Track, horizon_ticks, is_track_of }
 
 // The first is the way that she's expected to go, and the others each fork from it.
 pub type Ways { pub readonly now: Int, pub readonly all: List<Contact> }
-  claim @all.size >= 1 and is_track_of(@all[0].track, @all[0].report, @now)
+  claim @all.size >= 1 and is_track_of(@expected().track, @expected().report, @now)
   claim every way in @all {
-    identical(way.report, @all[0].report) and way.track.uncertainty == @all[0].track.uncertainty
+    identical(way.report, @expected().report)
+      and way.track.uncertainty == @expected().track.uncertainty
   }
   // A ship that's been silent for over two minutes is somewhere for the whole 20 minutes.
-  claim if @now - @all[0].report.taken > 120 and @all[0].track.points.size < 121 {
+  claim if @now - @expected().report.taken > 120 and @expected().track.points.size < 121 {
     any way in @all {
-      waits_at(way.track, @all[0].track, @all[0].track.points.size - 1)
+      waits_at(way.track, @expected().track, @expected().track.points.size - 1)
     }
   }
   // Toward whichever side she's sailed, she's on one of these ways until she has arrived.
-  claim every side in sides { has_fork(@all.map(way => way.track), @all[0], @now, side) }
+  claim every side in sides {
+    has_fork(@all.map(way => way.track), @expected(), @now, side)
+  }
+
+pub fn Ways.expected(self) -> read Contact { @all[0] }
 
 pub fn Ways.new(ship: Contact, now: Int, bottom: Seabed) -> Ways {
   proved require is_track_of(ship.track, ship.report, now)
-  claim result.now == now and identical(result.all[0], ship)
+  claim result.now == now and identical(result.expected(), ship)
   claim stops_aground(result, bottom)
 
   var tracks: List<Track> = [ship.track]
@@ -31,7 +37,7 @@ pub fn Ways.new(ship: Contact, now: Int, bottom: Seabed) -> Ways {
     invariant every path in tracks { path.uncertainty == ship.track.uncertainty }
     invariant every done in 0..i { has_fork(tracks, ship, now, sides[done]) }
 
-    fork = stray(ship, now, side)
+    fork = side_way(ship, now, side)
     if fork.first_leg < fork.points.size - 1 { tracks.push(fork) }
   }
 
@@ -54,29 +60,36 @@ pub fn Ways.new(ship: Contact, now: Int, bottom: Seabed) -> Ways {
 
 // If she has taken advice, she stops wherever her expected track may put her aground.
 pub spec fn stops_aground(ways: Ways, bottom: Seabed) -> Bool {
-  ship = ways.all[0]
+  ship = ways.expected()
   ship.report.voyage.orders.is_empty() or every tick in 0..ship.track.points.size {
-    is_covered(ship.report, ways.now, ship.track, tick, bottom, ways.all.map(way => way.track))
+    floats_or_stops_at(
+      ship.report,
+      ways.now,
+      ship.track,
+      tick,
+      bottom,
+      ways.all.map(way => way.track),
+    )
   }
 }
 
 // A fork that never leaves her expected track has no leg to be judged, and so can be left out.
 spec fn has_fork(tracks: [Track], ship: Contact, now: Int, side: Point) -> Bool {
   any fork: Track {
-    follows(fork, ship, now, side)
+    is_whole_fork(fork, ship, now, side)
       and (fork.first_leg == fork.points.size - 1 or any path in tracks { identical(path, fork) })
   }
 }
 
 // It follows her, sailed toward `side`, for 20 minutes or until she has arrived.
-spec fn follows(fork: Track, ship: Contact, now: Int, side: Point) -> Bool {
+spec fn is_whole_fork(fork: Track, ship: Contact, now: Int, side: Point) -> Bool {
   last = fork.points.size - 1
   (last == 120 or (1 <= last < 120 and has_arrived_by(ship.report, now, side, last)))
-    and keeps_up(fork, ship, now, side)
+    and is_fork_so_far(fork, ship, now, side)
 }
 
 // It's the same as her expected track up to its first leg, and she's always within its doubt.
-spec fn keeps_up(fork: Track, ship: Contact, now: Int, side: Point) -> Bool {
+spec fn is_fork_so_far(fork: Track, ship: Contact, now: Int, side: Point) -> Bool {
   fork.uncertainty == ship.track.uncertainty
     and fork.first_leg < min(fork.points.size, ship.track.points.size)
     and (every tick in 0..=fork.first_leg { fork.points[tick] == ship.track.points[tick] })
@@ -86,24 +99,23 @@ spec fn keeps_up(fork: Track, ship: Contact, now: Int, side: Point) -> Bool {
     }
 }
 
-// Sails her toward `side`. Her expected track stands for her until she leaves its doubt or outlasts
-// it.
-fn stray(ship: Contact, now: Int, side: Point) -> Track {
+// Sails her toward `side`, to judge her passes. They're judged on her doubt, so her expected track
+// stands for her until she leaves that doubt or outlasts the track. `side_passage` in passage.stet
+// sails her the same way to judge her depth, but it parts later and goes on for longer.
+fn side_way(ship: Contact, now: Int, side: Point) -> Track {
   proved require ship.track.points.size >= 1 and ship.track.uncertainty >= 0
-  claim follows(result, ship, now, side)
+  claim is_whole_fork(result, ship, now, side)
 
   known = ship.track.points
   var reckoned = Reckoning(ship.report, now, side: side)
   var fork = Track { ..ship.track, points: [known[0]], first_leg: 0 }
   for leg in 0..horizon_ticks {
-    invariant fork.points.size == leg + 1 and keeps_up(fork, ship, now, side)
+    invariant fork.points.size == leg + 1 and is_fork_so_far(fork, ship, now, side)
     invariant reckoned.ticks == age_in_ticks(ship.report, now) + leg
 
     reckoned.sail_on()
     at = reckoned.voyage.position()
-    if fork.first_leg == leg
-        and leg + 1 < known.size
-        and at.distance_to(known[leg + 1]) <= fork.doubt(leg) {
+    if fork.first_leg == leg and is_still_on(known, leg + 1, at, fork.doubt(leg)) {
       fork.points.push(known[leg + 1])
       fork.first_leg += 1
     } else {

@@ -25,8 +25,8 @@ proof fn misses_every_charted_ship(path: Track, ship: Int, traffic: Traffic) {
   }
 
   prove every ways in traffic.plans {
-    if ways.all[0].report.vessel.id != ship { makes_no_close_pass(path, ways.all[0].track) }
+    if ways.expected().report.vessel.id != ship { makes_no_close_pass(path, ways.expected().track) }
   } by {
-    no_conflict_no_close_pass(path, ways.all[0].track)
+    no_conflict_no_close_pass(path, ways.expected().track)
   }
 }
