@@ -1,6 +1,6 @@
 // The chart, which is drawn in meters.
 import extra/zoomable { Zoom, Zoomable }
-import ../rules/outlook { Encounter }
+import ../rules/encounter { Encounter }
 import ../rules/seabed
 import ../state/desk
 import ../state/hiding

@@ -1,6 +1,6 @@
 // The figures of the passes that the chosen ship, or the advisory that's being tried, would make.
 import ../rules/contact { Contact }
-import ../rules/outlook { Encounter, risk_of }
+import ../rules/encounter { Encounter, risk_of }
 import ../state/desk
 import ../state/session
 import ../words

@@ -1,6 +1,7 @@
 // Predicted tracks, and the places where ships will pass.
 import ../rules/contact { Contact }
-import ../rules/outlook { Encounter, Outlook, risk_of }
+import ../rules/encounter { Encounter, risk_of }
+import ../rules/outlook { Outlook }
 import ./contours { line_through }
 
 // A conflict on two ships' expected tracks is drawn with those tracks.

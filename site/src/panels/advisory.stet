@@ -3,7 +3,7 @@ import icons { Icon }
 import widgets/dialog
 import ../rules/contact { Contact }
 import ../rules/draft { Choice, Draft, durations, least_knots, turn_step, widest_turn }
-import ../rules/outlook { Encounter, risk_of }
+import ../rules/encounter { Encounter, risk_of }
 import ../rules/track { Departure, Track }
 import ../rules/trial { Trial }
 import ../rules/voyage { Order, tick_seconds }

@@ -2,7 +2,7 @@
 import fields
 import extra/data_table
 import ../rules/contact { Contact }
-import ../rules/outlook { Encounter, Risk, risk_of }
+import ../rules/encounter { Encounter, Risk, risk_of }
 import ../rules/passage { shoal_ahead }
 import ../rules/voyage { tick_seconds }
 import ../state/desk

@@ -1,6 +1,6 @@
 // The replay's slider, over a lane for each close pass that shows what the console was saying of
 // it.
-import ../rules/outlook { Risk }
+import ../rules/encounter { Risk }
 import ../rules/voyage { tick_seconds }
 import ../state/session
 import ../world/review { Finding }

@@ -1,5 +1,5 @@
 // The worked answer's calls, and what each was for.
-import ../rules/outlook { Encounter, risk_of }
+import ../rules/encounter { Encounter, risk_of }
 import ../state/session
 import ../words
 import ../world/answer { Answer }

@@ -1,6 +1,7 @@
 // Routine traffic, which is the ships that are in no conflict and need nothing from the officer.
 import ./contact { Contact }
-import ./outlook { Outlook, risk_of }
+import ./encounter { risk_of }
+import ./outlook { Outlook }
 import ./passage { shoal_ahead }
 import ./seabed { Seabed }
 

@@ -1,6 +1,6 @@
 // Trying an advisory before it's sent.
 import ./contact { Contact, reckon }
-import ./outlook { Encounter, first_close_encounter, risk_of }
+import ./encounter { Encounter, first_close_encounter, risk_of }
 import ./passage { Passage, is_deep_along, is_deep_every_way }
 import ./plot { Plot, Report, is_obeying }
 import ./seabed { Seabed }

@@ -1,6 +1,6 @@
 // The watch that's being stood or replayed, and its clock.
 import router
-import ../rules/outlook { Encounter, risk_of }
+import ../rules/encounter { Encounter, risk_of }
 import ../rules/vessel { Vessel }
 import ../rules/voyage { Advice, tick_seconds }
 import ../words

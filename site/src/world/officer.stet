@@ -2,7 +2,8 @@
 // of the real ships or their scripts.
 import ../rules/contact { Contact }
 import ../rules/draft { Draft, durations, least_knots }
-import ../rules/outlook { Encounter, Outlook, risk_of }
+import ../rules/encounter { Encounter, risk_of }
+import ../rules/outlook { Outlook }
 import ../rules/track { Track, closest_pass }
 import ../rules/traffic { Traffic }
 import ../rules/voyage { Advice, Order }

@@ -1,7 +1,8 @@
 // Looking back over a watch: the close passes that really happened, and when each was foreseeable.
 import ../rules/contact { reckon }
+import ../rules/encounter { Risk, risk_of }
 import ../rules/geometry { Point, miss_distance }
-import ../rules/outlook { Risk, risk_of, worst_encounter }
+import ../rules/outlook { row_for }
 import ../rules/plot { Plot, Report }
 import ../rules/track { Pass, horizon_ticks, safe_distance }
 import ../rules/vessel { Vessel }
@@ -180,10 +181,7 @@ fn predict(known: Plot, pass: ClosePass) -> Pass? {
 
 // What the list of encounters makes of two reports.
 fn listed_pass(a: Report, b: Report, now: Int) -> Pass {
-  worst_encounter(
-    Ways(reckon(a, now), now, strait.bottom),
-    Ways(reckon(b, now), now, strait.bottom),
-  ).pass
+  row_for(Ways(reckon(a, now), now, strait.bottom), Ways(reckon(b, now), now, strait.bottom)).pass
 }
 
 // Why `after` warns of the pass, when `before` didn't a tick earlier.
