@@ -78,6 +78,14 @@ pub fn nearest_conflict(ship: Contact, other: Ways) -> Encounter? {
     found.pass.is_conflict() and found.pair() == (ship.id(), other.expected().id())
   }
 
+  claim if result is some(found) {
+    (any way in other.all { found.pass == closest_pass(ship.track, way.track) })
+      and every way in other.all {
+        keep_clear(ship.track, way.track)
+          or found.pass.distance <= closest_pass(ship.track, way.track).distance
+      }
+  }
+
   var nearest: Encounter? = none
   for way in other.all {
     pass = closest_pass(ship.track, way.track)

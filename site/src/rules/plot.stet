@@ -114,6 +114,10 @@ pub fn Plot.contacts(self) -> List<Report> {
       and identical(@latest.get(contact.vessel.id), some(contact))
   }
 
+  claim every j in 0..result.size {
+    every i in 0..j { result[i].vessel.id != result[j].vessel.id }
+  }
+
   @latest.values().filter(report => not report.voyage.has_arrived())
 }
 

@@ -1,5 +1,5 @@
 // Every track that an advisory has to keep clear of.
-import ./contact { reckon }
+import ./contact { Contact, reckon }
 import ./plot { Plot, Report, is_obeying }
 import ./seabed { Seabed }
 import ./voyage { Order }
@@ -8,30 +8,57 @@ import ./ways { Ways, stops_aground }
 // An advisory that was sent, and that the ship may or may not be following.
 pub data Unanswered { ship: Int, order: Order }
 
+// One ship's ways, on each plan that she may be following. The first is the plan that she reported.
+pub type Plans { pub readonly all: List<Ways> }
+  claim @all.size >= 1
+  claim every ways in @all { ways.expected().id() == @expected().id() }
+
+// This is the track that the chart and the list expect of her.
+pub fn Plans.expected(self) -> read Contact { @all[0].expected() }
+
+fn Plans.new(report: Report, unanswered: [Unanswered], now: Int, bottom: Seabed) -> Plans {
+  claim identical(result.expected().report, report) and are_reckoned(result, unanswered, now)
+  claim every ways in result.all { stops_aground(ways, bottom) }
+
+  plans = plans_of(report, unanswered, [])
+  Plans { all: plans.map(plan => Ways(reckon(plan, now), now, bottom)) }
+}
+
+// Every plan that she may be following is there, and is reckoned to the time `now`.
+spec fn are_reckoned(plans: Plans, unanswered: [Unanswered], now: Int) -> Bool {
+  reports = plans.all.map(ways => ways.expected().report)
+  has_every_plan(reports, plans.expected().report, unanswered, []) and every ways in plans.all {
+    ways.now == now and identical(ways.expected(), reckon(ways.expected().report, now))
+  }
+}
+
 // A trial takes one of these and not a list, so that no caller can leave a ship out.
 pub type Traffic {
   pub readonly known: Plot,
   pub readonly unanswered: List<Unanswered>,
-  // There's one for each plan of each ship.
-  pub readonly plans: List<Ways>,
+  pub readonly ships: List<Plans>,
 }
-  claim every ways in @plans { ways.now == @known.now }
-  claim every ways in @plans {
-    identical(ways.expected(), reckon(ways.expected().report, @known.now))
-  }
+  claim every plans in @ships { are_reckoned(plans, @unanswered, @known.now) }
+  // Each ship on the chart is there just once, with her latest report.
   claim every _, report in @known.latest {
     report.voyage.route.size < 2
-      or has_every_plan(@plans.map(ways => ways.expected().report), report, @unanswered, [])
+      or any plans in @ships { identical(plans.expected().report, report) }
+  }
+  claim every plans in @ships {
+    identical(@known.latest.get(plans.expected().id()), some(plans.expected().report))
+  }
+  claim every j in 0..@ships.size {
+    every i in 0..j { @ships[i].expected().id() != @ships[j].expected().id() }
   }
 
 pub fn Traffic.new(take known: Plot, take unanswered: List<Unanswered>, bottom: Seabed) -> Traffic {
   claim identical(result.known, old known) and identical(result.unanswered, old unanswered)
-  claim every ways in result.plans { stops_aground(ways, bottom) }
+  claim every plans in result.ships {
+    every ways in plans.all { stops_aground(ways, bottom) }
+  }
 
-  reports = known.contacts().flat_map(report => plans_of(report, unanswered, []))
-  prove every report in known.contacts() { has_every_plan(reports, report, unanswered, []) }
-  plans = reports.map(report => Ways(reckon(report, known.now), known.now, bottom))
-  Traffic { known, unanswered, plans }
+  ships = known.contacts().map(report => Plans(report, unanswered, known.now, bottom))
+  Traffic { known, unanswered, ships }
 }
 
 // She's there as having taken none of the advisories that she hasn't answered, any one of them, or

@@ -17,16 +17,16 @@ proof fn tried_every_plan(
 }
 
 proof fn misses_every_charted_ship(path: Track, ship: Int, traffic: Traffic) {
-  require path.uncertainty >= 0
-    and path.first_leg == 0
-    and keeps_clear_of_all(path, ship, traffic.plans)
+  require path.uncertainty >= 0 and path.first_leg == 0 and keeps_clear_of_all(path, ship, traffic)
   claim every id, report in traffic.known.latest {
     id == ship or report.voyage.route.size < 2 or misses(path, report, traffic)
   }
 
-  prove every ways in traffic.plans {
-    if ways.expected().report.vessel.id != ship { makes_no_close_pass(path, ways.expected().track) }
+  prove every plans in traffic.ships {
+    if plans.expected().report.vessel.id != ship {
+      makes_no_close_pass(path, plans.expected().track)
+    }
   } by {
-    no_conflict_no_close_pass(path, ways.expected().track)
+    no_conflict_no_close_pass(path, plans.expected().track)
   }
 }

@@ -1,0 +1,94 @@
+// The lines of a verdict: one for each ship that's in conflict with a way of the advised ship's.
+import ./contact { Contact, reckon }
+import ./encounter { Encounter, first_close_encounter, nearest_conflict, risk_of }
+import ./plot { Plot }
+import ./track { Track, come_close, is_first_close_pass, keep_clear, safe_distance }
+import ./traffic { Plans, Traffic }
+
+pub fn conflicts_with(ship: Contact, traffic: Traffic) -> List<Encounter> {
+  proved require ship.track.uncertainty >= 0
+  claim result.is_empty() == keeps_clear_of_all(ship.track, ship.id(), traffic)
+  claim gives_sure_passes(result, ship.track, ship.id(), traffic.known)
+  claim has_close(result) == comes_close_to_any(ship.track, ship.id(), traffic)
+  claim names_each_once(result)
+
+  var conflicts = List<Encounter>()
+  for other in traffic.ships {
+    if other.expected().id() == ship.id() { continue }
+    if line_for(ship, other) is some(conflict) { conflicts.push(conflict) }
+  }
+
+  conflicts
+}
+
+// A close pass with the other ship's expected track needs no "if", so the first of those comes
+// before any other conflict, however near. With none, it's the nearest on any of that ship's ways.
+fn line_for(ship: Contact, other: Plans) -> Encounter? {
+  proved require ship.track.uncertainty >= 0
+  spec expected = other.expected().track
+  claim (result is none) == keeps_clear_of(ship.track, other)
+  claim comes_close_to(ship.track, other) == (result is some(line) and risk_of(line.pass) == :close)
+  claim if result is some(line) { line.second.id == other.expected().id() }
+  claim if come_close(ship.track, expected) {
+    result is some(line) and is_sure_pass(line, ship.track, expected)
+  }
+
+  // The nearest is found first only for speed, since it rules out a close pass with most ships.
+  nearest =
+    try other.all.filter_map(ways => nearest_conflict(ship, ways)).min_by(it => it.pass.distance)
+  if nearest.pass.distance < safe_distance
+      and first_close_encounter(ship, other.expected()) is some(first) {
+    return first
+  }
+
+  nearest
+}
+
+pub spec fn keeps_clear_of_all(path: Track, ship: Int, traffic: Traffic) -> Bool {
+  every other in traffic.ships { other.expected().id() == ship or keeps_clear_of(path, other) }
+}
+
+spec fn keeps_clear_of(path: Track, other: Plans) -> Bool {
+  every ways in other.all {
+    every way in ways.all { keep_clear(path, way.track) }
+  }
+}
+
+pub spec fn comes_close_to_any(path: Track, ship: Int, traffic: Traffic) -> Bool {
+  any other in traffic.ships {
+    other.expected().id() != ship and comes_close_to(path, other)
+  }
+}
+
+spec fn comes_close_to(path: Track, other: Plans) -> Bool {
+  any ways in other.all {
+    any way in ways.all { come_close(path, way.track) }
+  }
+}
+
+// If `path` comes within 500 m of a ship's expected track, her conflict is the first such pass.
+pub spec fn gives_sure_passes(conflicts: [Encounter], path: Track, ship: Int, known: Plot) -> Bool {
+  every id, report in known.latest {
+    expected = reckon(report, known.now).track
+    if id != ship and report.voyage.route.size >= 2 and come_close(path, expected) {
+      (any conflict in conflicts { conflict.second.id == id }) and every conflict in conflicts {
+        conflict.second.id != id or is_sure_pass(conflict, path, expected)
+      }
+    }
+  }
+}
+
+spec fn is_sure_pass(conflict: Encounter, path: Track, expected: Track) -> Bool {
+  is_first_close_pass(conflict.pass, path, expected)
+    and conflict.second_at == expected.points[conflict.pass.leg]
+}
+
+pub spec fn has_close(conflicts: [Encounter]) -> Bool {
+  any conflict in conflicts { risk_of(conflict.pass) == :close }
+}
+
+spec fn names_each_once(conflicts: [Encounter]) -> Bool {
+  every j in 0..conflicts.size {
+    every i in 0..j { conflicts[i].second.id != conflicts[j].second.id }
+  }
+}
