@@ -1,6 +1,6 @@
 // The figures of the passes that the chosen ship, or the advisory that's being tried, would make.
 import ../rules/contact { Contact }
-import ../rules/encounter { Encounter, risk_of }
+import ../rules/encounter { Encounter }
 import ../state/desk
 import ../state/session
 import ../words
@@ -22,7 +22,7 @@ pub view Figures(passes: [Encounter], drawn: [Contact], zoom: F64) {
 
   for i, label in @labels key i {
     <text
-      class="caption figures tone-{risk_of(passes[i].pass).name}"
+      class="caption figures tone-{passes[i].risk.name}"
       x={label.at.x}
       y={label.at.y}
       style.--small="{@small[i].x}px {@small[i].y}px"

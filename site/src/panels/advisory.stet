@@ -3,7 +3,7 @@ import icons { Icon }
 import widgets/dialog
 import ../rules/contact { Contact }
 import ../rules/draft { Choice, Draft, durations, least_knots, turn_step, widest_turn }
-import ../rules/encounter { Encounter, risk_of }
+import ../rules/encounter { Encounter }
 import ../rules/track { Departure, Track }
 import ../rules/trial { Trial }
 import ../rules/voyage { Order, tick_seconds }
@@ -125,9 +125,8 @@ fn conflict_words(conflict: Encounter) -> Text {
     it => it.involves(hers) and it.involves(other) and it.pass.is_conflict()
   )
   opening = if is_known { "Still" } else { "New:" }
-  doubt = if risk_of(conflict.pass) == :possible { ", too near for their uncertainty" } else { "" }
-  expected_at = session.ahead.contact(other)?.track.points.get(conflict.pass.leg)
-  proviso = if expected_at == conflict.second_at { "" } else { ", if that ship stops or turns" }
+  doubt = if conflict.risk == :possible { ", too near for their uncertainty" } else { "" }
+  proviso = if conflict.is_conditional { ", if that ship stops or turns" } else { "" }
   again = if conflict.pass.is_repeated { ", and again later" } else { "" }
   "{opening} {words.meters(conflict.pass.distance)} from {conflict.second.name} {words.when(conflict.pass.seconds())}{doubt}{proviso}{again}."
 }

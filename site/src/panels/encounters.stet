@@ -2,7 +2,7 @@
 import fields
 import extra/data_table
 import ../rules/contact { Contact }
-import ../rules/encounter { Encounter, Risk, risk_of }
+import ../rules/encounter { Encounter, Risk }
 import ../rules/passage { shoal_ahead }
 import ../rules/voyage { tick_seconds }
 import ../state/desk
@@ -16,7 +16,7 @@ data Line {
   second: Int,
   distance: Int,
   seconds: Int,
-  is_expected: Bool,
+  is_conditional: Bool,
   is_repeated: Bool,
 }
 
@@ -26,12 +26,12 @@ fn line_for(encounter: Encounter) -> Line {
   (first, second) = encounter.pair()
   pass = encounter.pass
   Line {
-    risk: risk_of(pass),
+    risk: encounter.risk,
     first,
     second,
     distance: pass.distance,
     seconds: pass.seconds(),
-    is_expected: pass.is_expected,
+    is_conditional: encounter.is_conditional,
     is_repeated: pass.is_repeated,
   }
 }
@@ -66,7 +66,7 @@ pub view Encounters() {
           "risk" => <span class="risk tone-{line.risk.name}">{line.risk.label}</span>
           "ships" => <span>
             <ShipLink id={line.first}/>" · "<ShipLink id={line.second}/>
-            if not line.is_expected { <span class="muted">", if one stops or turns"</span> }
+            if line.is_conditional { <span class="muted">", if one stops or turns"</span> }
             if line.is_repeated { <span class="muted">", and again later"</span> }
           </span>
           "distance" => "{words.meters(line.distance)}"

@@ -77,12 +77,8 @@ data Stretch { key from: Int, seconds: Int, risk: Risk }
 
 fn stretches(finding: Finding) -> List<Stretch> {
   finding.forecasts
-    .chunks_by(forecast => forecast.risk())
-    .map(run => Stretch {
-      from: run[0].time,
-      seconds: run.size * tick_seconds,
-      risk: run[0].risk(),
-    })
+    .chunks_by(forecast => forecast.risk)
+    .map(run => Stretch { from: run[0].time, seconds: run.size * tick_seconds, risk: run[0].risk })
     .filter(stretch => stretch.risk != :safe)
 }
 

@@ -1,5 +1,5 @@
 // The worked answer's calls, and what each was for.
-import ../rules/encounter { Encounter, risk_of }
+import ../rules/encounter { Encounter }
 import ../state/session
 import ../words
 import ../world/answer { Answer }
@@ -39,6 +39,6 @@ view WorkedCall(decision: Decision, is_ignored: Bool) {
 }
 
 fn purpose(conflict: Encounter) -> Text {
-  (pass, risk) = (conflict.pass, risk_of(conflict.pass).label.lower_ascii())
+  (pass, risk) = (conflict.pass, conflict.risk.label.lower_ascii())
   "For {conflict.first.name} · {conflict.second.name}: {risk}, {words.meters(pass.distance)} {words.when(pass.seconds())}."
 }

@@ -1,6 +1,6 @@
 // The lines of a verdict: one for each ship that's in conflict with a way of the advised ship's.
 import ./contact { Contact, reckon }
-import ./encounter { Encounter, first_close_encounter, nearest_conflict, risk_of }
+import ./encounter { Encounter, first_close_encounter, nearest_conflict }
 import ./plot { Plot }
 import ./track { Track, come_close, is_first_close_pass, keep_clear, safe_distance }
 import ./traffic { Plans, Traffic }
@@ -27,7 +27,7 @@ fn line_for(ship: Contact, other: Plans) -> Encounter? {
   proved require ship.track.uncertainty >= 0
   spec expected = other.expected().track
   claim (result is none) == keeps_clear_of(ship.track, other)
-  claim comes_close_to(ship.track, other) == (result is some(line) and risk_of(line.pass) == :close)
+  claim comes_close_to(ship.track, other) == (result is some(line) and line.risk == :close)
   claim if result is some(line) { line.second.id == other.expected().id() }
   claim if come_close(ship.track, expected) {
     result is some(line) and is_sure_pass(line, ship.track, expected)
@@ -41,7 +41,10 @@ fn line_for(ship: Contact, other: Plans) -> Encounter? {
     return first
   }
 
-  nearest
+  // Another of her ways needs no "if" at a place where it hasn't yet left her expected track.
+  // Unlike a row, a line keeps its risk, since a verdict's heading goes by every way.
+  expected_at = other.expected().track.points.get(nearest.pass.leg)
+  Encounter { ..nearest, is_conditional: expected_at != nearest.second_at }
 }
 
 pub spec fn keeps_clear_of_all(path: Track, ship: Int, traffic: Traffic) -> Bool {
@@ -66,7 +69,8 @@ spec fn comes_close_to(path: Track, other: Plans) -> Bool {
   }
 }
 
-// If `path` comes within 500 m of a ship's expected track, her conflict is the first such pass.
+// If `path` comes within 500 m of a ship's expected track, her conflict is the first such pass,
+// with no "if".
 pub spec fn gives_sure_passes(conflicts: [Encounter], path: Track, ship: Int, known: Plot) -> Bool {
   every id, report in known.latest {
     expected = reckon(report, known.now).track
@@ -80,11 +84,12 @@ pub spec fn gives_sure_passes(conflicts: [Encounter], path: Track, ship: Int, kn
 
 spec fn is_sure_pass(conflict: Encounter, path: Track, expected: Track) -> Bool {
   is_first_close_pass(conflict.pass, path, expected)
+    and not conflict.is_conditional
     and conflict.second_at == expected.points[conflict.pass.leg]
 }
 
 pub spec fn has_close(conflicts: [Encounter]) -> Bool {
-  any conflict in conflicts { risk_of(conflict.pass) == :close }
+  any conflict in conflicts { conflict.risk == :close }
 }
 
 spec fn names_each_once(conflicts: [Encounter]) -> Bool {

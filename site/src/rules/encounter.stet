@@ -17,30 +17,28 @@ pub table Risk | label: Str {
 }
 
 // Two ships' pass, and where each will be.
-pub data Encounter { first: Vessel, second: Vessel, pass: Pass, first_at: Point, second_at: Point }
+pub data Encounter {
+  first: Vessel,
+  second: Vessel,
+  pass: Pass,
+  first_at: Point,
+  second_at: Point,
+  risk: Risk,
+  // It's told with an "if", since it takes a ship to stop or to leave her expected track.
+  is_conditional: Bool = false,
+}
 
 pub fn Encounter.new(a: Contact, b: Contact) -> Encounter {
   claim result.pair() == (a.id(), b.id())
   claim result.pass.is_conflict() == not keep_clear(a.track, b.track)
-  claim result.pass.is_expected and (result.pass.distance < 500) == come_close(a.track, b.track)
+  claim (result.pass.distance < 500) == come_close(a.track, b.track)
+  claim (result.risk == :close) == come_close(a.track, b.track) and not result.is_conditional
 
   encounter_at(closest_pass(a.track, b.track), a, b)
 }
 
 pub fn Encounter.pair(self) -> (Int, Int) { (@first.id, @second.id) }
 pub fn Encounter.involves(self, ship: Int) -> Bool { @first.id == ship or @second.id == ship }
-
-pub fn risk_of(pass: Pass) -> Risk {
-  claim if pass.is_conflict() { result != :safe }
-
-  if pass.is_expected and pass.distance < safe_distance {
-    :close
-  } else if pass.is_conflict() {
-    :possible
-  } else {
-    :safe
-  }
-}
 
 // This is none if their tracks never come within the safe distance.
 pub fn first_close_encounter(a: Contact, b: Contact) -> Encounter? {
@@ -59,13 +57,28 @@ fn encounter_at(pass: Pass, a: Contact, b: Contact) -> Encounter {
     pass,
     first_at: a.track.points[pass.leg],
     second_at: b.track.points[pass.leg],
+    risk: risk_of(pass),
   }
 }
 
-// It's shown as "Close", with the distance, time and place of their first close pass.
+fn risk_of(pass: Pass) -> Risk {
+  claim if pass.is_conflict() { result != :safe }
+
+  if pass.distance < safe_distance {
+    :close
+  } else if pass.is_conflict() {
+    :possible
+  } else {
+    :safe
+  }
+}
+
+// It's shown as "Close", with no "if", and with the distance, time and place of their first close
+// pass.
 pub spec fn is_first_close_encounter(encounter: Encounter, a: Contact, b: Contact) -> Bool {
   pass = encounter.pass
-  risk_of(pass) == :close
+  encounter.risk == :close
+    and not encounter.is_conditional
     and is_first_close_pass(pass, a.track, b.track)
     and encounter.first_at == a.track.points[pass.leg]
     and encounter.second_at == b.track.points[pass.leg]
@@ -75,7 +88,10 @@ pub spec fn is_first_close_encounter(encounter: Encounter, a: Contact, b: Contac
 pub fn nearest_conflict(ship: Contact, other: Ways) -> Encounter? {
   claim (result is none) == every way in other.all { keep_clear(ship.track, way.track) }
   claim if result is some(found) {
-    found.pass.is_conflict() and found.pair() == (ship.id(), other.expected().id())
+    found.pass.is_conflict()
+      and found.pair() == (ship.id(), other.expected().id())
+      and found.risk != :safe
+      and (found.risk == :close) == (found.pass.distance < 500)
   }
 
   claim if result is some(found) {

@@ -1,7 +1,7 @@
 // What the console expects to happen, which it works out from a Plot and the seabed alone.
 import ./contact { Contact, reckon }
 import ./encounter {
-  Encounter, Risk, first_close_encounter, is_first_close_encounter, nearest_conflict, risk_of,
+  Encounter, Risk, first_close_encounter, is_first_close_encounter, nearest_conflict,
 }
 import ./plot { Plot }
 import ./seabed { Seabed }
@@ -16,6 +16,7 @@ const notable_distance = 1300
 pub fn row_for(a: Ways, b: Ways) -> Encounter {
   claim result.pair() == (a.expected().id(), b.expected().id())
   claim result.pass.is_conflict() == not keep_clear_every_way(a, b)
+  claim if result.pass.is_conflict() { result.risk != :safe }
   claim if come_close(a.expected().track, b.expected().track) {
     is_first_close_encounter(result, a.expected(), b.expected())
   }
@@ -32,7 +33,8 @@ pub fn row_for(a: Ways, b: Ways) -> Encounter {
     return expected
   }
 
-  Encounter { ..nearest, pass: Pass { ..nearest.pass, is_expected: false } }
+  // However near it is, the list calls it only possible, so that it raises no alert.
+  Encounter { ..nearest, risk: :possible, is_conditional: true }
 }
 
 // Conflicts come first. Among them, a minute sooner counts as much as 60 meters closer.
@@ -105,6 +107,7 @@ spec fn is_listed(a: Ways, b: Ways, listed: [Encounter]) -> Bool {
   keep_clear_every_way(a, b) or any encounter in listed {
     encounter.pair() == (first.id(), second.id())
       and encounter.pass.is_conflict()
+      and encounter.risk != :safe
       and if come_close(first.track, second.track) {
         is_first_close_encounter(encounter, first, second)
       }
@@ -123,6 +126,6 @@ pub fn Outlook.contact(self, ship: Int) -> Contact? {
 
 // The worst risk that a ship is in.
 pub fn Outlook.risk_to(self, ship: Int) -> Risk {
-  risks = @encounters.filter(it => it.involves(ship)).map(it => risk_of(it.pass))
+  risks = @encounters.filter(it => it.involves(ship)).map(it => it.risk)
   risks.min_by(risk => Int(risk)) else :safe
 }

@@ -20,7 +20,7 @@ test "encounters are ranked by how close and how soon, with safe ones last" {
     meeting(5, 9000, 650), meeting(6, 14000, 3000),
   ])
 
-  expect ahead.encounters.map(it => (it.second.id, risk_of(it.pass)))
+  expect ahead.encounters.map(it => (it.second.id, it.risk))
     == [(4, :close), (3, :close), (1, :close), (5, :possible), (2, :safe)]
   expect [0, 5, 2, 6].map(ship => ahead.risk_to(ship)) == [:close, :possible, :safe, :safe]
 }
@@ -49,7 +49,7 @@ test "a pass with a ship that may stop aground is possible however near, and isn
   known = plot_of([sailing(0, :tanker, (0, 5000), (18000, 5000), 12), crossing])
   expect Outlook(known, sea_with_rock(0, 0)).encounters.is_empty()
   ahead = Outlook(known, sea_with_rock(5050, 5400))
-  expect ahead.encounters.map(it => it.pass)
-    is [Pass { distance: 300..=400, leg: 81, is_expected: false, .. }]
+  expect ahead.encounters.map(it => (it.pass, it.is_conditional))
+    is [(Pass { distance: 300..=400, leg: 81, .. }, true)]
   expect ahead.risk_to(0) == :possible
 }

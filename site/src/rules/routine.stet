@@ -1,6 +1,5 @@
 // Routine traffic, which is the ships that are in no conflict and need nothing from the officer.
 import ./contact { Contact }
-import ./encounter { risk_of }
 import ./outlook { Outlook }
 import ./passage { shoal_ahead }
 import ./seabed { Seabed }
@@ -14,7 +13,7 @@ pub fn without_routine(ahead: Outlook, attention: Attention, bottom: Seabed) -> 
 
   // The harms: no ship of a listed conflict goes, nor a silent one, nor any during a trial.
   claim every encounter in ahead.encounters {
-    risk_of(encounter.pass) == :safe or every ship in ahead.contacts {
+    encounter.risk == :safe or every ship in ahead.contacts {
       (ship.id() != encounter.first.id and ship.id() != encounter.second.id)
         or is_among(ship, result)
     }
@@ -34,7 +33,7 @@ fn is_routine(ship: Contact, ahead: Outlook, attention: Attention, bottom: Seabe
 
   (id, report) = (ship.id(), ship.report)
   if attention.is_trying or attention.chosen == id or attention.awaited.has(id) { return false }
-  if ahead.encounters.any(it => it.involves(id) and risk_of(it.pass) != :safe) { return false }
+  if ahead.encounters.any(it => it.involves(id) and it.risk != :safe) { return false }
 
   // A silent ship stays on the chart, whatever else is hidden.
   if report.is_stale(ahead.now) or report.voyage.is_aground() { return false }
@@ -50,7 +49,7 @@ spec fn matters(ship: Contact, ahead: Outlook, attention: Attention, bottom: Sea
     or attention.chosen == id
     or attention.awaited.has(id)
     or (any listed in ahead.encounters {
-      (listed.first.id == id or listed.second.id == id) and risk_of(listed.pass) != :safe
+      (listed.first.id == id or listed.second.id == id) and listed.risk != :safe
     })
     or ahead.now - ship.report.taken > 120
     or (ship.report.voyage.orders.last() is some(order)

@@ -18,7 +18,7 @@ fn order(course: Int?, starts: Int, minutes: Int) -> Order {
 test "a close or possible pass keeps both its ships, and a safe row keeps neither" {
   (apart, risk, ships) = each((100, "Close", 2), (600, "Possible", 2), (1000, "Safe", 0))
   reports = [eastbound(0), westbound(1, 5000 - apart), westbound(2, 1000)]
-  expect Outlook(plot_of(reports), sea).encounters.map(it => risk_of(it.pass).label) == [risk]
+  expect Outlook(plot_of(reports), sea).encounters.map(it => it.risk.label) == [risk]
   expect kept(reports) == [0, 1][..ships]
 }
 

@@ -62,8 +62,6 @@ pub data Pass {
   distance: Int,
   leg: Int,
   room: Int,
-  // The list's pass isn't expected if it takes a ship to stop or to leave her expected track.
-  is_expected: Bool = true,
   // This is the first of their close passes, and another follows it.
   is_repeated: Bool = false,
 }
@@ -136,7 +134,7 @@ pub fn closest_pass(a: Track, b: Track) -> Pass {
 // This looks only at the legs in `from..to`.
 fn closest_on(a: Track, b: Track, from: Int, to: Int) -> Pass {
   proved require from >= 0 and to < min(a.points.size, b.points.size)
-  claim result.is_expected and not result.is_repeated
+  claim not result.is_repeated
   claim result.is_conflict()
     == any leg in from..to { gap_on(a, b, leg) < 500 + a.doubt(leg) + b.doubt(leg) }
   claim every leg in from..to { result.distance <= gap_on(a, b, leg) }
@@ -159,7 +157,7 @@ fn closest_on(a: Track, b: Track, from: Int, to: Int) -> Pass {
 // This is none if they never come within the safe distance.
 pub fn first_close_pass(a: Track, b: Track) -> Pass? {
   claim (result is not none) == come_close(a, b)
-  claim if result is some(pass) { pass.is_expected and is_first_close_pass(pass, a, b) }
+  claim if result is some(pass) { is_first_close_pass(pass, a, b) }
   claim if result is some(pass) and a.uncertainty >= 0 and b.uncertainty >= 0 { pass.is_conflict() }
 
   (from, to) = (max(a.first_leg, b.first_leg), min(a.points.size, b.points.size) - 1)

@@ -3,7 +3,7 @@ import ./conflicts {
   comes_close_to_any, conflicts_with, gives_sure_passes, has_close, keeps_clear_of_all,
 }
 import ./contact { reckon }
-import ./encounter { Encounter, risk_of }
+import ./encounter { Encounter }
 import ./passage { Passage, is_deep_along, is_deep_every_way }
 import ./plot { Report, is_obeying }
 import ./seabed { Seabed }
@@ -48,7 +48,7 @@ pub fn Trial.verdict(self) -> Verdict {
 
   if @passage.shoal is not none { return :shoal }
   if @conflicts.is_empty() { return :clear }
-  if @conflicts.any(conflict => risk_of(conflict.pass) == :close) { :close } else { :possible }
+  if @conflicts.any(conflict => conflict.risk == :close) { :close } else { :possible }
 }
 
 // This is none if the ship isn't on the chart.

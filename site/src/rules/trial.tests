@@ -1,3 +1,4 @@
+import ./encounter { Risk }
 import ./geometry { Point }
 import ./samples { plot_of, sailing, sea_with_rock }
 import ./traffic { Unanswered }
@@ -21,6 +22,10 @@ fn attempt(
 }
 
 fn Trial.ships(self) -> List<Int> { @conflicts.map(conflict => conflict.second.id) }
+
+fn Trial.lines(self) -> List<(Int, Risk, Bool)> {
+  @conflicts.map(conflict => (conflict.pass.distance, conflict.risk, conflict.is_conditional))
+}
 
 test "a bold turn is clear, and a timid one isn't" {
   expect attempt(120, [oncoming()]).is_clear()
@@ -109,9 +114,9 @@ test "a ship that's in the way whether she turns or not is listed once, at her n
 test "a close pass with a ship's expected track comes before a nearer one that's unanswered" {
   abeam = sailing(2, :tanker, (7400, 5400), (-9000, 5400), 12)
   across = [Unanswered { ship: 2, order: Order(steer(278), :tanker, 0) }]
-  expect attempt(90, [abeam], unanswered: across).conflicts.map(it => it.pass.distance) == [400]
+  expect attempt(90, [abeam], unanswered: across).lines() == [(400, :close, false)]
   wide = sailing(2, :tanker, (7400, 5500), (-9000, 5500), 12)
-  expect attempt(90, [wide], unanswered: across).conflicts.map(it => it.pass.distance) is [0..=200]
+  expect attempt(90, [wide], unanswered: across).lines() is [(0..=200, :close, true)]
 }
 
 // She's due in harbor 260 seconds after her report. The ferry passes 600 m off it, at 800 seconds.

@@ -1,6 +1,6 @@
 // The watch that's being stood or replayed, and its clock.
 import router
-import ../rules/encounter { Encounter, risk_of }
+import ../rules/encounter { Encounter }
 import ../rules/vessel { Vessel }
 import ../rules/voyage { Advice, tick_seconds }
 import ../words
@@ -83,7 +83,7 @@ fn sail_on() {
 
 // Possible passes come and go as reports age, and would be a nuisance if each were announced.
 fn close_encounters() -> List<Encounter> {
-  @ahead.encounters.filter(encounter => risk_of(encounter.pass) == :close)
+  @ahead.encounters.filter(encounter => encounter.risk == :close)
 }
 
 fn announce_unanswered(next: Watch) {

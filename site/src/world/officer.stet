@@ -2,7 +2,7 @@
 // of the real ships or their scripts.
 import ../rules/contact { Contact }
 import ../rules/draft { Draft, durations, least_knots }
-import ../rules/encounter { Encounter, risk_of }
+import ../rules/encounter { Encounter }
 import ../rules/outlook { Outlook }
 import ../rules/track { Track, closest_pass }
 import ../rules/traffic { Traffic }
@@ -90,7 +90,7 @@ spec fn is_offered(settings: Draft, ship: Contact) -> Bool {
 
 // It's time to act, and no answer is awaited from either ship.
 fn is_pressing(encounter: Encounter, log: [Call], now: Int) -> Bool {
-  notice = if risk_of(encounter.pass) == :close { close_notice } else { possible_notice }
+  notice = if encounter.risk == :close { close_notice } else { possible_notice }
   encounter.pass.is_conflict()
     and encounter.pass.seconds() <= notice
     and not log.any(made => encounter.involves(made.to.id) and made.status(now) == :waiting)

@@ -1,6 +1,6 @@
 // Looking back over a watch: the close passes that really happened, and when each was foreseeable.
 import ../rules/contact { reckon }
-import ../rules/encounter { Risk, risk_of }
+import ../rules/encounter { Encounter, Risk }
 import ../rules/geometry { Point, miss_distance }
 import ../rules/outlook { row_for }
 import ../rules/plot { Plot, Report }
@@ -76,10 +76,8 @@ pub type Cause =
   | horizon
   | uncertainty
 
-// What the console said of a pair at one time. It's none if either ship wasn't on the chart.
-pub data Forecast { time: Int, pass: Pass? }
-
-pub fn Forecast.risk(self) -> Risk { @pass.map(risk_of) else :safe }
+// What the console said of a pair at one time. There's no pass if either ship wasn't on the chart.
+pub data Forecast { time: Int, pass: Pass? = none, risk: Risk = :safe }
 
 // The start of the warning that then stood, unbroken, until the ships were too close.
 pub data Warning { time: Int, cause: Cause }
@@ -120,8 +118,8 @@ fn investigate(pass: ClosePass, passes: [ClosePass], moments: [Watch]) -> Findin
     none
   })
 
-  forecasts = before.map(known => Forecast { time: known.now, pass: predict(known, pass) })
-  first = forecasts.find_last_where(it => it.risk() == :safe).map(i => i + 1) else 0
+  forecasts = before.map(known => forecast(known, pass))
+  first = forecasts.find_last_where(it => it.risk == :safe).map(i => i + 1) else 0
   if first == forecasts.size { return Finding { pass, forecasts, warning: none } }
   time = before[first].now
   cause = if last_made_close(pass, time, moments) is some(made) {
@@ -154,7 +152,7 @@ fn made_close_by(before: Plot, after: Plot, pass: ClosePass) -> Vessel? {
   (a, b) = (try after.contact(pass.first.id), try after.contact(pass.second.id))
   (plain_a, plain_b) = (without_new_advice(a, before), without_new_advice(b, before))
   if plain_a is none and plain_b is none { return none }
-  if predict(before, pass).map(risk_of) == :close or not is_close(a, b, after.now) { return none }
+  if forecast(before, pass).risk == :close or not is_close(a, b, after.now) { return none }
   if plain_a is some(plain) and not is_close(plain, b, after.now) { return pass.first }
   if plain_b is some(plain) and not is_close(a, plain, after.now) { return pass.second }
 
@@ -162,7 +160,7 @@ fn made_close_by(before: Plot, after: Plot, pass: ClosePass) -> Vessel? {
   if is_close(try plain_a, try plain_b, after.now) { none } else { pass.first }
 }
 
-fn is_close(a: Report, b: Report, now: Int) -> Bool { risk_of(listed_pass(a, b, now)) == :close }
+fn is_close(a: Report, b: Report, now: Int) -> Bool { row_of(a, b, now).risk == :close }
 
 // Her report as it would be without the advisory that she has taken since `before`, if there is
 // one.
@@ -174,14 +172,16 @@ fn without_new_advice(latest: Report, before: Plot) -> Report? {
   unadvised
 }
 
-fn predict(known: Plot, pass: ClosePass) -> Pass? {
-  (a, b) = (try known.contact(pass.first.id), try known.contact(pass.second.id))
-  listed_pass(a, b, known.now)
+fn forecast(known: Plot, pass: ClosePass) -> Forecast {
+  (some(a), some(b)) = (known.contact(pass.first.id), known.contact(pass.second.id))
+    else return Forecast { time: known.now }
+  row = row_of(a, b, known.now)
+  Forecast { time: known.now, pass: row.pass, risk: row.risk }
 }
 
 // What the list of encounters makes of two reports.
-fn listed_pass(a: Report, b: Report, now: Int) -> Pass {
-  row_for(Ways(reckon(a, now), now, strait.bottom), Ways(reckon(b, now), now, strait.bottom)).pass
+fn row_of(a: Report, b: Report, now: Int) -> Encounter {
+  row_for(Ways(reckon(a, now), now, strait.bottom), Ways(reckon(b, now), now, strait.bottom))
 }
 
 // Why `after` warns of the pass, when `before` didn't a tick earlier.
@@ -192,7 +192,7 @@ fn cause_of(before: Plot, after: Plot, pass: ClosePass) -> Cause {
   if is_down_to_advice(before, new_a, new_b, after.now) { return :advisory(pass.first) }
   if is_down_to_advice(before, new_b, new_a, after.now) { return :advisory(pass.second) }
 
-  without_news = listed_pass(a, b, after.now)
+  without_news = row_of(a, b, after.now).pass
   if without_news.is_conflict() {
     // A silent ship's patch raises a warning at the horizon too, wherever the real pass will be.
     is_silent = a.is_stale(after.now) or b.is_stale(after.now)
@@ -203,7 +203,7 @@ fn cause_of(before: Plot, after: Plot, pass: ClosePass) -> Cause {
     }
   }
 
-  is_from_a = listed_pass(new_a, b, after.now).is_conflict()
+  is_from_a = row_of(new_a, b, after.now).pass.is_conflict()
   (stale, fresh) = if is_from_a { (a, new_a) } else { (b, new_b) }
   :new_report(fresh.vessel, gap: fresh.taken - stale.taken)
 }
@@ -211,7 +211,7 @@ fn cause_of(before: Plot, after: Plot, pass: ClosePass) -> Cause {
 // She has taken an advisory since `before`, and there would be no warning without it.
 fn is_down_to_advice(before: Plot, latest: Report, other: Report, now: Int) -> Bool {
   unadvised = without_new_advice(latest, before) else return false
-  not listed_pass(unadvised, other, now).is_conflict()
+  not row_of(unadvised, other, now).pass.is_conflict()
 }
 
 pub data Grounding { vessel: Vessel, time: Int }

@@ -63,7 +63,7 @@ test "a turn made in silence is foreseeable only when it's reported" {
 test "if the ship stays silent, her growing uncertainty gives the warning" {
   found = only_finding([east(), Script { ..swerving(), silence: (90, 9000) }])
   expect found.warning?.cause == :uncertainty
-  expect found.forecasts.all(forecast => forecast.risk() != :close)
+  expect found.forecasts.all(forecast => forecast.risk != :close)
 }
 
 test "a pass that an advisory set up is put down to the advisory" {
