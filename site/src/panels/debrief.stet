@@ -1,7 +1,8 @@
 // How the watch went, and the story of each close pass.
 import ../state/session
 import ../words
-import ../world/review { Cause, Finding, close_passes, groundings }
+import ../world/incidents { close_passes, groundings }
+import ../world/review { Cause, Finding }
 import ../world/scenarios { Scenario }
 import ../world/watch { Watch }
 import ./forecast_graph { ForecastGraph }

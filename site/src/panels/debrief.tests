@@ -6,7 +6,8 @@ import ../steps {
   verdict_on,
 }
 import ../world/dealer { Level, Number }
-import ../world/review { ClosePass, findings }
+import ../world/incidents { ClosePass }
+import ../world/review { findings }
 import ../world/sample_watches { left_alone }
 import ../world/strait
 

@@ -8,7 +8,7 @@ import ../rules/traffic { Traffic }
 import ../rules/trial { Trial }
 import ../rules/voyage { Advice, Order, tick_seconds }
 import ./hindsight { advice_for, keeps_her_plan, real_path, real_paths, ships_met }
-import ./review { close_passes, groundings }
+import ./incidents { close_passes, groundings }
 import ./sample_watches {
   Minutes, Opening, Turn, fast_speed_for, left_alone, run_until, ship_named, speed_for, watch_at,
 }

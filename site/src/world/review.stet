@@ -1,69 +1,14 @@
-// Looking back over a watch: the close passes that really happened, and when each was foreseeable.
+// Looking back over a watch: when each of its close passes became foreseeable, and why.
 import ../rules/contact { reckon }
 import ../rules/encounter { Encounter, Risk }
-import ../rules/geometry { Point, miss_distance }
 import ../rules/outlook { row_for }
 import ../rules/plot { Plot, Report }
-import ../rules/track { Pass, horizon_ticks, safe_distance }
+import ../rules/track { Pass, horizon_ticks }
 import ../rules/vessel { Vessel }
 import ../rules/ways { Ways }
+import ./incidents { ClosePass, close_passes }
 import ./strait
 import ./watch { Watch }
-
-// The ships came within the safe distance in the tick after `began`, and were nearest in the tick
-// after `time`.
-pub data ClosePass {
-  first: Vessel,
-  second: Vessel,
-  began: Int,
-  ended: Int,
-  time: Int,
-  distance: Int,
-  at: Point,
-}
-
-pub fn ClosePass.pair(self) -> (Int, Int) { (@first.id, @second.id) }
-
-// `moments` has the watch at each tick, in order.
-pub fn close_passes(moments: [Watch]) -> List<ClosePass> {
-  var passes = List<ClosePass>()
-  for i in 1..moments.size {
-    for next in close_in_tick(moments[i - 1], moments[i]) {
-      if edit passes.last_where(it => it.pair() == next.pair() and it.ended == next.began)
-          is some(pass) {
-        if next.distance < pass.distance { pass = ClosePass { ..next, began: pass.began } }
-        pass.ended = next.ended
-      } else {
-        passes.push(next)
-      }
-    }
-  }
-
-  passes.sorted_by(pass => pass.time)
-}
-
-fn close_in_tick(before: Watch, after: Watch) -> List<ClosePass> {
-  ends = Map.of(after.ships, ship => (ship.vessel.id, ship.voyage.position()))
-  var found = List<ClosePass>()
-  for j, b in before.ships {
-    for a in before.ships[..j] {
-      (some(end_a), some(end_b)) = (ends.get(a.vessel.id), ends.get(b.vessel.id)) else continue
-      distance = miss_distance(a.voyage.position().minus(b.voyage.position()), end_a.minus(end_b))
-      if distance >= safe_distance { continue }
-      found.push(ClosePass {
-        first: a.vessel,
-        second: b.vessel,
-        began: before.now(),
-        ended: after.now(),
-        time: before.now(),
-        distance,
-        at: end_a.halfway_to(end_b),
-      })
-    }
-  }
-
-  found
-}
 
 // What first let the console see a pass coming, unless an advisory made it close, then or later.
 pub type Cause =
@@ -212,19 +157,4 @@ fn cause_of(before: Plot, after: Plot, pass: ClosePass) -> Cause {
 fn is_down_to_advice(before: Plot, latest: Report, other: Report, now: Int) -> Bool {
   unadvised = without_new_advice(latest, before) else return false
   not row_of(unadvised, other, now).pass.is_conflict()
-}
-
-pub data Grounding { vessel: Vessel, time: Int }
-
-pub fn groundings(moments: [Watch]) -> List<Grounding> {
-  var found = List<Grounding>()
-  for moment in moments {
-    for ship in moment.ships {
-      if ship.voyage.is_aground() and not found.any(known => known.vessel == ship.vessel) {
-        found.push(Grounding { vessel: ship.vessel, time: moment.now() })
-      }
-    }
-  }
-
-  found
 }

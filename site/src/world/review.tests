@@ -1,17 +1,11 @@
+import ../rules/geometry { Point }
 import ../rules/outlook { Outlook }
 import ../rules/samples { plot_of }
 import ../rules/voyage { Advice }
 import ./hindsight { advice_for, lists_conflict }
-import ./sample_watches { Opening, Turn, ferry, left_alone, speed_for }
+import ./sample_watches { Opening, Turn, east, left_alone, speed_for, west }
 import ./scenarios { Scenario }
 import ./script { Detour, Script }
-
-// These two close by 123.5 meters in a tick.
-fn east() -> Script { ferry("East", (0, 5000), (18000, 5000)) }
-
-fn west(x: Int, y: Int, enters: Int = -30) -> Script {
-  ferry("West", (x, y), (0, y), enters: enters)
-}
 
 fn only_finding(scripts: [Script], advice: Advice? = none) -> Finding {
   var start = Watch(scripts)
@@ -21,20 +15,9 @@ fn only_finding(scripts: [Script], advice: Advice? = none) -> Finding {
   found[0]
 }
 
-test "a pass that lasts several ticks counts once, at its nearest" {
+test "a pass that's listed from the start is foreseeable from the handover" {
   found = only_finding([east(), west(7800, 5200)])
-  expect (found.pass.began, found.pass.time, found.pass.distance) == (560, 600, 200)
   expect found.warning == Warning { time: 0, cause: :handover }
-}
-
-test "close passes are in the order of their nearest moments, though a slow one begins earlier" {
-  expect close_passes(left_alone(Scenario.fog.scripts())).map(pass => pass.time)
-    == [730, 740, 1020, 1230, 1280]
-}
-
-test "ships that pass at the safe distance make no close pass" {
-  scripts = [east(), west(7800, 5500)]
-  expect findings(left_alone(scripts)).is_empty()
 }
 
 test "a distant pass is foreseeable once it's about twenty minutes off" {
@@ -115,11 +98,6 @@ test "an advisory that only made a pass possible is still what raised its warnin
   nearing = Script { ..west(7800, 6000), detour: Detour { at: 200, points, knots: 12 } }
   expect warning_after(nearing, [(0, 0, 97)])
     is some(Warning { time: 30, cause: :advisory(Vessel { id: 0, .. }) })
-}
-
-test "a grounding is listed once" {
-  scripts = [ferry("Lost", (9900, 5000), (9900, 0))]
-  expect groundings(left_alone(scripts)).map(it => it.vessel.name) == ["Lost"]
 }
 
 type Pause = Int where 0 <= it <= 20

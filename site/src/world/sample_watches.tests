@@ -47,3 +47,10 @@ pub fn fast_speed_for(ship: Contact, pick: Int) -> Int {
 pub fn ferry(name: Str, from: (Int, Int), to: (Int, Int), enters: Int = -30) -> Script {
   Script(name, :ferry, 40, [Point { x: from.0, y: from.1 }, Point { x: to.0, y: to.1 }], 12, enters)
 }
+
+// These two close by 123.5 meters in a tick.
+pub fn east() -> Script { ferry("East", (0, 5000), (18000, 5000)) }
+
+pub fn west(x: Int, y: Int, enters: Int = -30) -> Script {
+  ferry("West", (x, y), (0, y), enters: enters)
+}

@@ -1,5 +1,5 @@
 import ../rules/passage { first_shoal }
-import ./review { close_passes, groundings }
+import ./incidents { close_passes, groundings }
 import ./sample_watches { left_alone }
 import ./strait
 import ./vetting { flaw_in }

@@ -5,8 +5,9 @@ import ../rules/voyage { tick_seconds }
 import ./answer { Answer, look_seconds }
 import ./call { Call }
 import ./dealer { Level }
+import ./incidents { close_passes, groundings }
 import ./officer { Decision }
-import ./review { close_passes, findings, groundings }
+import ./review { findings }
 import ./script { Script }
 import ./ship { Ship }
 import ./strait
