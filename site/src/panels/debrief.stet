@@ -2,7 +2,7 @@
 import ../state/session
 import ../words
 import ../world/incidents { close_passes, groundings }
-import ../world/review { Cause, Finding }
+import ../world/review { Finding, Warning }
 import ../world/scenarios { Scenario }
 import ../world/watch { Watch }
 import ./forecast_graph { ForecastGraph }
@@ -73,19 +73,22 @@ fn story(finding: Finding) -> Text {
   warning =
     finding.warning else return "It wasn't foreseeable from the reports in hand when it began."
   notice = words.span(finding.pass.began - warning.time)
-  "Foreseeable from {session.time_of_day(warning.time)}, {notice} before they were too close. {reason(warning.cause)}"
+  "Foreseeable from {session.time_of_day(warning.time)}, {notice} before they were too close. {reason(warning)}"
 }
 
-fn reason(cause: Cause) -> Text {
-  match cause {
-    :made_close(vessel, time) =>
-      "It became close at {session.time_of_day(time)}, when {vessel.name} took your advisory."
+// An advisory that made the pass close matters more to a trainee than what began the warning.
+fn reason(warning: Warning) -> Text {
+  if warning.made_close_by is some(taken) {
+    return "It became close at {session.time_of_day(taken.time)}, when {taken.vessel.name} took your advisory."
+  }
+
+  match warning.cause {
     :handover => "It was on the list when you came on watch."
     :earlier_pass => "That's when their last close pass ended."
     :first_report(vessel) => "That's when {vessel.name} first reported."
     :new_report(vessel, gap) =>
       "It showed when {vessel.name} reported, after a gap of {words.span(gap)}."
-    :advisory(vessel) => "That's when {vessel.name} took your advisory."
+    :raised_by_advisory(vessel) => "That's when {vessel.name} took your advisory."
     :horizon => "That's when it came within the console's 20\u{a0}minutes."
     :uncertainty => "By then the reports were too old to rule it out."
   }

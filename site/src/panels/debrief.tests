@@ -188,7 +188,7 @@ fn false_reasons(level: Level, number: Number) -> List<Text> {
   moments = left_alone(Scenario.numbered(level, number).scripts())
   findings(moments).filter_map(finding => {
     warning = try finding.warning
-    told = reason(warning.cause)
+    told = reason(warning)
     if is_borne_out(told, finding.pass, warning.time, moments) { none } else { told }
   })
 }

@@ -16,6 +16,8 @@ pub table Risk | label: Str {
   safe         | "Safe"
 }
 
+pub fn Risk.is_safer_than(self, other: Risk) -> Bool { Int(self) > Int(other) }
+
 // Two ships' pass, and where each will be.
 pub data Encounter {
   first: Vessel,

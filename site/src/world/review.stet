@@ -10,14 +10,13 @@ import ./incidents { ClosePass, close_passes }
 import ./strait
 import ./watch { Watch }
 
-// What first let the console see a pass coming, unless an advisory made it close, then or later.
+// What began a warning.
 pub type Cause =
-  | made_close(Vessel, time: Int)
   | handover
   | earlier_pass
   | first_report(Vessel)
   | new_report(Vessel, gap: Int)
-  | advisory(Vessel)
+  | raised_by_advisory(Vessel)
   | horizon
   | uncertainty
 
@@ -25,7 +24,14 @@ pub type Cause =
 pub data Forecast { time: Int, pass: Pass? = none, risk: Risk = :safe }
 
 // The start of the warning that then stood, unbroken, until the ships were too close.
-pub data Warning { time: Int, cause: Cause }
+pub data Warning {
+  time: Int,
+  cause: Cause,
+  // The last advisory that turned the pair "Close", as the warning began or at any time after.
+  made_close_by: TakenAdvisory? = none,
+}
+
+pub data TakenAdvisory { vessel: Vessel, time: Int }
 
 pub data Finding { pass: ClosePass, forecasts: List<Forecast>, warning: Warning? }
 
@@ -66,10 +72,7 @@ fn investigate(pass: ClosePass, passes: [ClosePass], moments: [Watch]) -> Findin
   forecasts = before.map(known => forecast(known, pass))
   first = forecasts.find_last_where(it => it.risk == :safe).map(i => i + 1) else 0
   if first == forecasts.size { return Finding { pass, forecasts, warning: none } }
-  time = before[first].now
-  cause = if last_made_close(pass, time, moments) is some(made) {
-    made
-  } else if first > 0 {
+  cause = if first > 0 {
     cause_of(before[first - 1], before[first], pass)
   } else if since is none {
     Cause.handover
@@ -77,44 +80,8 @@ fn investigate(pass: ClosePass, passes: [ClosePass], moments: [Watch]) -> Findin
     Cause.earlier_pass
   }
 
-  Finding { pass, forecasts, warning: Warning { time, cause } }
-}
-
-// The last time, during a warning that began at `from`, that an advisory turned the pair "Close".
-fn last_made_close(pass: ClosePass, from: Int, moments: [Watch]) -> Cause? {
-  for i in reverse 1..moments.size {
-    (before, after) = (moments[i - 1].known, moments[i].known)
-    if from <= after.now <= pass.began and made_close_by(before, after, pass) is some(vessel) {
-      return :made_close(vessel, time: after.now)
-    }
-  }
-
-  none
-}
-
-// The pair turned "Close" in this tick, and wouldn't have if this ship hadn't taken an advisory.
-fn made_close_by(before: Plot, after: Plot, pass: ClosePass) -> Vessel? {
-  (a, b) = (try after.contact(pass.first.id), try after.contact(pass.second.id))
-  (plain_a, plain_b) = (without_new_advice(a, before), without_new_advice(b, before))
-  if plain_a is none and plain_b is none { return none }
-  if forecast(before, pass).risk == :close or not is_close(a, b, after.now) { return none }
-  if plain_a is some(plain) and not is_close(plain, b, after.now) { return pass.first }
-  if plain_b is some(plain) and not is_close(a, plain, after.now) { return pass.second }
-
-  // If both answered at once, either advisory alone may have been enough.
-  if is_close(try plain_a, try plain_b, after.now) { none } else { pass.first }
-}
-
-fn is_close(a: Report, b: Report, now: Int) -> Bool { row_of(a, b, now).risk == :close }
-
-// Her report as it would be without the advisory that she has taken since `before`, if there is
-// one.
-fn without_new_advice(latest: Report, before: Plot) -> Report? {
-  last = try before.contact(latest.vessel.id)
-  if latest.voyage.orders.size <= last.voyage.orders.size { return none }
-  var unadvised = latest
-  unadvised.voyage.orders = last.voyage.orders
-  unadvised
+  made_close_by = last_made_close(pass, forecasts[first..], moments)
+  Finding { pass, forecasts, warning: Warning { time: before[first].now, cause, made_close_by } }
 }
 
 fn forecast(known: Plot, pass: ClosePass) -> Forecast {
@@ -133,9 +100,11 @@ fn row_of(a: Report, b: Report, now: Int) -> Encounter {
 fn cause_of(before: Plot, after: Plot, pass: ClosePass) -> Cause {
   a = before.contact(pass.first.id) else return :first_report(pass.first)
   b = before.contact(pass.second.id) else return :first_report(pass.second)
-  (new_a, new_b) = (after.contact(pass.first.id) else a, after.contact(pass.second.id) else b)
-  if is_down_to_advice(before, new_a, new_b, after.now) { return :advisory(pass.first) }
-  if is_down_to_advice(before, new_b, new_a, after.now) { return :advisory(pass.second) }
+  for vessel in [pass.first, pass.second] {
+    if is_down_to_advice(:possible, [vessel], before, after, pass) {
+      return :raised_by_advisory(vessel)
+    }
+  }
 
   without_news = row_of(a, b, after.now).pass
   if without_news.is_conflict() {
@@ -148,13 +117,50 @@ fn cause_of(before: Plot, after: Plot, pass: ClosePass) -> Cause {
     }
   }
 
+  (new_a, new_b) = (after.contact(pass.first.id) else a, after.contact(pass.second.id) else b)
   is_from_a = row_of(new_a, b, after.now).pass.is_conflict()
   (stale, fresh) = if is_from_a { (a, new_a) } else { (b, new_b) }
   :new_report(fresh.vessel, gap: fresh.taken - stale.taken)
 }
 
-// She has taken an advisory since `before`, and there would be no warning without it.
-fn is_down_to_advice(before: Plot, latest: Report, other: Report, now: Int) -> Bool {
-  unadvised = without_new_advice(latest, before) else return false
-  not row_of(unadvised, other, now).pass.is_conflict()
+// The last advisory that turned the pair "Close", during the warning that has these forecasts.
+fn last_made_close(pass: ClosePass, warned: [Forecast], moments: [Watch]) -> TakenAdvisory? {
+  // If both ships answered at once, either advisory alone may have been enough, and only the last
+  // of these finds that.
+  suspects = [[pass.first].list(), [pass.second].list(), [pass.first, pass.second].list()]
+  for i in reverse 1..moments.size {
+    (before, after) = (moments[i - 1].known, moments[i].known)
+    if not warned.any(it => it.time == after.now and it.risk == :close) { continue }
+    takers =
+      suspects.first_where(it => is_down_to_advice(:close, it, before, after, pass)) else continue
+    if forecast(before, pass).risk != :close {
+      return TakenAdvisory { vessel: takers[0], time: after.now }
+    }
+  }
+
+  none
+}
+
+// Each of the `takers` took an advisory in this tick, and without those the pair's row would have
+// been safer than `risk`. A ship still has the fresh position that she gave in her answer.
+fn is_down_to_advice(
+  risk: Risk,
+  takers: [Vessel],
+  before: Plot,
+  after: Plot,
+  pass: ClosePass,
+) -> Bool {
+  var reports = List<Report>()
+  for vessel in [pass.first, pass.second] {
+    var report = after.contact(vessel.id) else return false
+    if takers.has(vessel) {
+      last = before.contact(vessel.id) else return false
+      if report.voyage.orders.size <= last.voyage.orders.size { return false }
+      report.voyage.orders = last.voyage.orders
+    }
+
+    reports.push(report)
+  }
+
+  row_of(reports[0], reports[1], after.now).risk.is_safer_than(risk)
 }

@@ -23,13 +23,16 @@ test "a pass that's listed from the start is foreseeable from the handover" {
 test "a distant pass is foreseeable once it's about twenty minutes off" {
   found = only_finding([east(), west(18000, 5200)])
   expect found.pass.began == 1390
-  expect found.warning is some(Warning { time: 140..=190, cause: :horizon })
+  expect found.warning is some(Warning { time: 140..=190, cause: :horizon, made_close_by: none })
 }
 
 test "a pass isn't foreseeable until both ships have reported" {
   found = only_finding([east(), west(7800, 5200, enters: 200)])
-  expect found.warning
-    is some(Warning { time: 200..=230, cause: :first_report(Vessel { id: 1, .. }) })
+  expect found.warning is some(Warning {
+    time: 200..=230,
+    cause: :first_report(Vessel { id: 1, .. }),
+    made_close_by: none,
+  })
 }
 
 fn swerving() -> Script {
@@ -39,20 +42,31 @@ fn swerving() -> Script {
 
 test "a turn made in silence is foreseeable only when it's reported" {
   found = only_finding([east(), Script { ..swerving(), silence: (90, 300) }])
-  expect found.warning
-    is some(Warning { time: 300..=330, cause: :new_report(Vessel { id: 1, .. }, 220..=300) })
+  expect found.warning is some(Warning {
+    time: 300..=330,
+    cause: :new_report(Vessel { id: 1, .. }, 220..=300),
+    made_close_by: none,
+  })
 }
 
 test "if the ship stays silent, her growing uncertainty gives the warning" {
   found = only_finding([east(), Script { ..swerving(), silence: (90, 9000) }])
-  expect found.warning?.cause == :uncertainty
+  expect found.warning is some(Warning { cause: :uncertainty, made_close_by: none, .. })
   expect found.forecasts.all(forecast => forecast.risk != :close)
+}
+
+// The ship whose advisory made the pass close, and when she took it.
+fn made_close(warning: Warning?) -> (Int, Int)? {
+  taken = try warning?.made_close_by
+  (taken.vessel.id, taken.time)
 }
 
 test "a pass that an advisory set up is put down to the advisory" {
   found =
     only_finding([east(), west(6800, 6500)], advice: Advice { course: 120, knots: 12, minutes: 10 })
-  expect found.warning is some(Warning { time: 30, cause: :made_close(Vessel { id: 0, .. }, 30) })
+  expect found.warning
+    is some(Warning { time: 30, cause: :raised_by_advisory(Vessel { id: 0, .. }), .. })
+  expect made_close(found.warning) == (0, 30)
 }
 
 // Each call is a ten-minute advisory at 12 knots, as (time, ship, course). A ferry answers in 30 s.
@@ -74,30 +88,31 @@ fn warning_after(other: Script, calls: [(Int, Int, Int)]) -> Warning? {
 
 // Left alone, they're "Possible" at 600 m. A course of 095 makes them "Close", and 090 undoes that.
 test "the last advisory to turn a pair Close is named, and not one that found them so" {
-  expect warning_after(west(7800, 5600), [(0, 0, 95), (60, 0, 90), (120, 0, 98)])
-    is some(Warning { time: 0, cause: :made_close(Vessel { id: 0, .. }, 150) })
-  expect warning_after(west(7800, 5600), [(0, 0, 95), (60, 0, 98)])
-    is some(Warning { time: 0, cause: :made_close(Vessel { id: 0, .. }, 30) })
+  again = warning_after(west(7800, 5600), [(0, 0, 95), (60, 0, 90), (120, 0, 98)])
+  expect again is some(Warning { time: 0, cause: :handover, .. }) and made_close(again) == (0, 150)
+  once = warning_after(west(7800, 5600), [(0, 0, 95), (60, 0, 98)])
+  expect once is some(Warning { time: 0, cause: :handover, .. }) and made_close(once) == (0, 30)
   expect warning_after(west(7800, 5200), [(0, 0, 92)]) == Warning { time: 0, cause: :handover }
 }
 
 test "of two ships that answer at once, the one that made it close is named, or else the first" {
-  expect warning_after(west(7800, 5600), [(0, 0, 90), (0, 1, 275)])?.cause
-    is some(:made_close(Vessel { id: 1, .. }, 30))
-  expect warning_after(west(7800, 5600), [(0, 0, 95), (0, 1, 275)])?.cause
-    is some(:made_close(Vessel { id: 0, .. }, 30))
+  expect made_close(warning_after(west(7800, 5600), [(0, 0, 90), (0, 1, 275)])) == (1, 30)
+  expect made_close(warning_after(west(7800, 5600), [(0, 0, 95), (0, 1, 275)])) == (0, 30)
 }
 
 test "an advisory isn't blamed if its answer only gives away a turn that was made in silence" {
   expect warning_after(Script { ..swerving(), silence: (90, 9000) }, [(300, 1, 295)])
-    is some(Warning { time: 330, cause: :new_report(Vessel { id: 1, .. }, _) })
+    is some(Warning { time: 330, cause: :new_report(Vessel { id: 1, .. }, _), made_close_by: none })
 }
 
 test "an advisory that only made a pass possible is still what raised its warning" {
   points: List<Point> = [Point { x: 5000, y: 5600 }, Point { x: 0, y: 5600 }]
   nearing = Script { ..west(7800, 6000), detour: Detour { at: 200, points, knots: 12 } }
-  expect warning_after(nearing, [(0, 0, 97)])
-    is some(Warning { time: 30, cause: :advisory(Vessel { id: 0, .. }) })
+  expect warning_after(nearing, [(0, 0, 97)]) is some(Warning {
+    time: 30,
+    cause: :raised_by_advisory(Vessel { id: 0, .. }),
+    made_close_by: none,
+  })
 }
 
 type Pause = Int where 0 <= it <= 20
@@ -164,9 +179,11 @@ test "a pass is put down to the last advisory that turned its row Close, and onl
   for finding in findings(moments) {
     warning = finding.warning else continue
     if turned_close(moments, finding.pass, warning) is some((when, takers)) {
-      expect warning.cause is :made_close(taker, time) and takers.has(taker) and time == when
+      expect warning.made_close_by is some(taken)
+        and takers.has(taken.vessel)
+        and taken.time == when
     } else {
-      expect warning.cause is not :made_close(_, _)
+      expect warning.made_close_by is none
     }
   }
 }
@@ -204,8 +221,9 @@ fn wrong_reasons(
     surprises = [pass.first, pass.second].filter(it => scenario.scripts()[it.id].detour is not none)
     known = moments[warning.time / 10].known
     is_right = match warning.cause {
-      :made_close(taker, time) => taker == vessel and changed == time and time >= warning.time
-      :advisory(taker) => taker == vessel and changed == warning.time
+      _ if warning.made_close_by is some(taken) =>
+        taken.vessel == vessel and changed == taken.time and taken.time >= warning.time
+      :raised_by_advisory(taker) => taker == vessel and changed == warning.time
       :earlier_pass | :first_report(_) => true
       :new_report(sender, _) if surprises.has(sender) => true
       _ if changed == warning.time and not is_listed_anyway => false
