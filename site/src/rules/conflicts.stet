@@ -1,6 +1,6 @@
 // The lines of a verdict: one for each ship that's in conflict with a way of the advised ship's.
 import ./contact { Contact, reckon }
-import ./encounter { Encounter, first_close_encounter, nearest_conflict }
+import ./encounter { Encounter, first_close_encounter, is_no_farther, nearest_conflict }
 import ./plot { Plot }
 import ./track { Track, come_close, is_first_close_pass, keep_clear, safe_distance }
 import ./traffic { Plans, Traffic }
@@ -13,7 +13,15 @@ pub fn conflicts_with(ship: Contact, traffic: Traffic) -> List<Encounter> {
   claim names_each_once(result)
 
   var conflicts = List<Encounter>()
-  for other in traffic.ships {
+  for i, other in traffic.ships {
+    // Each ship so far has her line, and there are no others.
+    invariant every done in 0..i { has_line(ship, traffic.ships[done], conflicts) }
+    invariant every line in conflicts {
+      any done in 0..i { is_line(line, ship, traffic.ships[done]) }
+    }
+
+    invariant names_each_once(conflicts)
+
     if other.expected().id() == ship.id() { continue }
     if line_for(ship, other) is some(conflict) { conflicts.push(conflict) }
   }
@@ -25,12 +33,11 @@ pub fn conflicts_with(ship: Contact, traffic: Traffic) -> List<Encounter> {
 // before any other conflict, however near. With none, it's the nearest on any of that ship's ways.
 fn line_for(ship: Contact, other: Plans) -> Encounter? {
   proved require ship.track.uncertainty >= 0
-  spec expected = other.expected().track
+  proved require other.expected().id() != ship.id()
   claim (result is none) == keeps_clear_of(ship.track, other)
-  claim comes_close_to(ship.track, other) == (result is some(line) and line.risk == :close)
-  claim if result is some(line) { line.second.id == other.expected().id() }
-  claim if come_close(ship.track, expected) {
-    result is some(line) and is_sure_pass(line, ship.track, expected)
+  claim if result is some(line) { is_line(line, ship, other) }
+  claim if result is some(line) and not come_close(ship.track, other.expected().track) {
+    every ways in other.all { is_no_farther(line.pass, ship.track, ways) }
   }
 
   // The nearest is found first only for speed, since it rules out a close pass with most ships.
@@ -45,6 +52,24 @@ fn line_for(ship: Contact, other: Plans) -> Encounter? {
   // Unlike a row, a line keeps its risk, since a verdict's heading goes by every way.
   expected_at = other.expected().track.points.get(nearest.pass.leg)
   Encounter { ..nearest, is_conditional: expected_at != nearest.second_at }
+}
+
+// She has a line, unless she's the advised ship or is in no conflict with her.
+spec fn has_line(ship: Contact, other: Plans, lines: [Encounter]) -> Bool {
+  other.expected().id() == ship.id()
+    or keeps_clear_of(ship.track, other)
+    or any line in lines { is_line(line, ship, other) }
+}
+
+// It's "Close" just if any of the other ship's ways is, and it's her first sure pass if she has
+// one.
+spec fn is_line(line: Encounter, ship: Contact, other: Plans) -> Bool {
+  expected = other.expected()
+  line.second.id == expected.id()
+    and expected.id() != ship.id()
+    and not keeps_clear_of(ship.track, other)
+    and (line.risk == :close) == comes_close_to(ship.track, other)
+    and if come_close(ship.track, expected.track) { is_sure_pass(line, ship.track, expected.track) }
 }
 
 pub spec fn keeps_clear_of_all(path: Track, ship: Int, traffic: Traffic) -> Bool {

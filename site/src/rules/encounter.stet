@@ -3,7 +3,8 @@
 import ./contact { Contact }
 import ./geometry { Point }
 import ./track {
-  Pass, closest_pass, come_close, first_close_pass, is_first_close_pass, keep_clear, safe_distance,
+  Pass, Track, closest_pass, come_close, first_close_pass, is_first_close_pass, keep_clear,
+  safe_distance,
 }
 import ./vessel { Vessel }
 import ./ways { Ways }
@@ -98,10 +99,11 @@ pub fn nearest_conflict(ship: Contact, other: Ways) -> Encounter? {
 
   claim if result is some(found) {
     (any way in other.all { found.pass == closest_pass(ship.track, way.track) })
-      and every way in other.all {
-        keep_clear(ship.track, way.track)
-          or found.pass.distance <= closest_pass(ship.track, way.track).distance
-      }
+      and is_no_farther(found.pass, ship.track, other)
+  }
+
+  claim if ship.track.uncertainty >= 0 {
+    (result?.risk == :close) == any way in other.all { come_close(ship.track, way.track) }
   }
 
   var nearest: Encounter? = none
@@ -113,4 +115,11 @@ pub fn nearest_conflict(ship: Contact, other: Ways) -> Encounter? {
   }
 
   nearest
+}
+
+// No conflict between `path` and these ways is nearer than `pass`.
+pub spec fn is_no_farther(pass: Pass, path: Track, other: Ways) -> Bool {
+  every way in other.all {
+    keep_clear(path, way.track) or pass.distance <= closest_pass(path, way.track).distance
+  }
 }

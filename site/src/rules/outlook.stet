@@ -21,6 +21,7 @@ pub fn row_for(a: Ways, b: Ways) -> Encounter {
     is_first_close_encounter(result, a.expected(), b.expected())
   }
 
+  // The expected pass is found first only for speed, since it rules out a close one for most pairs.
   expected = Encounter(a.expected(), b.expected())
   if expected.pass.distance < safe_distance
       and first_close_encounter(a.expected(), b.expected()) is some(first) {

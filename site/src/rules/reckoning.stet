@@ -1,5 +1,5 @@
 // Sailing a ship on from her report, a tick at a time.
-import ./geometry { Point }
+import ./geometry { Point, is_near }
 import ./plot { Report, fix_error }
 import ./vessel { Kind }
 import ./voyage { Voyage, tick_seconds }
@@ -66,6 +66,8 @@ fn sail_tick(edit voyage: Voyage, kind: Kind, time: Int, side: Point?) {
 
 // Whether the `known` points still stand for a ship that's been sailed to `at` by this tick.
 pub fn is_still_on(known: [Point], tick: Int, at: Point, within: Int) -> Bool {
+  claim if result { tick < known.size and is_near(at, known[tick], within) }
+
   tick < known.size and at.distance_to(known[tick]) <= within
 }
 
