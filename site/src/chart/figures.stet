@@ -6,7 +6,7 @@ import ../state/session
 import ../words
 import ./fan
 import ./lettering { Spot }
-import ./placing { Crowd, Label, place }
+import ./placing { Crowd, Label, place_figures }
 import ./proposal
 import ./ships
 import ./truth
@@ -16,9 +16,9 @@ import ./truth
 pub view Figures(passes: [Encounter], drawn: [Contact], zoom: F64) {
   live labels = passes.map(label_for)
   live crowd = crowd_of(@labels, drawn)
-  live small = place(@labels, @crowd, 15.0 / zoom)
-  live medium = place(@labels, @crowd, 21.0 / zoom)
-  live large = place(@labels, @crowd, 36.0 / zoom)
+  live small = place_figures(@labels, @crowd, 15.0 / zoom)
+  live medium = place_figures(@labels, @crowd, 21.0 / zoom)
+  live large = place_figures(@labels, @crowd, 36.0 / zoom)
 
   for i, label in @labels key i {
     <text
@@ -42,7 +42,7 @@ fn label_for(encounter: Encounter) -> Label {
 }
 
 fn crowd_of(labels: [Label], drawn: [Contact]) -> Crowd {
-  var others = drawn.flat_map(ships.footprints) + lettering.names.map(name => name.footprint())
+  var others = drawn.flat_map(ships.footprints) + lettering.name_footprints(:place_name)
   others.append(labels.map(label => lettering.square(label.at, 6)))
   if desk.contact is some(contact) and desk.tried is some(tried) {
     others.append(fan.footprints(contact) + proposal.footprints(tried))
@@ -53,12 +53,5 @@ fn crowd_of(labels: [Label], drawn: [Contact]) -> Crowd {
 }
 
 pub view Caption(spot: Spot, text: Str) {
-  <text
-    class="caption"
-    x={spot.x}
-    y={spot.y}
-    text-anchor={if spot.runs_west { "end" } else { "start" }}
-  >
-    {text}
-  </text>
+  <text class="caption" x={spot.at.x} y={spot.at.y} text-anchor={spot.anchor.name}>{text}</text>
 }

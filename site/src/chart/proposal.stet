@@ -4,8 +4,9 @@ import ../rules/trial { Trial }
 import ../world/strait
 import ./contours { line_through, outline }
 import ./figures { Caption }
-import ./lettering { Footprint, clear_of_names }
+import ./lettering { Font, Footprint }
 import ./passes { Meeting }
+import ./placing { Label, place_caption }
 
 // Hatches the water that's too shallow for a ship that needs this depth.
 pub view Shallows(needed: Int) {
@@ -44,7 +45,7 @@ pub view Proposal(tried: Trial) {
       at = tried.passage.points[leg + 1]
       <g class="tone-shoal">
         <path class="grounding" d="M{at.x} {at.y}m-130-130l260 260m0-260l-260 260"/>
-        <Caption spot={clear_of_names(at, too_shallow)} text={too_shallow}/>
+        <Caption spot={place_caption(Label { at, text: too_shallow })} text={too_shallow}/>
       </g>
     }
   </g>
@@ -52,7 +53,8 @@ pub view Proposal(tried: Trial) {
 
 pub fn footprints(tried: Trial) -> List<Footprint> {
   leg = tried.passage.shoal else return []
-  [clear_of_names(tried.passage.points[leg + 1], too_shallow).footprint(too_shallow)]
+  spot = place_caption(Label { at: tried.passage.points[leg + 1], text: too_shallow })
+  [Font.caption.footprint(too_shallow, spot)]
 }
 
 // A way on which she stops lies along her track, so the place where she stops is boxed.

@@ -7,10 +7,15 @@ import ../rules/vessel { Kind }
 import ../state/desk
 import ../words
 import ./contours { line_through }
-import ./lettering { Footprint, square }
+import ./lettering { Anchor, Font, Footprint, Spot, square }
 
 // The line ahead of a ship shows her next three minutes.
 const leader_points = 19
+
+// The line that says how long she has been silent is this many pixels below her name, and no wider
+// than this.
+const age_drop = 12
+const age_width = 68
 
 // Each outline is in pixels, with the bow up.
 pub table hull(kind: Kind) -> Str {
@@ -58,10 +63,14 @@ view Ship(contact: Contact, drawn: [Contact], ahead: Outlook) {
           d={hull(@report.vessel.kind)}
           transform="rotate({contact.track.course.round()})"
         />
-        <text class="name" y={label_y(contact, drawn, @is_silent)} text-anchor={label_anchor(@at)}>
+        <text
+          class="name"
+          y={label_y(contact, drawn, @is_silent)}
+          text-anchor={label_anchor(@at).name}
+        >
           {@report.vessel.name}
           if @is_silent {
-            <tspan class="age" x="0" dy="12">
+            <tspan class="age" x="0" dy={age_drop}>
               "silent {words.span((ahead.now - @report.taken).round_down(60))}"
             </tspan>
           }
@@ -93,8 +102,8 @@ fn label_y(contact: Contact, drawn: [Contact], has_two_lines: Bool) -> Int {
 }
 
 // Near a side of the chart, a label runs inward.
-fn label_anchor(at: Point) -> Literal {
-  if at.x < 1200 { "start" } else if at.x > seabed.width - 1200 { "end" } else { "middle" }
+fn label_anchor(at: Point) -> Anchor {
+  if at.x < 1200 { :start } else if at.x > seabed.width - 1200 { :end } else { :middle }
 }
 
 // Her symbol, and the line ahead of her.
@@ -106,14 +115,9 @@ pub fn footprints(contact: Contact) -> List<Footprint> {
 // This takes in the line that says how long she has been silent, and errs on the wide side.
 pub fn name_footprint(contact: Contact, drawn: [Contact], now: Int) -> Footprint {
   (at, is_silent) = (on_chart(contact.position()), contact.report.is_stale(now))
-  width = max(contact.report.vessel.name.char_count() * 15 / 2, if is_silent { 68 } else { 0 })
-  left = match label_anchor(at) {
-    "start" => 0
-    "end" => -width
-    else => -width / 2
-  }
-
+  (least_width, drop) = if is_silent { (age_width, age_drop) } else { (0, 0) }
+  spot = Spot { at, anchor: label_anchor(at) }
+  name = Font.ship_name.footprint(contact.report.vessel.name, spot, least_width: least_width)
   y = label_y(contact, drawn, is_silent)
-  bottom = y + if is_silent { 16 } else { 4 }
-  Footprint { at, left: left - 3, right: left + width + 3, top: y - 13, bottom }
+  Footprint { ..name, top: name.top + y, bottom: name.bottom + y + drop }
 }
