@@ -7,6 +7,7 @@ import ../state/hiding
 import ../state/session
 import ./fan { Fan }
 import ./figures { Figures }
+import ./lettering { Scale }
 import ./passes { Passes }
 import ./proposal { Proposal, Shallows }
 import ./routine_switch { RoutineSwitch }
@@ -34,6 +35,9 @@ pub view Chart() {
           viewBox="0 0 {seabed.width} {seabed.height}"
           width="1800"
           height="1100"
+          style.--small={Scale.small.meters_a_pixel}
+          style.--medium={Scale.medium.meters_a_pixel}
+          style.--large={Scale.large.meters_a_pixel}
           style.--zoom={@zoom.scale}
           style.--glide="{@glide.ms()}ms"
         >

@@ -5,20 +5,20 @@ import ../state/desk
 import ../state/session
 import ../words
 import ./fan
-import ./lettering { Spot }
+import ./lettering { Scale }
 import ./placing { Crowd, Label, place_figures }
 import ./proposal
 import ./ships
 import ./truth
 
 // The room that's left depends on the size of the lettering, which only the style sheet knows. So
-// the figures are placed for each of the sizes in chart.css, and figures.css picks one.
+// the figures are placed for each Scale, and chart.css picks one.
 pub view Figures(passes: [Encounter], drawn: [Contact], zoom: F64) {
   live labels = passes.map(label_for)
   live crowd = crowd_of(@labels, drawn)
-  live small = place_figures(@labels, @crowd, 15.0 / zoom)
-  live medium = place_figures(@labels, @crowd, 21.0 / zoom)
-  live large = place_figures(@labels, @crowd, 36.0 / zoom)
+  live small = place_figures(@labels, @crowd, Scale.small.meters_a_pixel / zoom)
+  live medium = place_figures(@labels, @crowd, Scale.medium.meters_a_pixel / zoom)
+  live large = place_figures(@labels, @crowd, Scale.large.meters_a_pixel / zoom)
 
   for i, label in @labels key i {
     <text
@@ -50,8 +50,4 @@ fn crowd_of(labels: [Label], drawn: [Contact]) -> Crowd {
 
   if session.is_replaying { others.append(truth.footprints(drawn)) }
   Crowd { names: drawn.map(ship => ships.name_footprint(ship, drawn, session.ahead.now)), others }
-}
-
-pub view Caption(spot: Spot, text: Str) {
-  <text class="caption" x={spot.at.x} y={spot.at.y} text-anchor={spot.anchor.name}>{text}</text>
 }

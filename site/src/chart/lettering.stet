@@ -17,6 +17,14 @@ pub const names: List<Name> = [
   Name { text: "2\u{a0}km", x: 2950, y: 10680 },
 ]
 
+// Symbols and lettering stay about the same size on screen, so a smaller window has more meters to
+// each of their pixels. Only chart.css knows the window, so it's handed all three, and picks one.
+pub table Scale | meters_a_pixel: F64 {
+  small         | 15.0
+  medium        | 21.0
+  large         | 36.0
+}
+
 // The room that a symbol or some lettering takes up, in pixels from a place on the chart.
 pub data Footprint { at: Point, left: Int, right: Int, top: Int, bottom: Int }
 
@@ -31,7 +39,7 @@ pub type Anchor = start | middle | end
 pub data Spot { at: Point, anchor: Anchor = :middle }
 
 // The page can't measure its lettering, so these are guesses, in pixels. `padding` is kept free at
-// each end. The last row is in meters, and covers a caption or a place name in the smallest window.
+// each end. The last row is in meters, and covers a caption or a place name at the large Scale.
 pub table Font      | letter_width: F64 | ascent: Int | descent: Int | padding: Int {
   place_name        | 6.0               | 10          | 3            | 0
   ship_name         | 7.5               | 13          | 4            | 3

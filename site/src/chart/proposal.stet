@@ -3,8 +3,7 @@ import ../rules/track { Track }
 import ../rules/trial { Trial }
 import ../world/strait
 import ./contours { line_through, outline }
-import ./figures { Caption }
-import ./lettering { Font, Footprint }
+import ./lettering { Font, Footprint, Spot }
 import ./passes { Meeting }
 import ./placing { Label, place_caption }
 
@@ -49,6 +48,10 @@ pub view Proposal(tried: Trial) {
       </g>
     }
   </g>
+}
+
+view Caption(spot: Spot, text: Str) {
+  <text class="caption" x={spot.at.x} y={spot.at.y} text-anchor={spot.anchor.name}>{text}</text>
 }
 
 pub fn footprints(tried: Trial) -> List<Footprint> {

@@ -16,16 +16,26 @@ pub view Truth(drawn: [Contact]) {
       <g class="site"><path d="M0-10L10 0L0 10L-10 0Z"/><text y="3.5">"{i + 1}"</text></g>
     </g>
   }
-  for afloat in session.shown.ships key afloat.vessel.id {
-    contact = drawn.first_where(it => it.id() == afloat.vessel.id) else continue
-    <Ghost afloat={afloat} charted={contact.position()}/>
+  for ghost in ghosts(drawn) key ghost.afloat.vessel.id {
+    <ReallyHere afloat={ghost.afloat} charted={ghost.charted}/>
   }
 }
 
-view Ghost(afloat: Ship, charted: Point) {
+// A real ship, and where the chart has her instead.
+data Ghost { afloat: Ship, charted: Point }
+
+// The ships that get "really here".
+fn ghosts(drawn: [Contact]) -> List<Ghost> {
+  session.shown.ships.filter_map(afloat => {
+    charted = (try drawn.first_where(it => it.id() == afloat.vessel.id)).position()
+    if charted.distance_to(afloat.voyage.position()) < visible_error { return none }
+    Ghost { afloat, charted }
+  })
+}
+
+view ReallyHere(afloat: Ship, charted: Point) {
   at = afloat.voyage.position()
 
-  if charted.distance_to(at) < visible_error { return }
   <path class="error" d={line_through([charted, at])}/>
   <g transform="translate({at.x} {at.y})">
     <g class="real">
@@ -37,10 +47,13 @@ view Ghost(afloat: Ship, charted: Point) {
 
 pub fn footprints(drawn: [Contact]) -> List<Footprint> {
   sites = session.findings.map(finding => square(finding.pass.at, 10))
-  sites + session.shown.ships.filter_map(afloat => {
-    (at, contact) =
-      (afloat.voyage.position(), try drawn.first_where(it => it.id() == afloat.vessel.id))
-    if contact.position().distance_to(at) < visible_error { return none }
-    Footprint { at, left: -70, right: 12, top: -12, bottom: 12 }
+
+  // This takes in her outline, and the words to the west of it.
+  sites + ghosts(drawn).map(ghost => Footprint {
+    at: ghost.afloat.voyage.position(),
+    left: -70,
+    right: 12,
+    top: -12,
+    bottom: 12,
   })
 }
