@@ -1,7 +1,42 @@
 import test_tabs { BrowserTab, css, open_tab, wait }
-import ./steps { open_watch, time_on, try_advisory }
+import ./steps { open_watch, time_on, try_advisory, verdict_on }
 
 with test_tabs
+
+// This takes each step just as README.md words it, so change the two together.
+test "README.md's example runs as shown" {
+  tab = open_watch("forenoon")
+  rows = css(".encounters tbody tr")
+  expect time_on(tab) == "09:00:00"
+    and tab.texts(rows)[0] == "Close Aldebaran · Kittiwake 130 m 8:50"
+  for step in ["Kittiwake", "Try an advisory"] { tab.click(step) }
+  expect verdict_on(tab) == ["Not clear: close pass", "Still 130 m from Aldebaran in 8 min 50 s."]
+
+  tab.type("Speed", "5")
+  expect tab.is_visible("Follow her route") and tab.attribute("7 min", "aria-pressed") == "true"
+  expect verdict_on(tab) == [
+    "Clear",
+    "She keeps clear of every charted ship for 20 minutes.",
+    "She has at least 6.5 m of water until she's back on her route, in harbor or off the chart.",
+    "This takes every ship to keep her plan, and can't allow for one that hasn't reported yet.",
+  ]
+
+  for step in ["Send advisory", "Run"] { tab.click(step) }
+  wait(1100ms)
+  expect time_on(tab) == "09:00:30" and tab.is_visible("Will comply")
+  expect tab.texts(rows).any(row => row.starts_with("Safe Aldebaran · Kittiwake"))
+
+  tab.click("Skip to replay")
+  expect tab.texts(css(".debrief hgroup > *"))
+    == ["2 close passes", "With nobody on watch, there would have been 3 close passes."]
+  expect tab.texts(css(".finding .title"))[0] == "1. Samson · Hanse Trader 190 m at 09:16:30"
+  expect tab.texts(css(".story")) == [
+    "Foreseeable from 09:00:00, 15 min 10 s before they were too close. It was on the list when you came on watch.",
+  ]
+
+  for step in ["Go to the warning", "Take over from here"] { tab.click(step) }
+  expect time_on(tab) == "09:00:00" and tab.count(css(".call")) == 1
+}
 
 test "the chart shows the strait" {
   tab = open_tab("/")
