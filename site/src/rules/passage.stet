@@ -130,6 +130,7 @@ fn side_passage(ship: Contact, now: Int, side: Point, known: [Point], bottom: Se
       return Passage { points, shoal: leg }
     }
 
+    // The new leg is either a known one or was just sounded.
     prove is_deep_around(bottom, points[leg], points[end], margin, needed)
     if reckoned.voyage.has_arrived() { break }
     if end >= horizon_ticks and reckoned.voyage.is_back_on_route(now + end * tick_seconds) { break }
